@@ -1,0 +1,22 @@
+# Notes
+
+## Open questions about the spec
+- **Does a failure affect the system that failed?** The spec doesn't say. Here a failed system is
+  down, so its outage reaches itself and explains a complaint about itself. Counts and lists of
+  those affected are of *other* systems, even when a circle of reliance leads back to the first.
+- **Is one failed supplier enough?** The spec has no redundancy, so yes: a system that relies on two
+  servers is affected when either fails.
+- **How large is an organization?** The spec gives no size. The program is tried on a million
+  systems.
+
+## What must always hold
+1. A system is reported as affected exactly when a chain of reliance leads to it from the failure.
+2. An affected system is counted once, and listed once, however many chains lead to it.
+3. Every suspected cause explains every complaint, and no system that does so is left out.
+4. Suspected causes that affect the fewest other systems come first.
+5. A misspelled name, a malformed line or a damaged index is refused. It never becomes "not affected".
+6. A build that fails or is interrupted never leaves half an index, and never harms its input.
+
+## Other rules
+- Suspected causes that affect equally many systems are in the byte order of their names.
+- Stating a reliance or a complaint twice changes nothing, and nor does a system's relying on itself.
