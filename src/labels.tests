@@ -1,0 +1,41 @@
+import graph { Graph }
+import ./groups
+import ./model { Organization, System }
+
+fn collapsed(organization: Organization) -> Groups {
+  groups.collapse(Graph.from_edges(organization.size, organization.reliances) else panic("bad id"))
+}
+
+fn expect_right_labels(organization: Organization) {
+  grouped = collapsed(organization)
+  labels = Labels(grouped)
+  numbers = List.filled_by(organization.size, system => {
+    group = grouped.components.labels[system]
+    position = grouped.members(group).find(u32(system)) else panic("not in its own group")
+    labels.by_group[group].first_number + u32(position)
+  })
+
+  expect numbers.sorted() == List.filled_by(organization.size, number => u32(number))
+  for failed, group in grouped.components.labels {
+    is_down = organization.down_with(failed)
+    label = Packed(labels.packed_ranges(group))
+    expect numbers.map(number => label.find(number) is not none) == is_down
+    expect labels.by_group[group].reach == is_down.count(down => down)
+  }
+}
+
+test "a label has just the systems that a chain leads to" (reliances: List<(System, System)>) {
+  expect_right_labels(model.small(reliances))
+}
+
+test "labels are right in a tangled organization" {
+  expect_right_labels(model.tangled(300, each(1, 2, 3)))
+}
+
+test "a tree needs one range for each system, and a circle one in all" {
+  tree_like = Organization { size: 100, reliances: List.filled_by(99, i => (i + 1, i / 3)) }
+  expect Labels(collapsed(tree_like)).range_count == 100
+
+  circle = Organization { size: 100, reliances: List.filled_by(100, i => (i, (i + 1) % 100)) }
+  expect Labels(collapsed(circle)).range_count == 1
+}
