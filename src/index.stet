@@ -1,0 +1,147 @@
+// The saved index. It's searched where it lies, so opening one costs the same whatever its size.
+// Its body, which `pages` stores, has these parts, with fixed-width numbers in little-endian order:
+//
+//   4 bytes           how many systems there are
+//   4 bytes a slot    a hash table of names, with linear probing: a system's number plus 1, or 0
+//   8 bytes a system  where its record begins, in order of number, and then where the last one ends
+//   the rest          the records
+//
+// A record has the system's name, after its size, and the system's position in its group. The first
+// member's record goes on with the number of members, the label's reach, the first numbers of the
+// group's suppliers, after their size in bytes, and the label. All of those numbers are varints.
+import cursor
+import io
+import leb128
+import xxh
+import ./groups { Groups }
+import ./labels { Labels }
+import ./pages { Damaged, Pages }
+import ./ranges { Packed }
+
+const slots_at = 4
+
+// At most half of the slots are used, and their count is a power of two.
+fn slot_count(system_count: Size) -> Size { 1 << u64(max(2 * system_count - 1, 0)).bit_width() }
+
+fn offsets_at(system_count: Size) -> Size { slots_at + 4 * slot_count(system_count) }
+
+fn first_slot(name: [u8], slots: Size) -> Int { Int(xxh.xxh64(name) & u64(slots - 1)) }
+
+pub fn encode(names: [[u8]], groups: Groups, labels: Labels) -> List<u8> {
+  var systems_by_number = List.filled(names.size, u32(0))
+  for group, label in labels.by_group {
+    members = groups.members(group)
+    systems_by_number[label.first_number..][..members.size].copy_from(members)
+  }
+
+  slots = slot_count(names.size)
+  offsets = offsets_at(names.size)
+  var body = List.filled(offsets + 8 * (names.size + 1), u8(0))
+  body.store_le32(0, u32(names.size))
+  for number, system in systems_by_number {
+    var slot = first_slot(names[system], slots)
+    while body.load_le32(slots_at + 4 * slot) != 0 { slot = (slot + 1) & (slots - 1) }
+    body.store_le32(slots_at + 4 * slot, u32(number + 1))
+  }
+
+  var suppliers = List<u8>()
+  for number, system in systems_by_number {
+    body.store_le64(offsets + 8 * number, u64(body.size))
+    group = groups.components.labels[system]
+    label = labels.by_group[group]
+    cursor.put_length_prefixed(edit body, names[system])
+    leb128.put(edit body, u64(number - label.first_number))
+    if number != label.first_number { continue }
+
+    suppliers.clear()
+    for supplier in groups.suppliers.successors(group) {
+      leb128.put(edit suppliers, labels.by_group[supplier].first_number)
+    }
+
+    leb128.put(edit body, u64(groups.members(group).size))
+    leb128.put(edit body, label.reach)
+    cursor.put_length_prefixed(edit body, suppliers)
+    body.extend(labels.packed_ranges(group))
+  }
+
+  body.store_le64(offsets + 8 * names.size, u64(body.size))
+  body
+}
+
+pub type Index { pages: Pages, pub readonly system_count: u32 }
+
+// A group as it's stored, borrowed from the index.
+pub type Group {
+  pub readonly first_number: u32,
+  pub readonly member_count: u32,
+  pub readonly others_affected: u32,  // By the failure of any one member.
+  pub readonly label: Packed,
+  suppliers: [u8],
+}
+
+pub fn open(path: Path) -> Index {
+  var stored = pages.open(path)
+  system_count = stored.read(0, slots_at).load_le32(0)
+  Index { pages: stored, system_count }
+}
+
+// Returns the number of the system with exactly this name.
+pub fn Index.find(edit self, name: [u8]) -> u32? {
+  slots = slot_count(@system_count)
+  first = first_slot(name, slots)
+  for step in 0..slots {
+    at = slots_at + 4 * ((first + step) & (slots - 1))
+    entry = @pages.read(at, at + 4).load_le32(0)
+    if entry == 0 { return none }
+    if @with_name(entry - 1, stored => stored == name) { return entry - 1 }
+  }
+
+  fail Damaged {}
+}
+
+pub fn Index.with_name<T: Owned>(edit self, number: u32, f: fn([u8]) -> T) -> T {
+  var record = cursor.new(@record(number))
+  f(record.length_prefixed())
+}
+
+// Calls `f` with the group that the system is in.
+pub fn Index.with_group<T: Owned, E>(edit self, number: u32, f: fn(Group) -> T fails E) -> T {
+  first_number = u32.of(number - @position_in_group(number)) else fail Damaged {}
+  system_count = @system_count
+  var record = cursor.new(@record(first_number))
+  _ = record.length_prefixed()
+  position = record.varint_size()
+  member_count = record.varint_size()
+  reach = record.varint_size()
+  suppliers = record.length_prefixed()
+  if position != 0 or not 1 <= member_count <= reach <= system_count { fail Damaged {} }
+
+  f(Group {
+    first_number,
+    member_count: u32(member_count),
+    others_affected: u32(reach - 1),
+    label: Packed(record.rest),
+    suppliers,
+  })
+}
+
+// Calls `visit` with the first number of each group that this one relies on directly.
+pub fn Group.each_supplier<E>(self, visit: fn(u32) fails E) {
+  var input = cursor.new(@suppliers)
+  while not input.is_at_end() { visit(u32.of(input.varint()) else fail Damaged {}) }
+}
+
+fn Index.position_in_group(edit self, number: u32) -> Size {
+  var record = cursor.new(@record(number))
+  _ = record.length_prefixed()
+  record.varint_size()
+}
+
+fn Index.record(edit self, number: u32) -> edit [u8] fails Damaged | io.Error {
+  if number >= @system_count { fail Damaged {} }
+  at = offsets_at(@system_count) + 8 * Int(number)
+  bounds = @pages.read(at, at + 16)
+  start = Size.of(bounds.load_le64(0)) else fail Damaged {}
+  end = Size.of(bounds.load_le64(8)) else fail Damaged {}
+  @pages.read(start, end)
+}

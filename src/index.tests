@@ -1,0 +1,50 @@
+import system { FakeDisk }
+import ./groups
+import ./pages
+import ./reliances
+
+with Fs, Disk, FileInfo, FileControl = FakeDisk.new()
+
+fn encoded(text: Str) -> List<u8> {
+  parsed = reliances.parse(text)
+  grouped = groups.collapse(parsed.suppliers)
+  encode(parsed.names, grouped, Labels(grouped))
+}
+
+fn opened(text: Str) -> Index {
+  pages.save("index", encoded(text))
+  open("index")
+}
+
+test "the format, worked by hand" {
+  body = encoded("app: db")
+  expect body.load_le32(0) == 2
+  expect body[4..20].load_le32s(slot => slot).sorted() == [0, 0, 1, 2]
+  expect body[20..44].load_le64s(offset => offset) == [44, 54, 66]
+  expect body[44..54] == [2, 'd', 'b', 0, 1, 2, 0, 0, 0, 2]
+  expect body[54..] == [3, 'a', 'p', 'p', 0, 1, 1, 1, 0, 0, 1, 1]
+}
+
+test "each name is found, and no other" {
+  count = each(0, 1, 2, 3, 4, 5, 1024, 1025)
+  var index = opened(List.filled_by(count, i => "host{i}:").join("\n"))
+  for i in 0..count {
+    number = try index.find("host{i}")
+    expect index.with_name(number, name => name.utf8_lossy()) == "host{i}"
+  }
+
+  for name in ["", "host", "Host0", "host0 ", "host{count}"] { expect index.find(name) is none }
+}
+
+test "every member of a circle leads to the same group" {
+  var index = opened("a: b power\nb: a\napp: b")
+  power = try index.find("power")
+  member = try index.find(each("a", "b"))
+  index.with_group(member, group => {
+    expect group.first_number == 1 and group.member_count == 2 and group.others_affected == 2
+
+    var suppliers = List<u32>()
+    group.each_supplier(number => suppliers.push(number))
+    expect suppliers == [power]
+  })
+}

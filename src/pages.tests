@@ -1,0 +1,59 @@
+import system { FakeDisk }
+
+with Fs, Disk, FileInfo, FileControl = FakeDisk.new()
+
+const stored_page_size = page_size + checksum_size
+
+fn sample(size: Size) -> List<u8> { List.filled_by(size, i => u8(i % 251)) }
+
+fn read_part(start: Int, end: Int) -> List<u8> {
+  var pages = open("index")
+  pages.read(start, end).list()
+}
+
+test "a body reads back, whole or in part, at the edges of pages" {
+  body = sample(each(0, 1, page_size - 1, page_size, page_size + 1, 3 * page_size))
+  save("index", body)
+  expect read_part(0, body.size) == body
+  expect read_part(body.size / 3, body.size / 2) == body[body.size / 3..body.size / 2]
+  expect read_part(0, body.size + 1) fails Damaged {}
+  expect read_part(-1, 0) fails Damaged {}
+}
+
+test "a flipped bit anywhere is noticed" {
+  save("index", sample(10))
+  at = each(0..header_size + 10 + checksum_size)
+  bit: u8 = each(1, 128)
+  Fs.files["index"][at] ^= bit
+  if at < magic.size {
+    expect read_part(0, 1) fails NotAnIndex {}
+  } else {
+    expect read_part(0, 1) fails Damaged {}
+  }
+}
+
+test "damage stops only the reads that touch its page" {
+  save("index", sample(2 * page_size))
+  Fs.files["index"][header_size + stored_page_size] ^= 1
+  expect read_part(0, page_size) == sample(page_size)
+  expect read_part(page_size - 1, page_size + 1) fails Damaged {}
+}
+
+test "a file that's cut short or has grown is refused" {
+  save("index", sample(page_size + 10))
+  Fs.files["index"].grow_by(1, 0)
+  expect read_part(0, 1) fails Damaged {}
+  Fs.files["index"].truncate(header_size + stored_page_size)
+  expect read_part(0, 1) fails Damaged {}
+  Fs.files["index"].clear()
+  expect read_part(0, 1) fails NotAnIndex {}
+}
+
+test "a whole page from the wrong place, or from another index, is noticed" {
+  save("index", sample(2 * page_size))
+  save("other", sample(3 * page_size))
+  (source, page) = each(("index", 1), ("other", 0))
+  stranger = copy Fs.files[source][header_size..].chunk(page, stored_page_size)
+  Fs.files["index"][header_size..header_size + stored_page_size].copy_from(stranger)
+  expect read_part(0, 1) fails Damaged {}
+}
