@@ -19,6 +19,13 @@ const checksum_size = 4
 pub data NotAnIndex {}
 pub data Damaged {}
 
+// Whether saving here would lose nothing but an index, of this version or another.
+pub fn is_replaceable(path: Path) -> Bool {
+  stat = io.stat(path) else return true
+  family = magic.bytes[..magic.size - 1]
+  stat.size == 0 or io.open(path).read_exact(0, family.size) is some(start) and start == family
+}
+
 // Replaces the file all at once, so a reader sees the old body or the new one.
 pub fn save(path: Path, body: [u8]) {
   stamp = crc.crc32c(0, body)
