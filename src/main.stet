@@ -17,6 +17,10 @@ type Command =
   | build(reliances: cli.FileOrDash, index: cli.File)
   // say whether a failure reaches a system, or do so for each pair on standard input
   | check(index: cli.File, failed: Text?, system: Text?)
+  // count the other systems that each failure affects. With no names, read them from standard input
+  | count(index: cli.File, failed: List<Text>)
+  // list the other systems that a failure affects
+  | affected(index: cli.File, failed: Text)
 
 Command is cli.Cli
 
@@ -73,10 +77,36 @@ fn check(path: Path, failed_name: Str?, other_name: Str?) {
   })
 }
 
+// Calls `visit` with each of the names, or with each word of standard input if there are none.
+fn each_name<E>(names: [Text], visit: fn([u8]) fails E) {
+  for name in names { visit(name) }
+  if names.is_empty() {
+    io.each_stdin_line(line => for name in line.words() { visit(name) })
+  }
+}
+
+fn print_count(count: u32, name: [u8]) { Console.print("{count} {name.utf8_lossy()}") }
+
+fn count(path: Path, failed_names: [Text]) {
+  var saved = index.open(path)
+  each_name(failed_names, name => {
+    failed = number_of(edit saved, name)
+    print_count(outages.count_others_affected(edit saved, failed), name)
+  })
+}
+
+fn affected(path: Path, failed_name: Str) {
+  var saved = index.open(path)
+  failed = number_of(edit saved, failed_name)
+  for name in outages.others_affected(edit saved, failed) { Console.print(name.utf8_lossy()) }
+}
+
 fn run(command: Command) {
   match command {
     :build(source, target) => build(source.path(), target.path())
     :check(file, failed, other) => check(file.path(), failed, other)
+    :count(file, failed) => count(file.path(), failed)
+    :affected(file, failed) => affected(file.path(), failed)
   }
 }
 

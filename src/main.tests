@@ -55,6 +55,31 @@ test "check refuses a question that it can't answer" with scenarios {
   })
 }
 
+test "a system is counted and listed once, however many chains lead to it" with scenarios {
+  with_office(() => {
+    expect run_command("count index power printer") == answer("6 power\n0 printer\n")
+    expect run_command("count index", input: "disk wiki\n\ndisk")
+      == answer("3 disk\n0 wiki\n3 disk\n")
+    expect run_command("affected index power")
+      == answer("database\ndirectory\nlogin\nmail\npayroll\nwiki\n")
+    expect run_command("affected index printer") == answer("")
+  })
+}
+
+test "a circle doesn't count the system that failed" with scenarios {
+  with_office(() => {
+    expect run_command("count index login directory") == answer("3 login\n3 directory\n")
+    expect run_command("affected index login") == answer("directory\nmail\npayroll\n")
+  })
+}
+
+test "an unknown system isn't said to affect nothing" with scenarios {
+  command = each("count", "affected")
+  with_office(() => {
+    expect run_command("{command} index tape") == refusal(1, "no system is named \"tape\"")
+  })
+}
+
 test "a missing, foreign or damaged index is refused" with scenarios {
   with_office(() => {
     expect run_command("check none a b") == refusal(2, "\"none\": no such file or folder")
@@ -124,6 +149,18 @@ fn expect_model_answers(organization: Organization) {
     }
 
     expect run_command("check index", input: pairs) == answer(verdicts)
+
+    var counts = ""
+    for failed in systems {
+      others = systems.filter(other => other != failed and down[failed][other])
+      counts.add("{others.size} {name(failed)}\n")
+      if failed < model.few {
+        listed = others.map(other => "{name(other)}\n").sorted().join("")
+        expect run_command("affected index {name(failed)}") == answer(listed)
+      }
+    }
+
+    expect run_command("count index", input: systems.map(name).join("\n")) == answer(counts)
   })
 }
 
