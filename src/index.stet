@@ -115,6 +115,7 @@ pub fn Index.with_group<T: Owned, E>(edit self, number: u32, f: fn(Group) -> T f
   reach = record.varint_size()
   suppliers = record.length_prefixed()
   if position != 0 or not 1 <= member_count <= reach <= system_count { fail Damaged {} }
+  if first_number + member_count > system_count { fail Damaged {} }
 
   f(Group {
     first_number,

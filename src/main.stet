@@ -3,6 +3,7 @@ import cli
 import cursor
 import io
 import system
+import ./causes
 import ./groups
 import ./index { Index }
 import ./labels { Labels }
@@ -21,11 +22,13 @@ type Command =
   | count(index: cli.File, failed: List<Text>)
   // list the other systems that a failure affects
   | affected(index: cli.File, failed: Text)
+  // list the single failures that would explain all of these complaints, or those on standard input
+  | causes(index: cli.File, complaints: List<Text>)
 
 Command is cli.Cli
 
 // A question that can't be answered as it was asked.
-type Mistake = unknown_system(Text) | not_a_pair(line_number: Int)
+type Mistake = unknown_system(Text) | not_a_pair(line_number: Int) | no_complaints
 
 type Misuse = overwrites_other_file | half_a_pair
 
@@ -101,12 +104,25 @@ fn affected(path: Path, failed_name: Str) {
   for name in outages.others_affected(edit saved, failed) { Console.print(name.utf8_lossy()) }
 }
 
+fn list_causes(path: Path, complaint_names: [Text]) {
+  var saved = index.open(path), complaints = List<u32>()
+  each_name(complaint_names, name => complaints.push(number_of(edit saved, name)))
+  if complaints.is_empty() { fail Mistake.no_complaints }
+
+  suspects = causes.suspects(edit saved, complaints)
+  for suspect in suspects { print_count(suspect.others_affected, suspect.name) }
+  if suspects.is_empty() {
+    io.print_error("reach: no single failure explains every complaint")
+  }
+}
+
 fn run(command: Command) {
   match command {
     :build(source, target) => build(source.path(), target.path())
     :check(file, failed, other) => check(file.path(), failed, other)
     :count(file, failed) => count(file.path(), failed)
     :affected(file, failed) => affected(file.path(), failed)
+    :causes(file, complaints) => list_causes(file.path(), complaints)
   }
 }
 
@@ -121,6 +137,7 @@ fn main() -> u8 {
       reliances.BadLine(bad) => report(1, "line {bad.line_number}: {bad.problem.message}")
       Mistake(:unknown_system(name)) => report(1, "no system is named \"{name}\"")
       Mistake(:not_a_pair(line_number)) => report(1, "line {line_number}: expected two names")
+      Mistake(:no_complaints) => report(1, "there are no complaints to explain")
       Misuse(:overwrites_other_file) => report(2, "that would overwrite a file that isn't an index")
       Misuse(:half_a_pair) => report(2, "check takes two names, or none to read pairs")
       io.Error(reason) => report(2, "{reason}")

@@ -80,6 +80,33 @@ test "an unknown system isn't said to affect nothing" with scenarios {
   })
 }
 
+test "causes explain every complaint, the narrowest first, and ties go by name" with scenarios {
+  with_office(() => {
+    expect run_command("causes index payroll wiki") == answer("2 database\n3 disk\n6 power\n")
+    expect run_command("causes index mail payroll mail")
+      == answer("3 directory\n3 login\n6 power\n")
+    expect run_command("causes index", input: "wiki\nmail\n") == answer("6 power\n")
+  })
+}
+
+test "a system that's complained of may be the cause itself" with scenarios {
+  with_office(() => {
+    expect run_command("causes index printer") == answer("0 printer\n")
+    expect run_command("causes index wiki database") == answer("2 database\n3 disk\n6 power\n")
+  })
+}
+
+const no_cause = CommandResult { stderr: "reach: no single failure explains every complaint\n" }
+
+test "no complaint is passed over" with scenarios {
+  with_office(() => {
+    expect run_command("causes index wiki printer") == no_cause
+    expect run_command("causes index wiki tape") == refusal(1, "no system is named \"tape\"")
+    expect run_command("causes index", input: "\n")
+      == refusal(1, "there are no complaints to explain")
+  })
+}
+
 test "a missing, foreign or damaged index is refused" with scenarios {
   with_office(() => {
     expect run_command("check none a b") == refusal(2, "\"none\": no such file or folder")
@@ -132,7 +159,7 @@ test "two commands at once act as if one ran after the other" with scenarios {
 fn name(id: Int) -> Text { "s{id}" }
 
 // Builds the organization's index, and compares each answer with the model's.
-fn expect_model_answers(organization: Organization) {
+fn expect_model_answers(organization: Organization, batches: [List<Int>]) {
   systems = List.filled_by(organization.size, id => id)
   down = systems.map(failed => organization.down_with(failed))
   lines = organization.reliances.map(((a, b)) => "{name(a)}: {name(b)}")
@@ -161,9 +188,39 @@ fn expect_model_answers(organization: Organization) {
     }
 
     expect run_command("count index", input: systems.map(name).join("\n")) == answer(counts)
+
+    for batch in batches {
+      listed = systems
+        .filter(failed => batch.all(complaint => down[failed][complaint]))
+        .map(failed => (down[failed].count(is_down => is_down) - 1, name(failed)))
+        .sorted()
+        .map(((others, suspect)) => "{others} {suspect}\n")
+        .join("")
+      expect run_command("causes index {batch.map(name).join(" ")}")
+        == if listed.is_empty() { no_cause } else { answer(listed) }
+    }
   })
 }
 
-test "small organizations match the model" (reliances: List<(System, System)>) with scenarios {
-  expect_model_answers(model.small(reliances))
+test "small organizations match the model" (
+  reliances: List<(System, System)>,
+  complaints: [System; 3],
+) with scenarios {
+  expect_model_answers(
+    model.small(reliances),
+    List.filled_by(3, i => complaints[..i + 1].map(id => Int(id))),
+  )
+}
+
+test "a tangled organization matches the model" with scenarios {
+  organization = model.tangled(150, 7)
+
+  // Some batches are arbitrary, and others are all that's down in a real outage.
+  arbitrary = List.filled_by(20, i => List<Int>.filled_by(2, j => 149 - i - 31 * j))
+  outages = List.filled_by(20, failed => {
+    is_down = organization.down_with(failed)
+    List.filled_by(organization.size, id => id).filter(id => is_down[id] and id != failed)
+  })
+
+  expect_model_answers(organization, arbitrary + outages.filter(batch => not batch.is_empty()))
 }
