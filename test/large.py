@@ -1,0 +1,108 @@
+#!/usr/bin/env python3
+# Runs the built program, $PROGRAM, on a million systems, and compares it with a plain search.
+import os
+import random
+import subprocess
+import time
+
+SIZE = 1_000_000
+rng = random.Random(1)
+
+
+def reach(*arguments, lines=()):
+    text = "".join(f"{line}\n" for line in lines)
+    start = time.monotonic()
+    done = subprocess.run([os.environ["PROGRAM"], *arguments], input=text, text=True,
+                          stdout=subprocess.PIPE, check=True, timeout=120)
+    print(f"{time.monotonic() - start:6.3f} s  {' '.join(arguments)}")
+    return done.stdout.splitlines()
+
+
+def build(title, suppliers):
+    lines = [f"{system}: {' '.join(relied_on)}\n" for system, relied_on in suppliers.items()]
+    rng.shuffle(lines)
+    with open(title, "w") as file:
+        file.writelines(lines)
+    print(*reach("build", title, "index"), f"({os.path.getsize('index'):,} bytes)")
+
+
+def organization():
+    """Sites, racks, hosts and storage, and then teams whose applications call each other."""
+    suppliers = {}
+
+    def layer(kind, count, choose):
+        names = [f"{kind}-{len(suppliers) + i}" for i in range(count)]
+        suppliers.update((name, choose()) for name in names)
+        return names
+
+    power = layer("power", 20, list)
+    switches = layer("switch", 200, lambda: [rng.choice(power)])
+    racks = layer("rack", 2_000, lambda: [rng.choice(switches)])
+    storage = layer("storage", 500, lambda: [rng.choice(racks)])
+    hosts = layer("host", 40_000, lambda: [rng.choice(racks)])
+    shared = layer("shared", 30, lambda: rng.sample(hosts, 2))
+    while len(suppliers) < SIZE:
+        machines = layer("vm", 20, lambda: [rng.choice(hosts), rng.choice(storage)])
+        services = layer("db", 5, lambda: [rng.choice(machines)])
+        for _ in range(5):
+            services += layer("app", 5, lambda: [rng.choice(machines), rng.choice(shared),
+                                                 *rng.sample(services, 2)])
+        suppliers[rng.choice(services[5:])].append(rng.choice(services[5:]))  # Often a circle.
+    return suppliers
+
+
+def search(edges, start):
+    found, waiting = {start}, [start]
+    while waiting:
+        for system in edges.get(waiting.pop(), ()):
+            if system not in found:
+                found.add(system)
+                waiting.append(system)
+    return found
+
+
+def try_organization():
+    suppliers = organization()
+    build("organization", suppliers)
+    systems, dependents = list(suppliers), {}
+    for system, relied_on in suppliers.items():
+        for supplier in relied_on:
+            dependents.setdefault(supplier, []).append(system)
+
+    counts = {line.split()[1]: int(line.split()[0]) for line in reach("count", "index", lines=systems)}
+    for failed in ["power-0", "switch-20", "storage-2220", "shared-42720", systems[-50]]:
+        down = search(dependents, failed)
+        assert counts[failed] == len(down) - 1
+        assert reach("affected", "index", failed) == sorted(down - {failed})
+        for complaints in [sorted(down)[:2], sorted(down - {failed})]:
+            suspects = reach("causes", "index", lines=complaints)
+            assert f"{counts[failed]} {failed}" in suspects
+            if len(complaints) == 2:
+                common = search(suppliers, complaints[0]) & search(suppliers, complaints[1])
+                assert suspects == [f"{n} {name}" for n, name in sorted((counts[s], s) for s in common)]
+
+    down = search(dependents, "power-7")
+    assert reach("check", "index", "power-7", systems[-1]) == ["yes" if systems[-1] in down else "no"]
+    rng.shuffle(systems)
+    verdicts = reach("check", "index", lines=(f"power-7 {system}" for system in systems))
+    assert verdicts == ["yes" if system in down else "no" for system in systems]
+
+
+def try_extremes():
+    """A chain has the longest paths and the most causes, and a circle the largest group."""
+    names = [f"s{i}" for i in range(SIZE)]
+    chain = {names[i]: names[i - 1:i] for i in range(SIZE)}
+    build("chain", chain)
+    assert reach("causes", "index", names[-1]) == [f"{i} {name}" for i, name in enumerate(names[::-1])]
+    assert reach("causes", "index", lines=names) == [f"{SIZE - 1} s0"]
+
+    build("circle", chain | {"s0": [names[-1]]})
+    assert reach("causes", "index", "s5", "s9") == [f"{SIZE - 1} {name}" for name in sorted(names)]
+
+    build("one-line", {"top": names})
+    assert reach("count", "index", "top", "s7") == ["0 top", "1 s7"]
+    assert reach("causes", "index", "top") == ["0 top"] + [f"1 {name}" for name in sorted(names)]
+
+
+try_organization()
+try_extremes()
