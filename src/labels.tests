@@ -39,3 +39,19 @@ test "a tree needs one range for each system, and a circle one in all" {
   circle = Organization { size: 100, reliances: List.filled_by(100, i => (i, (i + 1) % 100)) }
   expect Labels(collapsed(circle)).range_count == 1
 }
+
+test "siblings that share a second supplier share a range in its label" {
+  // Each of 100 machines relies on the cluster 1, which relies on 0, and on the array 2 or 3.
+  machines = List.filled_by(100, i => i + 4)
+  reliances = [(1, 0)] + machines.map(id => (id, 1)) + machines.map(id => (id, 2 + id % 2))
+  expect Labels(collapsed(Organization { size: 104, reliances })).range_count <= 104 + 2
+}
+
+test "a chain with shortcuts needs one range for each system, however many ways lead down it" {
+  var reliances = List<(Int, Int)>()
+  for id in 1..5000 {
+    for supplier in max(id - 3, 0)..id { reliances.push((id, supplier)) }
+  }
+
+  expect Labels(collapsed(Organization { size: 5000, reliances })).range_count == 5000
+}

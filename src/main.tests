@@ -19,7 +19,7 @@ const office = """
 fn with_office(scene: fn()) {
   scenarios.run(main, autostart: false, files: [("office", office)], () => {
     expect run_command("build office index")
-      == answer("9 systems in 8 groups, labeled with 9 ranges\n")
+      == answer("9 systems in 8 groups, labeled with 10 ranges\n")
     scene()
   })
 }
