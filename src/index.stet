@@ -15,6 +15,7 @@ import leb128
 import xxh
 import ./groups { Groups }
 import ./labels { Labels }
+import ./names { Names }
 import ./pages { Damaged, Pages }
 import ./ranges { Packed }
 
@@ -27,19 +28,19 @@ fn offsets_at(system_count: Size) -> Size { slots_at + 4 * slot_count(system_cou
 
 fn first_slot(name: [u8], slots: Size) -> Int { Int(xxh.xxh64(name) & u64(slots - 1)) }
 
-pub fn encode(names: [[u8]], groups: Groups, labels: Labels) -> List<u8> {
-  var systems_by_number = List.filled(names.size, u32(0))
+pub fn encode(names: Names, groups: Groups, labels: Labels) -> List<u8> {
+  var systems_by_number = List.filled(names.count(), u32(0))
   for group, label in labels.by_group {
     members = groups.members(group)
     systems_by_number[label.first_number..][..members.size].copy_from(members)
   }
 
-  slots = slot_count(names.size)
-  offsets = offsets_at(names.size)
-  var body = List.filled(offsets + 8 * (names.size + 1), u8(0))
-  body.store_le32(0, u32(names.size))
+  slots = slot_count(names.count())
+  offsets = offsets_at(names.count())
+  var body = List.filled(offsets + 8 * (names.count() + 1), u8(0))
+  body.store_le32(0, u32(names.count()))
   for number, system in systems_by_number {
-    var slot = first_slot(names[system], slots)
+    var slot = first_slot(names.name(system), slots)
     while body.load_le32(slots_at + 4 * slot) != 0 { slot = (slot + 1) & (slots - 1) }
     body.store_le32(slots_at + 4 * slot, u32(number + 1))
   }
@@ -49,7 +50,7 @@ pub fn encode(names: [[u8]], groups: Groups, labels: Labels) -> List<u8> {
     body.store_le64(offsets + 8 * number, u64(body.size))
     group = groups.components.labels[system]
     label = labels.by_group[group]
-    cursor.put_length_prefixed(edit body, names[system])
+    cursor.put_length_prefixed(edit body, names.name(system))
     leb128.put(edit body, u64(number - label.first_number))
     if number != label.first_number { continue }
 
@@ -64,7 +65,7 @@ pub fn encode(names: [[u8]], groups: Groups, labels: Labels) -> List<u8> {
     body.extend(labels.packed_ranges(group))
   }
 
-  body.store_le64(offsets + 8 * names.size, u64(body.size))
+  body.store_le64(offsets + 8 * names.count(), u64(body.size))
   body
 }
 

@@ -38,13 +38,12 @@ fn build(source: Path?, target: Path) {
 
   if not pages.is_replaceable(target) { fail Misuse.overwrites_other_file }
 
-  input = io.reader_or_stdin(source).read_all()
-  parsed = reliances.parse(input)
+  parsed = reliances.parse(io.reader_or_stdin(source).read_all())
   grouped = groups.collapse(parsed.suppliers)
   labeled = Labels(grouped)
   pages.save(target, index.encode(parsed.names, grouped, labeled))
 
-  systems = parsed.names.size.with_noun("system", "systems")
+  systems = parsed.names.count().with_noun("system", "systems")
   group_count = grouped.count().with_noun("group", "groups")
   Console.print(
     "{systems} in {group_count}, labeled with {labeled.range_count.with_noun("range", "ranges")}"

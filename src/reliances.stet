@@ -3,13 +3,16 @@
 //   payroll: database login   # a comment
 import graph { Graph }
 import unicode
+import ./names { Names }
 
 // The most systems, and the most reliances, that a Graph can hold.
 const max_count = 1 << 30
+const batch_size = 256
+const plain_ascii = ascii_set_where(c => c is '!'..='~' and c != ',')
 
-// A system's id is its position in `names`, and its node in `suppliers`.
+// A system's id is the same in `names` and in `suppliers`.
 pub data Reliances {
-  names: List<[u8]>,
+  names: Names,
   suppliers: Graph,  // An edge leads from a system to one that it relies on.
 }
 
@@ -24,32 +27,49 @@ pub table Problem | message: Str {
 pub data BadLine { line_number: Int, problem: Problem }
 
 pub fn parse(input: [u8]) -> Reliances fails BadLine {
-  var ids = Map<[u8], Bool>(), edges = List<(Int, Int)>(), line_number = 0
+  var reader = Reader {}, line_number = 0
   for line in (input.strip_prefix("\u{feff}") else input).split('\n') {
     line_number += 1
-    var subject: Int? = none
-    for word in line.words() {
-      if word.starts_with("#") { break }
-      name = if subject is none {
-        subject_name(word) else fail BadLine { line_number, problem: :no_colon }
-      } else {
-        word
-      }
-
-      known_count = ids.size
-      id = ids.position_or_insert(name, true)
-      if id == known_count and name_problem(name) is some(problem) {
-        fail BadLine { line_number, problem }
-      }
-
-      if subject is some(dependent) { edges.push((dependent, id)) } else { subject = id }
-    }
-
-    if max(ids.size, edges.size) > max_count { fail BadLine { line_number, problem: :too_many } }
+    reader.add_line(line) catch problem { fail BadLine { line_number, problem } }
   }
 
-  suppliers = Graph.from_edges(ids.size, edges) else panic("the ids and counts were checked")
-  Reliances { names: ids.keys(), suppliers }
+  reader.flush() catch problem { fail BadLine { line_number, problem } }
+  suppliers = Graph.from_edges(reader.names.count(), reader.edges)
+    else panic("the ids and counts were checked")
+  Reliances { names: take reader.names, suppliers }
+}
+
+// Names wait in a batch, to be looked up together.
+type Reader {
+  names: Names = Names(),
+  edges: List<(Int, Int)> = [],
+  batch: List<[u8]> = [],
+  starts_line: List<Bool> = [],  // For each name in the batch.
+  subject: u32 = 0,              // The id of the latest name to start a line, before the batch.
+}
+
+fn Reader.add_line(edit self, take line: [u8]) fails Problem {
+  var is_first = true
+  for word in line.words() {
+    if word.starts_with("#") { break }
+    name = if is_first { subject_name(word) else fail Problem.no_colon } else { word }
+    if name_problem(name) is some(problem) { fail problem }
+
+    @batch.push(name)
+    @starts_line.push(is_first)
+    if @batch.size == batch_size { @flush() }
+    is_first = false
+  }
+}
+
+fn Reader.flush(edit self) fails Problem {
+  for i, id in @names.add_all(@batch) {
+    if @starts_line[i] { @subject = id } else { @edges.push((@subject, id)) }
+  }
+
+  @batch.clear()
+  @starts_line.clear()
+  if max(@names.count(), @edges.size) > max_count { fail Problem.too_many }
 }
 
 fn subject_name(word: [u8]) -> [u8]? {
@@ -60,6 +80,8 @@ fn subject_name(word: [u8]) -> [u8]? {
 // Each of these is more likely a slip than a name, and would silently lose a reliance.
 fn name_problem(name: [u8]) -> Problem? {
   if name.ends_with(":") { return :stray_colon }
+  if name.skip(0, plain_ascii) == name.size { return none }
+
   text = name.utf8() else return :unprintable
   for char in text.chars {
     if char == ',' { return :comma }

@@ -1,9 +1,10 @@
 // Shows each system, in the order of the ids, with what it relies on.
 fn described(input: [u8]) -> Text {
   parsed = parse(input)
-  lines = List.filled_by(parsed.names.size, id => {
-    suppliers = parsed.suppliers.successors(id).map(supplier => parsed.names[supplier].utf8_lossy())
-    "{parsed.names[id].utf8_lossy()}({suppliers.join(" ")})"
+  lines = List.filled_by(parsed.names.count(), id => {
+    suppliers =
+      parsed.suppliers.successors(id).map(supplier => parsed.names.name(supplier).utf8_lossy())
+    "{parsed.names.name(id).utf8_lossy()}({suppliers.join(" ")})"
   })
 
   lines.join(" ")
@@ -40,4 +41,11 @@ test "a name that would hide a reliance is refused" {
     each("a: b\u{a0}c", "a: \u{1b}[2J", "a:\n\u{feff}b: c", "a: b\u{200b}")
   ) fails BadLine { problem: :unprintable, .. }
   expect parse(['a', 0xff, ':']) fails BadLine { line_number: 1, problem: :unprintable }
+}
+
+test "a line may go on through several batches" {
+  suppliers = List.filled_by(each(batch_size - 2, batch_size - 1, 3 * batch_size), i => "s{i}")
+  parsed = parse("a: {suppliers.join(" ")}\nb: a")
+  expect parsed.suppliers.successors(0).size == suppliers.size
+  expect parsed.suppliers.successors(suppliers.size + 1) == [0]
 }
