@@ -5,6 +5,8 @@ import ./ranges { Packed, Range }
 import ./tree
 import ./union { Union }
 
+const lookahead = 8
+
 pub data Label {
   first_number: u32,  // The group's members have consecutive numbers from this one.
   reach: u32,         // How many numbers are in the ranges.
@@ -24,11 +26,16 @@ pub fn Labels.new(groups: Groups) -> Labels {
   var labels = Labels { by_group: List.filled(groups.count(), blank), range_count: 0, packed: [] }
   var union = Union(groups.components.labels.size), merged = List<Range>()
 
+  dependents = groups.dependents.targets
+
   // Dependents have higher ids, so their labels are ready first.
   for group in reverse 0..groups.count() {
     union.add(subtrees[group])
-    for dependent in groups.dependents.successors(group) {
-      Packed(labels.packed_ranges(dependent)).each(range => union.add(range)) catch _ {
+    for edge in reverse groups.dependents.first_edge(group)..groups.dependents.first_edge(
+      group + 1
+    ) {
+      labels.prefetch(dependents[..edge])
+      Packed(labels.packed_ranges(dependents[edge])).each(range => union.add(range)) catch _ {
         panic("`pack` wrote this label")
       }
     }
@@ -43,6 +50,14 @@ pub fn Labels.new(groups: Groups) -> Labels {
 // Returns the group's ranges, as `ranges.pack` wrote them.
 pub fn Labels.packed_ranges(self, group: Size) -> [u8] {
   @packed[@by_group[group].packed_start..@by_group[group].packed_end]
+}
+
+// Asks early for the labels that will be read soon, which are those at the end of `upcoming`. Most
+// are short and far apart, so waiting for them would take longer than merging them.
+fn Labels.prefetch(self, upcoming: [u32]) {
+  if upcoming.size < 2 * lookahead { return }
+  @by_group.prefetch(upcoming[upcoming.size - 2 * lookahead])
+  @packed.prefetch(@by_group[upcoming[upcoming.size - lookahead]].packed_start)
 }
 
 fn Labels.set(edit self, group: Size, first_number: u32, merged: [Range]) {
