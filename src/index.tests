@@ -1,5 +1,7 @@
 import system { FakeDisk }
+import ./causes
 import ./groups
+import ./outages
 import ./pages
 import ./reliances
 
@@ -47,4 +49,22 @@ test "every member of a circle leads to the same group" {
     group.each_supplier(number => suppliers.push(number))
     expect suppliers == [power]
   })
+}
+
+// Checksums stop accidents before they get this far, so this stands for a file made by another
+// program.
+test "a wrong byte under right checksums causes no panic or endless search" {
+  var body = encoded("a: b power\nb: a\napp: b db\ndb: power")
+  at = each(0..body.size)
+  body[at] = each(0, 1, 5, 0x7f, 0xff)
+  pages.save("index", body)
+
+  var index = open("index")
+  for name in ["a", "b", "power", "app", "db", "tape"] {
+    number = (index.find(name) catch _ { none }) else continue
+    expect index.with_name(number, stored => stored == name.bytes)
+    _ = outages.reaches(edit index, number, 3) catch _ { false }
+    _ = outages.others_affected(edit index, number) catch _ { [] }
+    _ = causes.suspects(edit index, [number, 3]) catch _ { [] }
+  }
 }

@@ -57,3 +57,22 @@ test "a whole page from the wrong place, or from another index, is noticed" {
   Fs.files["index"][header_size..header_size + stored_page_size].copy_from(stranger)
   expect read_part(0, 1) fails Damaged {}
 }
+
+test "a reader keeps the body that it opened, though a new one is saved" {
+  save("index", sample(2 * page_size))
+  var pages = open("index")
+  expect pages.read(0, 3) == [0, 1, 2]
+  save("index", [9])
+  expect pages.read(0, 2 * page_size) == sample(2 * page_size)
+}
+
+test "only an index, an empty file or a missing one may be replaced" {
+  Fs.files["empty"] = []
+  Fs.files["later"] = copy "REACHIX2".bytes
+  Fs.files["short"] = copy "a:".bytes
+  Fs.files["notes"] = copy "payroll: database".bytes
+  save("index", sample(5))
+  expect is_replaceable("index") and is_replaceable("later")
+  expect is_replaceable("empty") and is_replaceable("missing")
+  expect not is_replaceable("short") and not is_replaceable("notes")
+}
