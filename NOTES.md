@@ -6,7 +6,7 @@
   those affected are of *other* systems, even when a circle of reliance leads back to the first.
 - **Is one failed supplier enough?** The spec has no redundancy, so yes: a system that relies on two
   servers is affected when either fails.
-- **How large is an organization?** The spec gives no size. The program is tried on a million
+- **How large is an organization?** The spec gives no size. The program is designed for a million
   systems.
 
 ## What must always hold
@@ -20,3 +20,11 @@
 ## Other rules
 - Suspected causes that affect equally many systems are in the byte order of their names.
 - Stating a reliance or a complaint twice changes nothing, and nor does a system's relying on itself.
+- `build` replaces only an index or an empty file, so that a slip of the arguments loses nothing.
+- Standard input is answered up to the first bad line or unknown name, and then the command stops.
+  `causes` prints nothing in that case.
+- When no single failure explains the complaints, `causes` says so on standard error.
+- `affected` lists names in byte order.
+- Damage to an index is reported only by the questions that read the damaged page. Others are still
+  answered correctly.
+- An input can have at most 2^30 systems, and as many reliances.
