@@ -26,16 +26,13 @@ pub fn Labels.new(groups: Groups) -> Labels {
   var labels = Labels { by_group: List.filled(groups.count(), blank), range_count: 0, packed: [] }
   var union = Union(groups.components.labels.size), merged = List<Range>()
 
-  dependents = groups.dependents.targets
-
   // Dependents have higher ids, so their labels are ready first.
   for group in reverse 0..groups.count() {
     union.add(subtrees[group])
-    for edge in reverse groups.dependents.first_edge(group)..groups.dependents.first_edge(
-      group + 1
-    ) {
-      labels.prefetch(dependents[..edge])
-      Packed(labels.packed_ranges(dependents[edge])).each(range => union.add(range)) catch _ {
+    first_edge = groups.dependents.first_edge(group)
+    for i, dependent in reverse groups.dependents.successors(group) {
+      labels.prefetch(groups.dependents.targets[..first_edge + i])
+      Packed(labels.packed_ranges(dependent)).each(range => union.add(range)) catch _ {
         panic("`pack` wrote this label")
       }
     }
