@@ -3,6 +3,7 @@ import server/scenarios {
   CommandResult, check_all_or_nothing, check_concurrent, read_file, run_command, write_file,
 }
 import ./model { Organization, System }
+import ./plain
 
 // The login service and the directory form a circle, and two chains lead from power to payroll.
 const office = """
@@ -165,7 +166,8 @@ fn expect_model_answers(organization: Organization, batches: [List<Int>]) {
   lines = organization.reliances.map(((a, b)) => "{name(a)}: {name(b)}")
     + systems.map(id => "{name(id)}:")
   scenarios.run(main, autostart: false, () => {
-    expect run_command("build - index", input: lines.join("\n")).exit_code == 0
+    input = lines.join("\n")
+    expect run_command("build - index", input: input) == answer(plain.summary(input))
 
     var pairs = "", verdicts = ""
     for failed in systems {
