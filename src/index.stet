@@ -30,9 +30,11 @@ fn first_slot(name: [u8], slots: Size) -> Int { Int(xxh.xxh64(name) & u64(slots 
 
 pub fn encode(names: Names, groups: Groups, labels: Labels) -> List<u8> {
   var systems_by_number = List.filled(names.count(), u32(0))
+  var groups_by_number = List.filled(names.count(), u32(0))
   for group, label in labels.by_group {
-    members = groups.members(group)
+    members = groups.members.successors(group)
     systems_by_number[label.first_number..][..members.size].copy_from(members)
+    groups_by_number[label.first_number..][..members.size].fill(u32(group))
   }
 
   slots = slot_count(names.count())
@@ -48,7 +50,7 @@ pub fn encode(names: Names, groups: Groups, labels: Labels) -> List<u8> {
   var suppliers = List<u8>()
   for number, system in systems_by_number {
     body.store_le64(offsets + 8 * number, u64(body.size))
-    group = groups.components.labels[system]
+    group = groups_by_number[number]
     label = labels.by_group[group]
     cursor.put_length_prefixed(edit body, names.name(system))
     leb128.put(edit body, u64(number - label.first_number))
@@ -59,7 +61,7 @@ pub fn encode(names: Names, groups: Groups, labels: Labels) -> List<u8> {
       leb128.put(edit suppliers, labels.by_group[supplier].first_number)
     }
 
-    leb128.put(edit body, u64(groups.members(group).size))
+    leb128.put(edit body, u64(groups.members.successors(group).size))
     leb128.put(edit body, label.reach)
     cursor.put_length_prefixed(edit body, suppliers)
     body.extend(labels.packed_ranges(group))

@@ -24,12 +24,12 @@ pub fn Labels.new(groups: Groups) -> Labels {
   subtrees = tree.number(groups)
   blank = Label { first_number: 0, reach: 0, packed_start: 0, packed_end: 0 }
   var labels = Labels { by_group: List.filled(groups.count(), blank), range_count: 0, packed: [] }
-  var union = Union(groups.components.labels.size), merged = List<Range>()
+  var union = Union(groups.system_count()), merged = List<Range>()
 
   // Dependents have higher ids, so their labels are ready first.
   for group in reverse 0..groups.count() {
     union.add(subtrees[group])
-    first_edge = groups.dependents.first_edge(group)
+    first_edge = Int(groups.dependents.offsets[group])
     for i, dependent in reverse groups.dependents.successors(group) {
       labels.prefetch(groups.dependents.targets[..first_edge + i])
       Packed(labels.packed_ranges(dependent)).each(range => union.add(range)) catch _ {

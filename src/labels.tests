@@ -1,22 +1,24 @@
-import graph { Graph }
 import ./groups
 import ./model { Organization, System }
+import ./samples
 
 fn collapsed(organization: Organization) -> Groups {
-  groups.collapse(Graph.from_edges(organization.size, organization.reliances) else panic("bad id"))
+  groups.collapse(samples.suppliers(organization))
 }
 
 fn expect_right_labels(organization: Organization) {
   grouped = collapsed(organization)
   labels = Labels(grouped)
-  numbers = List.filled_by(organization.size, system => {
-    group = grouped.components.labels[system]
-    position = grouped.members(group).find(u32(system)) else panic("not in its own group")
-    labels.by_group[group].first_number + u32(position)
-  })
+  var numbers = List.filled(organization.size, u32(0)), group_of = List.filled(organization.size, 0)
+  for group in 0..grouped.count() {
+    for position, system in grouped.members.successors(group) {
+      numbers[system] = labels.by_group[group].first_number + u32(position)
+      group_of[system] = group
+    }
+  }
 
   expect numbers.sorted() == List.filled_by(organization.size, number => u32(number))
-  for failed, group in grouped.components.labels {
+  for failed, group in group_of {
     is_down = organization.down_with(failed)
     label = Packed(labels.packed_ranges(group))
     expect numbers.map(number => label.find(number) is not none) == is_down

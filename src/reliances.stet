@@ -1,8 +1,8 @@
 // Reads what relies on what. Each line has a system, a colon, and the systems that it relies on:
 //
 //   payroll: database login   # a comment
-import graph { Graph }
 import unicode
+import ./graphs { Edge, Graph }
 import ./names { Names }
 
 // The most systems, and the most reliances, that a Graph can hold.
@@ -34,15 +34,15 @@ pub fn parse(input: [u8]) -> Reliances fails BadLine {
   }
 
   reader.flush() catch problem { fail BadLine { line_number, problem } }
-  suppliers = Graph.from_edges(reader.names.count(), reader.edges)
-    else panic("the ids and counts were checked")
+  batches = reader.edges.chunks(1 << 14).list()
+  suppliers = graphs.from_batches(reader.names.count(), batches.size, i => batches[i].list())
   Reliances { names: take reader.names, suppliers }
 }
 
 // Names wait in a batch, to be looked up together.
 type Reader {
   names: Names = Names(),
-  edges: List<(Int, Int)> = [],
+  edges: List<Edge> = [],
   batch: List<[u8]> = [],
   starts_line: List<Bool> = [],  // For each name in the batch.
   subject: u32 = 0,              // The id of the latest name to start a line, before the batch.
@@ -64,7 +64,7 @@ fn Reader.add_line(edit self, take line: [u8]) fails Problem {
 
 fn Reader.flush(edit self) fails Problem {
   for i, id in @names.add_all(@batch) {
-    if @starts_line[i] { @subject = id } else { @edges.push((@subject, id)) }
+    if @starts_line[i] { @subject = id } else { @edges.push(Edge { source: @subject, target: id }) }
   }
 
   @batch.clear()

@@ -1,11 +1,20 @@
-import graph { Graph }
+import graph
 import ./groups
+import ./model
+import ./plain
+import ./samples
 
 // Takes what each system relies on, and returns the numbers of each system's subtree.
-fn subtrees(suppliers: [List<Int>]) -> List<(u32, u32)> {
-  collapsed = groups.collapse(Graph.of_lists(suppliers))
-  numbered = number(collapsed)
-  collapsed.components.labels.map(group => (numbered[group].start, numbered[group].end))
+fn subtrees(suppliers: [List<u32>]) -> List<(u32, u32)> {
+  collapsed = groups.collapse(samples.graph_of(suppliers))
+  var by_system = List.filled(suppliers.size, (u32(0), u32(0)))
+  for group, range in number(collapsed) {
+    for system in collapsed.members.successors(group) {
+      by_system[system] = (range.start, range.end)
+    }
+  }
+
+  by_system
 }
 
 test "a subtree has consecutive numbers, and separate trees follow each other" {
@@ -20,4 +29,23 @@ test "a group takes a number for each member" {
 test "a system hangs under the supplier that has more upstream" {
   // 3 relies on 0 and on 2, which relies on 1.
   expect subtrees([[], [], [1], [0, 2]]) == [(0, 1), (1, 4), (2, 4), (3, 4)]
+}
+
+fn expect_plain_tree(organization: model.Organization) {
+  suppliers = graph.Graph.from_edges(organization.size, organization.reliances) else panic("bad id")
+  expected = plain.labeled_groups(suppliers)
+  collapsed = groups.collapse(samples.suppliers(organization))
+  expect collapsed.members == samples.graph_of(expected.map(group => group.members))
+  expect samples.lists(collapsed.suppliers) == expected.map(group => group.suppliers)
+  expect number(collapsed).map(range => Int(range.start))
+    == expected.map(group => group.first_number)
+}
+
+test "the groups and the tree are the plain build's" (reliances: List<(u8, u8)>) {
+  pairs = reliances.map(((a, b)) => (Int(a % 20), Int(b % 20)))
+  expect_plain_tree(model.Organization { size: 20, reliances: pairs })
+}
+
+test "they're still the plain build's when a level has several batches" {
+  expect_plain_tree(model.tangled(4 * batch_size, 5))
 }
