@@ -37,12 +37,13 @@ pub fn encode(names: Names, groups: Groups, labels: Labels) -> List<u8> {
     groups_by_number[label.first_number..][..members.size].fill(u32(group))
   }
 
+  spelled = names.by_id()
   slots = slot_count(names.count())
   offsets = offsets_at(names.count())
   var body = List.filled(offsets + 8 * (names.count() + 1), u8(0))
   body.store_le32(0, u32(names.count()))
   for number, system in systems_by_number {
-    var slot = first_slot(names.name(system), slots)
+    var slot = first_slot(spelled[system], slots)
     while body.load_le32(slots_at + 4 * slot) != 0 { slot = (slot + 1) & (slots - 1) }
     body.store_le32(slots_at + 4 * slot, u32(number + 1))
   }
@@ -52,7 +53,7 @@ pub fn encode(names: Names, groups: Groups, labels: Labels) -> List<u8> {
     body.store_le64(offsets + 8 * number, u64(body.size))
     group = groups_by_number[number]
     label = labels.by_group[group]
-    cursor.put_length_prefixed(edit body, names.name(system))
+    cursor.put_length_prefixed(edit body, spelled[system])
     leb128.put(edit body, u64(number - label.first_number))
     if number != label.first_number { continue }
 

@@ -3,12 +3,12 @@ import ./causes
 import ./groups
 import ./outages
 import ./pages
-import ./reliances
+import ./samples
 
 with Fs, Disk, FileInfo, FileControl = FakeDisk.new()
 
 fn encoded(text: Str) -> List<u8> {
-  parsed = reliances.parse(text)
+  parsed = samples.parsed(text)
   grouped = groups.collapse(parsed.suppliers)
   encode(parsed.names, grouped, Labels(grouped))
 }

@@ -7,6 +7,7 @@ import ./causes
 import ./groups
 import ./index { Index }
 import ./labels { Labels }
+import ./lines { Pieces }
 import ./outages
 import ./pages
 import ./ranges
@@ -38,7 +39,7 @@ fn build(source: Path?, target: Path) {
 
   if not pages.is_replaceable(target) { fail Misuse.overwrites_other_file }
 
-  parsed = reliances.parse(io.reader_or_stdin(source).read_all())
+  parsed = reliances.parse(Pieces(io.reader_or_stdin(source)))
   grouped = groups.collapse(parsed.suppliers)
   labeled = Labels(grouped)
   pages.save(target, index.encode(parsed.names, grouped, labeled))

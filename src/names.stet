@@ -1,58 +1,157 @@
-// Gives each different name the next id.
+// Keeps each different name once. The names are divided among shards by their hashes, so that
+// several cores can add to them at a time.
 //
-// A Map would do, but with a million names it spends most of its time waiting for memory. This
-// table takes names in batches, and asks for the memory of a whole batch before it needs any.
+// A Map would do, but with a million names it spends most of its time waiting for memory. A shard
+// takes names in batches, and asks for each one's memory well before it's needed.
 import xxh
 
-// The hash is 0 only in an empty slot.
-data Slot { hash: u32, id: u32 }
+pub const shard_count = 64
+const lookahead = 12
 
-pub type Names {
-  bytes: List<u8> = [],
-  starts: List<Size> = [0],  // Where each name begins, and then where the last one ends.
-  slots: List<Slot> = [],    // At most half are used, and their count is a power of two.
+// A slot holds part of a name's hash, its tag, above the name's position. An empty one is 0.
+const position_bits = 40
+const tag_bits = 24
+
+// Saved indexes depend on this function. Up to 32 bytes take four loads, which may overlap, so that
+// there's no branch on the size of a usual name.
+pub inline fn hash(name: [u8]) -> u64 {
+  if not 8 <= name.size <= 32 { return xxh.xxh64(name) }
+  last = name.size - 8
+  a = name.load_le64(0) ^ 0xa076_1d64_78bd_64ff
+  b = name.load_le64(min(8, last)) ^ 0xe703_7ed1_a0b4_28db
+  c = name.load_le64(max(last - 8, 0)) ^ 0x8ebc_6af0_9c88_c6e3
+  d = name.load_le64(last) ^ 0x5899_65cc_7537_4cc3
+  mix(mix(a, b) +% mix(c, d) +% u64(name.size), 0x9e37_79b9_7f4a_7c15)
 }
 
-pub fn Names.new() -> Names { Names {} }
+inline fn mix(a: u64, b: u64) -> u64 { (a *% b) ^ a.mul_high(b) }
 
-pub fn Names.count(self) -> Size { @starts.size - 1 }
+pub inline fn shard_of(name_hash: u64) -> Size { Size(name_hash >> 58) }
 
-pub fn Names.name(self, id: Size) -> [u8] { @bytes[@starts[id]..@starts[id + 1]] }
+// Where a name is in some text, and which of that text's names it is.
+pub data Mention { hash: u64 = 0, start: Size = 0, end: Size = 0, ordinal: Size = 0 }
 
-// Adds the names that are new, and returns the id of each name in the batch.
-pub fn Names.add_all(edit self, batch: [[u8]]) -> List<u32> {
-  while @slots.size < 2 * (@count() + batch.size) { @double() }
-  mask = @slots.size - 1
-
-  hashes = batch.map(name => max(u32.wrap(xxh.xxh64(name)), 1))
-  for hash in hashes { @slots.prefetch(hash & mask) }
-  for hash in hashes { @starts.prefetch(@slots[hash & mask].id) }
-  for hash in hashes { @bytes.prefetch(@starts[@slots[hash & mask].id]) }
-
-  List.filled_by(batch.size, i => @add(batch[i], hashes[i]))
+// Each name is stored after its 4-byte id, and before a line feed. That's less than any byte of a
+// name, so names can be put in order without knowing their sizes.
+pub type Shard {
+  pub readonly count: Size = 0,
+  pub readonly entries: List<u8> = [],
+  slots: List<u64> = [],  // At most three quarters are used, and their count is a power of two.
 }
 
-fn Names.add(edit self, name: [u8], hash: u32) -> u32 {
-  mask = @slots.size - 1
-  var at = hash & mask
-  while @slots[at].hash != 0 {
-    if @slots[at].hash == hash and @name(@slots[at].id) == name { return @slots[at].id }
-    at = (at + 1) & mask
+pub fn Shard.new() -> Shard { Shard {} }
+
+// Adds the names that are new, with ids that count up, and puts each name's id at its ordinal.
+pub fn Shard.add_all(edit self, text: [u8], batch: [Mention], edit ids: [u32]) {
+  for i in 0..batch.size + 2 * lookahead {
+    if 4 * @count >= 3 * @slots.size { @grow() }
+    if i < batch.size { @slots.prefetch(@first_slot(batch[i].hash)) }
+    if batch.get(i - lookahead) is some(mention) {
+      position = position_in(@slots[@probe(mention.hash, @first_slot(mention.hash))])
+      @entries.prefetch(position - 4)
+      @entries.prefetch(position + mention.end - mention.start)
+    }
+
+    if batch.get(i - 2 * lookahead) is some(mention) {
+      ids[mention.ordinal] = @add(text[mention.start..mention.end], mention.hash)
+    }
+  }
+}
+
+inline fn Shard.add(edit self, name: [u8], name_hash: u64) -> u32 {
+  var at = @probe(name_hash, @first_slot(name_hash))
+  while @slots[at] != 0 {
+    position = position_in(@slots[at])
+    if begins_with_line(@entries[position..], name) { return @id_at(position) }
+    at = @probe(name_hash, (at + 1) & (@slots.size - 1))
   }
 
-  id = u32(@count())
-  @slots[at] = Slot { hash, id }
-  @bytes.extend(name)
-  @starts.push(@bytes.size)
+  id = u32(@count)
+  @count += 1
+  @entries.put_le32(id)
+  @slots[at] = (tag_of(name_hash) << position_bits) | u64(@entries.size)
+  @entries.extend(name)
+  @entries.push('\n')
   id
 }
 
-fn Names.double(edit self) {
-  size = max(2 * @slots.size, 16)
-  for slot in replace(edit @slots, List.filled(size, Slot { hash: 0, id: 0 })) {
-    if slot.hash == 0 { continue }
-    var at = slot.hash & (size - 1)
-    while @slots[at].hash != 0 { at = (at + 1) & (size - 1) }
+inline fn begins_with_line(text: [u8], name: [u8]) -> Bool {
+  if text.size <= name.size or text[name.size] != '\n' { return false }
+  if not 8 <= name.size <= 32 { return text.starts_with(name) }
+
+  last = name.size - 8
+  var difference = u64(0)
+  for at in [0, min(8, last), max(last - 8, 0), last] {
+    difference |= text.load_le64(at) ^ name.load_le64(at)
+  }
+
+  difference == 0
+}
+
+inline fn tag_of(name_hash: u64) -> u64 { name_hash % (1 << tag_bits) }
+
+inline fn position_in(slot: u64) -> Size { Size(slot % (1 << position_bits)) }
+
+inline fn Shard.first_slot(self, name_hash: u64) -> Int {
+  Int((tag_of(name_hash) << position_bits).mul_high(u64(@slots.size)))
+}
+
+// Returns the first slot from `start` on that's empty, or has this hash's tag.
+inline fn Shard.probe(self, name_hash: u64, start: Int) -> Int {
+  var at = start
+  while (@slots[at] != 0) & (@slots[at] >> position_bits != tag_of(name_hash)) {
+    at = (at + 1) & (@slots.size - 1)
+  }
+
+  at
+}
+
+fn Shard.grow(edit self) {
+  size = max(2 * @slots.size, 4)
+  for slot in replace(edit @slots, List.filled(size, u64(0))) {
+    if slot == 0 { continue }
+    var at = @first_slot(slot >> position_bits)
+    while @slots[at] != 0 { at = (at + 1) & (size - 1) }
     @slots[at] = slot
   }
+}
+
+pub inline fn Shard.id_at(self, position: Size) -> u32 { @entries.load_le32(position - 4) }
+
+pub inline fn Shard.name_at(self, position: Size) -> [u8] {
+  rest = @entries[position..]
+  rest[..rest.find_or_end('\n')]
+}
+
+// Calls `visit` with the position of each name, and the name.
+pub inline fn Shard.each(self, visit: fn(Size, [u8])) {
+  var position: Size = 4
+  for _ in 0..@count {
+    name = @name_at(position)
+    visit(position, name)
+    position += name.size + 5
+  }
+}
+
+// Replaces each id by `new_ids[id]`. No names can be added after that.
+pub fn Shard.finish(edit self, new_ids: [u32]) {
+  @slots = []
+  var position: Size = 4
+  for id in new_ids[..@count] {
+    @entries.store_le32(position - 4, id)
+    position += @name_at(position).size + 5
+  }
+}
+
+pub data Names { shards: List<Shard> }
+
+pub fn Names.count(self) -> Size { @shards.sum(shard => Int(shard.count)) }
+
+pub fn Names.by_id(self) -> List<List<u8>> {
+  var found = List.filled(@count(), List<u8>())
+  for shard in @shards {
+    shard.each((position, name) => { found[shard.id_at(position)] = name.list() })
+  }
+
+  found
 }

@@ -1,16 +1,19 @@
 // Reads what relies on what. Each line has a system, a colon, and the systems that it relies on:
 //
 //   payroll: database login   # a comment
+import cores
 import unicode
 import ./graphs { Edge, Graph }
-import ./names { Names }
+import ./lines { Pieces }
+import ./names { Mention, Names, Shard, shard_count }
 
-// The most systems, and the most reliances, that a Graph can hold.
+// The most systems, and the most reliances, that an input can have.
 const max_count = 1 << 30
-const batch_size = 256
-const plain_ascii = ascii_set_where(c => c is '!'..='~' and c != ',')
+const lookahead = 32
+const plain_ascii = ascii_set_where(c => (c is '!'..='~' and c != ',') or c.is_space())
 
-// A system's id is the same in `names` and in `suppliers`.
+// A system's id is the same in `names` and in `suppliers`. Ids count up in the order that names
+// first appear.
 pub data Reliances {
   names: Names,
   suppliers: Graph,  // An edge leads from a system to one that it relies on.
@@ -26,50 +29,161 @@ pub table Problem | message: Str {
 
 pub data BadLine { line_number: Int, problem: Problem }
 
-pub fn parse(input: [u8]) -> Reliances fails BadLine {
-  var reader = Reader {}, line_number = 0
-  for line in (input.strip_prefix("\u{feff}") else input).split('\n') {
-    line_number += 1
-    reader.add_line(line) catch problem { fail BadLine { line_number, problem } }
-  }
-
-  reader.flush() catch problem { fail BadLine { line_number, problem } }
-  batches = reader.edges.chunks(1 << 14).list()
-  suppliers = graphs.from_batches(reader.names.count(), batches.size, i => batches[i].list())
-  Reliances { names: take reader.names, suppliers }
+// The first argument picks a shard, and the call holds that shard's lock.
+port Shards {
+  add_all(shard: Int, text: [u8], batch: [Mention], edit ids: [u32]) -> Size
 }
 
-// Names wait in a batch, to be looked up together.
-type Reader {
-  names: Names = Names(),
-  edges: List<Edge> = [],
-  batch: List<[u8]> = [],
-  starts_line: List<Bool> = [],  // For each name in the batch.
-  subject: u32 = 0,              // The id of the latest name to start a line, before the batch.
-}
+locked type LockedShard { shard: Shard = Shard() }
 
-fn Reader.add_line(edit self, take line: [u8]) fails Problem {
-  var is_first = true
-  for word in line.words() {
-    if word.starts_with("#") { break }
-    name = if is_first { subject_name(word) else fail Problem.no_colon } else { word }
-    if name_problem(name) is some(problem) { fail problem }
-
-    @batch.push(name)
-    @starts_line.push(is_first)
-    if @batch.size == batch_size { @flush() }
-    is_first = false
+LockedShard is Shards {
+  // Returns how many names the shard now has.
+  fn add_all(edit self, _shard: Int, text: [u8], batch: [Mention], edit ids: [u32]) -> Size {
+    @shard.add_all(text, batch, edit ids)
+    @shard.count
   }
 }
 
-fn Reader.flush(edit self) fails Problem {
-  for i, id in @names.add_all(@batch) {
-    if @starts_line[i] { @subject = id } else { @edges.push(Edge { source: @subject, target: id }) }
+// Pieces are scanned on all cores, and then joined in order. So the result doesn't depend on which
+// core reached a shard first.
+pub fn parse(take input: Pieces) -> Reliances {
+  var locked_shards = List.filled_by(shard_count, _ => LockedShard {})
+  (joined, _) = with Shards = edit locked_shards {
+    cores.fold_stream(input, Pieces.next, :in_order, Joined {}, text => scan(text), Joined.add)
   }
 
-  @batch.clear()
-  @starts_line.clear()
-  if max(@names.count(), @edges.size) > max_count { fail Problem.too_many }
+  var shards = List<Shard>()
+  for each_shard in take locked_shards { shards.push(take each_shard.shard) }
+  shards.parallel_each((i, edit shard) => shard.finish(joined.ids[i]))
+  suppliers =
+    graphs.from_batches(joined.system_count, joined.pieces.size, i => edges_in(joined.pieces[i]))
+  Reliances { names: Names { shards }, suppliers }
+}
+
+// A piece's names, in order.
+data Scanned {
+  line_count: Int = 0,  // Up to the first bad line.
+  problem: Problem? = none,
+  marks: List<u8> = [],  // Twice each name's shard, plus 1 if the name starts a line.
+  ids: List<u32> = [],  // Each name's id within its shard.
+  shard_sizes: [Size; shard_count] = [0; shard_count],  // Above any of those ids.
+}
+
+fn scan(text: [u8]) -> Scanned {
+  var scanned = Scanned {}
+  mentions = scanned.find_names(text) catch problem { return Scanned { ..scanned, problem } }
+
+  var ends = [Size(0); shard_count], total: Size = 0
+  for mark in scanned.marks { ends[mark / 2] += 1 }
+  for edit end in ends { total += replace(edit end, total) }
+  starts = ends
+
+  var by_shard = List.filled(mentions.size, Mention {})
+  for mention in mentions {
+    edit end = ends[names.shard_of(mention.hash)]
+    by_shard[end] = mention
+    end += 1
+  }
+
+  // Each piece takes its own way through the shards, so that cores don't queue behind each other.
+  route = Int(u16.wrap(mentions.first()?.hash else 0))
+  scanned.ids = List.filled(mentions.size, u32(0))
+  for step in 0..shard_count {
+    shard = (route / shard_count + step * (route | 1)) % shard_count
+    batch = by_shard[starts[shard]..ends[shard]]
+    if batch.is_empty() { continue }
+    scanned.shard_sizes[shard] = Shards.add_all(shard, text, batch, edit scanned.ids)
+  }
+
+  scanned
+}
+
+fn Scanned.find_names(edit self, text: [u8]) -> List<Mention> fails Problem {
+  separators = lines.separators(text)
+  var mentions = List<Mention>(), next_start: Size = 0, starts_line = true
+  var plain_end = text.skip(0, plain_ascii)
+  mentions.reserve(separators.size)
+  for separator in separators {
+    if separator < next_start { continue }  // It's in a comment.
+    start = replace(edit next_start, separator + 1)
+    if start < separator {
+      if text[start] == '#' {
+        next_start = start + text[start..].find_or_end('\n')
+        continue
+      }
+
+      end = separator - Int(starts_line)
+      has_colon = text[separator - 1] == ':'
+      if plain_end < separator or has_colon != starts_line or end == start or text[end - 1] == ':' {
+        check_word(text[start..separator], starts_line)
+        plain_end = text.skip(separator, plain_ascii)
+      }
+
+      hash = names.hash(text[start..end])
+      mentions.push(Mention { hash, start, end, ordinal: mentions.size })
+      @marks.push(u8(2 * names.shard_of(hash) + Int(starts_line)))
+      starts_line = false
+    }
+
+    ends_line = text[separator] == '\n'
+    @line_count += Int(ends_line)
+    starts_line = starts_line | ends_line
+  }
+
+  mentions
+}
+
+const unseen = u32.max_value()
+
+type Joined {
+  line_count: Int = 0,
+  system_count: Size = 0,
+  reliance_count: Int = 0,
+  ids: List<List<u32>> = List.filled(shard_count, List<u32>()),  // By shard, and id within it.
+  pieces: List<List<u32>> = [],  // Twice each name's id, plus 1 if the name starts a line.
+}
+
+fn Joined.add(edit self, take scanned: Scanned) fails BadLine {
+  @line_count += scanned.line_count
+  if scanned.problem is some(problem) { fail BadLine { line_number: @line_count + 1, problem } }
+  for shard, size in scanned.shard_sizes { @ids[shard].grow_to(size, unseen) }
+
+  var words = take scanned.ids, system_count = @system_count, subject_count = 0
+  for i, mark in scanned.marks {
+    later = min(i + lookahead, words.size - 1)
+    @ids[scanned.marks[later] / 2].prefetch(words[later])
+
+    edit id = @ids[mark / 2][words[i]]
+    id = min(id, u32(system_count))
+    system_count += Int(id == system_count)
+    if system_count > max_count { break }
+    words[i] = 2 * id + mark % 2
+    subject_count += mark % 2
+  }
+
+  @system_count = system_count
+  @reliance_count += words.size - subject_count
+  @pieces.push(words)
+  if max(@system_count, @reliance_count) > max_count {
+    fail BadLine { line_number: @line_count, problem: :too_many }
+  }
+}
+
+fn edges_in(words: [u32]) -> List<Edge> {
+  var edges = List.filled(words.size, Edge { source: 0, target: 0 }), count = 0, subject_at = 0
+  for i, word in words {
+    subject_at = max(subject_at, i * (word % 2))
+    edges[count] = Edge { source: words[subject_at] / 2, target: word / 2 }
+    count += 1 - word % 2
+  }
+
+  edges.truncate(count)
+  edges
+}
+
+fn check_word(word: [u8], starts_line: Bool) fails Problem {
+  name = if starts_line { subject_name(word) else fail Problem.no_colon } else { word }
+  if name_problem(name) is some(problem) { fail problem }
 }
 
 fn subject_name(word: [u8]) -> [u8]? {
@@ -80,7 +194,6 @@ fn subject_name(word: [u8]) -> [u8]? {
 // Each of these is more likely a slip than a name, and would silently lose a reliance.
 fn name_problem(name: [u8]) -> Problem? {
   if name.ends_with(":") { return :stray_colon }
-  if name.skip(0, plain_ascii) == name.size { return none }
 
   text = name.utf8() else return :unprintable
   for char in text.chars {

@@ -1,13 +1,19 @@
+import sim
+import system { FakeDisk }
+import ./plain
+import ./samples { parsed }
+
+with Fs, Disk, FileInfo, FileControl = FakeDisk.new()
+
 // Shows each system, in the order of the ids, with what it relies on.
 fn described(input: [u8]) -> Text {
-  parsed = parse(input)
-  lines = List.filled_by(parsed.names.count(), id => {
-    suppliers =
-      parsed.suppliers.successors(id).map(supplier => parsed.names.name(supplier).utf8_lossy())
-    "{parsed.names.name(id).utf8_lossy()}({suppliers.join(" ")})"
+  found = parsed(input)
+  spelled = found.names.by_id().map(name => name.utf8_lossy())
+  shown = List.filled_by(spelled.size, id => {
+    "{spelled[id]}({found.suppliers.successors(id).map(supplier => spelled[supplier]).join(" ")})"
   })
 
-  lines.join(" ")
+  shown.join(" ")
 }
 
 test "a system may have several lines, or none of its own" {
@@ -25,27 +31,70 @@ test "a name may have colons, a # or any letters inside it, and its case matters
 }
 
 test "a slip is refused, with its line" {
-  expect parse("a: b\n\nc d") fails BadLine { line_number: 3, problem: :no_colon }
-  expect parse(each("a", "a:b", "a : b", ": b", "pay roll: db")) fails BadLine {
+  expect parsed("a: b\n\nc d") fails BadLine { line_number: 3, problem: :no_colon }
+  expect parsed(each("a", "a:b", "a : b", ": b", "pay roll: db")) fails BadLine {
     line_number: 1,
     problem: :no_colon,
   }
 }
 
 test "a name that would hide a reliance is refused" {
-  expect parse("a: b c: d") fails BadLine { line_number: 1, problem: :stray_colon }
-  expect parse("a: b\rc: d") fails BadLine { line_number: 1, problem: :stray_colon }
-  expect parse("a:: b") fails BadLine { line_number: 1, problem: :stray_colon }
-  expect parse("a: b, c") fails BadLine { line_number: 1, problem: :comma }
-  expect parse(
+  expect parsed("a: b c: d") fails BadLine { line_number: 1, problem: :stray_colon }
+  expect parsed("a: b\rc: d") fails BadLine { line_number: 1, problem: :stray_colon }
+  expect parsed("a:: b") fails BadLine { line_number: 1, problem: :stray_colon }
+  expect parsed("a: b, c") fails BadLine { line_number: 1, problem: :comma }
+  expect parsed(
     each("a: b\u{a0}c", "a: \u{1b}[2J", "a:\n\u{feff}b: c", "a: b\u{200b}")
   ) fails BadLine { problem: :unprintable, .. }
-  expect parse(['a', 0xff, ':']) fails BadLine { line_number: 1, problem: :unprintable }
+  expect parsed(['a', 0xff, ':']) fails BadLine { line_number: 1, problem: :unprintable }
 }
 
-test "a line may go on through several batches" {
-  suppliers = List.filled_by(each(batch_size - 2, batch_size - 1, 3 * batch_size), i => "s{i}")
-  parsed = parse("a: {suppliers.join(" ")}\nb: a")
-  expect parsed.suppliers.successors(0).size == suppliers.size
-  expect parsed.suppliers.successors(suppliers.size + 1) == [0]
+test "a line may go on through several reads" {
+  suppliers = List.filled_by(each(254, 255, 768, 3000), i => "s{i}")
+  found = parsed("a: {suppliers.join(" ")}\nb: a")
+  expect found.suppliers.successors(0).size == suppliers.size
+  expect found.suppliers.successors(suppliers.size + 1) == [0]
+}
+
+fn expect_plain_reading(input: [u8]) {
+  expected = plain.parse(input) catch bad {
+    _ = parsed(input) catch BadLine(found) {
+      expect found == bad
+      return
+    }
+
+    panic("line {bad.line_number} should be refused")
+  }
+
+  found = parsed(input)
+  expect found.names.by_id() == expected.names
+  expect samples.lists(found.suppliers) == expected.suppliers.to_lists()
+}
+
+fn any_name() -> Text {
+  sim.one_of(["a", "b:c", "é", "d#", "database-"]).repeat(1 + Sim.below(5))
+}
+
+test "generated lines are read as the plain build reads them" (size: u8) {
+  var input = ""
+  for _ in 0..size % 16 {
+    input.add("{sim.one_of(["", "", " ", "\n", "#\u{1}, x:\n"])}{any_name()}:")
+    for _ in 0..Sim.below(4) {
+      input.add("{sim.one_of([" ", "\t", " \r\u{c}"])}{any_name()}")
+    }
+
+    if Sim.below(20) == 0 {
+      input.add(sim.one_of([":", " :", "\n:", "\nx", ",", "\u{b}", "\u{7f}"]))
+    }
+
+    input.add(sim.one_of(["\n", "\r\n", " #é, \n"]))
+  }
+
+  trace(input)
+  expect_plain_reading(input.bytes[..max(input.size - Sim.below(3), 0)])
+}
+
+test "ids and line numbers carry on from piece to piece" {
+  input = List.filled_by(1500, i => "system-{i * 7 % 900}: é{i % 50} system-{i}\n").join("")
+  expect_plain_reading(input + each("", "one, two\n{input}three"))
 }

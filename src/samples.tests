@@ -1,6 +1,9 @@
 // Puts the tests' organizations in the forms that the program's parts take.
+import io
 import ./graphs { Edge, Graph }
+import ./lines { Pieces }
 import ./model { Organization }
+import ./reliances { Reliances }
 
 pub fn suppliers(organization: Organization) -> Graph {
   batches = organization.reliances.chunks(1000).list()
@@ -21,4 +24,10 @@ pub fn graph_of(successors: [List<u32>]) -> Graph {
 
 pub fn lists(graph: Graph) -> List<List<Int>> {
   List.filled_by(graph.node_count(), node => graph.successors(node).map(target => Int(target)))
+}
+
+// Reads the input from the test's disk, in pieces of a few KB.
+pub fn parsed(input: [u8]) -> Reliances {
+  io.save("input", input)
+  reliances.parse(Pieces(io.open("input").into_reader(), 1))
 }
