@@ -4,6 +4,7 @@ import parallel
 
 // Edges are sorted a bucket of sources at a time, which fits in a core's cache.
 const bucket_size = 1 << 13
+const lookahead = 16
 
 pub data Edge { source: u32, target: u32 }
 
@@ -18,6 +19,28 @@ pub inline fn Graph.successors(self, node: Size) -> [u32] {
 
 // Adds a node, whose edges are the targets that were pushed since the last one.
 pub inline fn Graph.end_node(edit self) { @offsets.push(u32(@targets.size)) }
+
+// Returns a graph whose ith node has the edges of `nodes[i]`.
+pub fn Graph.rows(self, nodes: [u32]) -> Graph {
+  var rows = Graph {}
+  rows.offsets.reserve(nodes.size)
+  for i, node in nodes {
+    @offsets.prefetch(nodes[min(i + 2 * lookahead, nodes.size - 1)])
+    @targets.prefetch(@offsets[nodes[min(i + lookahead, nodes.size - 1)]])
+    rows.targets.extend(@successors(node))
+    rows.end_node()
+  }
+
+  rows
+}
+
+// Returns the item at each of the positions, which may be far apart.
+pub fn gather<T: Plain>(items: [T], positions: [u32]) -> List<T> {
+  List.filled_by(positions.size, i => {
+    items.prefetch(positions[min(i + 2 * lookahead, positions.size - 1)])
+    items[positions[i]]
+  })
+}
 
 // Makes a graph from numbered batches of edges. Each node's edges keep their order.
 pub fn from_batches(

@@ -17,7 +17,9 @@ import ./groups { Groups }
 import ./labels { Labels }
 import ./names { Names }
 import ./pages { Damaged, Pages }
-import ./ranges { Packed }
+import ./legacy/ranges as varints { Packed }
+import ./ranges { Range }
+import ./records
 
 const slots_at = 4
 
@@ -31,10 +33,10 @@ fn first_slot(name: [u8], slots: Size) -> Int { Int(xxh.xxh64(name) & u64(slots 
 pub fn encode(names: Names, groups: Groups, labels: Labels) -> List<u8> {
   var systems_by_number = List.filled(names.count(), u32(0))
   var groups_by_number = List.filled(names.count(), u32(0))
-  for group, label in labels.by_group {
+  for group, subtree in labels.subtrees {
     members = groups.members.successors(group)
-    systems_by_number[label.first_number..][..members.size].copy_from(members)
-    groups_by_number[label.first_number..][..members.size].fill(u32(group))
+    systems_by_number[subtree.start..][..members.size].copy_from(members)
+    groups_by_number[subtree.start..][..members.size].fill(u32(group))
   }
 
   spelled = names.by_id()
@@ -52,20 +54,25 @@ pub fn encode(names: Names, groups: Groups, labels: Labels) -> List<u8> {
   for number, system in systems_by_number {
     body.store_le64(offsets + 8 * number, u64(body.size))
     group = groups_by_number[number]
-    label = labels.by_group[group]
+    subtree = labels.subtrees[group]
     cursor.put_length_prefixed(edit body, spelled[system])
-    leb128.put(edit body, u64(number - label.first_number))
-    if number != label.first_number { continue }
+    leb128.put(edit body, u64(number - subtree.start))
+    if number != subtree.start { continue }
 
     suppliers.clear()
     for supplier in groups.suppliers.successors(group) {
-      leb128.put(edit suppliers, labels.by_group[supplier].first_number)
+      leb128.put(edit suppliers, labels.subtrees[supplier].start)
     }
 
     leb128.put(edit body, u64(groups.members.successors(group).size))
-    leb128.put(edit body, label.reach)
+    leb128.put(edit body, labels.reaches[group])
     cursor.put_length_prefixed(edit body, suppliers)
-    body.extend(labels.packed_ranges(group))
+
+    var label = List<Range>()
+    (piece, position) = labels.location(group)
+    records.Label(labels.pieces[piece][position..], records.number_size(names.count()))
+      .each(range => label.push(range))
+    varints.pack(label, edit body)
   }
 
   body.store_le64(offsets + 8 * names.count(), u64(body.size))

@@ -12,7 +12,7 @@ fn expect_right_labels(organization: Organization) {
   var numbers = List.filled(organization.size, u32(0)), group_of = List.filled(organization.size, 0)
   for group in 0..grouped.count() {
     for position, system in grouped.members.successors(group) {
-      numbers[system] = labels.by_group[group].first_number + u32(position)
+      numbers[system] = labels.subtrees[group].start + u32(position)
       group_of[system] = group
     }
   }
@@ -20,9 +20,12 @@ fn expect_right_labels(organization: Organization) {
   expect numbers.sorted() == List.filled_by(organization.size, number => u32(number))
   for failed, group in group_of {
     is_down = organization.down_with(failed)
-    label = Packed(labels.packed_ranges(group))
-    expect numbers.map(number => label.find(number) is not none) == is_down
-    expect labels.by_group[group].reach == is_down.count(down => down)
+    (piece, position) = labels.location(group)
+    label = Label(labels.pieces[piece][position..], records.number_size(organization.size))
+    var is_held = List.filled(organization.size, false)
+    label.each(range => is_held[range.start..range.end].fill(true))
+    expect numbers.map(number => is_held[number]) == is_down
+    expect labels.reaches[group] == is_down.count(down => down)
   }
 }
 

@@ -1,12 +1,29 @@
 fn packed_bytes(ranges: [Range]) -> List<u8> {
   var bytes = List<u8>()
-  pack(ranges, edit bytes)
+  pack(ranges.flat_map(range => [range.start, range.end]), edit bytes)
   bytes
 }
 
-fn unpacked(bytes: [u8]) -> List<Range> {
+data Label { count: Size, signposts: List<u8>, blocks: List<u8> }
+
+fn Label.of(ranges: [Range]) -> Label {
+  bytes = packed_bytes(ranges) + List.filled(padding, u8(0xff))
+  var at = 0
+  count = Size(leb128.read(bytes, edit at) else panic("no count"))
+  Label {
+    count,
+    signposts: bytes[at..][..signpost_bytes(count)],
+    blocks: bytes[at + signpost_bytes(count)..],
+  }
+}
+
+fn Label.unpacked(self) -> List<Range> {
   var ranges = List<Range>()
-  Packed(bytes).each(range => ranges.push(range))
+  for n in 0..block_count(@signposts) {
+    block = nth_block(@count, @signposts, n)
+    block.each(@blocks[block.at..], range => ranges.push(range))
+  }
+
   ranges
 }
 
@@ -23,44 +40,43 @@ fn spaced(steps: [(u16, u8)]) -> List<Range> {
 }
 
 test "the format, worked by hand" {
-  expect packed_bytes([]) == [0]
-  expect packed_bytes([Range { start: 3, end: 5 }, Range { start: 305, end: 306 }])
-    == [0, 3, 2, 0xac, 0x02, 1]
+  expect packed_bytes([Range { start: 3, end: 5 }, Range { start: 11, end: 12 }])
+    == [2, 3, 1, 0b0_110_1_011]
 
-  // The 17th range follows the number 32, and 32 bytes of gaps.
-  expect packed_bytes(spaced([(0, 0); 17]))[..11] == [1, 32, 0, 0, 0, 32, 0, 0, 0, 1, 1]
+  // The 33rd range follows the number 64, and a block of 6 bytes.
+  expect packed_bytes(spaced([(0, 0); 33]))
+    == [33, 64, 0, 0, 0, 6, 0, 0, 0, 1, 0, 0xff, 0xff, 0xff, 0xff, 1, 0, 1]
 }
 
-test "unpacking undoes packing" (steps: List<(u16, u8)>) {
-  expect unpacked(packed_bytes(spaced(steps))) == spaced(steps)
+test "unpacking undoes packing" (first: (u16, u8), steps: List<(u16, u8)>) {
+  ranges = spaced([first] + steps)
+  expect Label.of(ranges).unpacked() == ranges
 }
 
 test "a search finds the range of each number, at the edges of blocks too" {
-  ranges = spaced(List.filled_by(each(0, 1, 15, 16, 17, 32, 33, 200), i => (u16(i % 3), u8(i % 4))))
-  bytes = packed_bytes(ranges)
+  ranges = spaced(List.filled_by(each(1, 31, 32, 33, 64, 65, 200), i => (u16(i % 3), u8(i % 4))))
+  label = Label.of(ranges)
   for number in u32(0)..1000 {
     expected: Range? = ranges.first_where(range => range.start <= number < range.end)
-    expect Packed(bytes).find(number) == expected
+    block = block_for(label.count, label.signposts, number)
+    expect block.find(label.blocks[block.at..], number) == expected
   }
 }
 
-test "has_all agrees with looking at each number" (sizes: List<u8>, numbers: List<u8>) {
-  ranges = spaced(sizes.map(size => (u16(0), size % 32)))
-  bytes = packed_bytes(ranges)
-  rising = numbers.map(number => u32(number)).sorted()
-  held = rising.filter(number => ranges.any(range => range.start <= number < range.end))
-  expect Packed(bytes).has_all(held)
-  expect Packed(bytes).has_all(rising) == (held == rising)
+test "the widest gaps and sizes survive, and the largest number" {
+  gap = u32(1) << each(20..32)
+  ranges = [
+    Range { start: 0, end: 1 },
+    Range { start: 2, end: 4 },
+    Range { start: 4 + gap, end: 0xffff_ffff },
+  ]
+  expect Label.of(ranges).unpacked() == ranges
 }
 
-test "the largest number survives" {
-  ranges = [Range { start: 0, end: 1 }, Range { start: 0xffff_fffe, end: 0xffff_ffff }]
-  expect unpacked(packed_bytes(ranges)) == ranges
-}
-
-test "bytes that stop early or run past the largest number are refused" {
-  expect unpacked([]) fails Malformed {}
-  expect unpacked([1, 0, 0]) fails Malformed {}
-  expect unpacked([0, 3]) fails Malformed {}
-  expect unpacked([0, 0xff, 0xff, 0xff, 0xff, 0x0f, 1]) fails Malformed {}
+test "a block that stops early, is too wide or runs past the largest number is refused" {
+  block = Block { count: 1 }
+  expect block.find([], 0) fails Malformed {}
+  expect block.find([3, 1, 0], 0) fails Malformed {}
+  expect block.find([33, 0, 0, 0, 0, 0, 0, 0, 0, 0], 0) fails Malformed {}
+  expect block.find([32, 0, 0xff, 0xff, 0xff, 0xff, 0, 0, 0, 0], 0) fails Malformed {}
 }

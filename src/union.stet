@@ -1,52 +1,148 @@
 // Merges ranges that come in any order, and may overlap, into the fewest that cover the same
-// numbers.
-//
-// Each range is filed under its start, and a bitmap remembers the starts. So adding one takes
-// constant time, the memory doesn't grow with the number added, and only the bitmap's occupied
-// words have to be sorted.
+// numbers. A few are sorted. Many are painted on a bitmap, whose runs are then read off.
+import masks
+import sorted/numbers
 import ./ranges { Range }
 
 pub type Union {
-  furthest_ends: List<u32>,  // For each start, or 0 if no range starts there.
-  starts: List<u64>,
-  occupied_words: List<u32>,
+  limit: Size,
+  keys: List<u64>,  // The first `count` are ranges that haven't been painted. See `key_of`.
+  count: Size = 0,
+  painted_count: Size = 0,
+  bitmap: List<u64> = [],
+
+  // Ranges that cover many words. They're merged first, so that no word is filled again and again.
+  long_keys: List<u64> = [],
+  merged_long_count: Size = 0,
+  bounds: List<u32> = [],
 }
 
 // Makes an empty union for numbers below `limit`.
 pub fn Union.new(limit: Size) -> Union {
-  Union {
-    furthest_ends: List.filled(limit, u32(0)),
-    starts: List.filled(limit.ceil_div(64), u64(0)),
-    occupied_words: [],
-  }
+  // Sorting this many ranges takes about as long as reading an empty bitmap.
+  Union { limit, keys: List.filled(max(limit / 2048, 16), 0) }
 }
 
 pub inline fn Union.add(edit self, range: Range) {
-  word = range.start / 64
-  if @starts[word] == 0 { @occupied_words.push(word) }
-  @starts[word] |= u64(1) << (range.start % 64)
-  @furthest_ends[range.start] = max(@furthest_ends[range.start], range.end)
+  if @count >= @keys.size { @paint() }
+  @keys[@count] = key_of(range.start, range.end)
+  @count += 1
 }
 
-// Replaces `merged` with the union, in rising order, and leaves this one empty for reuse.
-pub fn Union.drain(edit self, edit merged: List<Range>) {
-  tested claim every i in 1..merged.size { merged[i - 1].end < merged[i].start }
+// Returns the start and the end of each range of the union, in rising order, and leaves it empty
+// for reuse.
+pub inline fn Union.drain(edit self) -> edit [u32] {
+  size = if @painted_count > 0 { @drain_bitmap() } else { @drain_keys() }
+  @bounds[..size]
+}
 
-  merged.clear()
-  @occupied_words.sort()
-  for word in @occupied_words {
-    var bits = replace(edit @starts[word], 0)
-    while bits != 0 {
-      start = word * 64 + u32(bits.trailing_zeros())
-      bits &= bits - 1
-      end = replace(edit @furthest_ends[start], 0)
-      if edit merged.last() is some(last) and start <= last.end {
-        last.end = max(last.end, end)
-      } else {
-        merged.push(Range { start, end })
+inline fn key_of(start: u32, end: u32) -> u64 { (u64(start) << 32) | end }
+
+inline fn range_of(key: u64) -> Range { Range { start: u32(key >> 32), end: u32.wrap(key) } }
+
+// This and `drain_bitmap` return how many bounds they wrote.
+inline fn Union.drain_keys(edit self) -> Size {
+  count = merge(edit @keys[..@count])
+  @count = 0
+  @bounds.grow_to(2 * count, 0)
+  for i, key in @keys[..count] {
+    @bounds[2 * i] = range_of(key).start
+    @bounds[2 * i + 1] = range_of(key).end
+  }
+
+  2 * count
+}
+
+// Moves the union of the ranges to the start of the list, and returns how many ranges it has.
+inline fn merge(edit keys: [u64]) -> Size {
+  if keys.size < 2 { return keys.size }
+  numbers.sort_u64s(edit keys)
+
+  // Whether a range joins the last one is hard to predict, so there's no branch on it.
+  var last: Size = 0, start = range_of(keys[0]).start, end = range_of(keys[0]).end
+  for i in 1..keys.size {
+    range = range_of(keys[i])
+    is_apart = u32(range.start > end)
+    last += is_apart
+    start = max(start, range.start * is_apart)
+    end = max(end, range.end)
+    keys[last] = key_of(start, end)
+  }
+
+  last + 1
+}
+
+simd fn Union.paint(edit self) {
+  @bitmap.grow_to((@limit / 64 + 2).round_up(64), 0)
+  edit words = @bitmap[..]
+  for key in @keys[..@count] {
+    Range { start, end } = range_of(key)
+    if not 1 <= Int(end) - start <= 64 {
+      @long_keys.push(key)
+      continue
+    }
+
+    ones = u64.max_value() >> (64 - (Int(end) - start))
+    words[start / 64 + 1] |= (ones >> 1) >> (63 - start % 64)
+    words[start / 64] |= ones <<% (start % 64)
+  }
+
+  @painted_count += replace(edit @count, 0)
+  if @long_keys.size > 2 * @merged_long_count + @keys.size { @merge_long_keys() }
+}
+
+fn Union.merge_long_keys(edit self) {
+  @merged_long_count = merge(edit @long_keys)
+  @long_keys.truncate(@merged_long_count)
+}
+
+fn Union.drain_bitmap(edit self) -> Size {
+  @paint()
+  @merge_long_keys()
+  for key in @long_keys {
+    Range { start, end } = range_of(key)
+    @bitmap[start / 64] |= u64.max_value() <<% (start % 64)
+    @bitmap[start / 64 + 1..end / 64].fill(u64.max_value())
+    @bitmap[end / 64] |= (u64(1) << (end % 64)) - 1
+  }
+
+  @long_keys.clear()
+  @merged_long_count = 0
+  @bounds.grow_to(min(2 * replace(edit @painted_count, 0), @limit) + 8, 0)
+  take_runs(edit @bitmap, edit @bounds)
+}
+
+// Writes the bounds of each run of set bits, and clears it. It needs room for a few bounds more.
+simd fn take_runs(edit bitmap: [u64], edit bounds: [u32]) -> Size {
+  var count: Size = 0, open_end = -1
+  for first in 0..bitmap.size by 64 {
+    edit words = bitmap[first..first + 64]
+    var occupied = masks.bitmask_x64(k => words[k] != 0)
+    while occupied != 0 {
+      k = masks.first_set_bit(occupied)
+      occupied = masks.clear_first_set_bit(occupied)
+      word = replace(edit words[k], 0)
+      base = u32(64 * (first + k))
+
+      // A run that filled the previous word's top bit may go on in this one.
+      goes_on = word & u64(open_end == base)
+      var changes = word ^ (word <<% 1) ^ goes_on, at = count - Int(goes_on)
+      count = at + changes.count_ones()
+      loop {
+        for edit bound in bounds[at..at + 4] {
+          bound = base + u32(masks.first_set_bit(changes))
+          changes = masks.clear_first_set_bit(changes)
+        }
+
+        if changes == 0 { break }
+        at += 4
       }
+
+      bounds[count] = base + 64
+      count += Int(word >> 63)
+      open_end = base + 64 * Int(word >> 63)
     }
   }
 
-  @occupied_words.clear()
+  count
 }
