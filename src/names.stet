@@ -3,6 +3,7 @@
 //
 // A Map would do, but with a million names it spends most of its time waiting for memory. A shard
 // takes names in batches, and asks for each one's memory well before it's needed.
+import parallel
 import xxh
 
 pub const shard_count = 64
@@ -80,13 +81,12 @@ inline fn begins_with_line(text: [u8], name: [u8]) -> Bool {
   if not 8 <= name.size <= 32 { return text.starts_with(name) }
 
   last = name.size - 8
-  var difference = u64(0)
-  for at in [0, min(8, last), max(last - 8, 0), last] {
-    difference |= text.load_le64(at) ^ name.load_le64(at)
-  }
-
-  difference == 0
+  front = difference(text, name, 0) | difference(text, name, min(8, last))
+  back = difference(text, name, max(last - 8, 0)) | difference(text, name, last)
+  (front | back) == 0
 }
+
+inline fn difference(a: [u8], b: [u8], at: Int) -> u64 { a.load_le64(at) ^ b.load_le64(at) }
 
 inline fn tag_of(name_hash: u64) -> u64 { name_hash % (1 << tag_bits) }
 
@@ -141,11 +141,48 @@ pub fn Shard.finish(edit self, new_ids: [u32]) {
     @entries.store_le32(position - 4, id)
     position += @name_at(position).size + 5
   }
+
+  @entries.grow_by(8, 0)  // For `eight_bytes`.
 }
 
 pub data Names { shards: List<Shard> }
 
 pub fn Names.count(self) -> Size { @shards.sum(shard => Int(shard.count)) }
+
+// Where a name is: its shard, above its position there.
+pub type Stored = u64
+
+pub fn Names.all(self) -> List<Stored> {
+  var all = List.filled(@count(), Stored(0)), bounds: List<Int> = [0]
+  for i, shard in @shards { bounds.push(bounds[i] + shard.count) }
+  parallel.parts(edit all, bounds, (i, edit part) => {
+    var at = 0
+    @shards[i].each((position, _) => {
+      part[at] = (u64(i) << position_bits) | u64(position)
+      at += 1
+    })
+  })
+
+  all
+}
+
+inline fn Names.shard(self, stored: Stored) -> read Shard { @shards[Int(stored >> position_bits)] }
+
+pub inline fn Names.id(self, stored: Stored) -> u32 { @shard(stored).id_at(position_in(stored)) }
+
+pub inline fn Names.name(self, stored: Stored) -> [u8] {
+  @shard(stored).name_at(position_in(stored))
+}
+
+// Returns part of a name, as a number that sorts as its bytes do. What follows the name's line feed
+// doesn't matter, as different names differ by then.
+pub inline fn Names.eight_bytes(self, stored: Stored, depth: Size) -> u64 {
+  @shard(stored).entries.load_be64(position_in(stored) + depth)
+}
+
+pub inline fn Names.prefetch(self, stored: Stored, depth: Size) {
+  @shard(stored).entries.prefetch(position_in(stored) + depth)
+}
 
 pub fn Names.by_id(self) -> List<List<u8>> {
   var found = List.filled(@count(), List<u8>())
