@@ -1,5 +1,4 @@
 // Finds the single failures that would explain a batch of complaints.
-import bitset { BitSet }
 import ./index { Index }
 
 pub data Suspect { others_affected: u32, name: List<u8> }
@@ -10,27 +9,27 @@ pub fn suspects(edit index: Index, take complaints: List<u32>) -> List<Suspect> 
   claim if succeeds { is_narrowest_first(result) }
 
   complaints.sort()
+  complaints.dedup()
+  others = complaints[1..]
 
   // A cause is upstream of every complaint, so it's enough to search upstream of one.
-  start = index.with_group(complaints[0], group => group.first_number)
-  var seen = BitSet.of([Size(start)]), found = List<Suspect>()
+  start = index.group_of(complaints[0]).first_number
+  var seen = Set.of([start]), found = List<Suspect>()
 
   // Each group to visit comes with whether it's known to be upstream of a cause. That makes it a
   // cause too, with no need to read its label.
   var waiting: List<(u32, Bool)> = [(start, false)]
   while waiting.pop() is some((first_number, supplies_cause)) {
-    (is_cause, member_count, others_affected) = index.with_group(first_number, group => {
-      explains_all = supplies_cause or group.label.has_all(complaints)
-      group.each_supplier(supplier => {
-        if seen.add(supplier) { waiting.push((supplier, explains_all)) }
-      })
-
-      (explains_all, group.member_count, group.others_affected)
-    })
+    group = index.group_of(first_number)
+    is_cause = supplies_cause
+      or (group.others_affected >= others.size and index.reaches_all(first_number, others))
+    for supplier in group.suppliers {
+      if seen.add(supplier) { waiting.push((supplier, is_cause)) }
+    }
 
     if not is_cause { continue }
-    for member in first_number..first_number + member_count {
-      found.push(Suspect { others_affected, name: index.with_name(member, name => name.list()) })
+    for member in first_number..first_number + group.member_count {
+      found.push(Suspect { others_affected: group.others_affected, name: index.name_of(member) })
     }
   }
 

@@ -1,159 +1,55 @@
-// The saved index. It's searched where it lies, so opening one costs the same whatever its size.
-// Its body, which `pages` stores, has these parts, with fixed-width numbers in little-endian order:
-//
-//   4 bytes           how many systems there are
-//   4 bytes a slot    a hash table of names, with linear probing: a system's number plus 1, or 0
-//   8 bytes a system  where its record begins, in order of number, and then where the last one ends
-//   the rest          the records
-//
-// A record has the system's name, after its size, and the system's position in its group. The first
-// member's record goes on with the number of members, the label's reach, the first numbers of the
-// group's suppliers, after their size in bytes, and the label. All of those numbers are varints.
-import cursor
-import io
-import leb128
-import xxh
-import ./groups { Groups }
-import ./labels { Labels }
-import ./names { Names }
-import ./pages { Damaged, Pages }
-import ./legacy/ranges as varints { Packed }
-import ./ranges { Range }
-import ./records
+// The questions that an index answers, whichever version wrote it. Systems are given by their
+// numbers.
+import ./legacy/index as legacy
+import ./pages
 
-const slots_at = 4
+pub type Index = first(legacy.Index)
 
-// At most half of the slots are used, and their count is a power of two.
-fn slot_count(system_count: Size) -> Size { 1 << u64(max(2 * system_count - 1, 0)).bit_width() }
-
-fn offsets_at(system_count: Size) -> Size { slots_at + 4 * slot_count(system_count) }
-
-fn first_slot(name: [u8], slots: Size) -> Int { Int(xxh.xxh64(name) & u64(slots - 1)) }
-
-pub fn encode(names: Names, groups: Groups, labels: Labels) -> List<u8> {
-  var systems_by_number = List.filled(names.count(), u32(0))
-  var groups_by_number = List.filled(names.count(), u32(0))
-  for group, subtree in labels.subtrees {
-    members = groups.members.successors(group)
-    systems_by_number[subtree.start..][..members.size].copy_from(members)
-    groups_by_number[subtree.start..][..members.size].fill(u32(group))
-  }
-
-  spelled = names.by_id()
-  slots = slot_count(names.count())
-  offsets = offsets_at(names.count())
-  var body = List.filled(offsets + 8 * (names.count() + 1), u8(0))
-  body.store_le32(0, u32(names.count()))
-  for number, system in systems_by_number {
-    var slot = first_slot(spelled[system], slots)
-    while body.load_le32(slots_at + 4 * slot) != 0 { slot = (slot + 1) & (slots - 1) }
-    body.store_le32(slots_at + 4 * slot, u32(number + 1))
-  }
-
-  var suppliers = List<u8>()
-  for number, system in systems_by_number {
-    body.store_le64(offsets + 8 * number, u64(body.size))
-    group = groups_by_number[number]
-    subtree = labels.subtrees[group]
-    cursor.put_length_prefixed(edit body, spelled[system])
-    leb128.put(edit body, u64(number - subtree.start))
-    if number != subtree.start { continue }
-
-    suppliers.clear()
-    for supplier in groups.suppliers.successors(group) {
-      leb128.put(edit suppliers, labels.subtrees[supplier].start)
-    }
-
-    leb128.put(edit body, u64(groups.members.successors(group).size))
-    leb128.put(edit body, labels.reaches[group])
-    cursor.put_length_prefixed(edit body, suppliers)
-
-    var label = List<Range>()
-    (piece, position) = labels.location(group)
-    records.Label(labels.pieces[piece][position..], records.number_size(names.count()))
-      .each(range => label.push(range))
-    varints.pack(label, edit body)
-  }
-
-  body.store_le64(offsets + 8 * names.count(), u64(body.size))
-  body
+pub data Group {
+  first_number: u32,
+  member_count: u32,
+  others_affected: u32,  // By the failure of any one member.
+  suppliers: List<u32>,  // The first number of each group that it relies on directly.
 }
 
-pub type Index { pages: Pages, pub readonly system_count: u32 }
-
-// A group as it's stored, borrowed from the index.
-pub type Group {
-  pub readonly first_number: u32,
-  pub readonly member_count: u32,
-  pub readonly others_affected: u32,  // By the failure of any one member.
-  pub readonly label: Packed,
-  suppliers: [u8],
-}
-
-pub fn open(path: Path) -> Index {
-  var stored = pages.open(path)
-  system_count = stored.read(0, slots_at).load_le32(0)
-  Index { pages: stored, system_count }
-}
+pub fn open(path: Path) -> Index { :first(legacy.Index(pages.open(path))) }
 
 // Returns the number of the system with exactly this name.
 pub fn Index.find(edit self, name: [u8]) -> u32? {
-  slots = slot_count(@system_count)
-  first = first_slot(name, slots)
-  for step in 0..slots {
-    at = slots_at + 4 * ((first + step) & (slots - 1))
-    entry = @pages.read(at, at + 4).load_le32(0)
-    if entry == 0 { return none }
-    if @with_name(entry - 1, stored => stored == name) { return entry - 1 }
+  match edit self {
+    :first(index) => index.find(name)
   }
-
-  fail Damaged {}
 }
 
-pub fn Index.with_name<T: Owned>(edit self, number: u32, f: fn([u8]) -> T) -> T {
-  var record = cursor.new(@record(number))
-  f(record.length_prefixed())
+pub fn Index.name_of(edit self, system: u32) -> List<u8> {
+  match edit self {
+    :first(index) => index.name_of(system)
+  }
 }
 
-// Calls `f` with the group that the system is in.
-pub fn Index.with_group<T: Owned, E>(edit self, number: u32, f: fn(Group) -> T fails E) -> T {
-  first_number = u32.of(number - @position_in_group(number)) else fail Damaged {}
-  system_count = @system_count
-  var record = cursor.new(@record(first_number))
-  _ = record.length_prefixed()
-  position = record.varint_size()
-  member_count = record.varint_size()
-  reach = record.varint_size()
-  suppliers = record.length_prefixed()
-  if position != 0 or not 1 <= member_count <= reach <= system_count { fail Damaged {} }
-  if first_number + member_count > system_count { fail Damaged {} }
-
-  f(Group {
-    first_number,
-    member_count: u32(member_count),
-    others_affected: u32(reach - 1),
-    label: Packed(record.rest),
-    suppliers,
-  })
+pub fn Index.group_of(edit self, system: u32) -> Group {
+  match edit self {
+    :first(index) => index.group_of(system)
+  }
 }
 
-// Calls `visit` with the first number of each group that this one relies on directly.
-pub fn Group.each_supplier<E>(self, visit: fn(u32) fails E) {
-  var input = cursor.new(@suppliers)
-  while not input.is_at_end() { visit(u32.of(input.varint()) else fail Damaged {}) }
+pub fn Index.count_others_affected(edit self, failed: u32) -> u32 {
+  match edit self {
+    :first(index) => index.count_others_affected(failed)
+  }
 }
 
-fn Index.position_in_group(edit self, number: u32) -> Size {
-  var record = cursor.new(@record(number))
-  _ = record.length_prefixed()
-  record.varint_size()
+// Whether all of the systems, in rising order, are down when one fails. A failure reaches the
+// system that failed.
+pub fn Index.reaches_all(edit self, failed: u32, systems: [u32]) -> Bool {
+  match edit self {
+    :first(index) => index.reaches_all(failed, systems)
+  }
 }
 
-fn Index.record(edit self, number: u32) -> edit [u8] fails Damaged | io.Error {
-  if number >= @system_count { fail Damaged {} }
-  at = offsets_at(@system_count) + 8 * Int(number)
-  bounds = @pages.read(at, at + 16)
-  start = Size.of(bounds.load_le64(0)) else fail Damaged {}
-  end = Size.of(bounds.load_le64(8)) else fail Damaged {}
-  @pages.read(start, end)
+// Prints the names of the other systems that a failure reaches, in byte order.
+pub fn Index.print_others_affected(edit self, failed: u32) {
+  match edit self {
+    :first(index) => for name in index.others_affected(failed) { Console.print(name.utf8_lossy()) }
+  }
 }

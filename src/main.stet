@@ -7,8 +7,8 @@ import ./causes
 import ./groups
 import ./index { Index }
 import ./labels { Labels }
+import ./legacy/index as legacy
 import ./lines { Pieces }
-import ./outages
 import ./pages
 import ./ranges
 import ./reliances
@@ -35,14 +35,14 @@ type Misuse = overwrites_other_file | half_a_pair
 
 fn build(source: Path?, target: Path) {
   // A slip of the arguments mustn't overwrite the input, or any other file of the user's.
-  claim before pages.save(saved, _) { pages.is_replaceable(saved) returned true }
+  claim before pages.save(saved, _, _) { pages.is_replaceable(saved) returned true }
 
   if not pages.is_replaceable(target) { fail Misuse.overwrites_other_file }
 
   parsed = reliances.parse(Pieces(io.reader_or_stdin(source)))
   grouped = groups.collapse(parsed.suppliers)
   labeled = Labels(grouped)
-  pages.save(target, index.encode(parsed.names, grouped, labeled))
+  pages.save(target, [legacy.encode(parsed.names, grouped, labeled)], :first)
 
   systems = parsed.names.count().with_noun("system", "systems")
   group_count = grouped.count().with_noun("group", "groups")
@@ -58,7 +58,7 @@ fn number_of(edit saved: Index, name: [u8]) -> u32 {
 fn check_pair(edit saved: Index, failed_name: [u8], other_name: [u8]) {
   failed = number_of(edit saved, failed_name)
   other = number_of(edit saved, other_name)
-  Console.print(if outages.reaches(edit saved, failed, other) { "yes" } else { "no" })
+  Console.print(if saved.reaches_all(failed, [other]) { "yes" } else { "no" })
 }
 
 fn check(path: Path, failed_name: Str?, other_name: Str?) {
@@ -94,14 +94,14 @@ fn count(path: Path, failed_names: [Text]) {
   var saved = index.open(path)
   each_name(failed_names, name => {
     failed = number_of(edit saved, name)
-    print_count(outages.count_others_affected(edit saved, failed), name)
+    print_count(saved.count_others_affected(failed), name)
   })
 }
 
 fn affected(path: Path, failed_name: Str) {
   var saved = index.open(path)
   failed = number_of(edit saved, failed_name)
-  for name in outages.others_affected(edit saved, failed) { Console.print(name.utf8_lossy()) }
+  saved.print_others_affected(failed)
 }
 
 fn list_causes(path: Path, complaint_names: [Text]) {

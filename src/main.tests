@@ -142,6 +142,29 @@ test "whatever fails in a build, the index is the old one or the new one" with s
   })
 }
 
+const first_version_index: [u8] = embed "legacy/office.index"
+
+test "an index that the first version wrote gives the same answers" with scenarios {
+  with_office(() => {
+    write_file("older", first_version_index)
+    for system in ["power", "disk", "login", "directory", "payroll", "printer", "tape"] {
+      for (command, more) in [
+        ("check", " mail"),
+        ("count", ""),
+        ("affected", ""),
+        ("causes", " mail"),
+      ] {
+        expect run_command("{command} older {system}{more}")
+          == run_command("{command} index {system}{more}")
+      }
+    }
+
+    expect run_command("check older", input: "disk wiki\nwiki disk") == answer("yes\nno\n")
+    expect run_command("count older", input: "disk wiki") == answer("3 disk\n0 wiki\n")
+    expect run_command("build office older").exit_code == 0
+  })
+}
+
 table Concurrent | arguments: Str {
   rebuild        | "build office index"
   replace        | "build moved index"

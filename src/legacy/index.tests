@@ -1,9 +1,8 @@
 import system { FakeDisk }
-import ./causes
-import ./groups
-import ./outages
-import ./pages
-import ./samples
+import ../causes
+import ../groups
+import ../pages
+import ../samples
 
 with Fs, Disk, FileInfo, FileControl = FakeDisk.new()
 
@@ -14,8 +13,8 @@ fn encoded(text: Str) -> List<u8> {
 }
 
 fn opened(text: Str) -> Index {
-  pages.save("index", encoded(text))
-  open("index")
+  pages.save("index", [encoded(text)], :first)
+  Index(pages.open("index"))
 }
 
 test "the format, worked by hand" {
@@ -57,14 +56,15 @@ test "a wrong byte under right checksums causes no panic or endless search" {
   var body = encoded("a: b power\nb: a\napp: b db\ndb: power")
   at = each(0..body.size)
   body[at] = each(0, 1, 5, 0x7f, 0xff)
-  pages.save("index", body)
+  pages.save("index", [body], :first)
 
-  var index = open("index")
+  var index = Index(pages.open("index"))
   for name in ["a", "b", "power", "app", "db", "tape"] {
     number = (index.find(name) catch _ { none }) else continue
     expect index.with_name(number, stored => stored == name.bytes)
-    _ = outages.reaches(edit index, number, 3) catch _ { false }
-    _ = outages.others_affected(edit index, number) catch _ { [] }
-    _ = causes.suspects(edit index, [number, 3]) catch _ { [] }
+    _ = index.reaches_all(number, [3]) catch _ { false }
+    _ = index.others_affected(number) catch _ { [] }
+    var reopened = any_version.open("index")
+    _ = causes.suspects(edit reopened, [number, 3]) catch _ { [] }
   }
 }
