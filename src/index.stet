@@ -1,9 +1,10 @@
 // The questions that an index answers, whichever version wrote it. Systems are given by their
 // numbers.
 import ./legacy/index as legacy
+import ./paged { Paged }
 import ./pages
 
-pub type Index = first(legacy.Index)
+pub type Index = first(legacy.Index) | second(Paged)
 
 pub data Group {
   first_number: u32,
@@ -12,30 +13,40 @@ pub data Group {
   suppliers: List<u32>,  // The first number of each group that it relies on directly.
 }
 
-pub fn open(path: Path) -> Index { :first(legacy.Index(pages.open(path))) }
+pub fn open(path: Path) -> Index {
+  stored = pages.open(path)
+  match stored.version {
+    :first => :first(legacy.Index(stored))
+    :second => :second(Paged(stored))
+  }
+}
 
 // Returns the number of the system with exactly this name.
 pub fn Index.find(edit self, name: [u8]) -> u32? {
   match edit self {
     :first(index) => index.find(name)
+    :second(index) => index.find(name)
   }
 }
 
 pub fn Index.name_of(edit self, system: u32) -> List<u8> {
   match edit self {
     :first(index) => index.name_of(system)
+    :second(index) => index.name_of(system)
   }
 }
 
 pub fn Index.group_of(edit self, system: u32) -> Group {
   match edit self {
     :first(index) => index.group_of(system)
+    :second(index) => index.group_of(system)
   }
 }
 
 pub fn Index.count_others_affected(edit self, failed: u32) -> u32 {
   match edit self {
     :first(index) => index.count_others_affected(failed)
+    :second(index) => index.count_others_affected(failed)
   }
 }
 
@@ -44,6 +55,7 @@ pub fn Index.count_others_affected(edit self, failed: u32) -> u32 {
 pub fn Index.reaches_all(edit self, failed: u32, systems: [u32]) -> Bool {
   match edit self {
     :first(index) => index.reaches_all(failed, systems)
+    :second(index) => index.reaches_all(failed, systems)
   }
 }
 
@@ -51,5 +63,6 @@ pub fn Index.reaches_all(edit self, failed: u32, systems: [u32]) -> Bool {
 pub fn Index.print_others_affected(edit self, failed: u32) {
   match edit self {
     :first(index) => for name in index.others_affected(failed) { Console.print(name.utf8_lossy()) }
+    :second(index) => for name in index.others_affected(failed) { Console.print(name.utf8_lossy()) }
   }
 }

@@ -21,7 +21,7 @@ pub type Labels {
   pub readonly range_count: Int = 0,
   pub readonly largest_record: Size = 0,
   pub readonly pieces: List<List<u8>> = [[]],  // Each has whole records, and then padding.
-  locations: List<u64>,
+  pub readonly locations: List<u64>,
 }
 
 pub fn Labels.new(groups: Groups) -> Labels {
@@ -54,6 +54,8 @@ pub fn Labels.new(groups: Groups) -> Labels {
 
   labels
 }
+
+pub fn Labels.into_pieces(take self) -> List<List<u8>> { take @pieces }
 
 // Returns which piece has the group's record, and where.
 pub inline fn Labels.location(self, group: Size) -> (Size, Size) { split(@locations[group]) }

@@ -1,13 +1,12 @@
 // reach: tells which systems an outage can affect, from an index that's built once.
 import cli
+import cores
 import cursor
 import io
 import system
+import ./building
 import ./causes
-import ./groups
 import ./index { Index }
-import ./labels { Labels }
-import ./legacy/index as legacy
 import ./lines { Pieces }
 import ./pages
 import ./ranges
@@ -39,15 +38,14 @@ fn build(source: Path?, target: Path) {
 
   if not pages.is_replaceable(target) { fail Misuse.overwrites_other_file }
 
-  parsed = reliances.parse(Pieces(io.reader_or_stdin(source)))
-  grouped = groups.collapse(parsed.suppliers)
-  labeled = Labels(grouped)
-  pages.save(target, [legacy.encode(parsed.names, grouped, labeled)], :first)
+  cores.use_huge_pages()
+  built = building.build(reliances.parse(Pieces(io.reader_or_stdin(source))))
+  pages.save(target, built.body)
 
-  systems = parsed.names.count().with_noun("system", "systems")
-  group_count = grouped.count().with_noun("group", "groups")
+  systems = built.system_count.with_noun("system", "systems")
+  groups = built.group_count.with_noun("group", "groups")
   Console.print(
-    "{systems} in {group_count}, labeled with {labeled.range_count.with_noun("range", "ranges")}"
+    "{systems} in {groups}, labeled with {built.range_count.with_noun("range", "ranges")}"
   )
 }
 

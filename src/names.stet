@@ -183,12 +183,3 @@ pub inline fn Names.eight_bytes(self, stored: Stored, depth: Size) -> u64 {
 pub inline fn Names.prefetch(self, stored: Stored, depth: Size) {
   @shard(stored).entries.prefetch(position_in(stored) + depth)
 }
-
-pub fn Names.by_id(self) -> List<List<u8>> {
-  var found = List.filled(@count(), List<u8>())
-  for shard in @shards {
-    shard.each((position, name) => { found[shard.id_at(position)] = name.list() })
-  }
-
-  found
-}

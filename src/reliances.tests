@@ -5,10 +5,19 @@ import ./samples { parsed }
 
 with Fs, Disk, FileInfo, FileControl = FakeDisk.new()
 
+fn by_id(all: Names) -> List<List<u8>> {
+  var found = List.filled(all.count(), List<u8>())
+  for shard in all.shards {
+    shard.each((position, name) => { found[shard.id_at(position)] = name.list() })
+  }
+
+  found
+}
+
 // Shows each system, in the order of the ids, with what it relies on.
 fn described(input: [u8]) -> Text {
   found = parsed(input)
-  spelled = found.names.by_id().map(name => name.utf8_lossy())
+  spelled = by_id(found.names).map(name => name.utf8_lossy())
   shown = List.filled_by(spelled.size, id => {
     "{spelled[id]}({found.suppliers.successors(id).map(supplier => spelled[supplier]).join(" ")})"
   })
@@ -67,7 +76,7 @@ fn expect_plain_reading(input: [u8]) {
   }
 
   found = parsed(input)
-  expect found.names.by_id() == expected.names
+  expect by_id(found.names) == expected.names
   expect samples.lists(found.suppliers) == expected.suppliers.to_lists()
 }
 

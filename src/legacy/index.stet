@@ -1,4 +1,4 @@
-// The saved index. It's searched where it lies, so opening one costs the same whatever its size.
+// Reads an index in the first version of the format, which `build` no longer writes.
 // Its body, which `pages` stores, has these parts, with fixed-width numbers in little-endian order:
 //
 //   4 bytes           how many systems there are
@@ -11,16 +11,11 @@
 // group's suppliers, after their size in bytes, and the label. All of those numbers are varints.
 import cursor
 import io
-import leb128
 import xxh
-import ../groups { Groups }
 import ../index as any_version
-import ../labels { Labels }
-import ../names { Names }
 import ../pages { Damaged, Pages, Window }
 import ./ranges as varints { Packed }
 import ../ranges { Range }
-import ../records
 
 const page_size = pages.Version.first.page_size
 const slots_at = 4
@@ -31,55 +26,6 @@ fn slot_count(system_count: Size) -> Size { 1 << u64(max(2 * system_count - 1, 0
 fn offsets_at(system_count: Size) -> Size { slots_at + 4 * slot_count(system_count) }
 
 fn first_slot(name: [u8], slots: Size) -> Int { Int(xxh.xxh64(name) & u64(slots - 1)) }
-
-pub fn encode(names: Names, groups: Groups, labels: Labels) -> List<u8> {
-  var systems_by_number = List.filled(names.count(), u32(0))
-  var groups_by_number = List.filled(names.count(), u32(0))
-  for group, subtree in labels.subtrees {
-    members = groups.members.successors(group)
-    systems_by_number[subtree.start..][..members.size].copy_from(members)
-    groups_by_number[subtree.start..][..members.size].fill(u32(group))
-  }
-
-  spelled = names.by_id()
-  slots = slot_count(names.count())
-  offsets = offsets_at(names.count())
-  var body = List.filled(offsets + 8 * (names.count() + 1), u8(0))
-  body.store_le32(0, u32(names.count()))
-  for number, system in systems_by_number {
-    var slot = first_slot(spelled[system], slots)
-    while body.load_le32(slots_at + 4 * slot) != 0 { slot = (slot + 1) & (slots - 1) }
-    body.store_le32(slots_at + 4 * slot, u32(number + 1))
-  }
-
-  var suppliers = List<u8>()
-  for number, system in systems_by_number {
-    body.store_le64(offsets + 8 * number, u64(body.size))
-    group = groups_by_number[number]
-    subtree = labels.subtrees[group]
-    cursor.put_length_prefixed(edit body, spelled[system])
-    leb128.put(edit body, u64(number - subtree.start))
-    if number != subtree.start { continue }
-
-    suppliers.clear()
-    for supplier in groups.suppliers.successors(group) {
-      leb128.put(edit suppliers, labels.subtrees[supplier].start)
-    }
-
-    leb128.put(edit body, u64(groups.members.successors(group).size))
-    leb128.put(edit body, labels.reaches[group])
-    cursor.put_length_prefixed(edit body, suppliers)
-
-    var label = List<Range>()
-    (piece, position) = labels.location(group)
-    records.Label(labels.pieces[piece][position..], records.number_size(names.count()))
-      .each(range => label.push(range))
-    varints.pack(label, edit body)
-  }
-
-  body.store_le64(offsets + 8 * names.count(), u64(body.size))
-  body
-}
 
 pub type Index {
   pages: Pages,

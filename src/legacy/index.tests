@@ -1,34 +1,22 @@
 import system { FakeDisk }
 import ../causes
-import ../groups
 import ../pages
-import ../samples
 
 with Fs, Disk, FileInfo, FileControl = FakeDisk.new()
 
-fn encoded(text: Str) -> List<u8> {
-  parsed = samples.parsed(text)
-  grouped = groups.collapse(parsed.suppliers)
-  encode(parsed.names, grouped, Labels(grouped))
-}
+// The first version of the program wrote these. One is of the lines `host0:` to `host1024:`, and
+// the other of `a: b power`, `b: a`, `app: b db` and `db: power`.
+const hosts: [u8] = embed "hosts.index"
+const circle: [u8] = embed "circle.index"
 
-fn opened(text: Str) -> Index {
-  pages.save("index", [encoded(text)], :first)
+fn opened(file: [u8]) -> Index {
+  io.save("index", file)
   Index(pages.open("index"))
 }
 
-test "the format, worked by hand" {
-  body = encoded("app: db")
-  expect body.load_le32(0) == 2
-  expect body[4..20].load_le32s(slot => slot).sorted() == [0, 0, 1, 2]
-  expect body[20..44].load_le64s(offset => offset) == [44, 54, 66]
-  expect body[44..54] == [2, 'd', 'b', 0, 1, 2, 0, 0, 0, 2]
-  expect body[54..] == [3, 'a', 'p', 'p', 0, 1, 1, 1, 0, 0, 1, 1]
-}
-
 test "each name is found, and no other" {
-  count = each(0, 1, 2, 3, 4, 5, 1024, 1025)
-  var index = opened(List.filled_by(count, i => "host{i}:").join("\n"))
+  count = 1025
+  var index = opened(hosts)
   for i in 0..count {
     number = try index.find("host{i}")
     expect index.with_name(number, name => name.utf8_lossy()) == "host{i}"
@@ -38,7 +26,7 @@ test "each name is found, and no other" {
 }
 
 test "every member of a circle leads to the same group" {
-  var index = opened("a: b power\nb: a\napp: b")
+  var index = opened(circle)
   power = try index.find("power")
   member = try index.find(each("a", "b"))
   index.with_group(member, group => {
@@ -53,7 +41,7 @@ test "every member of a circle leads to the same group" {
 // Checksums stop accidents before they get this far, so this stands for a file made by another
 // program.
 test "a wrong byte under right checksums causes no panic or endless search" {
-  var body = encoded("a: b power\nb: a\napp: b db\ndb: power")
+  var body = circle[20..circle.size - 4].list()
   at = each(0..body.size)
   body[at] = each(0, 1, 5, 0x7f, 0xff)
   pages.save("index", [body], :first)

@@ -1,4 +1,4 @@
-// A set of system numbers, kept as sorted ranges and packed as gaps:
+// Reads a label in the first version of the format:
 //
 //   varint         how many signposts follow
 //   8 bytes each   a signpost for each block of 16 ranges but the first: the end of the range before
@@ -10,30 +10,7 @@ import cursor
 import leb128
 import ../ranges as current { Malformed, Range }
 
-const block_size = 16
 const signpost_size = 8
-
-// Appends the packed form of the ranges to `out`.
-pub fn pack(ranges: [Range], edit out: List<u8>) {
-  signpost_count = max(ranges.size - 1, 0) / block_size
-  leb128.put(edit out, u64(signpost_count))
-  signposts_at = out.size
-  out.grow_by(signpost_count * signpost_size, 0)
-
-  gaps_at = out.size
-  var previous_end = u32(0)
-  for i, range in ranges {
-    if i > 0 and i % block_size == 0 {
-      at = signposts_at + (i / block_size - 1) * signpost_size
-      out.store_le32(at, previous_end)
-      out.store_le32(at + 4, u32(out.size - gaps_at))
-    }
-
-    leb128.put(edit out, range.start - previous_end)
-    leb128.put(edit out, range.end - range.start)
-    previous_end = range.end
-  }
-}
 
 // Packed ranges, which are read where they lie.
 pub type Packed { signposts: [u8], gaps: [u8] }

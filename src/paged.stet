@@ -1,0 +1,168 @@
+// Answers one question at a time, from just the pages of an index that it needs.
+import io
+import ./cells { cell_size, keys_per_cell }
+import ./index { Group }
+import ./layout { Column, Counts, Layout, Part }
+import ./names
+import ./pages { Damaged, Pages, Window }
+import ./ranges { Range, max_block_bytes }
+import ./records { Head }
+
+// A small read takes about as long as loading this many bytes of a whole part.
+const read_cost = 2048
+
+pub type Paged { pub readonly pages: Pages, pub readonly layout: Layout, views: List<View> }
+
+// What has been read of one part.
+type View { start: Int, end: Int, window: Window = Window(), read_count: Int = 0 }
+
+pub fn Paged.new(take stored: Pages) -> Paged {
+  var window = Window()
+  window.move_to(stored, 0, layout.header_size)
+  format = Layout(Counts.from_header(window.part(0, layout.header_size)) else fail Damaged {})
+  if format.start(:records) + format.size(:records) != stored.body_size { fail Damaged {} }
+
+  views = Part.all.map(part => View {
+    start: format.start(part),
+    end: format.start(part) + format.size(part),
+  })
+
+  Paged { pages: stored, layout: format, views }
+}
+
+// The position and the size may come from the file itself.
+fn Paged.read(edit self, part: Part, at: Size, size: Int) -> edit [u8] fails Damaged | io.Error {
+  edit view = @views[Int(part)]
+  start = view.start + at
+  if not 0 <= size <= view.end - start { fail Damaged {} }
+  if not view.window.has(start, start + size) { view.fetch(@pages, start, start + size) }
+  view.window.part(start, start + size)
+}
+
+// Once small reads have cost as much as the whole part would, it's read whole. If it's damaged
+// somewhere, small reads go on, so that only the questions that need that page fail.
+fn View.fetch(edit self, stored: Pages, start: Int, end: Int) fails Damaged | io.Error {
+  @read_count += 1
+  if @read_count == (@end - @start) / read_cost {
+    @window.move_to(stored, @start, @end) catch _ {}
+    if @window.has(start, end) { return }
+  }
+
+  @window.move_to(stored, start, end)
+}
+
+fn Paged.value(edit self, part: Part, column: Column, system: u32) -> Size {
+  if system >= @layout.counts.systems { fail Damaged {} }
+  column.value(system, @read(part, column.position(system), 8))
+}
+
+pub fn Paged.find(edit self, name: [u8]) -> u32? {
+  table = @layout.table
+  for slot in table.candidates(names.hash(name), at => @read(:buckets, at, 8).load_le64(0)) {
+    if @spell(table.key_in(slot)) == name { return table.number_in(slot) }
+  }
+
+  none
+}
+
+pub fn Paged.name_of(edit self, system: u32) -> List<u8> {
+  @spell(@value(:keys, @layout.keys, system))
+}
+
+fn Paged.spell(edit self, key: Size) -> List<u8> {
+  cell = @read(:cells, key / keys_per_cell * cell_size, cell_size + cells.padding)
+  if cells.is_long(cell) {
+    (start, end) = cells.long_bounds(cell)
+    return @read(:long_names, start, end - start).list()
+  }
+
+  var spelled = [u8(0); cells.spelling_room]
+  size = cells.spell(cell, key, edit spelled)
+  spelled[..size].list()
+}
+
+pub fn Paged.count_others_affected(edit self, failed: u32) -> u32 {
+  u32.of(@value(:reaches, @layout.reaches, failed) - 1) else fail Damaged {}
+}
+
+fn Paged.number_size(self) -> Size { records.number_size(@layout.counts.systems) }
+
+// Returns where the record of the system's group is, and its head.
+fn Paged.head(edit self, system: u32) -> (Size, Head) {
+  at = @value(:positions, @layout.positions, system)
+  size = @number_size()
+  (at, Head(@read(:records, at, records.max_head_bytes), size))
+}
+
+pub fn Paged.group_of(edit self, system: u32) -> Group {
+  (at, head) = @head(system)
+  size = @number_size()
+  byte_count = head.label_at - head.numbers_at
+  stored = @read(:records, at + head.numbers_at, byte_count + 3)
+  var numbers = List.filled_by(byte_count / size, i => records.number_at(stored, size, i))
+
+  (first_number, member_count) = if head.is_circle {
+    (numbers[0], numbers[1])
+  } else {
+    (system, u32(1))
+  }
+
+  if head.is_circle { numbers.remove_range(0, 2) }
+  if not 1 <= member_count <= head.reach <= @layout.counts.systems { fail Damaged {} }
+  if Int(first_number) + member_count > @layout.counts.systems { fail Damaged {} }
+  Group { first_number, member_count, others_affected: head.reach - 1, suppliers: numbers }
+}
+
+// A label whose blocks are still in the file.
+data Label { count: u32, signposts: List<u8>, blocks_at: Size }
+
+fn Paged.label(edit self, system: u32) -> Label {
+  (at, head) = @head(system)
+  var count_size = 0
+  count = records.read_count(@read(:records, at + head.label_at, 5), edit count_size)
+  signposts_at = at + head.label_at + count_size
+  size = ranges.signpost_bytes(count)
+  Label { count, signposts: @read(:records, signposts_at, size), blocks_at: signposts_at + size }
+}
+
+// It searches once for each range that holds some of the systems, and not once for each system.
+pub fn Paged.reaches_all(edit self, failed: u32, systems: [u32]) -> Bool {
+  label = @label(failed)
+  var rest = systems
+  while rest.first() is some(first) {
+    block = ranges.block_for(label.count, label.signposts, first)
+    range = block.find(@read(:records, label.blocks_at + block.at, max_block_bytes), first)
+      else return false
+    rest = rest[1..]
+    rest = rest[rest.partition_point(number => number < range.end)..]
+  }
+
+  true
+}
+
+// Returns the ranges of all the systems that a failure reaches, in rising order.
+pub fn Paged.reached(edit self, failed: u32) -> List<Range> {
+  label = @label(failed)
+  var found = List<Range>()
+  found.reserve_exact(label.count)
+  for n in 0..ranges.block_count(label.signposts) {
+    block = ranges.nth_block(label.count, label.signposts, n)
+    block.each(
+      @read(:records, label.blocks_at + block.at, max_block_bytes),
+      range => found.push(range),
+    )
+  }
+
+  found
+}
+
+pub fn Paged.others_affected(edit self, failed: u32) -> List<List<u8>> {
+  var found = List<List<u8>>()
+  for range in @reached(failed) {
+    for system in range.start..range.end {
+      if system != failed { found.push(@name_of(system)) }
+    }
+  }
+
+  found.sorted()
+}
