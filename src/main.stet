@@ -9,6 +9,7 @@ import ./causes
 import ./index { Index }
 import ./lines { Pieces }
 import ./pages
+import ./questions { Mistake, number_of, print_count }
 import ./ranges
 import ./reliances
 
@@ -26,9 +27,6 @@ type Command =
   | causes(index: cli.File, complaints: List<Text>)
 
 Command is cli.Cli
-
-// A question that can't be answered as it was asked.
-type Mistake = unknown_system(Text) | not_a_pair(line_number: Int) | no_complaints
 
 type Misuse = overwrites_other_file | half_a_pair
 
@@ -49,51 +47,21 @@ fn build(source: Path?, target: Path) {
   )
 }
 
-fn number_of(edit saved: Index, name: [u8]) -> u32 {
-  saved.find(name) else fail Mistake.unknown_system(name.utf8_lossy())
-}
-
-fn check_pair(edit saved: Index, failed_name: [u8], other_name: [u8]) {
-  failed = number_of(edit saved, failed_name)
-  other = number_of(edit saved, other_name)
-  Console.print(if saved.reaches_all(failed, [other]) { "yes" } else { "no" })
-}
-
 fn check(path: Path, failed_name: Str?, other_name: Str?) {
   if failed_name is not none and other_name is none { fail Misuse.half_a_pair }
 
   var saved = index.open(path)
   if failed_name is some(failed) and other_name is some(other) {
-    check_pair(edit saved, failed, other)
-    return
-  }
-
-  var line_number = 0
-  io.each_stdin_line(line => {
-    line_number += 1
-    var words = line.words()
-    (some(failed), some(other), none) =
-      (words.next(), words.next(), words.next()) else fail Mistake.not_a_pair(line_number)
-    check_pair(edit saved, failed, other)
-  })
-}
-
-// Calls `visit` with each of the names, or with each word of standard input if there are none.
-fn each_name<E>(names: [Text], visit: fn([u8]) fails E) {
-  for name in names { visit(name) }
-  if names.is_empty() {
-    io.each_stdin_line(line => for name in line.words() { visit(name) })
+    questions.check(edit saved, failed, other)
+  } else {
+    questions.answer_stdin(edit saved, :check)
   }
 }
-
-fn print_count(count: u32, name: [u8]) { Console.print("{count} {name.utf8_lossy()}") }
 
 fn count(path: Path, failed_names: [Text]) {
   var saved = index.open(path)
-  each_name(failed_names, name => {
-    failed = number_of(edit saved, name)
-    print_count(saved.count_others_affected(failed), name)
-  })
+  for name in failed_names { questions.count(edit saved, name) }
+  if failed_names.is_empty() { questions.answer_stdin(edit saved, :count) }
 }
 
 fn affected(path: Path, failed_name: Str) {
@@ -104,7 +72,13 @@ fn affected(path: Path, failed_name: Str) {
 
 fn list_causes(path: Path, complaint_names: [Text]) {
   var saved = index.open(path), complaints = List<u32>()
-  each_name(complaint_names, name => complaints.push(number_of(edit saved, name)))
+  for name in complaint_names { complaints.push(number_of(edit saved, name)) }
+  if complaint_names.is_empty() {
+    io.each_stdin_line(
+      line => for name in line.words() { complaints.push(number_of(edit saved, name)) }
+    )
+  }
+
   if complaints.is_empty() { fail Mistake.no_complaints }
 
   suspects = causes.suspects(edit saved, complaints)

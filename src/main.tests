@@ -56,6 +56,38 @@ test "check refuses a question that it can't answer" with scenarios {
   })
 }
 
+test "a long input is answered up to its first mistake" with scenarios {
+  with_office(() => {
+    pairs = "disk wiki\n wiki\tdisk\r\n".repeat(500)
+    verdicts = "yes\nno\n".repeat(500)
+    expect run_command("check index", input: "\u{feff}{pairs}") == answer(verdicts)
+    expect run_command("check index", input: "{pairs}tape\n{pairs}")
+      == CommandResult { ..refusal(1, "line 1001: expected two names"), stdout: verdicts }
+    expect run_command("check index", input: "{pairs}disk tape\ndisk\n{pairs}")
+      == CommandResult { ..refusal(1, "no system is named \"tape\""), stdout: verdicts }
+    expect run_command("count index", input: "{pairs}\ntape {pairs}") == CommandResult {
+      ..refusal(1, "no system is named \"tape\""),
+      stdout: "3 disk\n0 wiki\n0 wiki\n3 disk\n".repeat(500),
+    }
+  })
+}
+
+test "damage stops a long input only if one of its questions reads that page" with scenarios {
+  with_office(() => {
+    whole = scenarios.read_file_bytes("index") else panic("it was built")
+    var exit_codes = Set<Int>()
+    for at in 100..whole.size by 1024 {
+      write_file("index", concat([whole[..at], [whole[at] ^ 1], whole[at + 1..]]))
+      once = run_command("check index disk disk")
+      exit_codes.add(once.exit_code)
+      expect run_command("check index", input: "disk disk\n".repeat(500))
+        == CommandResult { ..once, stdout: once.stdout.repeat(500) }
+    }
+
+    expect exit_codes == Set.of([0, 3])
+  })
+}
+
 test "a system is counted and listed once, however many chains lead to it" with scenarios {
   with_office(() => {
     expect run_command("count index power printer") == answer("6 power\n0 printer\n")

@@ -1,0 +1,209 @@
+// Answers thousands of questions at a time, from parts of an index that are wholly in memory.
+// Nearly every step of an answer misses the cache, so each asks for its memory some questions
+// ahead.
+import cores
+import masks
+import ./cells { cell_size, keys_per_cell }
+import ./layout { Column, Layout, Part, Table, bucket_size }
+import ./names
+import ./paged { Paged }
+import ./pages { Damaged, Window }
+import ./ranges { Block }
+import ./records { Label }
+
+const lookahead = 16
+
+pub type Question = check | count
+
+// Where a name is in some text.
+pub data Word { start: Size, end: Size }
+
+type Stretch { start: Int, end: Int, window: Window = Window() }
+
+inline fn Stretch.bytes(self) -> [u8] { @window.part(@start, @end) }
+
+pub type Loaded {
+  layout: Layout,
+
+  // The buckets, the cells, the long names and one column. For checks the records follow, in spans
+  // that several cores can read. They overlap, so a record lies wholly in the span where it starts.
+  stretches: List<Stretch>,
+  span_bits: Int,
+}
+
+pub fn Loaded.new(saved: Paged, question: Question, least_span_bits: Int = 22) -> Loaded {
+  format = saved.layout
+  column: Part = if question is :check { :positions } else { :reaches }
+  var wanted = [Part.buckets, Part.cells, Part.long_names, column].map(part => Stretch {
+    start: format.start(part),
+    end: format.start(part) + format.size(part),
+  })
+
+  overlap = format.counts.largest_record + ranges.max_block_bytes
+  span_bits = max(least_span_bits, u64(overlap).bit_width() + 3)
+  if question is :check {
+    var start = format.start(:records)
+    while start < saved.pages.body_size {
+      wanted.push(Stretch {
+        start,
+        end: min(start + (1 << span_bits) + overlap, saved.pages.body_size),
+      })
+
+      start += 1 << span_bits
+    }
+  }
+
+  stretches = cores.map(wanted, stretch => {
+    var window = Window()
+    window.move_to(saved.pages, stretch.start, stretch.end)
+    Stretch { start: stretch.start, end: stretch.end, window }
+  })
+
+  Loaded { layout: format, stretches, span_bits }
+}
+
+// Returns the numbers of the systems that the words name, up to the first that names none.
+pub simd fn Loaded.find_all(self, text: [u8], words: [Word]) -> List<u32> {
+  table = @layout.table
+  buckets = @stretches[0].bytes()
+  all_cells = @stretches[1].bytes()
+
+  // Each word's entry is first its hash, and then the slot that's likely to be its own.
+  var pending = [u64(0); 4 * lookahead], numbers = List.filled(words.size, u32(0))
+  for step in 0..words.size + 2 * lookahead {
+    if words.get(step) is some(word) {
+      hash = names.hash(text[word.start..word.end])
+      buckets.prefetch(table.first_bucket(hash) * bucket_size)
+      buckets.prefetch(table.first_bucket(hash) * bucket_size + bucket_size - 1)
+      pending[step % pending.size] = hash
+    }
+
+    if lookahead <= step < words.size + lookahead {
+      edit entry = pending[(step - lookahead) % pending.size]
+      entry = likely_slot(table, buckets, entry)
+      cell_at = table.key_in(entry) / keys_per_cell * cell_size
+      all_cells.prefetch(cell_at)
+      all_cells.prefetch(cell_at + cell_size)
+    }
+
+    if step >= 2 * lookahead {
+      i = step - 2 * lookahead
+      Word { start, end } = words[i]
+      slot = pending[i % pending.size]
+      cell = cell_of(all_cells, table.key_in(slot))
+      if slot != 0
+          and not cells.is_long(cell)
+          and cells.is_spelled(cell, table.key_in(slot), text[start..], end - start) {
+        numbers[i] = table.number_in(slot)
+      } else {
+        numbers[i] = @find(text[start..end]) else return numbers[..i].list()
+      }
+    }
+  }
+
+  numbers
+}
+
+// Returns the first slot with the hash's tag in the nearest few buckets, or 0.
+inline fn likely_slot(table: Table, buckets: [u8], hash: u64) -> u64 {
+  first = table.first_bucket(hash) * bucket_size
+  for at in first..min(first + 4 * bucket_size, buckets.size) by bucket_size {
+    bucket = buckets[at..at + bucket_size]
+    var matches = masks.bitmask_x64(k => bucket[k] == u8.wrap(hash)) & 0x0101_0101_0101_0101
+    while matches != 0 {
+      slot = bucket.load_le64(masks.first_set_bit(matches))
+      if (slot ^ hash) & table.tag_mask() == 0 { return slot }
+      matches = masks.clear_first_set_bit(matches)
+    }
+  }
+
+  0
+}
+
+inline fn cell_of(all_cells: [u8], key: Size) -> [u8] fails Damaged {
+  at = key / keys_per_cell * cell_size
+  all_cells.slice(at, at + cell_size + cells.padding) else fail Damaged {}
+}
+
+// The whole search, for a name that the quick one missed.
+fn Loaded.find(self, name: [u8]) -> u32? {
+  table = @layout.table
+  for slot in table.candidates(names.hash(name), at => @stretches[0].bytes().load_le64(at)) {
+    cell = cell_of(@stretches[1].bytes(), table.key_in(slot))
+    is_match = if cells.is_long(cell) {
+      (start, end) = cells.long_bounds(cell)
+      (@stretches[2].bytes().slice(start, end) else fail Damaged {}) == name
+    } else {
+      cells.is_spelled(cell, table.key_in(slot), name, name.size)
+    }
+
+    if is_match { return table.number_in(slot) }
+  }
+
+  none
+}
+
+inline fn Loaded.values(self, column: Column, systems: [u32]) -> List<Size> {
+  bytes = @stretches[3].bytes()
+  List.filled_by(systems.size, i => {
+    bytes.prefetch(column.position(systems[min(i + 2 * lookahead, systems.size - 1)]))
+    if systems[i] >= @layout.counts.systems { fail Damaged {} }
+    column.value(systems[i], bytes[column.position(systems[i])..])
+  })
+}
+
+// Takes an index that was loaded for counts.
+pub simd fn Loaded.count_others_affected(self, failed: [u32]) -> List<u32> {
+  @values(@layout.reaches, failed).map(reach => u32.of(reach - 1) else fail Damaged {})
+}
+
+// Takes an index that was loaded for checks, and a failed system and another in turn.
+pub simd fn Loaded.check_all(self, pairs: [u32]) -> List<Bool> {
+  count = pairs.size / 2
+  positions = @values(@layout.positions, List.filled_by(count, i => pairs[2 * i]))
+  spans = @stretches[4..].map(stretch => stretch.bytes())
+  number_size = records.number_size(@layout.counts.systems)
+
+  var labels = List<Label>(), blocks = List<Block>(), verdicts = List<Bool>()
+  labels.reserve(count)
+  blocks.reserve(count)
+  for step in 0..count + 3 * lookahead {
+    if positions.get(step) is some(position) {
+      record = @record_at(spans, position)
+      record.prefetch(0)
+      record.prefetch(48)
+    }
+
+    if positions.get(step - lookahead) is some(position) {
+      label = Label(@record_at(spans, position), number_size)
+      if label.signposts.size > 0 {
+        for eighth in 1..=8 {
+          label.signposts.prefetch(label.signposts.size / 8 * eighth - 1)
+        }
+      }
+
+      labels.push(label)
+    }
+
+    if labels.get(step - 2 * lookahead) is some(label) {
+      block = ranges.block_for(label.count, label.signposts, pairs[2 * blocks.size + 1])
+      label.blocks.prefetch(block.at)
+      label.blocks.prefetch(Int(block.at) + 2 * Int(block.count))
+      blocks.push(block)
+    }
+
+    if step >= 3 * lookahead {
+      i = verdicts.size
+      verdicts.push(blocks[i].find(labels[i].bytes_of(blocks[i]), pairs[2 * i + 1]) is not none)
+    }
+  }
+
+  verdicts
+}
+
+inline fn Loaded.record_at(self, spans: [[u8]], position: Size) -> [u8] fails Damaged {
+  from spans
+
+  span = spans.get(position >> @span_bits) else fail Damaged {}
+  span.slice(position & ((1 << @span_bits) - 1), span.size) else fail Damaged {}
+}

@@ -1,0 +1,38 @@
+import system { FakeDisk }
+import ./building
+import ./model
+import ./samples
+
+with Fs, Disk, FileInfo, FileControl = FakeDisk.new()
+
+test "a loaded index answers as its file does" {
+  // Some names are too long for a vector or a cell, and two labels have several blocks.
+  spelled = List.filled_by(400, id => "{"system".repeat(id % 13)}{id}")
+  hubs = List.filled_by(390, i => (i + 10, i % 2))
+  input = (model.tangled(400, 3).reliances + hubs).map(((a, b)) => "{spelled[a]}: {spelled[b]}\n")
+  pages.save("index", building.build(samples.parsed(input.join(""))).body)
+  var saved = Paged(pages.open("index")), text = "", words = List<Word>()
+  for name in spelled + ["system", "0"] {
+    words.push(Word { start: text.size, end: text.size + name.size })
+    text.add(name)
+  }
+
+  for_counts = Loaded(saved, :count)
+  numbers = for_counts.find_all(text, words)
+  expect numbers.size == 400 and numbers == spelled.filter_map(name => saved.find(name))
+  expect numbers == spelled.filter_map(name => for_counts.find(name))
+  expect for_counts.count_others_affected(numbers)
+    == numbers.map(n => saved.count_others_affected(n))
+
+  for_checks = Loaded(saved, :check, least_span_bits: 1)
+  expect for_checks.stretches.size > 5
+  pairs = List.filled_by(
+    3000,
+    i => List<u32>.filled_by(
+      2,
+      j => numbers[if j == 1 { i % 397 } else if i < 400 { i } else { i % 10 }],
+    ),
+  )
+  expect for_checks.check_all(pairs.flatten())
+    == pairs.map(pair => saved.reaches_all(pair[0], pair[1..]))
+}
