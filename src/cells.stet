@@ -67,7 +67,12 @@ pub fn Cells.append(edit self, later: Cells) {
   @long_names.extend(later.long_names)
 }
 
-// The rest of these take a cell with its padding.
+// Returns the cell that has this key, with its padding, as the functions below take it.
+pub inline fn holding(all_cells: [u8], key: Size) -> [u8] fails Malformed {
+  at = key / keys_per_cell * cell_size
+  all_cells.slice(at, at + cell_size + padding) else fail Malformed {}
+}
+
 pub inline fn is_long(cell: [u8]) -> Bool { cell[0] == 0 }
 
 pub fn long_bounds(cell: [u8]) -> (Size, Size) fails Malformed {

@@ -1,6 +1,7 @@
 // The questions that an index answers, whichever version wrote it. Systems are given by their
 // numbers.
 import ./legacy/index as legacy
+import ./listing
 import ./paged { Paged }
 import ./pages
 
@@ -61,8 +62,16 @@ pub fn Index.reaches_all(edit self, failed: u32, systems: [u32]) -> Bool {
 
 // Prints the names of the other systems that a failure reaches, in byte order.
 pub fn Index.print_others_affected(edit self, failed: u32) {
-  match edit self {
-    :first(index) => for name in index.others_affected(failed) { Console.print(name.utf8_lossy()) }
-    :second(index) => for name in index.others_affected(failed) { Console.print(name.utf8_lossy()) }
+  sorted_names = match edit self {
+    :first(index) => index.others_affected(failed)
+    :second(index) => {
+      if index.count_others_affected(failed) > 200 {
+        return listing.print_others_affected(edit index, failed)
+      }
+
+      index.others_affected(failed)
+    }
   }
+
+  for name in sorted_names { Console.print(name.utf8_lossy()) }
 }

@@ -90,7 +90,7 @@ pub simd fn Loaded.find_all(self, text: [u8], words: [Word]) -> List<u32> {
       i = step - 2 * lookahead
       Word { start, end } = words[i]
       slot = pending[i % pending.size]
-      cell = cell_of(all_cells, table.key_in(slot))
+      cell = cells.holding(all_cells, table.key_in(slot))
       if slot != 0
           and not cells.is_long(cell)
           and cells.is_spelled(cell, table.key_in(slot), text[start..], end - start) {
@@ -120,16 +120,11 @@ inline fn likely_slot(table: Table, buckets: [u8], hash: u64) -> u64 {
   0
 }
 
-inline fn cell_of(all_cells: [u8], key: Size) -> [u8] fails Damaged {
-  at = key / keys_per_cell * cell_size
-  all_cells.slice(at, at + cell_size + cells.padding) else fail Damaged {}
-}
-
 // The whole search, for a name that the quick one missed.
 fn Loaded.find(self, name: [u8]) -> u32? {
   table = @layout.table
   for slot in table.candidates(names.hash(name), at => @stretches[0].bytes().load_le64(at)) {
-    cell = cell_of(@stretches[1].bytes(), table.key_in(slot))
+    cell = cells.holding(@stretches[1].bytes(), table.key_in(slot))
     is_match = if cells.is_long(cell) {
       (start, end) = cells.long_bounds(cell)
       (@stretches[2].bytes().slice(start, end) else fail Damaged {}) == name

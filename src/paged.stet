@@ -65,9 +65,9 @@ pub fn Paged.find(edit self, name: [u8]) -> u32? {
   none
 }
 
-pub fn Paged.name_of(edit self, system: u32) -> List<u8> {
-  @spell(@value(:keys, @layout.keys, system))
-}
+pub fn Paged.key_of(edit self, system: u32) -> Size { @value(:keys, @layout.keys, system) }
+
+pub fn Paged.name_of(edit self, system: u32) -> List<u8> { @spell(@key_of(system)) }
 
 fn Paged.spell(edit self, key: Size) -> List<u8> {
   cell = @read(:cells, key / keys_per_cell * cell_size, cell_size + cells.padding)
@@ -114,9 +114,11 @@ pub fn Paged.group_of(edit self, system: u32) -> Group {
 }
 
 // A label whose blocks are still in the file.
-data Label { count: u32, signposts: List<u8>, blocks_at: Size }
+pub data Label { count: u32, signposts: List<u8>, blocks_at: Size }
 
-fn Paged.label(edit self, system: u32) -> Label {
+pub inline fn Label.block(self, n: Size) -> ranges.Block { ranges.nth_block(@count, @signposts, n) }
+
+pub fn Paged.label(edit self, system: u32) -> Label {
   (at, head) = @head(system)
   var count_size = 0
   count = records.read_count(@read(:records, at + head.label_at, 5), edit count_size)
@@ -141,12 +143,12 @@ pub fn Paged.reaches_all(edit self, failed: u32, systems: [u32]) -> Bool {
 }
 
 // Returns the ranges of all the systems that a failure reaches, in rising order.
-pub fn Paged.reached(edit self, failed: u32) -> List<Range> {
+fn Paged.reached(edit self, failed: u32) -> List<Range> {
   label = @label(failed)
   var found = List<Range>()
   found.reserve_exact(label.count)
   for n in 0..ranges.block_count(label.signposts) {
-    block = ranges.nth_block(label.count, label.signposts, n)
+    block = label.block(n)
     block.each(
       @read(:records, label.blocks_at + block.at, max_block_bytes),
       range => found.push(range),
@@ -156,6 +158,7 @@ pub fn Paged.reached(edit self, failed: u32) -> List<Range> {
   found
 }
 
+// Returns the names in byte order. For more than a few, `listing` is faster.
 pub fn Paged.others_affected(edit self, failed: u32) -> List<List<u8>> {
   var found = List<List<u8>>()
   for range in @reached(failed) {

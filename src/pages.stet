@@ -96,6 +96,14 @@ pub inline fn Window.part(self, start: Int, end: Int) -> edit [u8] {
   @buffer[start - @start..end - @start]
 }
 
+// Returns part of the body. If that takes a read, it also reads as far as `ahead`.
+pub inline fn Window.read(edit self, pages: Pages, start: Int, end: Int, ahead: Int) -> edit [u8]
+    fails Damaged | io.Error {
+  if not @has(start, end) { @move_to(pages, start, max(end, ahead)) }
+  if start > end { fail Damaged {} }
+  @part(start, end)
+}
+
 // Moves the window over part of the body, having checked it. The bounds may come from the file.
 pub fn Window.move_to(edit self, pages: Pages, start: Int, end: Int) fails Damaged | io.Error {
   if not 0 <= start <= end <= pages.body_size { fail Damaged {} }
