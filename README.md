@@ -41,9 +41,21 @@ complaints, 2 for wrong arguments or a file that can't be used, and 3 for a bad 
 
 ## Speed
 
-On a made-up organization of a million systems and 2.8 million reliances, a build takes about 2 s
-and 300 MB. The index has 13 ranges for the average system, and is 78 MB. One `check` or `count`
-takes about 3 ms, and a million of them under a second.
+[bench/day.py](bench/day.py) times a large service desk's day, on a made-up organization of a million
+systems and three million reliances. Its index has 21 ranges for the average system, and is 82 MB.
+On four cores:
+
+| Job | Time | Memory |
+|-|-|-|
+| One build | 0.63 s | 180 MB |
+| Three million pairs on standard input | 0.21 s | 90 MB |
+| A count of every system | 0.03 s | 42 MB |
+| One `affected`, of up to half a million systems | 1 to 8 ms | 7 MB |
+| One `causes`, of up to 500 complaints | 2 ms on average | 3 MB |
+| One `check` | 1 ms | 2 MB |
+
+Large jobs use every core, unless `STET_CORES` sets a limit. An index from the first version of
+`reach` still opens, but is slower to ask until it's built again.
 
 The more tangled the reliances, the more ranges there are: 200,000 systems that each rely on up to
 four earlier ones at random need about 160 each. At worst the index grows with the square of the
@@ -54,14 +66,17 @@ number of systems.
 Proved:
 - The list of causes is in rising order of the counts that it holds, and ranking it loses and adds
   nothing. Finding the causes and their counts is only tested.
-- Searching a packed label can't panic, whatever its bytes, and a range that it finds holds the
-  number that was asked for. That it finds a range whenever there is one is only tested.
+- Choosing a block of a packed label and searching it can't panic, whatever their bytes, and a range
+  that's found holds the number that was asked for. Finding the label in the index, and finding a
+  range whenever there is one, are only tested.
 - `build` saves only after the test for "missing, empty or an index" has passed on that path. That
   test itself is only tested.
 
 Tested:
 - Who is affected, the counts, and the causes and their order match a plain model on generated
   organizations, and a plain search on samples from a million systems.
+- A build reads the same names and reliances as a plain build, and chooses the same tree.
+- Indexes that the first version wrote give the same answers.
 - A kill, a power loss or a failing disk during a build leaves the old index or the new one, and
   commands can run at the same time.
 - Malformed lines, unknown names and damaged indexes are refused.

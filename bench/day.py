@@ -14,7 +14,7 @@ import sys
 import time
 
 SIZE = 1_000_000
-ROUNDS = 5
+ROUNDS = int(os.environ.get("ROUNDS", 5))
 WORDS = """ads audit billing cart catalog claims crm docs fleet fraud geo hr invoices ledger logistics
     mail maps media orders payments payroll pricing risk search shipping stock tax video""".split()
 

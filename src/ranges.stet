@@ -104,7 +104,7 @@ pub inline fn nth_block(count: Size, signposts: [u8], n: Size) -> Block {
 
 // Returns the only block that could hold the number.
 pub inline fn block_for(count: Size, signposts: [u8], number: u32) -> Block {
-  tested claim never panics
+  claim never panics
 
   var low: Size = 0, choices = block_count(signposts)
   while choices > 1 {
@@ -118,8 +118,8 @@ pub inline fn block_for(count: Size, signposts: [u8], number: u32) -> Block {
 
 // Returns the range that holds the number, if there is one. `bytes` begins with the block.
 pub inline fn Block.find(self, bytes: [u8], number: u32) -> Range? fails Malformed {
-  tested claim never panics
-  tested claim if succeeds and result is some(range) { range.start <= number < range.end }
+  claim never panics
+  claim if succeeds and result is some(range) { range.start <= number < range.end }
 
   fields = Fields(bytes)
   var previous_end = @previous_end
