@@ -1,12 +1,13 @@
 // Turns reliances into the body of an index, as `layout` describes it.
 import parallel
+import sorted/numbers as sorting
 import ./cells
 import ./directory { Directory }
 import ./graphs { Graph }
 import ./groups
 import ./labels { Labels }
 import ./layout { Counts, Layout, Table, bucket_size, slots_per_bucket }
-import ./names { Names }
+import ./names { Names, Shard }
 import ./ranges
 import ./reliances { Reliances }
 
@@ -41,21 +42,22 @@ fn label(take suppliers: Graph) -> (Graph, Labels) {
 data Hashed { systems: List<u32> = [], hashes: List<u64> = [] }
 
 fn list_names(take spellings: Names) -> (Directory, List<Hashed>) {
-  listed = Directory(spellings)
-  (
-    listed,
-    parallel.map(spellings.shards, shard => {
-      var hashed = Hashed {}
-      hashed.systems.reserve_exact(shard.count)
-      hashed.hashes.reserve_exact(shard.count)
-      shard.each((position, name) => {
-        hashed.systems.push(shard.id_at(position))
-        hashed.hashes.push(names.hash(name))
-      })
+  (Directory(spellings), parallel.map(spellings.shards, hash_all))
+}
 
-      hashed
-    }),
-  )
+// A shard's own order depends on which core came first. Sorting keeps that out of the index.
+fn hash_all(shard: Shard) -> Hashed {
+  var order = List<u64>(), hashes = List<u64>()
+  shard.each((position, name) => {
+    order.push((u64(shard.id_at(position)) << 32) | u64(hashes.size))
+    hashes.push(names.hash(name))
+  })
+
+  sorting.sort_u64s(edit order)
+  Hashed {
+    systems: order.map(key => u32(key >> 32)),
+    hashes: order.map(key => hashes[u32.wrap(key)]),
+  }
 }
 
 fn encode(

@@ -87,7 +87,8 @@ simd fn Labels.label_all(self, groups: Groups, batch: [u32], edit union: Union) 
     for edge in Int(dependents.offsets[i])..dependents.offsets[i + 1] {
       @prefetch(sources[min(edge + lookahead, sources.size - 1)])
       (piece, position) = split(sources[edge])
-      Label(@pieces[piece][position..], size).each(range => union.add(range)) catch _ {
+      Label(@pieces[piece][position..], size)
+          .each_block((block, bytes) => union.add_block(block, bytes)) catch _ {
         panic("`records.put` wrote this label")
       }
     }

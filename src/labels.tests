@@ -23,7 +23,9 @@ fn expect_right_labels(organization: Organization) {
     (piece, position) = labels.location(group)
     label = Label(labels.pieces[piece][position..], records.number_size(organization.size))
     var is_held = List.filled(organization.size, false)
-    label.each(range => is_held[range.start..range.end].fill(true))
+    label.each_block(
+      (block, bytes) => block.each(bytes, range => is_held[range.start..range.end].fill(true))
+    )
     expect numbers.map(number => is_held[number]) == is_down
     expect labels.reaches[group] == is_down.count(down => down)
   }

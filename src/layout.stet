@@ -15,6 +15,7 @@
 import ./cells { cell_size, keys_per_cell }
 import ./names { shard_count }
 import ./pages { Damaged }
+import ./ranges
 
 pub const header_size = 64
 pub const slots_per_bucket = 8
@@ -121,9 +122,7 @@ pub inline fn Column.value(self, i: Size, bytes: [u8]) -> Size {
 pub inline fn Column.pack(self, count: Size, value: fn(Int) -> Size) -> List<u8> {
   var bytes = List.filled(@size(count), u8(0)), pending = u64(0)
   for i in 0..count {
-    pending |= u64(value(i)) << (i * @width % 8)
-    bytes.store_le64(@position(i), pending)
-    pending >>= 8 * (@position(i + 1) - @position(i))
+    ranges.put_bits(edit bytes, edit pending, i, @width, u64(value(i)))
   }
 
   bytes

@@ -37,6 +37,7 @@ pub data Mention { hash: u64 = 0, start: Size = 0, end: Size = 0, ordinal: Size 
 pub type Shard {
   pub readonly count: Size = 0,
   pub readonly entries: List<u8> = [],
+  positions: List<Size> = [4],  // Of each name, and of the next one to come.
   slots: List<u64> = [],  // At most three quarters are used, and their count is a power of two.
 }
 
@@ -73,6 +74,7 @@ inline fn Shard.add(edit self, name: [u8], name_hash: u64) -> u32 {
   @slots[at] = (tag_of(name_hash) << position_bits) | u64(@entries.size)
   @entries.extend(name)
   @entries.push('\n')
+  @positions.push(@entries.size + 4)
   id
 }
 
@@ -125,23 +127,15 @@ pub inline fn Shard.name_at(self, position: Size) -> [u8] {
 
 // Calls `visit` with the position of each name, and the name.
 pub inline fn Shard.each(self, visit: fn(Size, [u8])) {
-  var position: Size = 4
-  for _ in 0..@count {
-    name = @name_at(position)
-    visit(position, name)
-    position += name.size + 5
+  for i in 0..@count {
+    visit(@positions[i], @entries[@positions[i]..@positions[i + 1] - 5])
   }
 }
 
 // Replaces each id by `new_ids[id]`. No names can be added after that.
 pub fn Shard.finish(edit self, new_ids: [u32]) {
   @slots = []
-  var position: Size = 4
-  for id in new_ids[..@count] {
-    @entries.store_le32(position - 4, id)
-    position += @name_at(position).size + 5
-  }
-
+  for i, id in new_ids[..@count] { @entries.store_le32(@positions[i] - 4, id) }
   @entries.grow_by(8, 0)  // For `eight_bytes`.
 }
 

@@ -8,6 +8,7 @@
 // A block begins with two bytes, which say how many bits its gaps and its sizes take. Then each
 // range has the gap since the previous range's end, and its size less one, from the lowest bit up.
 // So unpacking takes no branches, and a search unpacks one block however many ranges there are.
+import hint
 import leb128
 
 const block_size = 32
@@ -47,37 +48,67 @@ pub fn pack(bounds: [u32], edit out: List<u8>) {
 }
 
 inline fn pack_block(previous_end: u32, bounds: [u32], edit out: List<u8>) {
-  count = bounds.size / 2
-  var all_gaps = u32(0), all_sizes = u32(0), end = previous_end
+  if bounds.size == 2 * block_size { return pack_full_block(previous_end, bounds, edit out) }
+  pack_fields(bounds.size / 2, edit out, i => {
+    before = if i == 0 { previous_end } else { bounds[2 * i - 1] }
+    (bounds[2 * i] - before, bounds[2 * i + 1] - bounds[2 * i] - 1)
+  })
+}
+
+// Most ranges are in full blocks, whose fixed count lets the compiler use vectors.
+simd fn pack_full_block(previous_end: u32, bounds: [u32], edit out: List<u8>) {
+  require bounds.size == 2 * block_size
+
+  hint.no_inline()
+  var before = [previous_end; 2 * block_size], steps = [u32(0); 2 * block_size]
+  before[1..].copy_from(bounds[..2 * block_size - 1])
+  for k in 0..2 * block_size { steps[k] = bounds[k] - before[k] - u32(k % 2) }
+  pack_fields(block_size, edit out, i => (steps[2 * i], steps[2 * i + 1]))
+}
+
+// `fields` gives each range's gap, and its size less one.
+inline fn pack_fields(count: Size, edit out: List<u8>, fields: fn(Int) -> (u32, u32)) {
+  var all_gaps = u32(0), all_sizes = u32(0)
   for i in 0..count {
-    all_gaps |= bounds[2 * i] - end
-    end = bounds[2 * i + 1]
-    all_sizes |= end - bounds[2 * i] - 1
+    (gap, size) = fields(i)
+    all_gaps |= gap
+    all_sizes |= size
   }
 
-  gap_width = u64(all_gaps).bit_width()
-  size_width = u64(all_sizes).bit_width()
+  gap_width = Width(u64(all_gaps).bit_width())
+  size_width = Width(u64(all_sizes).bit_width())
   width = range_width(gap_width, size_width)
-  var at = out.size + 2
-  block_end = at + (count * width + 7) / 8
   out.put_le16(u16(gap_width + 256 * size_width))
-  while out.size < block_end + padding { out.extend([u8(0); 32]) }
+  start = out.size
+  end = start + (count * width + 7) / 8
+  while out.size < end + padding { out.extend([u8(0); 32]) }
 
-  var pending = u64(0), pending_width = 0
-  end = previous_end
-  for i in 0..count {
-    gap = bounds[2 * i] - end
-    end = bounds[2 * i + 1]
-    pending |= (u64(gap) | (u64(end - bounds[2 * i] - 1) << gap_width)) << pending_width
-    out.store_le64(at, pending)
-
-    whole_bytes = (pending_width + width) / 8
-    at += whole_bytes
-    pending = if whole_bytes < 8 { pending >> (8 * whole_bytes) } else { 0 }
-    pending_width = (pending_width + width) % 8
+  edit bytes = out[start..]
+  var pending = u64(0)
+  if count % 2 == 0 and width <= 28 {
+    for i in 0..count / 2 {
+      both = joined(fields(2 * i), gap_width) | (joined(fields(2 * i + 1), gap_width) << width)
+      put_bits(edit bytes, edit pending, i, 2 * width, both)
+    }
+  } else {
+    for i in 0..count {
+      put_bits(edit bytes, edit pending, i, width, joined(fields(i), gap_width))
+    }
   }
 
-  out.truncate(block_end)
+  out.truncate(end)
+}
+
+inline fn joined(fields: (u32, u32), gap_width: Width) -> u64 {
+  u64(fields.0) | (u64(fields.1) << gap_width)
+}
+
+// Writes the ith of a series of values. `pending` has the bits of a byte that they've only begun.
+pub inline fn put_bits(edit bytes: [u8], edit pending: u64, i: Size, width: Size, value: u64) {
+  bit = i * width
+  pending |= value << (bit % 8)
+  bytes.store_le64(bit / 8, pending)
+  pending = if width <= 56 { pending >> ((bit % 8 + width) & ~7) } else { 0 }
 }
 
 // A range that one load might not cover takes eight whole bytes.

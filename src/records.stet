@@ -58,6 +58,16 @@ pub inline fn Head.new(record: [u8], size: Size) -> Head fails Malformed {
 }
 
 pub inline fn read_count(bytes: [u8], edit at: Int) -> u32 fails Malformed {
+  // Sizes are hard to predict, so a varint of up to four bytes is read without a branch on its
+  // size.
+  if bytes.le32(at) is some(word) and ~word & 0x8080_8080 != 0 {
+    last_bits = ~word & 0x8080_8080
+    own = word & (last_bits ^ (last_bits - 1))
+    at += last_bits.trailing_zeros() / 8 + 1
+    pairs = (own & 0x007f_007f) | ((own & 0x7f00_7f00) >> 1)
+    return (pairs & 0x3fff) | ((pairs & 0x3fff_0000) >> 2)
+  }
+
   u32.of(leb128.read(bytes, edit at) else fail Malformed {}) else fail Malformed {}
 }
 
@@ -71,14 +81,22 @@ pub inline fn Label.new(record: [u8], size: Size) -> Label fails Malformed {
   Label { count, signposts, blocks: record[at + signposts.size..] }
 }
 
-// Calls `visit` with each range, in rising order.
-pub inline fn Label.each(self, visit: fn(Range)) fails Malformed {
+// Calls `visit` with each block and its bytes, in rising order.
+pub inline fn Label.each_block(self, visit: fn(ranges.Block, [u8]) fails Malformed)
+    fails Malformed {
   for n in 0..ranges.block_count(@signposts) {
     block = ranges.nth_block(@count, @signposts, n)
-    block.each(@bytes_of(block), range => visit(range))
+    visit(block, @bytes_of(block))
   }
 }
 
 pub inline fn Label.bytes_of(self, block: ranges.Block) -> [u8] fails Malformed {
   @blocks.slice(block.at, @blocks.size) else fail Malformed {}
+}
+
+test "a count of any size reads back, whatever follows it" (n: u32, shift: u8, later: List<u8>) {
+  var bytes = List<u8>(), at = 0
+  leb128.put(edit bytes, n >> (shift % 32))
+  expect read_count(bytes + later, edit at) == n >> (shift % 32)
+  expect at == bytes.size
 }

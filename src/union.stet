@@ -1,8 +1,9 @@
 // Merges ranges that come in any order, and may overlap, into the fewest that cover the same
 // numbers. A few are sorted. Many are painted on a bitmap, whose runs are then read off.
+import hint
 import masks
 import sorted/numbers
-import ./ranges { Range }
+import ./ranges { Block, Malformed, Range }
 
 pub type Union {
   limit: Size,
@@ -24,9 +25,21 @@ pub fn Union.new(limit: Size) -> Union {
 }
 
 pub inline fn Union.add(edit self, range: Range) {
-  if @count >= @keys.size { @paint() }
+  if @count >= @keys.size { @paint_keys() }
   @keys[@count] = key_of(range.start, range.end)
   @count += 1
+}
+
+pub inline fn Union.add_block(edit self, block: Block, bytes: [u8]) fails Malformed {
+  if @painted_count > 0 or @count + block.count > @keys.size { return @paint_block(block, bytes) }
+  edit keys = @keys[..]
+  var count = @count
+  block.each(bytes, range => {
+    keys[count] = key_of(range.start, range.end)
+    count += 1
+  })
+
+  @count = count
 }
 
 // Returns the start and the end of each range of the union, in rising order, and leaves it empty
@@ -72,23 +85,38 @@ inline fn merge(edit keys: [u64]) -> Size {
   last + 1
 }
 
-simd fn Union.paint(edit self) {
-  @bitmap.grow_to((@limit / 64 + 2).round_up(64), 0)
+simd fn Union.paint_keys(edit self) {
+  count = replace(edit @count, 0)
+  @prepare_to_paint(count)
+  for key in @keys[..count] { paint(edit @bitmap, edit @long_keys, range_of(key)) }
+}
+
+simd fn Union.paint_block(edit self, block: Block, bytes: [u8]) fails Malformed {
+  hint.no_inline()
+  @prepare_to_paint(block.count)
   edit words = @bitmap[..]
-  for key in @keys[..@count] {
-    Range { start, end } = range_of(key)
-    if not 1 <= Int(end) - start <= 64 {
-      @long_keys.push(key)
-      continue
-    }
+  block.each(bytes, range => paint(edit words, edit @long_keys, range))
+}
 
-    ones = u64.max_value() >> (64 - (Int(end) - start))
-    words[start / 64 + 1] |= (ones >> 1) >> (63 - start % 64)
-    words[start / 64] |= ones <<% (start % 64)
-  }
-
-  @painted_count += replace(edit @count, 0)
+inline fn Union.prepare_to_paint(edit self, count: Size) {
+  if @bitmap.is_empty() { @bitmap = List.filled((@limit / 64 + 2).round_up(64), 0) }
   if @long_keys.size > 2 * @merged_long_count + @keys.size { @merge_long_keys() }
+  @painted_count += count
+}
+
+inline fn paint(edit words: [u64], edit long_keys: List<u64>, range: Range) {
+  size = Int(range.end) - range.start
+  if not 1 <= size <= 64 { return put_off(edit long_keys, range) }
+
+  ones = u64.max_value() >> (64 - size)
+  low = ones <<% (range.start % 64)
+  words[range.start / 64 + 1] |= ones.rotate_left(range.start % 64) ^ low
+  words[range.start / 64] |= low
+}
+
+fn put_off(edit long_keys: List<u64>, range: Range) {
+  hint.no_inline()
+  long_keys.push(key_of(range.start, range.end))
 }
 
 fn Union.merge_long_keys(edit self) {
@@ -97,7 +125,7 @@ fn Union.merge_long_keys(edit self) {
 }
 
 fn Union.drain_bitmap(edit self) -> Size {
-  @paint()
+  @paint_keys()
   @merge_long_keys()
   for key in @long_keys {
     Range { start, end } = range_of(key)
