@@ -123,10 +123,20 @@ fn encode(
   body
 }
 
-fn number_systems(members: Graph, labeled: Labels) -> List<u32> {
-  var numbers = List.filled(members.targets.size, u32(0))
+data Numbered { number: u32 = 0, depth: u8 = 0 }
+
+fn number_systems(members: Graph, labeled: Labels) -> List<Numbered> {
+  var numbers = List.filled(members.targets.size, Numbered {})
   for group, subtree in labeled.subtrees {
-    for place, system in members.successors(group) { numbers[system] = subtree.start + u32(place) }
+    numbers.prefetch(
+      members.targets[members.offsets[min(group + lookahead, labeled.subtrees.size - 1)]]
+    )
+    for place, system in members.successors(group) {
+      numbers[system] = Numbered {
+        number: subtree.start + u32(place),
+        depth: labeled.depths[group],
+      }
+    }
   }
 
   numbers
@@ -155,7 +165,7 @@ fn fill_buckets(
   shard: Int,
   hashed: Hashed,
   keys: [Size],
-  numbers: [u32],
+  numbers: [Numbered],
 ) -> List<u8> {
   own_keys = graphs.gather(keys, hashed.systems)
   own_numbers = graphs.gather(numbers, hashed.systems)
@@ -166,7 +176,7 @@ fn fill_buckets(
     var bucket = table.first_bucket(hash)
     while used[bucket - first] == slots_per_bucket { bucket = table.bucket_after(bucket) }
     at = (bucket - first) * bucket_size + 8 * graphs.advance(edit used[bucket - first])
-    bytes.store_le64(at, table.slot(hash, own_keys[i], own_numbers[i]))
+    bytes.store_le64(at, table.slot(hash, own_keys[i], own_numbers[i].number, own_numbers[i].depth))
   }
 
   bytes

@@ -1,19 +1,20 @@
 // Finds the single failures that would explain a batch of complaints.
-import ./index { Index }
+import ./index { Index, System }
 
 pub data Suspect { others_affected: u32, name: List<u8> }
 
 // Returns every system whose failure reaches all of the complaints, the narrowest first.
-pub fn suspects(edit index: Index, take complaints: List<u32>) -> List<Suspect> {
+pub fn suspects(edit index: Index, complaints: [System]) -> List<Suspect> {
   require not complaints.is_empty()
   claim if succeeds { is_narrowest_first(result) }
 
-  complaints.sort()
-  complaints.dedup()
-  others = complaints[1..]
+  // A cause is upstream of every complaint, so it's enough to search upstream of the shallowest.
+  shallowest = complaints.min_by(complaint => complaint.depth) else panic("there's a complaint")
+  var others = complaints.map(complaint => complaint.number).sorted()
+  others.dedup()
+  others.retain(number => number != shallowest.number)
 
-  // A cause is upstream of every complaint, so it's enough to search upstream of one.
-  start = index.group_of(complaints[0]).first_number
+  start = index.group_of(shallowest.number).first_number
   var seen = Set.of([start]), found = List<Suspect>()
 
   // Each group to visit comes with whether it's known to be upstream of a cause. That makes it a

@@ -7,6 +7,9 @@ import ./pages
 
 pub type Index = first(legacy.Index) | second(Paged)
 
+// The depth says roughly how much is upstream, if the index knows.
+pub data System { number: u32, depth: u8 = 0 }
+
 pub data Group {
   first_number: u32,
   member_count: u32,
@@ -22,11 +25,11 @@ pub fn open(path: Path) -> Index {
   }
 }
 
-// Returns the number of the system with exactly this name.
-pub fn Index.find(edit self, name: [u8]) -> u32? {
+// Returns the system with exactly this name.
+pub fn Index.find(edit self, name: [u8]) -> System? {
   match edit self {
-    :first(index) => index.find(name)
-    :second(index) => index.find(name)
+    :first(index) => System { number: try index.find(name) }
+    :second(index) => index.look_up(name)
   }
 }
 

@@ -17,6 +17,7 @@ const position_bits = 40
 
 pub type Labels {
   pub readonly subtrees: List<Range>,  // A group's members have the first of its subtree's numbers.
+  pub readonly depths: List<u8>,
   pub readonly reaches: List<u32>,
   pub readonly range_count: Int = 0,
   pub readonly largest_record: Size = 0,
@@ -25,8 +26,10 @@ pub type Labels {
 }
 
 pub fn Labels.new(groups: Groups) -> Labels {
+  tree.Tree { subtrees, depths } = tree.number(groups)
   var labels = Labels {
-    subtrees: tree.number(groups),
+    subtrees,
+    depths,
     reaches: List.filled(groups.count(), 0),
     locations: List.filled(groups.count(), 0),
   }

@@ -130,7 +130,8 @@ pub inline fn Column.pack(self, count: Size, value: fn(Int) -> Size) -> List<u8>
 
 // The hash table has equally many buckets for each shard of names. A bucket fills from its first
 // slot, and what doesn't fit goes in the shard's next one. From the top, a slot has a name's key,
-// its system's number, and as many of its hash's low bits as are left. An empty slot is 0.
+// its system's number and depth, and as many of its hash's low bits as are left. An empty slot
+// is 0.
 pub type Table { pub readonly buckets_per_shard: Count, key_width: Width, number_width: Width }
 
 pub inline fn Table.first_bucket(self, hash: u64) -> Size {
@@ -142,18 +143,28 @@ pub fn Table.bucket_after(self, bucket: Size) -> Size {
   if (bucket + 1) % @buckets_per_shard == 0 { bucket + 1 - @buckets_per_shard } else { bucket + 1 }
 }
 
-inline fn Table.tag_width(self) -> Int { 64 - @key_width - @number_width }
+const depth_width = 6
+
+inline fn Table.spare_width(self) -> Int { 64 - @key_width - @number_width }
+
+// In the very largest index there's no room for a tag, and the depth loses its low bits.
+inline fn Table.tag_width(self) -> Int { max(@spare_width() - depth_width, 0) }
 
 pub inline fn Table.tag_mask(self) -> u64 { (u64(1) << @tag_width()) - 1 }
 
-pub inline fn Table.slot(self, hash: u64, key: Size, number: u32) -> u64 {
-  (((u64(key) << @number_width) | number) << @tag_width()) | (hash & @tag_mask())
+pub inline fn Table.slot(self, hash: u64, key: Size, number: u32, depth: u8) -> u64 {
+  depth_bits = ((u64(depth) << (64 - depth_width)) >> @key_width) >> @number_width
+  (((u64(key) << @number_width) | number) << @spare_width()) | depth_bits | (hash & @tag_mask())
 }
 
 pub inline fn Table.key_in(self, slot: u64) -> Size { Size(slot >> (64 - @key_width)) }
 
 pub inline fn Table.number_in(self, slot: u64) -> u32 {
   u32((slot <<% @key_width) >> (64 - @number_width))
+}
+
+pub fn Table.depth_in(self, slot: u64) -> u8 {
+  u8(((slot <<% @key_width) <<% @number_width) >> (64 - depth_width))
 }
 
 // Returns the slots that could be the name's with this hash. Nearly always there's one at most.

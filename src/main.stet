@@ -9,7 +9,7 @@ import ./causes
 import ./index { Index }
 import ./lines { Pieces }
 import ./pages
-import ./questions { Mistake, number_of, print_count }
+import ./questions { Mistake, system_named, print_count }
 import ./ranges
 import ./reliances
 
@@ -66,16 +66,16 @@ fn count(path: Path, failed_names: [Text]) {
 
 fn affected(path: Path, failed_name: Str) {
   var saved = index.open(path)
-  failed = number_of(edit saved, failed_name)
+  failed = system_named(edit saved, failed_name).number
   saved.print_others_affected(failed)
 }
 
 fn list_causes(path: Path, complaint_names: [Text]) {
-  var saved = index.open(path), complaints = List<u32>()
-  for name in complaint_names { complaints.push(number_of(edit saved, name)) }
+  var saved = index.open(path), complaints = List<index.System>()
+  for name in complaint_names { complaints.push(system_named(edit saved, name)) }
   if complaint_names.is_empty() {
     io.each_stdin_line(
-      line => for name in line.words() { complaints.push(number_of(edit saved, name)) }
+      line => for name in line.words() { complaints.push(system_named(edit saved, name)) }
     )
   }
 

@@ -1,7 +1,7 @@
 // Answers one question at a time, from just the pages of an index that it needs.
 import io
 import ./cells { cell_size, keys_per_cell }
-import ./index { Group }
+import ./index { Group, System }
 import ./layout { Column, Counts, Layout, Part }
 import ./names
 import ./pages { Damaged, Pages, Window }
@@ -56,10 +56,14 @@ fn Paged.value(edit self, part: Part, column: Column, system: u32) -> Size {
   column.value(system, @read(part, column.position(system), 8))
 }
 
-pub fn Paged.find(edit self, name: [u8]) -> u32? {
+pub fn Paged.find(edit self, name: [u8]) -> u32? { @look_up(name)?.number }
+
+pub fn Paged.look_up(edit self, name: [u8]) -> System? {
   table = @layout.table
   for slot in table.candidates(names.hash(name), at => @read(:buckets, at, 8).load_le64(0)) {
-    if @spell(table.key_in(slot)) == name { return table.number_in(slot) }
+    if @spell(table.key_in(slot)) == name {
+      return System { number: table.number_in(slot), depth: table.depth_in(slot) }
+    }
   }
 
   none

@@ -49,13 +49,13 @@ test "a wrong byte under right checksums causes no panic or endless search" {
     pages.save("index", [right[..at], [wrong], right[at + 1..]])
     var saved = index.open("index") catch _ { continue }
     for name in ["a", "b", "power", "app", "db", "tape"] {
-      number = (saved.find(name) catch _ { none }) else continue
+      number = (saved.find(name) catch _ { none })?.number else continue
       group_size = (saved.group_of(number).member_count) catch _ { 1 }
       expect 1 <= group_size <= 6
       _ = saved.reaches_all(number, [3]) catch _ { false }
       _ = saved.count_others_affected(number) catch _ { 0 }
       saved.print_others_affected(number) catch _ {}
-      _ = causes.suspects(edit saved, [number, 3]) catch _ { [] }
+      _ = causes.suspects(edit saved, [System { number }, System { number: 3 }]) catch _ { [] }
     }
   }
 }

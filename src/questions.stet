@@ -3,7 +3,7 @@
 import cores
 import io
 import system { Stdout }
-import ./index { Index }
+import ./index { Index, System }
 import ./lines { Pieces }
 import ./loaded { Loaded, Question, Word }
 
@@ -14,18 +14,18 @@ const question_byte_cost = 1024
 // A question that can't be answered as it was asked.
 pub type Mistake = unknown_system(Text) | not_a_pair(line_number: Int) | no_complaints
 
-pub fn number_of(edit saved: Index, name: [u8]) -> u32 {
+pub fn system_named(edit saved: Index, name: [u8]) -> System {
   saved.find(name) else fail Mistake.unknown_system(name.utf8_lossy())
 }
 
 pub fn check(edit saved: Index, failed_name: [u8], other_name: [u8]) {
-  failed = number_of(edit saved, failed_name)
-  other = number_of(edit saved, other_name)
+  failed = system_named(edit saved, failed_name).number
+  other = system_named(edit saved, other_name).number
   Console.print(if saved.reaches_all(failed, [other]) { "yes" } else { "no" })
 }
 
 pub fn count(edit saved: Index, name: [u8]) {
-  failed = number_of(edit saved, name)
+  failed = system_named(edit saved, name).number
   print_count(saved.count_others_affected(failed), name)
 }
 

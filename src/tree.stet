@@ -14,9 +14,17 @@ const batch_size = 2048
 // id follows the last group's.
 data Place { parent: u32 = 0, runner_up: u32 = 0 }
 
-// Returns the numbers of each group's subtree. The group's own members have the first of them.
-pub fn number(groups: Groups) -> List<Range> {
-  places = choose_places(groups)
+pub data Tree {
+  subtrees: List<Range>,  // Each group's numbers. Its own members have the first of them.
+
+  // Roughly how much is upstream of each group, from 0 to `max_depth`. It only guides searches.
+  depths: List<u8>,
+}
+
+pub const max_depth = 63
+
+pub fn number(groups: Groups) -> Tree {
+  (places, depths) = choose_places(groups)
   (sizes, siblings) =
     parallel.both_complete(() => subtree_sizes(groups, places), () => in_sibling_order(places))
 
@@ -40,7 +48,7 @@ pub fn number(groups: Groups) -> List<Range> {
   }
 
   subtrees.pop()
-  subtrees
+  Tree { subtrees, depths }
 }
 
 // The last size is the root's.
@@ -71,14 +79,14 @@ fn in_sibling_order(places: [Place]) -> List<Sibling> {
   siblings
 }
 
-data Choice { place: Place = Place {}, weight: F64 = 0.0 }
+data Choice { place: Place = Place {}, weight: F64 = 0.0, depth: u8 = 0 }
 
 // Whatever is upstream of a group but not of its parent needs another range for it, so the best
 // parent has the most upstream. Counting that exactly would cost as much as the labels do, so a
 // group's weight counts the chains that lead to it. It's a logarithm, as chains multiply.
-fn choose_places(groups: Groups) -> List<Place> {
+fn choose_places(groups: Groups) -> (List<Place>, List<u8>) {
   var weights = List.filled(groups.count() + 1, 0.0), places = List.filled(groups.count(), Place {})
-  var choices = List<Choice>()
+  var depths = List.filled(groups.count(), u8(0)), choices = List<Choice>()
   weights[groups.count()] = -1.0
   for level in reverse 0..groups.levels.node_count() {
     for round in groups.levels.successors(level).chunks(32 * batch_size) {
@@ -89,12 +97,13 @@ fn choose_places(groups: Groups) -> List<Place> {
 
       for i, group in round {
         places[group] = choices[i].place
+        depths[group] = choices[i].depth
         if level > 0 { weights[group] = choices[i].weight }
       }
     }
   }
 
-  places
+  (places, depths)
 }
 
 fn choose_all(
@@ -116,6 +125,8 @@ fn choose_all(
     suppliers = graph.successors(group)
     place = heaviest_two(weights, suppliers)
     choices[i].place = place
+    heaviest = weights[place.parent] + weights[place.runner_up] / 2.0
+    choices[i].depth = u8((4.0 * heaviest).to_int_clamped(0, max_depth))
     if not needs_weights { continue }
 
     // The group alone is one chain. Scaling by the largest weight keeps the sum from overflowing.

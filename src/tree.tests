@@ -8,7 +8,7 @@ import ./samples
 fn subtrees(suppliers: [List<u32>]) -> List<(u32, u32)> {
   collapsed = groups.collapse(samples.graph_of(suppliers))
   var by_system = List.filled(suppliers.size, (u32(0), u32(0)))
-  for group, range in number(collapsed) {
+  for group, range in number(collapsed).subtrees {
     for system in collapsed.members.successors(group) {
       by_system[system] = (range.start, range.end)
     }
@@ -37,7 +37,7 @@ fn expect_plain_tree(organization: model.Organization) {
   collapsed = groups.collapse(samples.suppliers(organization))
   expect collapsed.members == samples.graph_of(expected.map(group => group.members))
   expect samples.lists(collapsed.suppliers) == expected.map(group => group.suppliers)
-  expect number(collapsed).map(range => Int(range.start))
+  expect number(collapsed).subtrees.map(range => Int(range.start))
     == expected.map(group => group.first_number)
 }
 

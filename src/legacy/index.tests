@@ -53,6 +53,10 @@ test "a wrong byte under right checksums causes no panic or endless search" {
     _ = index.reaches_all(number, [3]) catch _ { false }
     _ = index.others_affected(number) catch _ { [] }
     var reopened = any_version.open("index")
-    _ = causes.suspects(edit reopened, [number, 3]) catch _ { [] }
+    _ = causes.suspects(edit reopened, [number, 3].map(n => any_version.System {
+      number: n,
+    })) catch _ {
+      []
+    }
   }
 }
