@@ -11,6 +11,8 @@ import ./loaded { Loaded, Question, Word }
 // index.
 const question_byte_cost = 1024
 
+const piece_size = 1 << 16
+
 // A question that can't be answered as it was asked.
 pub type Mistake = unknown_system(Text) | not_a_pair(line_number: Int) | no_complaints
 
@@ -32,7 +34,7 @@ pub fn count(edit saved: Index, name: [u8]) {
 pub fn print_count(others: u32, name: [u8]) { Console.print("{others} {name.utf8_lossy()}") }
 
 pub fn answer_stdin(edit saved: Index, question: Question) {
-  var input = Pieces(io.stdin()), line_count = 0, byte_count = 0, may_load = true
+  var input = Pieces(io.stdin(), piece_size), line_count = 0, byte_count = 0, may_load = true
   while input.next() is some(text) {
     byte_count += text.size
     if may_load
