@@ -1,5 +1,4 @@
-// The questions that an index answers, whichever version wrote it. Systems are given by their
-// numbers.
+// The questions that an index answers, whichever version wrote it. Systems go by their numbers.
 import ./legacy/index as legacy
 import ./listing
 import ./paged { Paged }

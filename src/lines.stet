@@ -1,5 +1,4 @@
-// Cuts a long input into pieces of whole lines, for several cores to work on, and finds their
-// words.
+// Cuts a long input into pieces of whole lines, for several cores, and finds their words.
 import io
 import masks
 

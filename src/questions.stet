@@ -7,8 +7,7 @@ import ./index { Index, System }
 import ./lines { Pieces }
 import ./loaded { Loaded, Question, Word }
 
-// Answering a byte of questions from the file takes about as long as loading this many of the
-// index.
+// Answering a byte of questions from the file costs as much as loading this many of the index.
 const question_byte_cost = 1024
 
 const piece_size = 1 << 16

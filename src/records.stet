@@ -58,8 +58,7 @@ pub inline fn Head.new(record: [u8], size: Size) -> Head fails Malformed {
 }
 
 pub inline fn read_count(bytes: [u8], edit at: Int) -> u32 fails Malformed {
-  // Sizes are hard to predict, so a varint of up to four bytes is read without a branch on its
-  // size.
+  // Sizes are hard to predict, so a varint of up to four bytes is read without a loop.
   if bytes.le32(at) is some(word) and ~word & 0x8080_8080 != 0 {
     last_bits = ~word & 0x8080_8080
     own = word & (last_bits ^ (last_bits - 1))
