@@ -16,6 +16,7 @@
 4. Suspected causes that affect the fewest other systems come first.
 5. A misspelled name, a malformed line or a damaged index is refused. It never becomes "not affected".
 6. A build that fails or is interrupted never leaves half an index, and never harms its input.
+7. An index that an earlier version wrote still opens.
 
 ## Other rules
 - Suspected causes that affect equally many systems are in the byte order of their names.
@@ -28,3 +29,4 @@
 - Damage to an index is reported only by the questions that read the damaged page. Others are still
   answered correctly.
 - An input can have at most 2^30 systems, and as many reliances.
+- The same input gives the same index, byte for byte, on any number of cores.

@@ -47,10 +47,10 @@ On four cores:
 
 | Job | Time | Memory |
 |-|-|-|
-| One build | 0.63 s | 180 MB |
-| Three million pairs on standard input | 0.21 s | 90 MB |
-| A count of every system | 0.03 s | 42 MB |
-| One `affected`, of up to half a million systems | 1 to 8 ms | 7 MB |
+| One build | 0.7 s | 185 MB |
+| Three million pairs on standard input | 0.2 s | 82 MB |
+| A count of every system | 0.04 s | 32 MB |
+| One `affected`, of up to half a million systems | 4 ms on average | 7 MB |
 | One `causes`, of up to 500 complaints | 2 ms on average | 3 MB |
 | One `check` | 1 ms | 2 MB |
 
@@ -76,7 +76,8 @@ Tested:
 - Who is affected, the counts, and the causes and their order match a plain model on generated
   organizations, and a plain search on samples from a million systems.
 - A build reads the same names and reliances as a plain build, and chooses the same tree.
-- Indexes that the first version wrote give the same answers.
+- An index that the first version wrote gives the same answers as a new one.
+- A long standard input gets the same answers as single questions do, in order and as it arrives.
 - A kill, a power loss or a failing disk during a build leaves the old index or the new one, and
   commands can run at the same time.
 - Malformed lines, unknown names and damaged indexes are refused.
