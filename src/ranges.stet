@@ -8,7 +8,6 @@
 // A block begins with two bytes, which say how many bits its gaps and its sizes take. Then each
 // range has the gap since the previous range's end, and its size less one, from the lowest bit up.
 // So unpacking takes no branches, and a search unpacks one block however many ranges there are.
-import hint
 import leb128
 
 const block_size = 32
@@ -59,7 +58,6 @@ inline fn pack_block(previous_end: u32, bounds: [u32], edit out: List<u8>) {
 simd fn pack_full_block(previous_end: u32, bounds: [u32], edit out: List<u8>) {
   require bounds.size == 2 * block_size
 
-  hint.no_inline()
   var before = [previous_end; 2 * block_size], steps = [u32(0); 2 * block_size]
   before[1..].copy_from(bounds[..2 * block_size - 1])
   for k in 0..2 * block_size { steps[k] = bounds[k] - before[k] - u32(k % 2) }

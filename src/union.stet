@@ -1,6 +1,5 @@
 // Merges ranges that come in any order, and may overlap, into the fewest that cover the same
 // numbers. A few are sorted. Many are painted on a bitmap, whose runs are then read off.
-import hint
 import masks
 import sorted/numbers
 import ./ranges { Block, Malformed, Range }
@@ -92,7 +91,6 @@ simd fn Union.paint_keys(edit self) {
 }
 
 simd fn Union.paint_block(edit self, block: Block, bytes: [u8]) fails Malformed {
-  hint.no_inline()
   @prepare_to_paint(block.count)
   edit words = @bitmap[..]
   block.each(bytes, range => paint(edit words, edit @long_keys, range))
@@ -106,17 +104,12 @@ inline fn Union.prepare_to_paint(edit self, count: Size) {
 
 inline fn paint(edit words: [u64], edit long_keys: List<u64>, range: Range) {
   size = Int(range.end) - range.start
-  if not 1 <= size <= 64 { return put_off(edit long_keys, range) }
+  if not 1 <= size <= 64 { return long_keys.push(key_of(range.start, range.end)) }
 
   ones = u64.max_value() >> (64 - size)
   low = ones <<% (range.start % 64)
   words[range.start / 64 + 1] |= ones.rotate_left(range.start % 64) ^ low
   words[range.start / 64] |= low
-}
-
-fn put_off(edit long_keys: List<u64>, range: Range) {
-  hint.no_inline()
-  long_keys.push(key_of(range.start, range.end))
 }
 
 fn Union.merge_long_keys(edit self) {
