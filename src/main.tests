@@ -154,6 +154,37 @@ test "a missing, foreign or damaged index is refused" with scenarios {
   })
 }
 
+test "a one-word comment leaves the next line alone" with scenarios {
+  input = "payroll: database\n#storage\ndatabase: disk\n"
+  scenarios.run(main, autostart: false, files: [("input", input)], () => {
+    expect run_command("build input index")
+      == answer("3 systems in 3 groups, labeled with 3 ranges\n")
+    expect run_command("check index disk payroll") == answer("yes\n")
+    expect run_command("affected index disk") == answer("database\npayroll\n")
+    expect run_command("causes index payroll") == answer("0 payroll\n1 database\n2 disk\n")
+  })
+}
+
+test "headings, lone marks and comments that end a line are accepted" with scenarios {
+  input = """
+    ########
+
+    #
+    # Office systems
+    #
+    payroll: c# #prod
+    #wiki:disk
+    #
+      c#: disk #
+    disk: power #last
+    """
+  scenarios.run(main, autostart: false, () => {
+    expect run_command("build - index", input: input)
+      == answer("4 systems in 4 groups, labeled with 4 ranges\n")
+    expect run_command("affected index power") == answer("c#\ndisk\npayroll\n")
+  })
+}
+
 test "a refused build leaves its input and the old index alone" with scenarios {
   with_office(() => {
     expect run_command("build office ./office")

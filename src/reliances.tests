@@ -47,6 +47,25 @@ test "a slip is refused, with its line" {
   }
 }
 
+test "a comment that ends a line doesn't join it to the next" {
+  expect described("payroll: database #prod\ndatabase: disk\n")
+    == "payroll(database) database(disk) disk()"
+}
+
+test "a comment doesn't hide a slip on the next line" {
+  expect parsed("payroll: database #prod\ndatabase\n") fails BadLine {
+    line_number: 2,
+    problem: :no_colon,
+  }
+}
+
+test "line numbers count the comments" {
+  expect parsed("#apps\nwiki: disk\n#\npayroll database\n") fails BadLine {
+    line_number: 4,
+    problem: :no_colon,
+  }
+}
+
 test "a name that would hide a reliance is refused" {
   expect parsed("a: b c: d") fails BadLine { line_number: 1, problem: :stray_colon }
   expect parsed("a: b\rc: d") fails BadLine { line_number: 1, problem: :stray_colon }
