@@ -1,5 +1,6 @@
 import sim
 import system { FakeDisk }
+import ./model { System }
 import ./plain
 import ./samples { parsed }
 
@@ -125,4 +126,86 @@ test "generated lines are read as the plain build reads them" (size: u8) {
 test "ids and line numbers carry on from piece to piece" {
   input = List.filled_by(1500, i => "system-{i * 7 % 900}: é{i % 50} system-{i}\n").join("")
   expect_plain_reading(input + each("", "one, two\n{input}three"))
+}
+
+// What's drawn here follows the format, so the test knows what each line states. A line that states
+// nothing is blank, or has just a comment.
+data Line { statement: (System, List<System>)?, comment: List<u8>? }
+
+fn any_blanks() -> Text { sim.one_of(["", "", " ", "\t", "\r", " \u{c} "]) }
+
+// Half of the comments are of any bytes, and half of those that mean something outside a comment.
+fn Line.spelled(self) -> List<u8> {
+  var text = concat([any_blanks(), @bare()])
+  if @comment is some(bytes) {
+    marks = "a:#, \r".bytes
+    body = if Sim.below(2) == 0 { bytes.list() } else { bytes.map(n => marks[n % marks.size]) }
+    text.extend(if @statement is none { "#" } else { sim.one_of([" #", "\t#", "\r#"]) })
+    text.extend(body.filter(byte => byte != '\n'))
+  }
+
+  concat([text, any_blanks(), "\n"])
+}
+
+fn Line.bare(self) -> Text {
+  (system, suppliers) = @statement else return ""
+  "s#{system}:{suppliers.map(supplier => " s#{supplier}").join("")}"
+}
+
+// Returns what `described` should say of these lines.
+fn stated(drawn: [Line]) -> Text {
+  var systems = Map<Int, List<Text>>()
+  for line in drawn {
+    (system, suppliers) = line.statement else continue
+    systems.get_or_insert(system, []).append(suppliers.map(supplier => "s#{supplier}"))
+    for supplier in suppliers { _ = systems.get_or_insert(supplier, []) }
+  }
+
+  systems.map((system, suppliers) => "s#{system}({suppliers.join(" ")})").join(" ")
+}
+
+test "whatever the comments and blank lines, what's read is what's stated" (drawn: List<Line>) {
+  input = drawn.flat_map(line => line.spelled())
+  expect described(input) == stated(drawn)
+  expect described(input.strip_suffix("\n") else input) == stated(drawn)
+}
+
+test "whatever surrounds a malformed line, it's refused under its own number" (
+  before: List<Line>,
+  after: List<Line>,
+) {
+  (slip, problem) = sim.one_of([
+    ("a", Problem.no_colon),
+    ("a b", Problem.no_colon),
+    ("a:#b", Problem.no_colon),
+    ("a: b:", Problem.stray_colon),
+    ("a: b,c", Problem.comma),
+    ("a: b\u{1}", Problem.unprintable),
+  ])
+  input = concat([
+    before.flat_map(line => line.spelled()),
+    "{slip}{sim.one_of(["", " #", " #note", " # a note"])}\n",
+    after.flat_map(line => line.spelled()),
+  ])
+
+  _ = parsed(input) catch BadLine(found) {
+    expect found == BadLine { line_number: before.size + 1, problem }
+    return
+  }
+
+  panic("line {before.size + 1} should be refused")
+}
+
+// Nobody chose these lines, so they include the ones that nobody thought of.
+test "every short line is read as the plain build reads it, and so is the next" {
+  parts = ["", "a:", "b", "#", " ", "\r"]
+  first = each(parts)
+  for second in parts {
+    for third in parts {
+      for next in ["c: d", "c", ""] {
+        expect_plain_reading("{first}{second}{third}\n{next}\n")
+        expect_plain_reading("e: {first}{second}{third}\n{next}\n")
+      }
+    }
+  }
 }

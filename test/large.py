@@ -88,6 +88,46 @@ def try_organization():
     assert verdicts == ["yes" if system in down else "no" for system in systems]
 
 
+def try_comments():
+    """Comments and blank lines leave the index the same, wherever a file or a pipe is cut in pieces."""
+    def comment():
+        return b"#" + bytes(rng.choices(b"ab:#, \t\r\0\xff", k=rng.choice([0, 1, 2, 7, 70])))
+
+    def build_both_ways(lines):
+        text = b"\n".join(lines)
+        with open("commented", "wb") as file:
+            file.write(text)
+        for source, piped in [("commented", b""), ("-", text)]:
+            yield subprocess.run([os.environ["PROGRAM"], "build", source, "index"], input=piped,
+                                 capture_output=True, timeout=120)
+
+    def saved():
+        with open("index", "rb") as file:
+            return file.read()
+
+    bare = [b"system#%d: system#%d" % (i, i // 2) for i in range(SIZE)]
+    print(*reach("build", "-", "index", lines=(line.decode() for line in bare)))
+    expected = saved()
+    os.remove("index")
+
+    lines = []
+    for line in bare:
+        if rng.random() < 0.2:
+            lines.append(rng.choice([b"", b" \r", comment(), b" " + comment()]))
+        lines.append(line + b" " + comment() if rng.random() < 0.2 else line)
+    for filler in [[b"#" * 1_000_000], [b"# " * 500_000], [b"#"] * 500_000, [b""] * 1_000_000]:
+        at = rng.randrange(len(lines))
+        lines[at:at] = filler  # Each is longer than a piece.
+
+    for done in build_both_ways(lines):
+        assert (done.returncode, done.stderr) == (0, b""), done.stderr
+        assert saved() == expected
+        os.remove("index")
+    for done in build_both_ways([*lines, b"a: b #note", b"b", b""]):
+        assert done.returncode == 1
+        assert done.stderr.startswith(b"reach: line %d: " % (len(lines) + 2)), done.stderr
+
+
 def try_extremes():
     """A chain has the longest paths and the most causes, and a circle the largest group."""
     names = [f"s{i}" for i in range(SIZE)]
@@ -105,4 +145,5 @@ def try_extremes():
 
 
 try_organization()
+try_comments()
 try_extremes()
