@@ -104,14 +104,12 @@ fn Scanned.find_names(edit self, text: [u8]) -> List<Mention> fails Problem {
   var plain_end = text.skip(0, plain_ascii)
   mentions.reserve(separators.size)
   for separator in separators {
-    if separator < next_start { continue }  // It's in a comment.
+    // A comment is skipped up to its line feed, which may be this very separator.
+    if text[next_start] == '#' { next_start += text[next_start..].find_or_end('\n') }
+    if separator < next_start { continue }
+
     start = replace(edit next_start, separator + 1)
     if start < separator {
-      if text[start] == '#' {
-        next_start = start + text[start..].find_or_end('\n')
-        continue
-      }
-
       end = separator - Int(starts_line)
       has_colon = text[separator - 1] == ':'
       if plain_end < separator or has_colon != starts_line or end == start or text[end - 1] == ':' {
