@@ -1,13 +1,7 @@
 # Notes
 
 ## Open questions about the spec
-- **Does a failure affect the system that failed?** The spec doesn't say. Here a failed system is
-  down, so its outage reaches itself and explains a complaint about itself. Counts and lists of
-  those affected are of *other* systems, even when a circle of reliance leads back to the first.
-- **Is one failed supplier enough?** The spec has no redundancy, so yes: a system that relies on two
-  servers is affected when either fails.
-- **How large is an organization?** The spec gives no size. The program is designed for a million
-  systems.
+None.
 
 ## What must always hold
 1. A system is reported as affected exactly when a chain of reliance leads to it from the failure.
@@ -17,8 +11,18 @@
 5. A misspelled name, a malformed line or a damaged index is refused. It never becomes "not affected".
 6. A build that fails or is interrupted never leaves half an index, and never harms its input.
 7. An index that an earlier version wrote still opens.
+8. Adding or removing comments and blank lines, anywhere in an input of any size, never changes an
+   answer or whether the input is accepted.
+9. An index holds exactly the systems and reliances that its input states.
+10. A malformed line is refused under its own line number, which counts comments and blank lines too.
 
 ## Other rules
+- A failure reaches the system that failed, and so explains a complaint about it. Counts and lists of
+  those affected are of *other* systems, even when a circle of reliance leads back to the first.
+- One failed supplier is enough: a system that relies on two servers is affected when either fails.
+- The program is designed for a million systems.
+- Only a line feed ends a line, and so a comment. A carriage return is a blank.
+- A byte-order mark is passed over only as an input's first bytes, so a comment can't go before it.
 - Suspected causes that affect equally many systems are in the byte order of their names.
 - Stating a reliance or a complaint twice changes nothing, and nor does a system's relying on itself.
 - `build` replaces only an index or an empty file, so that a slip of the arguments loses nothing.

@@ -32,9 +32,10 @@ A number before a name is how many other systems its failure affects. Given no n
 for standard input.
 
 **The input** has a system, a colon, and the systems that it relies on, separated by spaces. A system
-may have several lines, or none of its own. A word that starts with `#` begins a comment. Names are
-UTF-8 and are compared byte for byte. They can't end in a colon, or have commas or blank, invisible
-or control characters. Build again when the input changes.
+may have several lines, or none of its own. A word that starts with `#` begins a comment, which runs
+to the end of its line, whatever it holds. A `#` inside a name is part of the name. Names are UTF-8
+and are compared byte for byte. They can't end in a colon, or have commas or blank, invisible or
+control characters. Build again when the input changes.
 
 **The exit code** is 0 for an answer, even "no" or no cause, 1 for a bad line, an unknown name or no
 complaints, 2 for wrong arguments or a file that can't be used, and 3 for a bad index.
@@ -76,6 +77,8 @@ Tested:
 - Who is affected, the counts, and the causes and their order match a plain model on generated
   organizations, and a plain search on samples from a million systems.
 - A build reads the same names and reliances as a plain build, and chooses the same tree.
+- Comments and blank lines don't change what a build reads, on generated inputs and on a million
+  systems, and a malformed line among them is refused under its own number.
 - An index that the first version wrote gives the same answers as a new one.
 - A long standard input gets the same answers as single questions do, in order and as it arrives.
 - A kill, a power loss or a failing disk during a build leaves the old index or the new one, and
