@@ -90,10 +90,7 @@ pub simd fn Loaded.find_all(self, text: [u8], words: [Word]) -> List<u32> {
       i = step - 2 * lookahead
       Word { start, end } = words[i]
       slot = pending[i % pending.size]
-      cell = cells.holding(all_cells, table.key_in(slot))
-      if slot != 0
-          and not cells.is_long(cell)
-          and cells.is_spelled(cell, table.key_in(slot), text[start..], end - start) {
+      if slot != 0 and has_short_name(all_cells, table.key_in(slot), text[start..], end - start) {
         numbers[i] = table.number_in(slot)
       } else {
         numbers[i] = @find(text[start..end]) else return numbers[..i].list()
@@ -102,6 +99,12 @@ pub simd fn Loaded.find_all(self, text: [u8], words: [Word]) -> List<u32> {
   }
 
   numbers
+}
+
+// Whether the name with this key fits in its cell, and is the first `size` bytes of the text.
+inline fn has_short_name(all_cells: [u8], key: Size, text: [u8], size: Size) -> Bool {
+  cell = cells.holding(all_cells, key)
+  not cells.is_long(cell) and cells.is_spelled(cell, key, text, size)
 }
 
 // Returns the first slot with the hash's tag in the nearest few buckets, or 0.

@@ -72,6 +72,17 @@ test "a long input is answered up to its first mistake" with scenarios {
   })
 }
 
+test "an index of no systems knows no name, however long the input" with scenarios {
+  command = each("check", "count")
+  scenarios.run(main, autostart: false, () => {
+    expect run_command("build - index") == answer("0 systems in 0 groups, labeled with 0 ranges\n")
+    for line_count in [1, 1000] {
+      expect run_command("{command} index", input: "disk wiki\n".repeat(line_count))
+        == refusal(1, "no system is named \"disk\"")
+    }
+  })
+}
+
 test "damage stops a long input only if one of its questions reads that page" with scenarios {
   with_office(() => {
     whole = scenarios.read_file_bytes("index") else panic("it was built")
