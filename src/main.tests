@@ -209,6 +209,15 @@ test "a refused build leaves its input and the old index alone" with scenarios {
   })
 }
 
+test "an input that begins as an index does isn't overwritten" with scenarios {
+  input = each("REACHIX:", "REACHIX2: db", "REACHIX2-monitoring: db\n")
+  scenarios.run(main, autostart: false, files: [("input", input)], () => {
+    expect run_command("build input input")
+      == refusal(2, "that would overwrite a file that isn't an index")
+    expect read_file("input") == input
+  })
+}
+
 test "whatever fails in a build, the index is the old one or the new one" with scenarios {
   with_office(() => {
     write_file("moved", "disk:\nwiki: cloud")

@@ -32,7 +32,14 @@ pub data Damaged {}
 pub fn is_replaceable(path: Path) -> Bool {
   stat = io.stat(path) else return true
   stat.size == 0
-    or io.open(path).read_exact(0, family.size) is some(start) and start == family.bytes
+    or io.open(path).read_exact(0, min(stat.size, 16)) is some(start) and begins_index(start)
+}
+
+// A system's name may begin with the family's. But in an index the version is followed by the
+// body's size, which has zeros, unless the file has lost all that follows.
+fn begins_index(start: [u8]) -> Bool {
+  rest = start.strip_prefix(family) else return false
+  rest.has(0) or (rest.size == 1 and rest[0].is_digit())
 }
 
 // Saves the parts as one body. It replaces the file all at once, so a reader sees the old body or

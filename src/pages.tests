@@ -89,3 +89,10 @@ test "only an index, an empty file or a missing one may be replaced" {
   expect is_replaceable("empty") and is_replaceable("missing")
   expect not is_replaceable("short") and not is_replaceable("notes")
 }
+
+test "a damaged index may be replaced, if it still begins as one" {
+  save("index", [sample(2 * page_size)], each(Version.all))
+  size = each(16, header_size, page_size)
+  Fs.files["index"].truncate(size)
+  expect is_replaceable("index")
+}
