@@ -1,0 +1,166 @@
+// Puts each question to each path that can answer it, and compares every answer with the model's.
+import io
+import sim
+import system { FakeDisk, FakeStdout, Stdout }
+import ./building
+import ./causes
+import ./legacy/writer
+import ./loaded { Loaded, Word }
+import ./model { Organization }
+import ./samples
+
+with Fs, Disk, FileInfo, FileControl = FakeDisk.new(), Stdout = FakeStdout.new()
+
+// An organization with names, and for each failure what the model says is down.
+data Case { names: List<Text>, reliances: List<(Int, Int)>, down: List<List<Bool>> }
+
+fn Case.new(organization: Organization, take names: List<Text>) -> Case {
+  down = List.filled_by(organization.size, failed => organization.down_with(failed))
+  Case { names, reliances: organization.reliances, down }
+}
+
+fn Case.input(self) -> Text {
+  lines = @reliances.map(((a, b)) => "{@names[a]}: {@names[b]}\n")
+  (lines + @names.map(name => "{name}:\n")).join("")
+}
+
+fn Case.ids(self) -> List<Int> { List.filled_by(@names.size, id => id) }
+
+fn Case.others_affected(self, failed: Int) -> List<Int> {
+  @ids().filter(other => other != failed and @down[failed][other])
+}
+
+fn Case.listing(self, failed: Int) -> List<u8> {
+  @others_affected(failed).map(id => @names[id]).sorted().flat_map(name => concat([name, "\n"]))
+}
+
+fn printed_by(print: fn()) -> List<u8> {
+  (line_count, write_count) = (Console.print.calls.size, Stdout.write.calls.size)
+  print()
+  Console.print.calls[line_count..].flat_map(call => concat([call.args.t, "\n"]))
+    + Stdout.write.calls[write_count..].flat_map(call => call.args.data)
+}
+
+// Every question is asked about the first few systems' failures, and the rest are only counted.
+fn Case.expect_answers_from(self, path: Path, failure_count: Size) {
+  var saved = open(path), systems = List<System>()
+  for id, name in @names {
+    systems.push(saved.find(name) else panic("{name} is missing"))
+    expect saved.name_of(systems[id].number) == name.bytes
+    expect saved.count_others_affected(systems[id].number) == @others_affected(id).size
+    for misspelled in [name[1..].bytes.list(), concat([name, "a"])] {
+      expect (saved.find(misspelled) is not none) == @names.any(known => known.bytes == misspelled)
+    }
+  }
+
+  numbers = systems.map(system => system.number)
+  for failed, number in numbers.first_items(failure_count) {
+    expect numbers.map(other => saved.reaches_all(number, [other])) == @down[failed]
+    expect printed_by(() => saved.print_others_affected(number)) == @listing(failed)
+
+    last = numbers.size - 1
+    for batch in [[last - failed, last / 2].list(), @others_affected(failed) + [failed]] {
+      found = causes.suspects(edit saved, batch.map(id => systems[id]))
+      expect found.map(suspect => (Int(suspect.others_affected), suspect.name.utf8_lossy()))
+        == @causes(batch)
+    }
+  }
+
+  if edit saved is :second(paged) { @expect_fast_answers(edit paged, numbers, failure_count) }
+}
+
+fn Case.causes(self, complaints: [Int]) -> List<(Int, Text)> {
+  explaining = @ids().filter(failed => complaints.all(complaint => @down[failed][complaint]))
+  explaining.map(failed => (Int(@others_affected(failed).size), @names[failed])).sorted()
+}
+
+// Takes the paths that the command takes only for a long input or a wide outage.
+fn Case.expect_fast_answers(self, edit paged: Paged, numbers: [u32], failure_count: Size) {
+  var text = "", words = List<Word>()
+  for name in @names + ["unknown"] {
+    words.push(Word { start: text.size, end: text.size + name.size })
+    text.add(name)
+  }
+
+  for_counts = Loaded(paged, :count)
+  expect for_counts.find_all(text, words) == numbers
+  expect for_counts.count_others_affected(numbers)
+    == @ids().map(failed => u32(@others_affected(failed).size))
+
+  for_checks = Loaded(paged, :check, least_span_bits: 1)
+  for failed, number in numbers.first_items(failure_count) {
+    expect for_checks.check_all(numbers.flat_map(other => [number, other])) == @down[failed]
+    for share_from in [0, numbers.size] {
+      expect printed_by(() => listing.print_others_affected(edit paged, number, share_from))
+        == @listing(failed)
+    }
+  }
+}
+
+fn Case.expect_answers(self, failure_count: Size) {
+  pages.save("first", [writer.encode(@input())], :first)
+  pages.save("second", building.build(samples.parsed(@input())).body)
+  @expect_answers_from("first", failure_count)
+  @expect_answers_from("second", failure_count)
+}
+
+// Names often begin alike, or with each other, and have sizes at the edges of a load or a cell.
+fn any_names(count: Size) -> List<Text> {
+  var names = List<Text>()
+  while names.size < count {
+    size = sim.one_of([1, 2, 7, 8, 9, 16, 17, 24, 31, 32, 33, 58, 60, 61, 62, 64, 65, 130])
+    at = sim.one_of([0, size / 2, size - 1])
+    name = "{"a".repeat(at)}{sim.one_of(["a", "!", "~"])}{"a".repeat(size - at - 1)}"
+    names.push(if names.has(name) { "{name}é{names.size}" } else { name })
+  }
+
+  names
+}
+
+type Few = List<(u8, u8)> where it.size <= 40
+
+test "every path gives the model's answers" (size: u8, reliances: Few) {
+  count = 1 + size % 20
+  pairs = reliances.map(((a, b)) => (Int(a % count), Int(b % count)))
+  Case(Organization { size: count, reliances: pairs }, any_names(count)).expect_answers(count)
+}
+
+test "and on no systems at all" {
+  Case(Organization { size: 0, reliances: [] }, []).expect_answers(0)
+}
+
+// The first few labels have several blocks, there's a circle, and names have every size up to 70.
+fn crossed(size: Size) -> Case {
+  var reliances: List<(Int, Int)> = []
+  for id in 42..size {
+    reliances.append([(id, id % 2), (id, 2 + id % 3), (id, 5 + id % 37)])
+  }
+
+  reliances.append([(0, 6), (6, 7), (7, 6)])
+  Case(Organization { size, reliances }, List.filled_by(size, id => "{id}-".pad_end(id % 71, 'x')))
+}
+
+test "and where numbers need a second byte" { crossed(each(255, 256, 257)).expect_answers(8) }
+
+test "and where an outage is just wide enough to be listed from a bitmap" {
+  size = each(201, 202)
+  star = Organization { size, reliances: List.filled_by(size, id => (id, 0)) }
+  Case(star, List.filled_by(size, id => "s{id}")).expect_answers(1)
+}
+
+// Earlier versions wrote these, of `crossed(222)`. Never write them again: they stand for the files
+// that users have, and so pin each format, with its hash and its checksums.
+const first_golden: [u8] = embed "golden/first.index"
+const second_golden: [u8] = embed "golden/second.index"
+
+test "the indexes that earlier versions wrote give the model's answers" {
+  io.save("index", if each(true, false) { first_golden } else { second_golden })
+  crossed(222).expect_answers_from("index", 8)
+}
+
+test "the tests' writer of the first format writes what the first version did" {
+  io.save("index", first_golden)
+  stored = pages.open("index")
+  var window = pages.Window()
+  expect window.read(stored, 0, stored.body_size, 0) == writer.encode(crossed(222).input())
+}
