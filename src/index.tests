@@ -7,6 +7,8 @@ import ./causes
 import ./legacy/writer
 import ./loaded { Loaded, Word }
 import ./model { Organization }
+import ./layout
+import ./names { hash }
 import ./samples
 
 with Fs, Disk, FileInfo, FileControl = FakeDisk.new(), Stdout = FakeStdout.new()
@@ -163,4 +165,41 @@ test "the tests' writer of the first format writes what the first version did" {
   stored = pages.open("index")
   var window = pages.Window()
   expect window.read(stored, 0, stored.body_size, 0) == writer.encode(crossed(222).input())
+}
+
+// A bucket that's full overflows into the next, and a shard's last into its first.
+test "names that crowd one bucket are all found" {
+  top_bits: u64 = each(0, 511)
+  var names = List<Text>(), n = 0
+  while names.size < 5 * layout.slots_per_bucket {
+    if hash("s{n}") >> 55 == top_bits { names.push("s{n}") }
+
+    n += 1
+  }
+
+  chain = Organization { size: names.size, reliances: List.filled_by(names.size, i => (i, i / 2)) }
+  Case(chain, names).expect_answers(2)
+}
+
+// The hash multiplies a name's first two words, each under a mask, so they can trade places.
+fn with_same_hash(name: [u8]) -> List<u8> {
+  both_masks: u64 = 0xa076_1d64_78bd_64ff ^ 0xe703_7ed1_a0b4_28db
+  concat([
+    (name.load_le64(8) ^ both_masks).le_bytes(),
+    (name.load_le64(0) ^ both_masks).le_bytes(),
+    name[16..],
+  ])
+}
+
+test "a misspelling with the very same hash is still unknown" {
+  name = "payroll-database-in-the-basement"
+  misspelled = with_same_hash(name)
+  expect hash(misspelled) == hash(name)
+
+  pages.save("index", building.build(samples.parsed("{name}:")).body)
+  var paged = Paged(pages.open("index"))
+  expect paged.find(name) == 0 and paged.find(misspelled) is none
+
+  words = [Word { start: 0, end: 32 }, Word { start: 32, end: 64 }]
+  expect Loaded(paged, :count).find_all(concat([name, misspelled]), words) == [0]
 }

@@ -332,3 +332,37 @@ test "a tangled organization matches the model" with scenarios {
 
   expect_model_answers(organization, arbitrary + outages.filter(batch => not batch.is_empty()))
 }
+
+test "whichever page is damaged, an answer is right or it's refused" with scenarios {
+  input = List.filled_by(300, id => "{name(id)}: {name(id / 2)} {name(id % 7)}\n").join("")
+  names = List.filled_by(300, name).join(" ")
+  (command, asked) = each(
+    ("check index s1 s200", ""),
+    ("check index", "s1 s200\ns2 s299\n".repeat(100)),
+    ("count index", names),
+    ("affected index s0", ""),
+    ("affected index s40", ""),
+    ("causes index s200 s201", ""),
+  )
+
+  scenarios.run(main, autostart: false, () => {
+    expect run_command("build - index", input: input).exit_code == 0
+    whole = scenarios.read_file_bytes("index") else panic("it was built")
+    right = run_command(command, input: asked)
+    var refusal_count = 0
+    for at in 100..whole.size by 1024 {
+      write_file("index", concat([whole[..at], [whole[at] ^ 1], whole[at + 1..]]))
+      found = run_command(command, input: asked)
+      if found == right { continue }
+      expect found == CommandResult {
+        ..refusal(3, "the index is damaged. Build it again"),
+        stdout: found.stdout,
+      }
+
+      expect right.stdout.starts_with(found.stdout)
+      refusal_count += 1
+    }
+
+    expect right.exit_code == 0 and refusal_count > 1
+  })
+}

@@ -1,9 +1,11 @@
-import system { FakeDisk }
+import system { FakeDisk, FakeStdout, Stdout }
 import ./building
 import ./causes
+import ./listing
+import ./loaded { Loaded, Word }
 import ./samples
 
-with Fs, Disk, FileInfo, FileControl = FakeDisk.new()
+with Fs, Disk, FileInfo, FileControl = FakeDisk.new(), Stdout = FakeStdout.new()
 
 fn encoded(text: Str) -> List<u8> { building.build(samples.parsed(text)).body.flatten() }
 
@@ -56,6 +58,14 @@ test "a wrong byte under right checksums causes no panic or endless search" {
       _ = saved.count_others_affected(number) catch _ { 0 }
       saved.print_others_affected(number) catch _ {}
       _ = causes.suspects(edit saved, [System { number }, System { number: 3 }]) catch _ { [] }
+      if edit saved is :second(paged) { ask_fast_paths(edit paged, name, number) }
     }
   }
+}
+
+fn ask_fast_paths(edit saved: Paged, name: Str, number: u32) {
+  listing.print_others_affected(edit saved, number) catch _ {}
+  _ = (Loaded(saved, :count).find_all(name, [Word { start: 0, end: name.size }])) catch _ { [] }
+  _ = (Loaded(saved, :count).count_others_affected([number])) catch _ { [] }
+  _ = (Loaded(saved, :check).check_all([number, 3])) catch _ { [] }
 }

@@ -96,3 +96,10 @@ test "a damaged index may be replaced, if it still begins as one" {
   Fs.files["index"].truncate(size)
   expect is_replaceable("index")
 }
+
+test "a file that's cut short after it's opened is refused" {
+  save("index", [sample(2 * page_size)])
+  pages = open("index")
+  Fs.files["index"].truncate(header_size + stored_page_size + 1)
+  expect pages.read(page_size, page_size + 1) fails Damaged {}
+}

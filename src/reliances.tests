@@ -209,3 +209,13 @@ test "every short line is read as the plain build reads it, and so is the next" 
     }
   }
 }
+
+// The scan passes over plain bytes a run at a time, and finds separators 64 at a time.
+test "every byte, anywhere in a line, is read as the plain build reads it" {
+  line = "ab: cd ef\n".bytes
+  at = each(0..line.size)
+  lead = each("", "é: #é\n", "{"x".repeat(55)}:\n")
+  for byte in 0..256 {
+    expect_plain_reading(concat([lead, line[..at], [u8(byte)], line[at..], "g: ab\n"]))
+  }
+}
