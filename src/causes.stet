@@ -37,9 +37,12 @@ pub fn suspects(edit index: Index, complaints: [System]) -> List<Suspect> {
   ranked(found)
 }
 
+// Those that affect equally many are in the byte order of their names.
 spec fn is_narrowest_first(suspects: [Suspect]) -> Bool {
   every i in 1..suspects.size {
-    suspects[i - 1].others_affected <= suspects[i].others_affected
+    suspects[i - 1].others_affected < suspects[i].others_affected
+      or (suspects[i - 1].others_affected == suspects[i].others_affected
+        and suspects[i - 1].name <= suspects[i].name)
   }
 }
 
