@@ -8,7 +8,10 @@
 // A block begins with two bytes, which say how many bits its gaps and its sizes take. Then each
 // range has the gap since the previous range's end, and its size less one, from the lowest bit up.
 // So unpacking takes no branches, and a search unpacks one block however many ranges there are.
+part proofs/searching
+
 import leb128
+import cursor/low_bits { number_at }
 
 const block_size = 32
 const signpost_size = 8
@@ -124,6 +127,7 @@ pub fn block_count(signposts: [u8]) -> Size { signposts.size / signpost_size + 1
 // Takes the label's count of ranges, and its signposts.
 pub inline fn nth_block(count: Size, signposts: [u8], n: Size) -> Block {
   require n * signpost_size <= signposts.size
+  claim result == block_of(count, signposts, n)
 
   held = u8((count - n * block_size).clamp(0, block_size))
   if n == 0 { return Block { count: held } }
@@ -134,12 +138,35 @@ pub inline fn nth_block(count: Size, signposts: [u8], n: Size) -> Block {
 // Returns the only block that could hold the number.
 pub inline fn block_for(count: Size, signposts: [u8], number: u32) -> Block {
   claim never panics
+  claim every blocks: List<u8> {
+    if is_whole_label(count, signposts, blocks) {
+      result.at <= blocks.size
+        and result.is_whole(blocks[result.at..])
+        and result.has(blocks[result.at..], number) == label_has(count, signposts, blocks, number)
+    }
+  }
 
   var low: Size = 0, choices = block_count(signposts)
   while choices > 1 {
+    invariant choices >= 1 and low + choices <= block_count(signposts)
+    invariant block_of(count, signposts, low).previous_end <= number
+    invariant if signposts_rise(count, signposts) and low + choices < block_count(signposts) {
+      number < block_of(count, signposts, low + choices).previous_end
+    }
+
     half = choices / 2
     low += half * Int(signposts.load_le32((low + half - 1) * signpost_size) <= number)
     choices -= half
+  }
+
+  prove every blocks: List<u8> {
+    if is_whole_label(count, signposts, blocks) {
+      block_has(count, signposts, blocks, low, number)
+        == label_has(count, signposts, blocks, number)
+    }
+  } by {
+    whole_labels_rise(count, signposts, blocks)
+    only_one_block_has(count, signposts, blocks, low, number)
   }
 
   nth_block(count, signposts, low)
@@ -149,10 +176,21 @@ pub inline fn block_for(count: Size, signposts: [u8], number: u32) -> Block {
 pub inline fn Block.find(self, bytes: [u8], number: u32) -> Range? fails Malformed {
   claim never panics
   claim if succeeds and result is some(range) { range.start <= number < range.end }
+  claim if @is_whole(bytes) { succeeds }
+  claim if succeeds { (result is not none) == @has(bytes, number) }
+  claim if succeeds and result is some(range) {
+    every other in range.start..range.end { @has(bytes, other) }
+  }
 
   fields = Fields(bytes)
   var previous_end = @previous_end
   for i in 0..@count {
+    invariant previous_end == @end_after(bytes, i)
+    invariant i == 0 or previous_end <= number
+
+    proof ranges_rise(self, bytes)
+    prove i * width_in(bytes) <= @count * width_in(bytes)
+    prove @end_after(bytes, i + 1) <= @end_after(bytes, @count)
     range = fields.unpack(i, previous_end)
     if number < range.end {
       return if range.start <= number { range } else { none }
@@ -170,6 +208,8 @@ pub inline fn Block.each<E>(self, bytes: [u8], visit: fn(Range) fails E | Malfor
   fields = Fields(bytes)
   var previous_end = @previous_end
   for i in 0..@count {
+    invariant previous_end == @end_after(bytes, i)
+
     range = fields.unpack(i, previous_end)
     visit(range)
     previous_end = range.end
@@ -184,11 +224,99 @@ inline fn Fields.new(block: [u8]) -> Fields fails Malformed {
 }
 
 inline fn Fields.unpack(self, i: u8, previous_end: u32) -> Range fails Malformed {
+  spec at = Int(i) * range_width(@gap_width, @size_width)
+  spec first = previous_end + number_at(@bits, at, @gap_width)
+  spec last = first + number_at(@bits, at + @gap_width, @size_width)
+  claim succeeds == (at / 8 + 8 <= @bits.size and last < u32.max_value())
+  claim if succeeds { result.start == first and result.end == last + 1 }
+
   bit = Int(i) * range_width(@gap_width, @size_width)
   both = (@bits.le64(bit / 8) else fail Malformed {}) >> (bit % 8)
-  start = u64(previous_end) + low_bits(both, @gap_width)
-  end = u32.of(start + low_bits(both >> @gap_width, @size_width) + 1) else fail Malformed {}
+  proof load_has_fields(@bits, i, @gap_width, @size_width)
+  start = u64(previous_end) + lowest_bits(both, @gap_width)
+  end = u32.of(start + lowest_bits(both >> @gap_width, @size_width) + 1) else fail Malformed {}
   Range { start: u32(start), end }
 }
 
-inline fn low_bits(bits: u64, width: Width) -> u32 { u32.wrap(bits & ((u64(1) << width) - 1)) }
+inline fn lowest_bits(bits: u64, width: Width) -> u32 { u32.wrap(bits & ((u64(1) << width) - 1)) }
+
+// What packed bytes mean, read a bit at a time. The claims above are in these terms.
+
+// The gap before a block's ith range, and that range's size.
+pub spec fn gap_in(block: [u8], i: Int) -> Int {
+  claim result >= 0
+
+  if block.size < 2 { 0 } else { number_at(block[2..], i * width_in(block), block[0]) }
+}
+
+pub spec fn size_in(block: [u8], i: Int) -> Int {
+  claim result >= 1
+
+  if block.size < 2 {
+    1
+  } else {
+    number_at(block[2..], i * width_in(block) + block[0], block[1]) + 1
+  }
+}
+
+pub spec fn width_in(block: [u8]) -> Int {
+  require block.size >= 2
+
+  if Int(block[0]) + block[1] <= 56 { Int(block[0]) + block[1] } else { 64 }
+}
+
+// Where the last of the block's first few ranges ends.
+pub spec fn Block.end_after(self, bytes: [u8], few: Int) -> Int {
+  decreases few
+
+  if few <= 0 { return @previous_end }
+  @end_after(bytes, few - 1) + gap_in(bytes, few - 1) + size_in(bytes, few - 1)
+}
+
+pub spec fn Block.range_has(self, bytes: [u8], i: Int, number: Int) -> Bool {
+  @end_after(bytes, i) + gap_in(bytes, i) <= number < @end_after(bytes, i + 1)
+}
+
+pub spec fn Block.has(self, bytes: [u8], number: Int) -> Bool {
+  any i in 0..@count { @range_has(bytes, i, number) }
+}
+
+// Whether the block can be read to its end.
+pub spec fn Block.is_whole(self, bytes: [u8]) -> Bool {
+  bytes.size >= 2
+    and bytes[0] <= 32
+    and bytes[1] <= 32
+    and 2 + @count * width_in(bytes) / 8 + padding <= bytes.size
+    and @end_after(bytes, @count) <= u32.max_value()
+}
+
+pub spec fn block_of(count: Int, signposts: [u8], n: Int) -> Block {
+  held = u8(min(max(count - n * block_size, 0), block_size))
+  if not 1 <= n <= signposts.size / signpost_size { return Block { count: held } }
+  at = (n - 1) * signpost_size
+  Block { at: signposts.load_le32(at + 4), previous_end: signposts.load_le32(at), count: held }
+}
+
+pub spec fn block_has(count: Int, signposts: [u8], blocks: [u8], n: Int, number: Int) -> Bool {
+  block = block_of(count, signposts, n)
+  block.at <= blocks.size and block.has(blocks[block.at..], number)
+}
+
+// A label has the numbers of all its blocks, whatever a search would make of its signposts.
+pub spec fn label_has(count: Int, signposts: [u8], blocks: [u8], number: Int) -> Bool {
+  any n in 0..signposts.size / signpost_size + 1 { block_has(count, signposts, blocks, n, number) }
+}
+
+// Whether the nth block can be read, and the next one carries on from its end.
+pub spec fn is_whole_block(count: Int, signposts: [u8], blocks: [u8], n: Int) -> Bool {
+  block = block_of(count, signposts, n)
+  block.at <= blocks.size
+    and block.is_whole(blocks[block.at..])
+    and (n == signposts.size / signpost_size
+      or block.end_after(blocks[block.at..], block.count)
+        == block_of(count, signposts, n + 1).previous_end)
+}
+
+pub spec fn is_whole_label(count: Int, signposts: [u8], blocks: [u8]) -> Bool {
+  every n in 0..signposts.size / signpost_size + 1 { is_whole_block(count, signposts, blocks, n) }
+}

@@ -1,0 +1,87 @@
+// Why a search of a label finds a number whenever the label has it.
+part of ranges
+
+// One load, a shift and two masks give a range's two fields.
+proof fn load_has_fields(bits: [u8], i: Int, gap_width: Width, size_width: Width) {
+  spec at = i * range_width(gap_width, size_width)
+
+  require 0 <= i < 256, at / 8 + 8 <= bits.size
+
+  spec both = bits.load_le64(at / 8) >> (at % 8)
+  claim lowest_bits(both, gap_width) == number_at(bits, at, gap_width)
+  claim lowest_bits(both >> gap_width, size_width) == number_at(bits, at + gap_width, size_width)
+
+  prove at % 8 + gap_width + size_width <= 64
+  low_bits.shifted_load_matches(bits, at)
+  low_bits.field_is_number(both, bits, at, 0, gap_width)
+  low_bits.field_is_number(both, bits, at, gap_width, size_width)
+}
+
+proof fn ends_rise(block: Block, bytes: [u8], i: Int, j: Int) {
+  require 0 <= i <= j
+  decreases j
+  claim block.end_after(bytes, i) <= block.end_after(bytes, j)
+
+  if i < j { ends_rise(block, bytes, i, j - 1) }
+}
+
+pub proof fn ranges_rise(block: Block, bytes: [u8]) {
+  claim every j in 0..block.count + 1 {
+    every i in 0..j + 1 { block.end_after(bytes, i) <= block.end_after(bytes, j) }
+  } by {
+    ends_rise(block, bytes, i, j)
+  }
+}
+
+spec fn signposts_rise(count: Int, signposts: [u8]) -> Bool {
+  every j in 0..signposts.size / signpost_size + 1 {
+    every i in 0..j + 1 {
+      block_of(count, signposts, i).previous_end <= block_of(count, signposts, j).previous_end
+    }
+  }
+}
+
+proof fn signpost_is_later(count: Int, signposts: [u8], blocks: [u8], i: Int, j: Int) {
+  require is_whole_label(count, signposts, blocks), 0 <= i <= j <= signposts.size / signpost_size
+  decreases j
+  claim block_of(count, signposts, i).previous_end <= block_of(count, signposts, j).previous_end
+
+  if i < j {
+    signpost_is_later(count, signposts, blocks, i, j - 1)
+    block = block_of(count, signposts, j - 1)
+    prove is_whole_block(count, signposts, blocks, j - 1)
+    ends_rise(block, blocks[block.at..], 0, block.count)
+  }
+}
+
+proof fn whole_labels_rise(count: Int, signposts: [u8], blocks: [u8]) {
+  require is_whole_label(count, signposts, blocks)
+  claim signposts_rise(count, signposts)
+
+  prove every j in 0..signposts.size / signpost_size + 1 {
+    every i in 0..j + 1 {
+      block_of(count, signposts, i).previous_end <= block_of(count, signposts, j).previous_end
+    }
+  } by {
+    signpost_is_later(count, signposts, blocks, i, j)
+  }
+}
+
+proof fn only_one_block_has(count: Int, signposts: [u8], blocks: [u8], n: Int, number: Int) {
+  spec last = signposts.size / signpost_size
+
+  require is_whole_label(count, signposts, blocks), 0 <= n <= last
+  require block_of(count, signposts, n).previous_end <= number
+  require n == last or number < block_of(count, signposts, n + 1).previous_end
+
+  claim block_has(count, signposts, blocks, n, number)
+    == label_has(count, signposts, blocks, number)
+
+  prove every m in 0..last + 1 { m == n or not block_has(count, signposts, blocks, m, number) } by {
+    block = block_of(count, signposts, m)
+    prove is_whole_block(count, signposts, blocks, m)
+    ranges_rise(block, blocks[block.at..])
+    if m < n { signpost_is_later(count, signposts, blocks, m + 1, n) }
+    if m > n { signpost_is_later(count, signposts, blocks, n + 1, m) }
+  }
+}
