@@ -8,7 +8,7 @@
 // A block begins with two bytes, which say how many bits its gaps and its sizes take. Then each
 // range has the gap since the previous range's end, and its size less one, from the lowest bit up.
 // So unpacking takes no branches, and a search unpacks one block however many ranges there are.
-part proofs/searching
+part proofs/packing, proofs/searching
 
 import leb128
 import cursor/low_bits { number_at }
@@ -30,13 +30,25 @@ type Width = Int where 0 <= it <= 32
 
 // Appends the packed form of some ranges to `out`. `bounds` has the start and the end of each.
 pub fn pack(bounds: [u32], edit out: List<u8>) {
+  claim (old out).is_prefix_of(out)
+  claim if bounds.size > 0 and bounds.size % 2 == 0 { is_packed(out[old out.size..], bounds) }
+
   count = bounds.size / 2
   leb128.put(edit out, u64(count))
+  spec head = out
   signposts_at = out.size
   out.grow_by(signpost_bytes(count), 0)
 
   blocks_at = out.size
-  for first in 0..bounds.size by 2 * block_size {
+  for n in 0..bounds.size.ceil_div(2 * block_size) {
+    invariant blocks_at <= out.size and out[..signposts_at] == head
+    invariant n > 0 or out.size == blocks_at
+    invariant if bounds.size % 2 == 0 {
+      has_first_blocks(out[signposts_at..blocks_at], out[blocks_at..], bounds, n)
+    }
+
+    spec before = out
+    first = 2 * block_size * n
     var previous_end = u32(0)
     if first > 0 {
       previous_end = bounds[first - 1]
@@ -45,11 +57,33 @@ pub fn pack(bounds: [u32], edit out: List<u8>) {
       out.store_le32(at + 4, u32(out.size - blocks_at))
     }
 
+    spec posted = out
     pack_block(previous_end, bounds[first..].first_items(2 * block_size), edit out)
+    proof if bounds.size % 2 == 0 {
+      prove out[signposts_at..blocks_at] == posted[signposts_at..blocks_at]
+      prove out[blocks_at..] == before[blocks_at..] + out[before.size..]
+      prove bounds[first..].first_items(2 * block_size) == bounds_in(bounds, n)
+      one_more_block(
+        before[signposts_at..blocks_at],
+        out[signposts_at..blocks_at],
+        before[blocks_at..],
+        out[before.size..],
+        bounds,
+        n,
+      )
+    }
   }
+
+  spec packed = out[old out.size..]
+  spec count_size = leb128.encoding(count).size
+  prove packed[..count_size] == leb128.encoding(count)
+  prove packed[count_size..count_size + signpost_bytes(count)] == out[signposts_at..blocks_at]
+  prove packed[count_size + signpost_bytes(count)..] == out[blocks_at..]
 }
 
 inline fn pack_block(previous_end: u32, bounds: [u32], edit out: List<u8>) {
+  claim (old out).is_prefix_of(out) and is_block_of(out[old out.size..], previous_end, bounds)
+
   if bounds.size == 2 * block_size { return pack_full_block(previous_end, bounds, edit out) }
   pack_fields(bounds.size / 2, edit out, i => {
     before = if i == 0 { previous_end } else { bounds[2 * i - 1] }
@@ -60,20 +94,40 @@ inline fn pack_block(previous_end: u32, bounds: [u32], edit out: List<u8>) {
 // Most ranges are in full blocks, whose fixed count lets the compiler use vectors.
 simd fn pack_full_block(previous_end: u32, bounds: [u32], edit out: List<u8>) {
   require bounds.size == 2 * block_size
+  claim (old out).is_prefix_of(out) and is_block_of(out[old out.size..], previous_end, bounds)
 
   var before = [previous_end; 2 * block_size], steps = [u32(0); 2 * block_size]
   before[1..].copy_from(bounds[..2 * block_size - 1])
-  for k in 0..2 * block_size { steps[k] = bounds[k] - before[k] - u32(k % 2) }
+  for k in 0..2 * block_size {
+    invariant every j in 0..k { steps[j] == bounds[j] - before[j] - j % 2 }
+
+    steps[k] = bounds[k] - before[k] - u32(k % 2)
+  }
+
   pack_fields(block_size, edit out, i => (steps[2 * i], steps[2 * i + 1]))
 }
 
 // `fields` gives each range's gap, and its size less one.
 inline fn pack_fields(count: Size, edit out: List<u8>, fields: fn(Int) -> (u32, u32)) {
+  claim (old out).is_prefix_of(out) and has_room(out[old out.size..], count)
+  claim every i in 0..count {
+    gap_in(out[old out.size..], i) == fields(i).0
+      and size_in(out[old out.size..], i) == fields(i).1 + 1
+  }
+
   var all_gaps = u32(0), all_sizes = u32(0)
+  spec var gaps = List<u32>()
+  spec var sizes = List<u32>()
   for i in 0..count {
+    invariant gaps.size == i and sizes.size == i
+    invariant every j in 0..i { gaps[j] == fields(j).0 and sizes[j] == fields(j).1 }
+    invariant every j in 0..i { gaps[j] <= all_gaps and sizes[j] <= all_sizes }
+
     (gap, size) = fields(i)
     all_gaps |= gap
     all_sizes |= size
+    spec gaps = gaps + [gap]
+    spec sizes = sizes + [size]
   }
 
   gap_width = Width(u64(all_gaps).bit_width())
@@ -82,22 +136,50 @@ inline fn pack_fields(count: Size, edit out: List<u8>, fields: fn(Int) -> (u32, 
   out.put_le16(u16(gap_width + 256 * size_width))
   start = out.size
   end = start + (count * width + 7) / 8
-  while out.size < end + padding { out.extend([u8(0); 32]) }
+  spec head = out
+  while out.size < end + padding {
+    invariant head.is_prefix_of(out)
+
+    out.extend([u8(0); 32])
+  }
+
+  proof width_is_enough(all_gaps)
+  proof width_is_enough(all_sizes)
+  prove fit(gaps, gap_width) and fit(sizes, size_width)
 
   edit bytes = out[start..]
   var pending = u64(0)
   if count % 2 == 0 and width <= 28 {
     for i in 0..count / 2 {
+      invariant is_pending(bytes, pending, i * (2 * width))
+      invariant has_fields(bytes, gap_width, size_width, gaps, sizes, 2 * i)
+
+      spec before = bytes
       both = joined(fields(2 * i), gap_width) | (joined(fields(2 * i + 1), gap_width) << width)
+      proof pair_fits(gap_width, size_width, gaps, sizes, 2 * i)
+      prove both == pair_at(gap_width, size_width, gaps, sizes, 2 * i)
+      prove fits(both, 2 * width)
       put_bits(edit bytes, edit pending, i, 2 * width, both)
+      proof two_more_ranges(before, bytes, gap_width, size_width, gaps, sizes, i)
     }
   } else {
     for i in 0..count {
+      invariant is_pending(bytes, pending, i * width)
+      invariant has_fields(bytes, gap_width, size_width, gaps, sizes, i)
+
+      spec before = bytes
+      proof range_fits(gap_width, size_width, gaps[i], sizes[i])
       put_bits(edit bytes, edit pending, i, width, joined(fields(i), gap_width))
+      proof one_more_range(before, bytes, gap_width, size_width, gaps, sizes, i)
     }
   }
 
+  spec written = out[start..]
+  prove has_fields(written, gap_width, size_width, gaps, sizes, count)
   out.truncate(end)
+  prove out[old out.size..][2..] == written[..end - start]
+  prove out[old out.size..][0] == gap_width and out[old out.size..][1] == size_width
+  proof fields_make_block(written, out[old out.size..], gap_width, size_width, gaps, sizes)
 }
 
 inline fn joined(fields: (u32, u32), gap_width: Width) -> u64 {
@@ -106,9 +188,20 @@ inline fn joined(fields: (u32, u32), gap_width: Width) -> u64 {
 
 // Writes the ith of a series of values. `pending` has the bits of a byte that they've only begun.
 pub inline fn put_bits(edit bytes: [u8], edit pending: u64, i: Size, width: Size, value: u64) {
+  claim if is_pending(old bytes, old pending, i * width) and fits(value, width) {
+    is_pending(bytes, pending, (i + 1) * width)
+      and have_same_bits(bytes, old bytes, i * width)
+      and low_bits.word_matches(value, bytes, i * width, 0, width)
+  }
+
   bit = i * width
   pending |= value << (bit % 8)
   bytes.store_le64(bit / 8, pending)
+  proof if is_pending(old bytes, old pending, bit) and fits(value, width) {
+    prove width != 64 or bit % 8 == 0
+    storing_adds_bits(old bytes, bytes, old pending, bit, width, value)
+  }
+
   pending = if width <= 56 { pending >> ((bit % 8 + width) & ~7) } else { 0 }
 }
 
@@ -319,4 +412,28 @@ pub spec fn is_whole_block(count: Int, signposts: [u8], blocks: [u8], n: Int) ->
 
 pub spec fn is_whole_label(count: Int, signposts: [u8], blocks: [u8]) -> Bool {
   every n in 0..signposts.size / signpost_size + 1 { is_whole_block(count, signposts, blocks, n) }
+}
+
+// Whether the number is in one of the ranges whose starts and ends these are.
+pub spec fn covers(bounds: [u32], number: Int) -> Bool {
+  any i in 0..bounds.size / 2 { bounds[2 * i] <= number < bounds[2 * i + 1] }
+}
+
+pub spec fn signposts_size(count: Int) -> Int { max(count - 1, 0) / block_size * signpost_size }
+
+// Whether the bytes begin with the packed form of these ranges.
+pub spec fn is_packed(bytes: [u8], bounds: [u32]) -> Bool {
+  count = bounds.size / 2
+  signposts_at = leb128.encoding(count).size
+  blocks_at = signposts_at + signposts_size(count)
+  count > 0
+    and bounds.size % 2 == 0
+    and blocks_at <= bytes.size
+    and bytes[..signposts_at] == leb128.encoding(count)
+    and has_first_blocks(
+      bytes[signposts_at..blocks_at],
+      bytes[blocks_at..],
+      bounds,
+      (count - 1) / block_size + 1,
+    )
 }

@@ -1,0 +1,98 @@
+// Why a record's label reads back, whatever follows the record.
+part of records
+
+// The shortcut for a varint of up to four bytes agrees with the library's loop.
+proof fn short_count_is_in_word(bytes: [u8], word: u32) {
+  spec last_bits = ~word & 0x8080_8080
+
+  require bytes.size >= 4, word == bytes.load_le32(0), last_bits != 0
+
+  spec own = word & (last_bits ^ (last_bits -% 1))
+  spec pairs = (own & 0x007f_007f) | ((own & 0x7f00_7f00) >> 1)
+  claim leb128.end(bytes, 0) == last_bits.trailing_zeros() / 8 + 1
+  claim leb128.first(bytes) == (pairs & 0x3fff) | ((pairs & 0x3fff_0000) >> 2)
+
+  prove bytes[0] == u8.wrap(word) and bytes[1] == u8.wrap(word >> 8)
+  prove bytes[2] == u8.wrap(word >> 16) and bytes[3] == u8.wrap(word >> 24)
+  size = last_bits.trailing_zeros() / 8 + 1
+  prove size
+    == if bytes[0] < 128 { 1 } else if bytes[1] < 128 { 2 } else if bytes[2] < 128 { 3 } else { 4 }
+  prove bytes[size - 1] < 128
+  prove leb128.end(bytes, 0) == size by { unfold leb128.end(bytes, 0) 5 }
+  prove leb128.value(bytes, 1) == seven_of_each(word, 1) by { unfold leb128.value(bytes, 1) 2 }
+  prove leb128.value(bytes, 2) == seven_of_each(word, 2)
+  prove leb128.value(bytes, 3) == seven_of_each(word, 3)
+  prove leb128.value(bytes, 4) == seven_of_each(word, 4)
+  prove leb128.first(bytes) == seven_of_each(word, size)
+  prove seven_of_each(word, size) == (pairs & 0x3fff) | ((pairs & 0x3fff_0000) >> 2) by bits
+}
+
+// The low seven bits of each of the word's first few bytes, side by side.
+spec fn seven_of_each(word: u32, few: Int) -> u32 {
+  (word & 0x7f)
+    | (if few > 1 { (word & 0x7f00) >> 1 } else { 0 })
+    | (if few > 2 { (word & 0x7f_0000) >> 2 } else { 0 })
+    | (if few > 3 { (word & 0x7f00_0000) >> 3 } else { 0 })
+}
+
+proof fn counts_read_back(bytes: [u8], first: u64, second: u64) {
+  spec middle = leb128.encoding(first).size
+
+  require (leb128.encoding(first) + leb128.encoding(second)).is_prefix_of(bytes)
+
+  claim count_at(bytes, 0) == first and count_end(bytes, 0) == middle
+  claim count_at(bytes, middle) == second
+  claim count_end(bytes, middle) == middle + leb128.encoding(second).size
+
+  leb128.reads_back(bytes, first)
+  leb128.reads_back(bytes[middle..], second)
+}
+
+pub proof fn record_ignores_what_follows(
+  short: [u8],
+  long: [u8],
+  size: Int,
+  reach: Int,
+  bounds: [u32],
+) {
+  require is_record_of(short, size, reach, bounds), short.is_prefix_of(long)
+  claim is_record_of(long, size, reach, bounds)
+  claim has_head(long) and label_at(long, size) <= short.size
+  claim ranges.is_packed(short[label_at(long, size)..], bounds)
+
+  shape = count_at(short, 0)
+  counts_read_back(long, u64(shape), u64(reach))
+  at = label_at(long, size)
+  ranges.packed_ignores_what_follows(short[at..], long[at..], bounds)
+}
+
+// A record that `put` wrote is whole, and has just the numbers that it was given, whatever its
+// padding is.
+pub proof fn record_reads_back(
+  short: [u8],
+  record: [u8],
+  size: Int,
+  reach: Int,
+  bounds: [u32],
+  number: Int,
+) {
+  require is_record_of(short, size, reach, bounds), bounds.size / 2 <= u32.max_value()
+  require short.is_prefix_of(record), short.size + ranges.padding <= record.size
+  claim is_whole(record, size) and holds(record, size, number) == ranges.covers(bounds, number)
+
+  record_ignores_what_follows(short, record, size, reach, bounds)
+  at = label_at(record, size)
+  count_size = leb128.encoding(bounds.size / 2).size
+  prove record[at..][..count_size] == short[at..][..count_size]
+  leb128.reads_back(record[at..], u64(bounds.size / 2))
+  end = count_size + ranges.signposts_size(bounds.size / 2)
+  prove has_label(record, size) and blocks_at(record, size) == at + end
+  prove signposts_in(record, size) == short[at..][count_size..end]
+  ranges.label_reads_back(
+    signposts_in(record, size),
+    short[at..][end..],
+    blocks_in(record, size),
+    bounds,
+    number,
+  )
+}
