@@ -96,7 +96,8 @@ simd fn Labels.label_all(self, groups: Groups, batch: [u32], edit union: Union) 
       }
     }
 
-    bounds = union.drain()
+    bound_count = union.drain()
+    bounds = union.bounds[..bound_count]
     var reach = 0
     for n in 0..bounds.size / 2 { reach += Int(bounds[2 * n + 1]) - bounds[2 * n] }
 

@@ -282,8 +282,7 @@ pub inline fn Block.find(self, bytes: [u8], number: u32) -> Range? fails Malform
     invariant i == 0 or previous_end <= number
 
     proof ranges_rise(self, bytes)
-    prove i * width_in(bytes) <= @count * width_in(bytes)
-    prove @end_after(bytes, i + 1) <= @end_after(bytes, @count)
+    proof whole_block_has_range(self, bytes, i)
     range = fields.unpack(i, previous_end)
     if number < range.end {
       return if range.start <= number { range } else { none }
@@ -298,13 +297,20 @@ pub inline fn Block.find(self, bytes: [u8], number: u32) -> Range? fails Malform
 // Calls `visit` with each range, in rising order. `bytes` begins with the block.
 pub inline fn Block.each<E>(self, bytes: [u8], visit: fn(Range) fails E | Malformed)
     fails E | Malformed {
+  @each_nth(bytes, (_, range) => visit(range))
+}
+
+// The same, with how many ranges came before each.
+pub inline fn Block.each_nth<E>(self, bytes: [u8], visit: fn(Int, Range) fails E | Malformed)
+    fails E | Malformed {
   fields = Fields(bytes)
   var previous_end = @previous_end
   for i in 0..@count {
     invariant previous_end == @end_after(bytes, i)
 
+    proof whole_block_has_range(self, bytes, i)
     range = fields.unpack(i, previous_end)
-    visit(range)
+    visit(i, range)
     previous_end = range.end
   }
 }
@@ -370,9 +376,11 @@ pub spec fn Block.range_has(self, bytes: [u8], i: Int, number: Int) -> Bool {
   @end_after(bytes, i) + gap_in(bytes, i) <= number < @end_after(bytes, i + 1)
 }
 
-pub spec fn Block.has(self, bytes: [u8], number: Int) -> Bool {
-  any i in 0..@count { @range_has(bytes, i, number) }
+pub spec fn Block.first_have(self, bytes: [u8], few: Int, number: Int) -> Bool {
+  any i in 0..few { @range_has(bytes, i, number) }
 }
+
+pub spec fn Block.has(self, bytes: [u8], number: Int) -> Bool { @first_have(bytes, @count, number) }
 
 // Whether the block can be read to its end.
 pub spec fn Block.is_whole(self, bytes: [u8]) -> Bool {

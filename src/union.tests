@@ -18,7 +18,8 @@ fn plain_union(ranges: [Range]) -> List<Range> {
 }
 
 fn Union.drained(edit self) -> List<Range> {
-  @drain().chunks(2).map(pair => Range { start: pair[0], end: pair[1] })
+  count = @drain()
+  @bounds[..count].chunks(2).map(pair => Range { start: pair[0], end: pair[1] })
 }
 
 test "ranges that touch, overlap or nest become one" {

@@ -33,6 +33,17 @@ pub proof fn ranges_rise(block: Block, bytes: [u8]) {
   }
 }
 
+proof fn whole_block_has_range(block: Block, bytes: [u8], i: Int) {
+  require 0 <= i < block.count
+  claim if block.is_whole(bytes) {
+    2 + i * width_in(bytes) / 8 + 8 <= bytes.size
+      and block.end_after(bytes, i + 1) <= u32.max_value()
+  }
+
+  ends_rise(block, bytes, i + 1, block.count)
+  if block.is_whole(bytes) { prove i * width_in(bytes) <= block.count * width_in(bytes) }
+}
+
 spec fn signposts_rise(count: Int, signposts: [u8]) -> Bool {
   every j in 0..signposts.size / signpost_size + 1 {
     every i in 0..j + 1 {
