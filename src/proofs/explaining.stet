@@ -1,0 +1,455 @@
+// Why the search upstream of one complaint finds just the causes.
+part of causes
+
+spec fn are_others(others: [u32], complaints: [System], left_out: u32) -> Bool {
+  is_rising(others)
+    and (every other in others {
+      other != left_out and any complaint in complaints { complaint.number == other }
+    })
+    and every complaint in complaints {
+      complaint.number == left_out or others.has(complaint.number)
+    }
+}
+
+spec fn is_waiting(waiting: [(u32, Bool)], group: u32) -> Bool {
+  any entry in waiting { entry.0 == group }
+}
+
+spec fn is_visited(seen: Set<u32>, waiting: [(u32, Bool)], group: u32) -> Bool {
+  seen.has(group) and not is_waiting(waiting, group)
+}
+
+spec fn is_queue(seen: Set<u32>, waiting: [(u32, Bool)]) -> Bool {
+  every j in 0..waiting.size {
+    seen.has(waiting[j].0) and every i in 0..j { waiting[i].0 != waiting[j].0 }
+  }
+}
+
+// Whether the suppliers are now seen, and those that weren't are waiting.
+spec fn are_added(
+  was_seen: Set<u32>,
+  were_waiting: [(u32, Bool)],
+  seen: Set<u32>,
+  waiting: [(u32, Bool)],
+  suppliers: [u32],
+  is_cause: Bool,
+) -> Bool {
+  (not is_queue(was_seen, were_waiting) or is_queue(seen, waiting))
+    and (every group: u32 {
+      seen.has(group) == (was_seen.has(group) or suppliers.has(group))
+    })
+    and (every group: u32 {
+      is_visited(seen, waiting, group) == is_visited(was_seen, were_waiting, group)
+    })
+    and every entry in waiting {
+      were_waiting.has(entry) or (suppliers.has(entry.0) and entry.1 == is_cause)
+    }
+}
+
+proof fn one_more_entry(waiting: [(u32, Bool)], entry: (u32, Bool)) {
+  claim every group: u32 {
+    is_waiting(waiting + [entry], group) == (is_waiting(waiting, group) or entry.0 == group)
+  }
+}
+
+proof fn one_more_supplier(
+  first_seen: Set<u32>,
+  first_waiting: [(u32, Bool)],
+  was_seen: Set<u32>,
+  were_waiting: [(u32, Bool)],
+  seen: Set<u32>,
+  waiting: [(u32, Bool)],
+  suppliers: [u32],
+  i: Int,
+  is_cause: Bool,
+) {
+  require 0 <= i < suppliers.size
+  require are_added(first_seen, first_waiting, was_seen, were_waiting, suppliers[..i], is_cause)
+  require every group: u32 {
+    seen.has(group) == (was_seen.has(group) or group == suppliers[i])
+  }
+
+  require waiting
+    == if was_seen.has(suppliers[i]) {
+      were_waiting
+    } else {
+      were_waiting + [(suppliers[i], is_cause)]
+    }
+
+  claim are_added(first_seen, first_waiting, seen, waiting, suppliers[..i + 1], is_cause)
+
+  prove suppliers[..i + 1] == suppliers[..i] + [suppliers[i]]
+
+  one_more_entry(were_waiting, (suppliers[i], is_cause))
+  cases was_seen.has(suppliers[i])
+}
+
+spec fn members_of(first_number: u32, count: u32) -> [u32] {
+  claim result.size == count
+  claim every i in 0..count { result[i] == min(first_number + i, u32.max_value()) }
+
+  range_list(0, count).map(i => u32(min(max(first_number + i, 0), u32.max_value())))
+}
+
+spec fn Truth.has_members(self, found: [Suspect], first_number: u32, group: Group) -> Bool {
+  every i, suspect in found {
+    @names.get(first_number + i) == suspect.name
+      and suspect.others_affected == group.others_affected
+  }
+}
+
+spec fn Truth.describes(self, numbers: [u32], found: [Suspect]) -> Bool {
+  numbers.size == found.size and every i in 0..found.size { @is_suspect(found[i], numbers[i]) }
+}
+
+// Whether the groups that have been seen are upstream of the origin, and all of a visited one's
+// suppliers have been seen.
+spec fn Truth.is_spreading(self, origin: u32, seen: Set<u32>, waiting: [(u32, Bool)]) -> Bool {
+  origin < @groups.size
+    and seen.has(@groups[origin].first_number)
+    and is_queue(seen, waiting)
+    and (every group: u32 {
+      if seen.has(group) { @is_first(group) and @reaches(group, origin) }
+    })
+    and every group: u32 {
+      if is_visited(seen, waiting, group) {
+        every supplier in next_to(@suppliers, group) { seen.has(supplier) }
+      }
+    }
+}
+
+// Whether the numbers are the causes in the groups that have been visited.
+spec fn Truth.has_found(
+  self,
+  complaints: [System],
+  seen: Set<u32>,
+  waiting: [(u32, Bool)],
+  numbers: [u32],
+) -> Bool {
+  (every j in 0..numbers.size {
+    every i in 0..j { numbers[i] != numbers[j] }
+  })
+    and every system: u32 {
+      numbers.has(system)
+        == (system < @groups.size
+          and is_visited(seen, waiting, @groups[system].first_number)
+          and @explains(complaints, system))
+    }
+}
+
+spec fn Truth.is_searching(
+  self,
+  complaints: [System],
+  origin: u32,
+  seen: Set<u32>,
+  waiting: [(u32, Bool)],
+  numbers: [u32],
+) -> Bool {
+  (any complaint in complaints { complaint.number == origin })
+    and @is_spreading(origin, seen, waiting)
+    and (every entry in waiting { not entry.1 or @explains(complaints, entry.0) })
+    and @has_found(complaints, seen, waiting, numbers)
+}
+
+proof fn first_stands_for_group(truth: Truth, complaints: [System], system: u32) {
+  require truth.is_sound(complaints), system < truth.groups.size
+
+  spec first = truth.groups[system].first_number
+  claim truth.is_first(first) and truth.groups[first] == truth.groups[system]
+  claim first <= system < first + truth.groups[first].member_count
+  claim truth.explains(complaints, first) == truth.explains(complaints, system)
+
+  prove truth.has_true_group(system)
+  prove truth.groups[first] == truth.groups[system]
+  prove every complaint in complaints {
+    truth.reaches(first, complaint.number) == truth.reaches(system, complaint.number)
+  }
+}
+
+proof fn search_starts(truth: Truth, complaints: [System], origin: u32, seen: Set<u32>) {
+  require truth.is_sound(complaints), origin < truth.groups.size
+  require any complaint in complaints { complaint.number == origin }
+
+  spec start = truth.groups[origin].first_number
+
+  require every group: u32 { seen.has(group) == (group == start) }
+
+  claim truth.is_searching(complaints, origin, seen, [(start, false)], [])
+
+  first_stands_for_group(truth, complaints, origin)
+  chains.leads_to_itself(truth.suppliers, start)
+  prove is_waiting([(start, false)], start)
+}
+
+// A failure that reaches some different systems has at least that reach.
+proof fn reach_is_enough(truth: Truth, failed: Int, systems: [u32]) {
+  require truth.reaches_each(failed, systems), systems.all_distinct(system => Int(system))
+  claim systems.size <= truth.reach(failed)
+
+  all = range_list(0, truth.groups.size)
+  filter_is(all, other => truth.reaches(failed, other))
+  reached = all.filter(other => truth.reaches(failed, other))
+  prove every system in systems { reached.has(Int(system)) } by { prove all[system] == system }
+  pigeonhole(systems, system => Int(system), reached)
+}
+
+// The next group is upstream of the origin, so only the other complaints are in question.
+proof fn others_decide(
+  truth: Truth,
+  complaints: [System],
+  origin: u32,
+  others: [u32],
+  seen: Set<u32>,
+  waiting: [(u32, Bool)],
+  numbers: [u32],
+) {
+  require truth.is_sound(complaints), are_others(others, complaints, origin), waiting.size > 0
+  require truth.is_searching(complaints, origin, seen, waiting, numbers)
+
+  spec group = waiting[waiting.size - 1].0
+  spec is_known = waiting[waiting.size - 1].1
+  claim truth.is_first(group) and (not is_known or truth.explains(complaints, group))
+  claim truth.explains(complaints, group) == truth.reaches_each(group, others)
+  claim if truth.explains(complaints, group) { truth.groups[group].others_affected >= others.size }
+
+  prove seen.has(group) and truth.reaches(group, origin)
+  prove truth.explains(complaints, group) == truth.reaches_each(group, others)
+  prove truth.has_true_group(group)
+  if truth.explains(complaints, group) { reach_is_enough(truth, group, others + [origin]) }
+}
+
+proof fn supplier_reaches_too(
+  truth: Truth,
+  complaints: [System],
+  group: u32,
+  supplier: u32,
+  system: u32,
+) {
+  require truth.is_sound(complaints),
+    truth.is_first(group),
+    next_to(truth.suppliers, group).has(supplier)
+  claim truth.is_first(supplier)
+    and (not truth.reaches(group, system) or truth.reaches(supplier, system))
+
+  prove truth.has_true_group(group)
+
+  if system < truth.groups.size {
+    chains.leads_on(truth.suppliers, truth.groups[system].first_number, group, supplier)
+  }
+}
+
+// Whether the last group to be waiting has now been visited.
+spec fn is_step(
+  was_seen: Set<u32>,
+  were_waiting: [(u32, Bool)],
+  seen: Set<u32>,
+  waiting: [(u32, Bool)],
+) -> Bool {
+  were_waiting.size > 0
+    and not is_visited(was_seen, were_waiting, were_waiting[were_waiting.size - 1].0)
+    and every group: u32 {
+      is_visited(seen, waiting, group)
+        == (is_visited(was_seen, were_waiting, group)
+          or group == were_waiting[were_waiting.size - 1].0)
+    }
+}
+
+proof fn spreads_on(
+  truth: Truth,
+  complaints: [System],
+  origin: u32,
+  was_seen: Set<u32>,
+  were_waiting: [(u32, Bool)],
+  seen: Set<u32>,
+  waiting: [(u32, Bool)],
+  is_cause: Bool,
+) {
+  require truth.is_sound(complaints),
+    truth.is_spreading(origin, was_seen, were_waiting),
+    were_waiting.size > 0
+
+  spec rest = were_waiting[..were_waiting.size - 1]
+  spec visited = were_waiting[were_waiting.size - 1].0
+
+  require are_added(was_seen, rest, seen, waiting, next_to(truth.suppliers, visited), is_cause)
+
+  claim truth.is_first(visited) and is_step(was_seen, were_waiting, seen, waiting)
+  claim truth.is_spreading(origin, seen, waiting)
+
+  prove were_waiting == rest + [were_waiting[were_waiting.size - 1]]
+  one_more_entry(rest, were_waiting[were_waiting.size - 1])
+  prove is_queue(was_seen, rest) and was_seen.has(visited) and not is_waiting(rest, visited)
+  prove is_step(was_seen, were_waiting, seen, waiting)
+  prove every group: u32 {
+    if seen.has(group) { truth.is_first(group) and truth.reaches(group, origin) }
+  } by {
+    if not was_seen.has(group) {
+      supplier_reaches_too(truth, complaints, visited, group, origin)
+    }
+  }
+}
+
+proof fn finds_on(
+  truth: Truth,
+  complaints: [System],
+  was_seen: Set<u32>,
+  were_waiting: [(u32, Bool)],
+  earlier: [u32],
+  seen: Set<u32>,
+  waiting: [(u32, Bool)],
+  numbers: [u32],
+) {
+  require truth.is_sound(complaints), truth.has_found(complaints, was_seen, were_waiting, earlier)
+  require is_step(was_seen, were_waiting, seen, waiting)
+
+  spec visited = were_waiting[were_waiting.size - 1].0
+
+  require truth.is_first(visited)
+
+  spec members = members_of(visited, truth.groups[visited].member_count)
+
+  require numbers == if truth.explains(complaints, visited) { earlier + members } else { earlier }
+
+  claim truth.has_found(complaints, seen, waiting, numbers)
+
+  members_are_group(truth, complaints, visited)
+  prove every member in members { not earlier.has(member) }
+  prove every j in 0..numbers.size {
+    every i in 0..j { numbers[i] != numbers[j] }
+  } by {
+    if i < earlier.size <= j { prove earlier.has(numbers[i]) and members.has(numbers[j]) }
+  }
+
+  prove every system: u32 {
+    numbers.has(system)
+      == (system < truth.groups.size
+        and is_visited(seen, waiting, truth.groups[system].first_number)
+        and truth.explains(complaints, system))
+  } by {
+    if system < truth.groups.size { first_stands_for_group(truth, complaints, system) }
+    prove numbers.has(system)
+      == (earlier.has(system) or (truth.explains(complaints, visited) and members.has(system)))
+  }
+}
+
+proof fn members_are_group(truth: Truth, complaints: [System], group: u32) {
+  require truth.is_sound(complaints), truth.is_first(group)
+
+  spec members = members_of(group, truth.groups[group].member_count)
+  claim every i in 0..members.size { members[i] == group + i }
+  claim every system: u32 {
+    members.has(system)
+      == (system < truth.groups.size and truth.groups[system].first_number == group)
+  } by {
+    prove truth.has_true_group(group)
+    if system < truth.groups.size { first_stands_for_group(truth, complaints, system) }
+    if group <= system < group + members.size { prove members[system - group] == system }
+  }
+
+  prove truth.has_true_group(group)
+}
+
+proof fn one_more_group(
+  truth: Truth,
+  complaints: [System],
+  origin: u32,
+  was_seen: Set<u32>,
+  were_waiting: [(u32, Bool)],
+  earlier: [u32],
+  seen: Set<u32>,
+  waiting: [(u32, Bool)],
+  numbers: [u32],
+) {
+  require truth.is_sound(complaints), were_waiting.size > 0
+  require truth.is_searching(complaints, origin, was_seen, were_waiting, earlier)
+
+  spec rest = were_waiting[..were_waiting.size - 1]
+  spec visited = were_waiting[were_waiting.size - 1].0
+  spec is_cause = truth.explains(complaints, visited)
+
+  require truth.is_first(visited)
+  require are_added(was_seen, rest, seen, waiting, truth.groups[visited].suppliers, is_cause)
+  require numbers
+    == if is_cause {
+      earlier + members_of(visited, truth.groups[visited].member_count)
+    } else {
+      earlier
+    }
+
+  claim truth.is_searching(complaints, origin, seen, waiting, numbers)
+
+  prove truth.has_true_group(visited)
+  spreads_on(truth, complaints, origin, was_seen, were_waiting, seen, waiting, is_cause)
+  finds_on(truth, complaints, was_seen, were_waiting, earlier, seen, waiting, numbers)
+  prove every entry in waiting { not entry.1 or truth.explains(complaints, entry.0) } by {
+    if entry.1 and not rest.has(entry) {
+      prove every complaint in complaints { truth.reaches(entry.0, complaint.number) } by {
+        supplier_reaches_too(truth, complaints, visited, entry.0, complaint.number)
+      }
+    }
+  }
+}
+
+proof fn members_are_described(
+  truth: Truth,
+  earlier: [u32],
+  were_found: [Suspect],
+  found: [Suspect],
+  first: u32,
+) {
+  require truth.is_first(first), truth.has_true_group(first), truth.groups.size <= u32.max_value()
+
+  spec group = truth.groups[first]
+
+  require truth.describes(earlier, were_found), were_found.is_prefix_of(found)
+  require found.size == were_found.size + group.member_count
+  require truth.has_members(found[were_found.size..], first, group)
+
+  spec numbers = earlier + members_of(first, group.member_count)
+  claim truth.describes(numbers, found)
+
+  prove every i in 0..found.size { truth.is_suspect(found[i], numbers[i]) } by {
+    if i >= earlier.size {
+      prove numbers[i] == first + i - earlier.size and truth.groups[numbers[i]] == group
+      prove found[i] == found[were_found.size..][i - earlier.size]
+    }
+  }
+}
+
+proof fn search_ends(
+  truth: Truth,
+  complaints: [System],
+  origin: u32,
+  seen: Set<u32>,
+  numbers: [u32],
+  found: [Suspect],
+  in_order: [Suspect],
+) {
+  require truth.is_sound(complaints), truth.is_searching(complaints, origin, seen, [], numbers)
+  require truth.describes(numbers, found), is_permutation(in_order, found)
+  claim truth.has_causes(complaints, in_order)
+
+  prove chains.is_closed(truth.suppliers, seen)
+  prove every system in 0..truth.groups.size {
+    if truth.explains(complaints, system) {
+      any suspect in found { truth.is_suspect(suspect, system) }
+    }
+  } by {
+    chains.no_chain_leaves(
+      truth.suppliers,
+      seen,
+      truth.groups[origin].first_number,
+      truth.groups[system].first_number,
+    )
+    prove numbers.has(u32(system))
+  }
+
+  prove every i in 0..found.size { truth.explains(complaints, numbers[i]) } by {
+    prove numbers.has(numbers[i])
+  }
+
+  prove found.all_distinct(suspect => suspect.name)
+  prove truth.has_causes(complaints, found)
+
+  permutation_has_same_items(in_order, found)
+}
