@@ -4,7 +4,7 @@ import sorted/numbers as sorting
 import ./cells
 import ./directory { Directory }
 import ./graphs { Graph }
-import ./groups
+import ./groups { Groups }
 import ./labels { Labels }
 import ./layout { Counts, Layout, Table, bucket_size, slots_per_bucket }
 import ./names { Names, Shard }
@@ -33,9 +33,17 @@ pub fn build(take parsed: Reliances) -> Built {
 }
 
 fn label(take suppliers: Graph) -> (Graph, Labels) {
+  (grouped, labeled) = group_and_label(suppliers)
+  (take grouped.members, labeled)
+}
+
+fn group_and_label(take suppliers: Graph) -> (Groups, Labels) {
+  // This is the condition under which the labels are proved right.
+  tested claim result.1.plan(result.0).is_sound()
+
   grouped = groups.collapse(suppliers)
   labeled = Labels(grouped)
-  (take grouped.members, labeled)
+  (grouped, labeled)
 }
 
 // A shard's systems, and the hash of each one's name.

@@ -1,6 +1,7 @@
 // A directed graph that's built on all cores, and whose arrays are open, so that a search can
 // prefetch from them.
 import parallel
+import ./chains { next_to }
 
 // Edges are sorted a bucket of sources at a time, which fits in a core's cache.
 const bucket_size = 1 << 13
@@ -14,21 +15,37 @@ pub data Graph { offsets: List<u32> = [0], targets: List<u32> = [] }
 pub fn Graph.node_count(self) -> Size { @offsets.size - 1 }
 
 pub inline fn Graph.successors(self, node: Size) -> [u32] {
+  claim result == next_to(self, node)
+
   @targets[@offsets[node]..@offsets[node + 1]]
 }
 
 // Adds a node, whose edges are the targets that were pushed since the last one.
 pub inline fn Graph.end_node(edit self) { @offsets.push(u32(@targets.size)) }
 
+pub spec fn Graph.is_in_order(self) -> Bool {
+  every i in 1..@offsets.size { @offsets[i - 1] <= @offsets[i] <= @targets.size }
+}
+
 // Returns a graph whose ith node has the edges of `nodes[i]`.
 pub fn Graph.rows(self, nodes: [u32]) -> Graph {
+  claim result.is_in_order() and result.offsets.size == nodes.size + 1
+  claim every i, node in nodes { next_to(result, i) == next_to(self, node) }
+
   var rows = Graph {}
   rows.offsets.reserve(nodes.size)
   for i, node in nodes {
+    invariant rows.is_in_order()
+      and rows.offsets.size == i + 1
+      and rows.offsets[i] == rows.targets.size
+    invariant every j in 0..i { next_to(rows, j) == next_to(self, nodes[j]) }
+
+    spec before = rows
     @offsets.prefetch(nodes[min(i + 2 * lookahead, nodes.size - 1)])
     @targets.prefetch(@offsets[nodes[min(i + lookahead, nodes.size - 1)]])
     rows.targets.extend(@successors(node))
     rows.end_node()
+    prove every j in 0..i { next_to(rows, j) == next_to(before, j) }
   }
 
   rows
@@ -36,6 +53,11 @@ pub fn Graph.rows(self, nodes: [u32]) -> Graph {
 
 // Returns the item at each of the positions, which may be far apart.
 pub fn gather<T: Plain>(items: [T], positions: [u32]) -> List<T> {
+  claim result.size == positions.size
+  claim every i, position in positions {
+    position < items.size and identical(result[i], items[position])
+  }
+
   List.filled_by(positions.size, i => {
     items.prefetch(positions[min(i + 2 * lookahead, positions.size - 1)])
     items[positions[i]]

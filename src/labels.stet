@@ -1,13 +1,16 @@
 // Labels each group with the numbers of all the systems that its failure reaches, its own included.
 // A label is the group's subtree, merged with the labels of the groups that rely on it. Each is
 // packed straight into the record that the index will hold.
+part proofs/labeling
+
 import parallel
+import ./chains { leads, next_to }
 import ./graphs { Graph }
 import ./groups { Groups }
 import ./ranges { Range }
 import ./records { Label }
 import ./tree
-import ./union { Union }
+import ./union { Union, are_apart }
 
 const lookahead = 12
 const max_batch_size = 4096
@@ -26,6 +29,14 @@ pub type Labels {
 }
 
 pub fn Labels.new(groups: Groups) -> Labels {
+  claim result.subtrees == tree.number(groups).subtrees
+
+  // Each label has just the members of the groups that a chain of reliance leads to, and its reach
+  // is how many those are.
+  claim if result.plan(groups).is_sound() {
+    every group in 0..groups.count() { result.is_right(result.plan(groups), u32(group)) }
+  }
+
   tree.Tree { subtrees, depths } = tree.number(groups)
   var labels = Labels {
     subtrees,
@@ -34,34 +45,85 @@ pub fn Labels.new(groups: Groups) -> Labels {
     locations: List.filled(groups.count(), 0),
   }
 
+  spec plan = labels.plan(groups)
   var union = Union(groups.system_count()), ranges_below = 0
   for level in 0..groups.levels.node_count() {
+    invariant union.is_empty() and labels.plan(groups) == plan
+    invariant if plan.is_sound() { labels.has_levels(plan, level) }
+
+    spec before = labels
+    proof if plan.is_sound() { level_is_ready(labels, plan, level) }
     peers = groups.levels.successors(level)
     range_count = labels.range_count
 
     // A long chain has a great many levels, each with too little work to share.
     if peers.size == 1 or peers.size + ranges_below < 256 {
-      labels.keep(peers, labels.label_all(groups, peers, edit union))
+      labeled = labels.label_all(groups, peers, edit union)
+      labels.keep(peers, labeled, proof_only(plan))
     } else {
-      batches = peers.chunks(min(peers.size.ceil_div(64), max_batch_size)).list()
-      results = parallel.map(batches, batch => {
-        var own_union = Union(groups.system_count())
-        labels.label_all(groups, batch, edit own_union)
-      })
-
-      for i, labeled in take results { labels.keep(batches[i], labeled) }
+      labels.label_on_all_cores(groups, peers)
     }
 
+    proof if plan.is_sound() { level_is_done(before, labels, plan, level) }
     ranges_below = labels.range_count - range_count
   }
 
+  prove if plan.is_sound() {
+    every group in 0..groups.count() { labels.is_right(plan, u32(group)) }
+  } by {
+    prove every group in 0..groups.count() { labels.is_right(plan, u32(group)) } by {
+      labeled_is_right(labels, plan, u32(group))
+    }
+  }
+
   labels
+}
+
+fn Labels.label_on_all_cores(edit self, groups: Groups, peers: [u32]) {
+  spec plan = (old self).plan(groups)
+  claim @subtrees == old @subtrees
+  claim if (old self).is_ready(plan, peers) { @adds_to(old self, plan, peers) }
+
+  batches = peers.chunks(min(peers.size.ceil_div(64), max_batch_size)).list()
+  prove batches.flat_map(batch => batch) == peers
+  proof batches_have_peers(self, plan, batches, peers)
+  results = parallel.map(batches, batch => @label_apart(groups, batch))
+  spec all = results
+  prove if @is_ready(plan, peers) {
+    every i, batch in batches { all[i].is_of(plan, batch) }
+  }
+
+  for i, labeled in take results {
+    invariant @subtrees == old @subtrees
+    invariant if (old self).is_ready(plan, peers) {
+      @adds_to(old self, plan, batches[..i].flat_map(batch => batch))
+    }
+
+    prove batches[..i + 1] == batches[..i] + [batches[i]]
+    prove batches[..i + 1].flat_map(batch => batch)
+      == batches[..i].flat_map(batch => batch) + batches[i]
+    @keep(batches[i], labeled, proof_only(plan))
+  }
+}
+
+fn Labels.label_apart(self, groups: Groups, batch: [u32]) -> Labeled {
+  claim if @is_ready(@plan(groups), batch) { result.is_of(@plan(groups), batch) }
+
+  var union = Union(groups.system_count())
+  @label_all(groups, batch, edit union)
 }
 
 pub fn Labels.into_pieces(take self) -> List<List<u8>> { take @pieces }
 
 // Returns which piece has the group's record, and where.
 pub inline fn Labels.location(self, group: Size) -> (Size, Size) { split(@locations[group]) }
+
+inline fn locate(piece: Size, position: Size) -> u64 {
+  require position < 1 << position_bits
+  claim split(result) == (piece, position)
+
+  (u64(piece) << position_bits) | u64(position)
+}
 
 inline fn split(location: u64) -> (Size, Size) {
   (Size(location >> position_bits), Size(location % (1 << position_bits)))
@@ -71,6 +133,11 @@ inline fn split(location: u64) -> (Size, Size) {
 data Labeled { records: List<u8> = [], facts: List<(Size, u32)> = [], range_count: Int = 0 }
 
 simd fn Labels.label_all(self, groups: Groups, batch: [u32], edit union: Union) -> Labeled {
+  spec plan = @plan(groups)
+  proved require union.is_empty()
+  claim union.is_empty()
+  claim if @is_ready(plan, batch) { result.is_of(plan, batch) }
+
   // Most of what a group needs is short and far apart, so it's fetched for the whole batch first.
   dependents = groups.dependents.rows(batch)
   suppliers = groups.suppliers.rows(batch)
@@ -81,37 +148,138 @@ simd fn Labels.label_all(self, groups: Groups, batch: [u32], edit union: Union) 
   var labeled = Labeled {}
   labeled.facts.reserve(batch.size)
   for i, group in batch {
+    invariant union.is_empty()
+    invariant if @is_ready(plan, batch) {
+      plan.has_records(labeled.records, labeled.facts, batch[..i])
+    }
+
     upcoming = batch[min(i + lookahead, batch.size - 1)]
     @subtrees.prefetch(upcoming)
     groups.members.offsets.prefetch(upcoming)
 
     subtree = @subtrees[group]
     union.add(subtree)
-    for edge in Int(dependents.offsets[i])..dependents.offsets[i + 1] {
-      @prefetch(sources[min(edge + lookahead, sources.size - 1)])
-      (piece, position) = split(sources[edge])
-      Label(@pieces[piece][position..], size)
-          .each_block((block, bytes) => union.add_block(block, bytes)) catch _ {
-        panic("`records.put` wrote this label")
-      }
+    @add_labels(edit union, sources, dependents.offsets[i], dependents.offsets[i + 1], size)
+    proof if @is_ready(plan, batch) {
+      prove next_to(dependents, i) == next_to(groups.dependents, group)
+      prove @are_located(
+        sources[dependents.offsets[i]..dependents.offsets[i + 1]],
+        next_to(dependents, i),
+      )
+      union_is_label(
+        self,
+        plan,
+        group,
+        sources[dependents.offsets[i]..dependents.offsets[i + 1]],
+        union,
+      )
     }
 
     bound_count = union.drain()
     bounds = union.bounds[..bound_count]
-    var reach = 0
-    for n in 0..bounds.size / 2 { reach += Int(bounds[2 * n + 1]) - bounds[2 * n] }
+    reach = count_covered(bounds)
 
+    spec before = labeled
     start = labeled.records.size
     members = Range { ..subtree, end: subtree.start + u32(groups.members.successors(group).size) }
     relied_on = supplier_numbers[suppliers.offsets[i]..suppliers.offsets[i + 1]]
     records.put(edit labeled.records, size, members, relied_on, u32(reach), bounds)
     labeled.facts.push((labeled.records.size - start, u32(reach)))
     labeled.range_count += bounds.size / 2
+    proof if @is_ready(plan, batch) {
+      prove relied_on.size == next_to(groups.suppliers, group).size
+      record_is_label(plan, group, labeled.records[start..], reach, bounds)
+      prove labeled.records == before.records + labeled.records[start..]
+      one_more_record(
+        plan,
+        before.records,
+        labeled.records[start..],
+        before.facts,
+        labeled.facts,
+        batch[..i],
+        group,
+      )
+      prove batch[..i + 1] == batch[..i] + [group]
+    }
   }
 
+  spec unpadded = labeled.records
   labeled.records.grow_by(ranges.padding, 0)
   labeled.records.shrink_to_fit()
+  prove without_padding(labeled.records) == unpadded and batch[..batch.size] == batch
   labeled
+}
+
+// Adds the labels that are at `sources[first..end]`.
+inline fn Labels.add_labels(
+  self,
+  edit union: Union,
+  sources: [u64],
+  first: Size,
+  end: Size,
+  size: Size,
+) {
+  claim if first <= end <= sources.size {
+    every number: u32 {
+      union.has(number)
+        == ((old union).has(number) or @any_holds(sources[first..end], size, number))
+    }
+  }
+
+  for edge in first..end {
+    invariant if first <= edge <= sources.size {
+      every number: u32 {
+        union.has(number)
+          == ((old union).has(number) or @any_holds(sources[first..edge], size, number))
+      }
+    }
+
+    @prefetch(sources[min(edge + lookahead, sources.size - 1)])
+    (piece, position) = split(sources[edge])
+    proof one_more_source(self, sources, first, edge, size)
+    record = @pieces[piece][position..]
+    prove record == @record_at(sources[edge])
+    add_label(edit union, record, size) catch _ { panic("`records.put` wrote this label") }
+  }
+}
+
+inline fn add_label(edit union: Union, record: [u8], size: Size) fails ranges.Malformed {
+  claim if records.is_whole(record, size) { succeeds }
+  claim if succeeds {
+    every number: u32 {
+      union.has(number) == ((old union).has(number) or records.holds(record, size, number))
+    }
+  }
+
+  label = Label(record, size)
+  label.each_block((_n, block, bytes) => {
+    invariant every number: u32 {
+      union.has(number)
+        == ((old union).has(number) or any n in 0.._n {
+          ranges.block_has(label.count, label.signposts, label.blocks, n, number)
+        })
+    }
+
+    prove every number: u32 {
+      ranges.block_has(label.count, label.signposts, label.blocks, _n, number)
+        == block.has(bytes, number)
+    }
+
+    union.add_block(block, bytes)
+  })
+}
+
+inline fn count_covered(bounds: [u32]) -> Int {
+  claim result == total_size(bounds, bounds.size / 2)
+
+  var count = 0
+  for n in 0..bounds.size / 2 {
+    invariant count == total_size(bounds, n)
+
+    count += Int(bounds[2 * n + 1]) - bounds[2 * n]
+  }
+
+  count
 }
 
 inline fn Labels.prefetch(self, location: u64) {
@@ -120,8 +288,12 @@ inline fn Labels.prefetch(self, location: u64) {
   @pieces[piece].prefetch(position + 48)
 }
 
-fn Labels.keep(edit self, batch: [u32], take labeled: Labeled) {
+fn Labels.keep(edit self, batch: [u32], take labeled: Labeled, plan: ProofOnly<Plan>) {
+  claim @subtrees == old @subtrees
+  claim if labeled.is_of(plan, batch) { @adds_to(old self, plan, batch) }
+
   // Tiny batches share a piece, as each would otherwise cost more than its records.
+  spec (was_of, added, facts) = (labeled.is_of(plan, batch), labeled.records, labeled.facts)
   var position = max(@pieces[@pieces.size - 1].size - ranges.padding, 0)
   if position + labeled.records.size < 4096 {
     @pieces[@pieces.size - 1].truncate(position)
@@ -131,12 +303,122 @@ fn Labels.keep(edit self, batch: [u32], take labeled: Labeled) {
     @pieces.push(take labeled.records)
   }
 
+  spec first = position
+  prove @pieces[@pieces.size - 1][first..] == added
+  proof if was_of { longer_pieces_keep_labels(old self, self, plan) }
   for i, (size, reach) in labeled.facts {
-    @locations[batch[i]] = (u64(@pieces.size - 1) << position_bits) | u64(position)
+    invariant position == first + bytes_before(facts, i)
+    invariant if was_of { @adds_to(old self, plan, batch[..i]) }
+
+    spec before = self
+    @locations[batch[i]] = locate(@pieces.size - 1, position)
     @reaches[batch[i]] = reach
     @largest_record = max(@largest_record, size)
+    proof if was_of {
+      one_more_location(old self, before, self, plan, first, facts, batch, i)
+    }
+
     position += size
   }
 
+  spec kept = self
   @range_count += labeled.range_count
+  prove every group: u32 { @is_labeled(plan, group) == kept.is_labeled(plan, group) }
+}
+
+// What labels are made from.
+pub spec data Plan { groups: Groups, subtrees: List<Range> }
+
+pub spec fn Labels.plan(self, groups: Groups) -> Plan { Plan { groups, subtrees: @subtrees } }
+
+pub spec fn Plan.count(self) -> Int { @groups.members.offsets.size - 1 }
+
+pub spec fn Plan.subtree_has(self, group: Int, number: Int) -> Bool {
+  0 <= group < @subtrees.size and @subtrees[group].start <= number < @subtrees[group].end
+}
+
+// Whether one of the group's members has this number.
+pub spec fn Plan.is_member(self, group: Int, number: Int) -> Bool {
+  0 <= group < @subtrees.size
+    and 0 <= number - @subtrees[group].start < next_to(@groups.members, group).size
+}
+
+// Whether a chain of reliance leads from the failed group to the system with this number.
+pub spec fn Plan.is_down(self, failed: u32, number: Int) -> Bool {
+  any group: u32 {
+    leads(@groups.dependents, failed, group) and @is_member(group, number)
+  }
+}
+
+pub spec fn Plan.reach(self, failed: u32) -> Int {
+  range_list(0, 1 << 32).count(number => @is_down(failed, number))
+}
+
+// What labeling takes for granted about the groups and the tree.
+pub spec fn Plan.is_sound(self) -> Bool {
+  @count() == @subtrees.size
+    and @count() <= 1 << 30
+    and @groups.members.targets.size <= 1 << 30
+    and (every group in 0..@count() {
+      @has_sound_group(group) and @groups.levels.targets.has(u32(group))
+    })
+    and @groups.levels.is_in_order()
+    and @groups.levels.offsets.first() == 0
+    and @groups.levels.offsets.last() == @groups.levels.targets.size
+    and every level in 0..@groups.levels.offsets.size - 1 { @has_sound_level(level) }
+}
+
+// Its dependents have higher ids, and its subtree has its members and some of their subtrees.
+spec fn Plan.has_sound_group(self, group: Int) -> Bool {
+  require 0 <= group < @subtrees.size
+
+  Range { start, end } = @subtrees[group]
+  dependents = next_to(@groups.dependents, group)
+  members_end = start + next_to(@groups.members, group).size
+  start < members_end <= end
+    and next_to(@groups.suppliers, group).size <= 1 << 30
+    and (every dependent in dependents { group < dependent < @count() })
+    and every number in members_end..end {
+      any dependent in dependents { @subtree_has(dependent, number) }
+    }
+}
+
+// Its groups' dependents are all on lower levels.
+spec fn Plan.has_sound_level(self, level: Int) -> Bool {
+  every group in next_to(@groups.levels, level) {
+    group < @count()
+      and every dependent in next_to(@groups.dependents, group) { @below(level).has(dependent) }
+  }
+}
+
+spec fn Plan.below(self, level: Int) -> [u32] {
+  end = @groups.levels.offsets.get(level) else 0
+  @groups.levels.targets[..min(end, @groups.levels.targets.size)]
+}
+
+spec fn Plan.number_size(self) -> Int {
+  u64(min(@groups.members.targets.size, 1 << 30)).bit_width().ceil_div(8)
+}
+
+// The bytes from a location to the end of its piece.
+spec fn Labels.record_at(self, location: u64) -> [u8] {
+  (piece, position) = split(location)
+  if piece < @pieces.size and position <= @pieces[piece].size {
+    @pieces[piece][position..]
+  } else {
+    []
+  }
+}
+
+pub spec fn Labels.is_right(self, plan: Plan, group: u32) -> Bool {
+  group < @locations.size
+    and @reaches.get(group) is some(reach)
+    and reach == plan.reach(group)
+    and plan.is_label(@record_at(@locations[group]), group)
+}
+
+spec fn Plan.is_label(self, record: [u8], group: u32) -> Bool {
+  records.is_whole(record, @number_size()) and every number: u32 {
+    records.holds(record, @number_size(), number) == @is_down(group, number)
+  }
 }

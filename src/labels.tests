@@ -24,7 +24,7 @@ fn expect_right_labels(organization: Organization) {
     label = Label(labels.pieces[piece][position..], records.number_size(organization.size))
     var is_held = List.filled(organization.size, false)
     label.each_block(
-      (block, bytes) => block.each(bytes, range => is_held[range.start..range.end].fill(true))
+      (_, block, bytes) => block.each(bytes, range => is_held[range.start..range.end].fill(true))
     )
     expect numbers.map(number => is_held[number]) == is_down
     expect labels.reaches[group] == is_down.count(down => down)

@@ -6,6 +6,8 @@ import ./samples
 with Fs, Disk, FileInfo, FileControl = FakeDisk.new(), Stdout = FakeStdout.new()
 
 test "an outage is listed in byte order, on one core or several" {
+  set_max_claim_steps(200_000_000)
+
   // These names share little, so they take several batches of cells, and some are long.
   spelled = List.filled_by(2600, id => "{id}{"-".repeat(45 + id % 17)}")
   input = List.filled_by(spelled.size, id => {

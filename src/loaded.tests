@@ -6,6 +6,8 @@ import ./samples
 with Fs, Disk, FileInfo, FileControl = FakeDisk.new()
 
 test "a loaded index answers as its file does" {
+  set_max_claim_steps(20_000_000)
+
   // Some names are too long for a vector or a cell, and two labels have several blocks.
   spelled = List.filled_by(400, id => "{"system".repeat(id % 13)}{id}")
   hubs = List.filled_by(390, i => (i + 10, i % 2))

@@ -119,12 +119,12 @@ pub inline fn Label.new(record: [u8], size: Size) -> Label fails Malformed {
   Label { count, signposts, blocks: record[at + signposts.size..] }
 }
 
-// Calls `visit` with each block and its bytes, in rising order.
-pub inline fn Label.each_block(self, visit: fn(ranges.Block, [u8]) fails Malformed)
+// Calls `visit` with each block's position, the block and its bytes, in rising order.
+pub inline fn Label.each_block(self, visit: fn(Int, ranges.Block, [u8]) fails Malformed)
     fails Malformed {
   for n in 0..ranges.block_count(@signposts) {
     block = ranges.nth_block(@count, @signposts, n)
-    visit(block, @bytes_of(block))
+    visit(n, block, @bytes_of(block))
   }
 }
 

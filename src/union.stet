@@ -27,6 +27,10 @@ pub spec fn Union.has(self, number: u32) -> Bool {
   keys_have(@keys[..min(@count, @keys.size)], number) or is_painted(@bitmap, @long_keys, number)
 }
 
+pub spec fn Union.is_empty(self) -> Bool {
+  every number: u32 { not @has(number) }
+}
+
 // Whether these are the bounds of ranges that rise, and neither touch nor are empty.
 pub spec fn are_apart(bounds: [u32]) -> Bool { bounds.size % 2 == 0 and rises(bounds) }
 
@@ -38,7 +42,7 @@ pub spec fn rises(bounds: [u32]) -> Bool {
 
 // Makes an empty union for numbers below `limit`.
 pub fn Union.new(limit: Size) -> Union {
-  claim every number: u32 { not result.has(number) }
+  claim result.is_empty()
 
   // Sorting this many ranges takes about as long as reading an empty bitmap.
   Union { limit, keys: List.filled(max(limit / 2048, 16), 0) }
