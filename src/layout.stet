@@ -12,10 +12,12 @@
 //
 // A column is in the order of the systems' numbers, and its values are packed in as few bits as the
 // largest could need. All else is in little-endian u64s.
+import cursor/low_bits { number_at }
 import ./cells { cell_size, keys_per_cell }
 import ./names { shard_count }
 import ./pages { Damaged }
 import ./ranges
+import ./records
 
 pub const header_size = 64
 pub const slots_per_bucket = 8
@@ -116,6 +118,20 @@ pub fn Column.size(self, count: Size) -> Size { @position(count) + 8 }
 
 // Takes the bytes from the value's position on.
 pub inline fn Column.value(self, i: Size, bytes: [u8]) -> Size {
+  claim every whole: List<u8> {
+    if appears_at(whole, bytes, i * @width / 8) { result == @value_in(whole, i) }
+  }
+
+  prove every whole: List<u8> {
+    if bytes.size >= 8 and appears_at(whole, bytes, i * @width / 8) {
+      @value_in(whole, i) == (bytes.load_le64(0) >> (i * @width % 8)) & low_bits.low_mask(@width)
+    }
+  } by {
+    prove whole.load_le64(i * @width / 8) == bytes.load_le64(0)
+    low_bits.shifted_load_matches(whole, i * @width)
+    low_bits.field_is_number(bytes.load_le64(0) >> (i * @width % 8), whole, i * @width, 0, @width)
+  }
+
   Size((bytes.load_le64(0) >> (i * @width % 8)) & ((u64(1) << @width) - 1))
 }
 
@@ -182,4 +198,36 @@ pub fn Table.candidates<E>(self, hash: u64, slot_at: fn(Size) -> u64 fails E | D
   }
 
   fail Damaged {}
+}
+
+// What an index's body says. Each path that answers a question is proved to give these answers.
+
+pub spec fn Column.value_in(self, bytes: [u8], i: Int) -> Int {
+  claim result >= 0
+
+  number_at(bytes, i * @width, @width)
+}
+
+pub spec fn Layout.part_of(self, body: [u8], part: Part) -> [u8] {
+  opaque
+  (start, end) = (@start(part), @start(part) + @size(part))
+  if 0 <= start <= end <= body.size { body[start..end] } else { [] }
+}
+
+// The bytes from the record of the system's group on.
+pub spec fn Layout.record_in(self, body: [u8], system: Int) -> [u8] {
+  all = @part_of(body, :records)
+  all[min(@positions.value_in(@part_of(body, :positions), system), all.size)..]
+}
+
+pub spec fn Layout.has_whole_label(self, body: [u8], failed: Int) -> Bool {
+  records.is_whole(@record_in(body, failed), records.number_size(@counts.systems))
+}
+
+pub spec fn Layout.is_affected(self, body: [u8], failed: Int, system: Int) -> Bool {
+  records.holds(@record_in(body, failed), records.number_size(@counts.systems), system)
+}
+
+pub spec fn Layout.others_affected(self, body: [u8], failed: Int) -> Int {
+  @reaches.value_in(@part_of(body, :reaches), failed) - 1
 }

@@ -20,7 +20,13 @@ pub data Word { start: Size, end: Size }
 
 type Stretch { start: Int, end: Int, window: Window = Window() }
 
-inline fn Stretch.bytes(self) -> [u8] { @window.part(@start, @end) }
+inline fn Stretch.bytes(self) -> [u8] {
+  claim result == @shown()
+
+  @window.part(@start, @end)
+}
+
+spec fn Stretch.shown(self) -> [u8] { @window.shown(@start, @end) }
 
 pub type Loaded {
   layout: Layout,
@@ -142,6 +148,11 @@ fn Loaded.find(self, name: [u8]) -> u32? {
 }
 
 inline fn Loaded.values(self, column: Column, systems: [u32]) -> List<Size> {
+  claim if succeeds {
+    result.size == systems.size
+      and every i, system in systems { result[i] == column.value_in(@stretches[3].shown(), system) }
+  }
+
   bytes = @stretches[3].bytes()
   List.filled_by(systems.size, i => {
     bytes.prefetch(column.position(systems[min(i + 2 * lookahead, systems.size - 1)]))
@@ -152,20 +163,51 @@ inline fn Loaded.values(self, column: Column, systems: [u32]) -> List<Size> {
 
 // Takes an index that was loaded for counts.
 pub simd fn Loaded.count_others_affected(self, failed: [u32]) -> List<u32> {
+  claim every body: List<u8> {
+    if succeeds and @has_counts_of(body) {
+      result.size == failed.size
+        and every i, system in failed { result[i] == @layout.others_affected(body, system) }
+    }
+  }
+
   @values(@layout.reaches, failed).map(reach => u32.of(reach - 1) else fail Damaged {})
 }
 
 // Takes an index that was loaded for checks, and a failed system and another in turn.
 pub simd fn Loaded.check_all(self, pairs: [u32]) -> List<Bool> {
+  claim if succeeds { result.size == pairs.size / 2 }
+  claim every body: List<u8> {
+    if succeeds and @has_labels_of(body) {
+      every i, verdict in result {
+        if @layout.has_whole_label(body, pairs[2 * i]) {
+          verdict == @layout.is_affected(body, pairs[2 * i], pairs[2 * i + 1])
+        }
+      }
+    }
+  }
+
   count = pairs.size / 2
   positions = @values(@layout.positions, List.filled_by(count, i => pairs[2 * i]))
   spans = @stretches[4..].map(stretch => stretch.bytes())
+  prove @are_spans(spans)
   number_size = records.number_size(@layout.counts.systems)
 
   var labels = List<Label>(), blocks = List<Block>(), verdicts = List<Bool>()
   labels.reserve(count)
   blocks.reserve(count)
   for step in 0..count + 3 * lookahead {
+    invariant labels.size == (step - lookahead).clamp(0, count)
+    invariant blocks.size == (step - 2 * lookahead).clamp(0, count)
+    invariant verdicts.size == (step - 3 * lookahead).clamp(0, count)
+    invariant every i, label in labels { label.is_in(@span_from(positions[i]), number_size) }
+    invariant every i, block in blocks {
+      block.is_for(labels[i].count, labels[i].signposts, pairs[2 * i + 1])
+    }
+
+    invariant every i, verdict in verdicts {
+      records.is_verdict(@span_from(positions[i]), number_size, pairs[2 * i + 1], verdict)
+    }
+
     if positions.get(step) is some(position) {
       record = @record_at(spans, position)
       record.prefetch(0)
@@ -192,7 +234,32 @@ pub simd fn Loaded.check_all(self, pairs: [u32]) -> List<Bool> {
 
     if step >= 3 * lookahead {
       i = verdicts.size
-      verdicts.push(blocks[i].find(labels[i].bytes_of(blocks[i]), pairs[2 * i + 1]) is not none)
+      found = blocks[i].find(labels[i].bytes_of(blocks[i]), pairs[2 * i + 1])
+      proof records.search_decides(
+        @span_from(positions[i]),
+        number_size,
+        labels[i],
+        blocks[i],
+        pairs[2 * i + 1],
+        found,
+      )
+      verdicts.push(found is not none)
+    }
+  }
+
+  prove every body: List<u8> {
+    if @has_labels_of(body) {
+      every i, verdict in verdicts {
+        if @layout.has_whole_label(body, pairs[2 * i]) {
+          verdict == @layout.is_affected(body, pairs[2 * i], pairs[2 * i + 1])
+        }
+      }
+    }
+  } by {
+    prove every i in 0..count {
+      @span_from(positions[i]).is_prefix_of(@layout.record_in(body, pairs[2 * i]))
+    } by {
+      span_begins_record(self, body, positions[i], pairs[2 * i])
     }
   }
 
@@ -201,7 +268,51 @@ pub simd fn Loaded.check_all(self, pairs: [u32]) -> List<Bool> {
 
 inline fn Loaded.record_at(self, spans: [[u8]], position: Size) -> [u8] fails Damaged {
   from spans
+  proved require @are_spans(spans)
+  claim if succeeds { result == @span_from(position) }
 
   span = spans.get(position >> @span_bits) else fail Damaged {}
   span.slice(position & ((1 << @span_bits) - 1), span.size) else fail Damaged {}
+}
+
+spec fn Loaded.are_spans(self, spans: [[u8]]) -> Bool {
+  spans.size + 4 == @stretches.size and every n, span in spans { span == @stretches[n + 4].shown() }
+}
+
+// The rest of the span in which a position among the records lies.
+spec fn Loaded.span_from(self, position: Size) -> [u8] {
+  if not 0 <= @span_bits < 63 { return [] }
+  stretch = @stretches.get((position >> @span_bits) + 4) else return []
+  span = stretch.shown()
+  span[min(position & ((1 << @span_bits) - 1), span.size)..]
+}
+
+// Whether it was loaded from this body, for counts or for checks.
+spec fn Loaded.has_counts_of(self, body: [u8]) -> Bool {
+  @stretches.size > 3 and @stretches[3].shown() == @layout.part_of(body, :reaches)
+}
+
+spec fn Loaded.has_labels_of(self, body: [u8]) -> Bool {
+  @stretches.size > 3
+    and @stretches[3].shown() == @layout.part_of(body, :positions)
+    and 0 <= @span_bits < 63
+    and every n in 0..@stretches.size - 4 {
+      appears_at(@layout.part_of(body, :records), @stretches[n + 4].shown(), n << @span_bits)
+    }
+}
+
+proof fn span_begins_record(loaded: Loaded, body: [u8], position: Size, system: u32) {
+  require loaded.has_labels_of(body)
+  require position == loaded.layout.positions.value_in(loaded.stretches[3].shown(), system)
+  claim loaded.span_from(position).is_prefix_of(loaded.layout.record_in(body, system))
+
+  n = position >> loaded.span_bits
+  prove (n << loaded.span_bits) + (position & ((1 << loaded.span_bits) - 1)) == position
+  if n + 4 < loaded.stretches.size {
+    prove appears_at(
+      loaded.layout.part_of(body, :records),
+      loaded.stretches[n + 4].shown(),
+      n << loaded.span_bits,
+    )
+  }
 }

@@ -97,6 +97,14 @@ pub fn Window.new() -> Window { Window {} }
 
 pub inline fn Window.has(self, start: Int, end: Int) -> Bool { @start <= start <= end <= @end }
 
+pub spec fn Window.shown(self, start: Int, end: Int) -> [u8] {
+  if @start <= start <= end <= @start + @buffer.size {
+    @buffer[start - @start..end - @start]
+  } else {
+    []
+  }
+}
+
 pub inline fn Window.part(self, start: Int, end: Int) -> edit [u8] {
   require @has(start, end)
 

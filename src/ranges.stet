@@ -231,13 +231,7 @@ pub inline fn nth_block(count: Size, signposts: [u8], n: Size) -> Block {
 // Returns the only block that could hold the number.
 pub inline fn block_for(count: Size, signposts: [u8], number: u32) -> Block {
   claim never panics
-  claim every blocks: List<u8> {
-    if is_whole_label(count, signposts, blocks) {
-      result.at <= blocks.size
-        and result.is_whole(blocks[result.at..])
-        and result.has(blocks[result.at..], number) == label_has(count, signposts, blocks, number)
-    }
-  }
+  claim result.is_for(count, signposts, number)
 
   var low: Size = 0, choices = block_count(signposts)
   while choices > 1 {
@@ -270,25 +264,46 @@ pub inline fn Block.find(self, bytes: [u8], number: u32) -> Range? fails Malform
   claim never panics
   claim if succeeds and result is some(range) { range.start <= number < range.end }
   claim if @is_whole(bytes) { succeeds }
-  claim if succeeds { (result is not none) == @has(bytes, number) }
-  claim if succeeds and result is some(range) {
-    every other in range.start..range.end { @has(bytes, other) }
+
+  // The answer is the block's, even if `bytes` has only the start of it.
+  claim every whole: List<u8> {
+    if succeeds and bytes.is_prefix_of(whole) { @is_found(whole, number, result) }
   }
 
   fields = Fields(bytes)
   var previous_end = @previous_end
   for i in 0..@count {
     invariant previous_end == @end_after(bytes, i)
+    invariant every whole: List<u8> {
+      if bytes.is_prefix_of(whole) { previous_end == @end_after(whole, i) }
+    }
+
     invariant i == 0 or previous_end <= number
 
-    proof ranges_rise(self, bytes)
     proof whole_block_has_range(self, bytes, i)
     range = fields.unpack(i, previous_end)
+    prove every whole: List<u8> {
+      if bytes.is_prefix_of(whole) {
+        range.end == @end_after(whole, i + 1)
+          and (number >= range.end
+            or @is_found(whole, number, if range.start <= number { range } else { none }))
+      }
+    } by {
+      range_ignores_what_follows(bytes, whole, i)
+      first_to_pass_decides(self, whole, i, range, number)
+    }
+
     if number < range.end {
       return if range.start <= number { range } else { none }
     }
 
     previous_end = range.end
+  }
+
+  prove every whole: List<u8> {
+    if bytes.is_prefix_of(whole) { not @has(whole, number) }
+  } by {
+    ranges_rise(self, whole)
   }
 
   none
@@ -382,6 +397,13 @@ pub spec fn Block.first_have(self, bytes: [u8], few: Int, number: Int) -> Bool {
 
 pub spec fn Block.has(self, bytes: [u8], number: Int) -> Bool { @first_have(bytes, @count, number) }
 
+// Whether this is none just if the block lacks the number, and otherwise a range of the block's
+// numbers that has it.
+pub spec fn Block.is_found(self, bytes: [u8], number: Int, found: Range?) -> Bool {
+  range = found else return not @has(bytes, number)
+  range.start <= number < range.end and every other in range.start..range.end { @has(bytes, other) }
+}
+
 // Whether the block can be read to its end.
 pub spec fn Block.is_whole(self, bytes: [u8]) -> Bool {
   bytes.size >= 2
@@ -396,6 +418,19 @@ pub spec fn block_of(count: Int, signposts: [u8], n: Int) -> Block {
   if not 1 <= n <= signposts.size / signpost_size { return Block { count: held } }
   at = (n - 1) * signpost_size
   Block { at: signposts.load_le32(at + 4), previous_end: signposts.load_le32(at), count: held }
+}
+
+// Whether it's a block of any whole label with these signposts, and has the number if that label
+// does.
+pub spec fn Block.is_for(self, count: Int, signposts: [u8], number: Int) -> Bool {
+  (any n in 0..signposts.size / signpost_size + 1 { self == block_of(count, signposts, n) })
+    and every blocks: List<u8> {
+      if is_whole_label(count, signposts, blocks) {
+        @at <= blocks.size
+          and @is_whole(blocks[@at..])
+          and @has(blocks[@at..], number) == label_has(count, signposts, blocks, number)
+      }
+    }
 }
 
 pub spec fn block_has(count: Int, signposts: [u8], blocks: [u8], n: Int, number: Int) -> Bool {

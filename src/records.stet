@@ -107,11 +107,7 @@ pub data Label { count: u32, signposts: [u8], blocks: [u8] }
 
 pub inline fn Label.new(record: [u8], size: Size) -> Label fails Malformed {
   claim succeeds == has_label(record, size)
-  claim if succeeds {
-    result.count == count_at(record, label_at(record, size))
-      and result.signposts == signposts_in(record, size)
-      and result.blocks == blocks_in(record, size)
-  }
+  claim if succeeds { result.is_in(record, size) }
 
   var at: Int = Head(record, size).label_at
   count = read_count(record, edit at)
@@ -174,6 +170,22 @@ pub spec fn signposts_in(record: [u8], size: Int) -> [u8] {
 
 pub spec fn blocks_in(record: [u8], size: Int) -> [u8] {
   if has_label(record, size) { record[blocks_at(record, size)..] } else { [] }
+}
+
+pub spec fn Label.is_in(self, record: [u8], size: Int) -> Bool {
+  has_label(record, size)
+    and @count == count_at(record, label_at(record, size))
+    and @signposts == signposts_in(record, size)
+    and @blocks == blocks_in(record, size)
+}
+
+// Whether the verdict says if the number is held by any whole record that begins with these bytes.
+pub spec fn is_verdict(start: [u8], size: Int, number: Int, verdict: Bool) -> Bool {
+  every record: List<u8> {
+    if start.is_prefix_of(record) and is_whole(record, size) {
+      verdict == holds(record, size, number)
+    }
+  }
 }
 
 // Whether the record's label can be read to its end.

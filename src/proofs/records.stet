@@ -96,3 +96,78 @@ pub proof fn record_reads_back(
     number,
   )
 }
+
+proof fn end_ignores_what_follows(short: [u8], long: [u8], i: Int) {
+  require short.is_prefix_of(long), leb128.end(short, i) > 0
+  decreases 10 - i
+  claim leb128.end(long, i) == leb128.end(short, i)
+
+  if 0 <= i < min(10, short.size) and short[i] >= 128 {
+    end_ignores_what_follows(short, long, i + 1)
+  }
+}
+
+proof fn value_ignores_what_follows(short: [u8], long: [u8], size: Int) {
+  require short.is_prefix_of(long), size <= short.size
+  decreases size
+  claim leb128.value(long, size) == leb128.value(short, size)
+
+  if size > 0 { value_ignores_what_follows(short, long, size - 1) }
+}
+
+// A count that can be read from a stretch of the bytes is the one that they have there.
+pub proof fn count_is_same(whole: [u8], stretch: [u8], start: Int, at: Int) {
+  require appears_at(whole, stretch, start), has_count(stretch, at)
+  claim has_count(whole, start + at) and count_at(whole, start + at) == count_at(stretch, at)
+  claim count_end(whole, start + at) == start + count_end(stretch, at)
+
+  end_ignores_what_follows(stretch[at..], whole[start + at..], 0)
+  value_ignores_what_follows(stretch[at..], whole[start + at..], leb128.end(stretch[at..], 0))
+}
+
+pub proof fn head_is_same(short: [u8], long: [u8], size: Int) {
+  require short.is_prefix_of(long), has_head(short)
+  claim has_head(long) and label_at(long, size) == label_at(short, size)
+
+  count_is_same(long, short, 0, 0)
+  count_is_same(long, short, 0, count_end(short, 0))
+}
+
+pub proof fn label_is_same(short: [u8], long: [u8], size: Int) {
+  require short.is_prefix_of(long), has_label(short, size)
+  claim count_at(long, label_at(long, size)) == count_at(short, label_at(short, size))
+  claim signposts_in(long, size) == signposts_in(short, size)
+  claim blocks_in(short, size).is_prefix_of(blocks_in(long, size))
+
+  head_is_same(short, long, size)
+  count_is_same(long, short, 0, label_at(short, size))
+}
+
+pub proof fn search_decides(
+  start: [u8],
+  size: Int,
+  label: Label,
+  block: ranges.Block,
+  number: u32,
+  found: Range?,
+) {
+  require label.is_in(start, size),
+    block.is_for(label.count, label.signposts, number),
+    block.at <= label.blocks.size
+  require every whole: List<u8> {
+    if label.blocks[block.at..].is_prefix_of(whole) { block.is_found(whole, number, found) }
+  }
+
+  claim is_verdict(start, size, number, found is not none)
+
+  prove every record: List<u8> {
+    if start.is_prefix_of(record) and is_whole(record, size) {
+      (found is not none) == holds(record, size, number)
+    }
+  } by {
+    label_is_same(start, record, size)
+    blocks = blocks_in(record, size)
+    prove block.has(blocks[block.at..], number) == holds(record, size, number)
+    prove block.is_found(blocks[block.at..], number, found)
+  }
+}

@@ -44,6 +44,30 @@ proof fn whole_block_has_range(block: Block, bytes: [u8], i: Int) {
   if block.is_whole(bytes) { prove i * width_in(bytes) <= block.count * width_in(bytes) }
 }
 
+proof fn range_ignores_what_follows(short: [u8], long: [u8], i: Int) {
+  require short.is_prefix_of(long), short.size >= 2, short[0] <= 32, short[1] <= 32
+  require 0 <= i, 2 + i * width_in(short) / 8 + 8 <= short.size
+  claim gap_in(short, i) == gap_in(long, i) and size_in(short, i) == size_in(long, i)
+
+  prove short[0] == long[0] and short[1] == long[1]
+  prove (i + 1) * width_in(short) <= 8 * (short.size - 2)
+
+  prefix_has_same_bits(short[2..], long[2..], (i + 1) * width_in(short))
+  same_fields(short[2..], long[2..], Width(short[0]), Width(short[1]), i + 1, i)
+}
+
+proof fn first_to_pass_decides(block: Block, bytes: [u8], i: Int, range: Range, number: u32) {
+  require 0 <= i < block.count, i == 0 or block.end_after(bytes, i) <= number
+  require range.start == block.end_after(bytes, i) + gap_in(bytes, i),
+    range.end == block.end_after(bytes, i + 1)
+  claim if number < range.start { not block.has(bytes, number) }
+  claim every other in range.start..range.end { block.has(bytes, other) } by {
+    prove block.range_has(bytes, i, other)
+  }
+
+  ranges_rise(block, bytes)
+}
+
 spec fn signposts_rise(count: Int, signposts: [u8]) -> Bool {
   every j in 0..signposts.size / signpost_size + 1 {
     every i in 0..j + 1 {
