@@ -4,6 +4,7 @@ part proofs/explaining
 import ./chains { leads, next_to }
 import ./graphs { Graph }
 import ./index { Group, Index, System }
+import ./ranges { rises }
 
 pub data Suspect { others_affected: u32, name: List<u8> }
 
@@ -101,7 +102,7 @@ fn other_numbers(complaints: [System], left_out: u32) -> List<u32> {
 
   var others = complaints.map(complaint => complaint.number).sorted()
   others.dedup()
-  prove is_rising(others)
+  prove rises(others)
   others.retain(number => number != left_out)
   others
 }
@@ -220,18 +221,12 @@ spec fn is_told(truth: Truth) -> Bool {
   are_names_told(truth)
     and (every Index.group_of(_, system) returned group { truth.groups.get(system) == group })
     and every Index.reaches_all(_, failed, systems) returned answer {
-      not is_rising(systems) or answer == truth.reaches_each(failed, systems)
+      not rises(systems) or answer == truth.reaches_each(failed, systems)
     }
 }
 
 spec fn are_names_told(truth: Truth) -> Bool {
   every Index.name_of(_, system) returned name { truth.names.get(system) == name }
-}
-
-spec fn is_rising(numbers: [u32]) -> Bool {
-  every j in 0..numbers.size {
-    every i in 0..j { numbers[i] < numbers[j] }
-  }
 }
 
 spec fn Truth.reaches_each(self, failed: Int, systems: [u32]) -> Bool {

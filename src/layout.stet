@@ -231,3 +231,7 @@ pub spec fn Layout.is_affected(self, body: [u8], failed: Int, system: Int) -> Bo
 pub spec fn Layout.others_affected(self, body: [u8], failed: Int) -> Int {
   @reaches.value_in(@part_of(body, :reaches), failed) - 1
 }
+
+pub spec fn Layout.are_affected(self, body: [u8], failed: Int, systems: [u32]) -> Bool {
+  every system in systems { @is_affected(body, failed, system) }
+}

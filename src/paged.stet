@@ -1,11 +1,13 @@
 // Answers one question at a time, from just the pages of an index that it needs.
+part proofs/paging
+
 import io
 import ./cells { cell_size, keys_per_cell }
 import ./index { Group, System }
 import ./layout { Column, Counts, Layout, Part }
 import ./names
-import ./pages { Damaged, Pages, Window }
-import ./ranges { Range, max_block_bytes }
+import ./pages { Damaged, Pages, Window, are_reads_of }
+import ./ranges { Range, max_block_bytes, rises }
 import ./records { Head }
 
 // A small read takes about as long as loading this many bytes of a whole part.
@@ -17,6 +19,10 @@ pub type Paged { pub readonly pages: Pages, pub readonly layout: Layout, views: 
 type View { start: Int, end: Int, window: Window = Window(), read_count: Int = 0 }
 
 pub fn Paged.new(take stored: Pages) -> Paged {
+  claim every body: List<u8> {
+    if succeeds and body.size == stored.body_size { result.is_of(body) }
+  }
+
   var window = Window()
   window.move_to(stored, 0, layout.header_size)
   format = Layout(Counts.from_header(window.part(0, layout.header_size)) else fail Damaged {})
@@ -31,17 +37,57 @@ pub fn Paged.new(take stored: Pages) -> Paged {
 }
 
 // The position and the size may come from the file itself.
-fn Paged.read(edit self, part: Part, at: Size, size: Int) -> edit [u8] fails Damaged | io.Error {
+inline fn Paged.read(edit self, part: Part, at: Size, size: Int) -> edit [u8]
+    fails Damaged | io.Error {
+  start = @bring(part, at, size)
+  @views[Int(part)].window.part(start, start + size)
+}
+
+// Makes sure that the part's window has these bytes, and returns where they are in the body.
+fn Paged.bring(edit self, part: Part, at: Size, size: Int) -> Int fails Damaged | io.Error {
+  claim @layout == old @layout and @views.size == old @views.size
+  claim every body: List<u8> {
+    if succeeds and (old self).is_of(body) and are_reads_of(body) {
+      @is_of(body)
+        and (not @views[Int(part)].window.has(result, result + size)
+          or appears_at(
+            @layout.part_of(body, part),
+            @views[Int(part)].window.shown(result, result + size),
+            at,
+          ))
+    }
+  }
+
+  spec before = self
   edit view = @views[Int(part)]
   start = view.start + at
   if not 0 <= size <= view.end - start { fail Damaged {} }
   if not view.window.has(start, start + size) { view.fetch(@pages, start, start + size) }
-  view.window.part(start, start + size)
+  prove every body: List<u8> {
+    if before.is_of(body) and are_reads_of(body) {
+      @is_of(body)
+        and (not @views[Int(part)].window.has(start, start + size)
+          or appears_at(
+            @layout.part_of(body, part),
+            @views[Int(part)].window.shown(start, start + size),
+            at,
+          ))
+    }
+  } by {
+    view_shows_part(before, self, body, part, at, size)
+  }
+
+  start
 }
 
 // Once small reads have cost as much as the whole part would, it's read whole. If it's damaged
 // somewhere, small reads go on, so that only the questions that need that page fail.
 fn View.fetch(edit self, stored: Pages, start: Int, end: Int) fails Damaged | io.Error {
+  claim @start == old @start and @end == old @end
+  claim every body: List<u8> {
+    if (old @window).shows(body) and are_reads_of(body) { @window.shows(body) }
+  }
+
   @read_count += 1
   if @read_count == (@end - @start) / read_cost {
     @window.move_to(stored, @start, @end) catch _ {}
@@ -52,6 +98,13 @@ fn View.fetch(edit self, stored: Pages, start: Int, end: Int) fails Damaged | io
 }
 
 fn Paged.value(edit self, part: Part, column: Column, system: u32) -> Size {
+  claim @layout == old @layout
+  claim every body: List<u8> {
+    if succeeds and (old self).is_of(body) and are_reads_of(body) {
+      @is_of(body) and result == column.value_in(@layout.part_of(body, part), system)
+    }
+  }
+
   if system >= @layout.counts.systems { fail Damaged {} }
   column.value(system, @read(part, column.position(system), 8))
 }
@@ -86,6 +139,13 @@ fn Paged.spell(edit self, key: Size) -> List<u8> {
 }
 
 pub fn Paged.count_others_affected(edit self, failed: u32) -> u32 {
+  claim @layout == old @layout
+  claim every body: List<u8> {
+    if succeeds and (old self).is_of(body) and are_reads_of(body) {
+      @is_of(body) and result == @layout.others_affected(body, failed)
+    }
+  }
+
   u32.of(@value(:reaches, @layout.reaches, failed) - 1) else fail Damaged {}
 }
 
@@ -93,9 +153,28 @@ fn Paged.number_size(self) -> Size { records.number_size(@layout.counts.systems)
 
 // Returns where the record of the system's group is, and its head.
 fn Paged.head(edit self, system: u32) -> (Size, Head) {
+  claim @layout == old @layout
+  claim every body: List<u8> {
+    if succeeds and (old self).is_of(body) and are_reads_of(body) {
+      @is_of(body) and is_head_in(@layout, body, system, result.0, result.1)
+    }
+  }
+
   at = @value(:positions, @layout.positions, system)
+  spec format = @layout
   size = @number_size()
-  (at, Head(@read(:records, at, records.max_head_bytes), size))
+  stored = @read(:records, at, records.max_head_bytes)
+  head = Head(stored, size)
+  prove every body: List<u8> {
+    if at == format.positions.value_in(format.part_of(body, :positions), system)
+        and appears_at(format.part_of(body, :records), stored, at) {
+      is_head_in(format, body, system, at, head)
+    }
+  } by {
+    records.head_is_same(stored, format.record_in(body, system), size)
+  }
+
+  (at, head)
 }
 
 pub fn Paged.group_of(edit self, system: u32) -> Group {
@@ -123,24 +202,86 @@ pub data Label { count: u32, signposts: List<u8>, blocks_at: Size }
 pub inline fn Label.block(self, n: Size) -> ranges.Block { ranges.nth_block(@count, @signposts, n) }
 
 pub fn Paged.label(edit self, system: u32) -> Label {
+  claim @layout == old @layout
+  claim every body: List<u8> {
+    if succeeds and (old self).is_of(body) and are_reads_of(body) {
+      @is_of(body) and result.is_in(@layout, body, system)
+    }
+  }
+
   (at, head) = @head(system)
   var count_size = 0
-  count = records.read_count(@read(:records, at + head.label_at, 5), edit count_size)
+  stored = @read(:records, at + head.label_at, 5)
+  spec count_bytes = stored
+  count = records.read_count(stored, edit count_size)
   signposts_at = at + head.label_at + count_size
   size = ranges.signpost_bytes(count)
-  Label { count, signposts: @read(:records, signposts_at, size), blocks_at: signposts_at + size }
+  label = Label {
+    count,
+    signposts: @read(:records, signposts_at, size),
+    blocks_at: signposts_at + size,
+  }
+
+  prove every body: List<u8> {
+    if (old self).is_of(body) and are_reads_of(body) { label.is_in(@layout, body, system) }
+  } by {
+    pieces_make_label(@layout, body, system, at, head, count_bytes, label)
+  }
+
+  label
 }
 
 // It searches once for each range that holds some of the systems, and not once for each system.
 pub fn Paged.reaches_all(edit self, failed: u32, systems: [u32]) -> Bool {
+  claim @layout == old @layout
+  claim every body: List<u8> {
+    if succeeds and (old self).is_of(body) and are_reads_of(body) {
+      @is_of(body)
+        and (not @layout.has_whole_label(body, failed)
+          or not rises(systems)
+          or result == @layout.are_affected(body, failed, systems))
+    }
+  }
+
   label = @label(failed)
   var rest = systems
   while rest.first() is some(first) {
+    invariant @layout == old @layout and (not rises(systems) or rises(rest))
+    invariant every body: List<u8> {
+      if (old self).is_of(body) and are_reads_of(body) {
+        @is_of(body)
+          and label.is_in(@layout, body, failed)
+          and (not @layout.has_whole_label(body, failed)
+            or not rises(systems)
+            or @layout.are_affected(body, failed, rest)
+              == @layout.are_affected(body, failed, systems))
+      }
+    }
+
     block = ranges.block_for(label.count, label.signposts, first)
-    range = block.find(@read(:records, label.blocks_at + block.at, max_block_bytes), first)
-      else return false
+    stored = @read(:records, label.blocks_at + block.at, max_block_bytes)
+    spec block_bytes = stored
+    found = block.find(stored, first)
+    prove every body: List<u8> {
+      if (old self).is_of(body) and are_reads_of(body) and @layout.has_whole_label(body, failed) {
+        is_found_in(@layout, body, failed, first, found)
+      }
+    } by {
+      block_decides(@layout, body, failed, label, block, block_bytes, first, found)
+    }
+
+    range = found else return false
+    spec before = rest
     rest = rest[1..]
-    rest = rest[rest.partition_point(number => number < range.end)..]
+    skipped = rest.partition_point(number => number < range.end)
+    rest = rest[skipped..]
+    prove every body: List<u8> {
+      if rises(systems) and is_found_in(@layout, body, failed, first, found) {
+        @layout.are_affected(body, failed, rest) == @layout.are_affected(body, failed, before)
+      }
+    } by {
+      range_is_skipped(@layout, body, failed, before, range, skipped)
+    }
   }
 
   true
@@ -172,4 +313,15 @@ pub fn Paged.others_affected(edit self, failed: u32) -> List<List<u8>> {
   }
 
   found.sorted()
+}
+
+// Whether all that has been read so far is the body's.
+pub spec fn Paged.is_of(self, body: [u8]) -> Bool {
+  @views.size == Part.all.size and every part in Part.all {
+    view = @views[Int(part)]
+    view.start == @layout.start(part)
+      and view.end == view.start + @layout.size(part)
+      and 0 <= view.start <= view.end <= body.size
+      and view.window.shows(body)
+  }
 }

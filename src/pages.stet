@@ -105,6 +105,16 @@ pub spec fn Window.shown(self, start: Int, end: Int) -> [u8] {
   }
 }
 
+// Whether what the window has is the body's.
+pub spec fn Window.shows(self, body: [u8]) -> Bool {
+  @start >= @end or (0 <= @start and @end <= body.size and body[@start..@end].is_prefix_of(@buffer))
+}
+
+// Whether each read that passed its checksums gave the body's bytes.
+pub spec fn are_reads_of(body: [u8]) -> Bool {
+  every Window.move_to(window, _, _, _) returned _ { window.shows(body) }
+}
+
 pub inline fn Window.part(self, start: Int, end: Int) -> edit [u8] {
   require @has(start, end)
 
@@ -121,6 +131,8 @@ pub inline fn Window.read(edit self, pages: Pages, start: Int, end: Int, ahead: 
 
 // Moves the window over part of the body, having checked it. The bounds may come from the file.
 pub fn Window.move_to(edit self, pages: Pages, start: Int, end: Int) fails Damaged | io.Error {
+  claim if fails { self == old self or @start == @end }
+
   if not 0 <= start <= end <= pages.body_size { fail Damaged {} }
   page_size = pages.version.page_size
   @start = start - start % page_size

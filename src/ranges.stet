@@ -457,6 +457,12 @@ pub spec fn is_whole_label(count: Int, signposts: [u8], blocks: [u8]) -> Bool {
   every n in 0..signposts.size / signpost_size + 1 { is_whole_block(count, signposts, blocks, n) }
 }
 
+pub spec fn rises(numbers: [u32]) -> Bool {
+  every j in 0..numbers.size {
+    every i in 0..j { numbers[i] < numbers[j] }
+  }
+}
+
 // Whether the number is in one of the ranges whose starts and ends these are.
 pub spec fn covers(bounds: [u32], number: Int) -> Bool {
   any i in 0..bounds.size / 2 { bounds[2 * i] <= number < bounds[2 * i + 1] }

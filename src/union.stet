@@ -4,7 +4,7 @@ part proofs/merging
 
 import masks
 import sorted/numbers
-import ./ranges { Block, Malformed, Range, covers }
+import ./ranges { Block, Malformed, Range, covers, rises }
 import ./set_bits
 
 pub type Union {
@@ -33,12 +33,6 @@ pub spec fn Union.is_empty(self) -> Bool {
 
 // Whether these are the bounds of ranges that rise, and neither touch nor are empty.
 pub spec fn are_apart(bounds: [u32]) -> Bool { bounds.size % 2 == 0 and rises(bounds) }
-
-pub spec fn rises(bounds: [u32]) -> Bool {
-  every j in 0..bounds.size {
-    every i in 0..j { bounds[i] < bounds[j] }
-  }
-}
 
 // Makes an empty union for numbers below `limit`.
 pub fn Union.new(limit: Size) -> Union {

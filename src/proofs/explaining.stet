@@ -2,7 +2,7 @@
 part of causes
 
 spec fn are_others(others: [u32], complaints: [System], left_out: u32) -> Bool {
-  is_rising(others)
+  rises(others)
     and (every other in others {
       other != left_out and any complaint in complaints { complaint.number == other }
     })

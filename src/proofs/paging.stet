@@ -1,0 +1,127 @@
+// Why the few stretches that a question reads give the answer that the whole body does.
+part of paged
+
+proof fn view_shows_part(before: Paged, after: Paged, body: [u8], part: Part, at: Size, size: Int) {
+  require before.is_of(body), after.layout == before.layout, after.views.size == before.views.size
+
+  spec (was, view) = (before.views[Int(part)], after.views[Int(part)])
+
+  require every i in 0..after.views.size { i == Int(part) or after.views[i] == before.views[i] }
+  require view.start == was.start, view.end == was.end, view.window.shows(body)
+
+  spec start = view.start + at
+
+  require 0 <= size <= view.end - start
+
+  claim after.is_of(body)
+  claim if view.window.has(start, start + size) {
+    appears_at(after.layout.part_of(body, part), view.window.shown(start, start + size), at)
+  }
+
+  prove Part.all[Int(part)] == part
+  unfold after.layout.part_of(body, part)
+  prove after.layout.part_of(body, part) == body[view.start..view.end]
+}
+
+spec fn is_head_in(format: Layout, body: [u8], system: u32, at: Int, head: Head) -> Bool {
+  record = format.record_in(body, system)
+  0 <= at <= format.part_of(body, :records).size
+    and record == format.part_of(body, :records)[at..]
+    and records.has_head(record)
+    and head.label_at == records.label_at(record, records.number_size(format.counts.systems))
+}
+
+spec fn Label.is_in(self, format: Layout, body: [u8], system: u32) -> Bool {
+  (record, size) = (format.record_in(body, system), records.number_size(format.counts.systems))
+  @count == records.count_at(record, records.label_at(record, size))
+    and @signposts == records.signposts_in(record, size)
+    and @blocks_at <= format.part_of(body, :records).size
+    and format.part_of(body, :records)[@blocks_at..] == records.blocks_in(record, size)
+}
+
+proof fn pieces_make_label(
+  format: Layout,
+  body: [u8],
+  system: u32,
+  at: Int,
+  head: Head,
+  count_bytes: [u8],
+  label: Label,
+) {
+  spec all = format.part_of(body, :records)
+  spec signposts_at = at + head.label_at + records.count_end(count_bytes, 0)
+
+  require is_head_in(format, body, system, at, head),
+    appears_at(all, count_bytes, at + head.label_at)
+  require records.has_count(count_bytes, 0), label.count == records.count_at(count_bytes, 0)
+  require label.signposts.size == ranges.signposts_size(label.count),
+    appears_at(all, label.signposts, signposts_at)
+  require label.blocks_at == signposts_at + label.signposts.size
+
+  claim label.is_in(format, body, system)
+
+  record = format.record_in(body, system)
+  size = records.number_size(format.counts.systems)
+  records.count_is_same(record, count_bytes, head.label_at, 0)
+  prove records.has_label(record, size) and at + records.blocks_at(record, size) == label.blocks_at
+}
+
+spec fn is_found_in(format: Layout, body: [u8], failed: u32, number: u32, found: Range?) -> Bool {
+  range = found else return not format.is_affected(body, failed, number)
+  range.start <= number < range.end
+    and every other in range.start..range.end { format.is_affected(body, failed, other) }
+}
+
+proof fn block_decides(
+  format: Layout,
+  body: [u8],
+  failed: u32,
+  label: Label,
+  block: ranges.Block,
+  bytes: [u8],
+  number: u32,
+  found: Range?,
+) {
+  require label.is_in(format, body, failed), format.has_whole_label(body, failed)
+  require block.is_for(label.count, label.signposts, number)
+  require appears_at(format.part_of(body, :records), bytes, label.blocks_at + block.at)
+  require every whole: List<u8> {
+    if bytes.is_prefix_of(whole) { block.is_found(whole, number, found) }
+  }
+
+  claim is_found_in(format, body, failed, number, found)
+
+  blocks = format.part_of(body, :records)[label.blocks_at..]
+  prove ranges.is_whole_label(label.count, label.signposts, blocks)
+  prove block.has(blocks[block.at..], number) == format.is_affected(body, failed, number)
+  prove bytes.is_prefix_of(blocks[block.at..])
+  prove block.is_found(blocks[block.at..], number, found)
+  if found is some(range) {
+    prove every other in range.start..range.end { format.is_affected(body, failed, other) } by {
+      prove block.has(blocks[block.at..], other)
+      prove ranges.label_has(label.count, label.signposts, blocks, other)
+    }
+  }
+}
+
+proof fn range_is_skipped(
+  format: Layout,
+  body: [u8],
+  failed: u32,
+  systems: [u32],
+  range: Range,
+  skipped: Int,
+) {
+  require rises(systems),
+    0 <= skipped < systems.size,
+    is_found_in(format, body, failed, systems[0], range)
+  require systems[skipped] < range.end
+  claim format.are_affected(body, failed, systems[1..][skipped..])
+    == format.are_affected(body, failed, systems)
+
+  prove every i in 0..skipped + 1 { format.is_affected(body, failed, systems[i]) } by {
+    prove range.start <= systems[i] < range.end
+  }
+
+  prove systems == systems[..skipped + 1] + systems[1..][skipped..]
+}
