@@ -1,6 +1,9 @@
 import ./writer { pack }
 
 fn packed_bytes(ranges: [Range]) -> List<u8> {
+  // This is the condition under which a search is proved to find what's there.
+  tested claim Packed(result).has_true_signposts()
+
   var bytes = List<u8>()
   pack(ranges, edit bytes)
   bytes
