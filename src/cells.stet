@@ -96,11 +96,20 @@ pub const spelling_room = 2 * cell_size
 
 // Copies a name that isn't long to the start of `out`, and returns its size.
 pub inline fn spell(cell: [u8], key: Size, edit out: [u8]) -> Size fails Malformed {
+  claim if succeeds and cell.size >= cell_size {
+    result <= out.size and out[..result] == name_in(cell, key)
+  }
+
   parts = Parts(cell, key)
   out[..32].copy_from(cell[parts.prefix_at..][..32])
   if parts.size > 32 {
     out[32..64].copy_from(cell[parts.prefix_at + 32..][..32])
     out[parts.prefix_size + 32..][..32].copy_from(cell[parts.rest_at + 32..][..32])
+  }
+
+  prove every k in 0..parts.prefix_size { out[k] == cell[parts.prefix_at + k] }
+  prove every k in parts.prefix_size + 32..parts.size {
+    out[k] == cell[parts.rest_at + k - parts.prefix_size]
   }
 
   out[parts.prefix_size..][..32].copy_from(cell[parts.rest_at..][..32])
@@ -109,6 +118,10 @@ pub inline fn spell(cell: [u8], key: Size, edit out: [u8]) -> Size fails Malform
 
 // Whether a name that isn't long is the first `size` bytes of the text.
 pub inline fn is_spelled(cell: [u8], key: Size, text: [u8], size: Size) -> Bool fails Malformed {
+  claim if succeeds and cell.size >= cell_size {
+    size <= text.size and result == (name_in(cell, key) == text[..size])
+  }
+
   if size > 32 or text.size < 32 { return is_spelled_plainly(cell, key, text[..size]) }
 
   parts = Parts(cell, key)
@@ -118,11 +131,28 @@ pub inline fn is_spelled(cell: [u8], key: Size, text: [u8], size: Size) -> Bool 
   in_prefix = (u64(1) << parts.prefix_size) - 1
   wrong = (u64(masks.bitmask_x32(k => wanted[k] != by_prefix[k])) & in_prefix)
     | (u64(masks.bitmask_x32(k => wanted[k] != by_rest[k])) & ~in_prefix)
+  prove every k in 0..32 {
+    has_bit(wrong, k)
+      == (wanted[k] != if k < parts.prefix_size { by_prefix[k] } else { by_rest[k] })
+  }
+
+  prove cell.size < cell_size
+    or every k in 0..min(32, parts.size) { has_bit(wrong, k) == (text[k] != name_in(cell, key)[k]) }
   (parts.size == size) & (masks.first_set_bit(wrong) >= size)
 }
 
 fn is_spelled_plainly(cell: [u8], key: Size, name: [u8]) -> Bool fails Malformed {
+  claim if succeeds and cell.size >= cell_size { result == (name_in(cell, key) == name) }
+
   var spelled = [u8(0); spelling_room]
   size = spell(cell, key, edit spelled)
   spelled[..size] == name
+}
+
+// The name that has this key, if it isn't long.
+pub spec fn name_in(cell: [u8], key: Size) -> [u8] {
+  if cell.size < cell_size { return [] }
+  (rest_at, rest_end) = (cell[key % keys_per_cell], cell[key % keys_per_cell + 1])
+  if not cell[0] <= cell[1] <= rest_at <= rest_end <= cell_size { return [] }
+  cell[cell[0]..cell[1]] + cell[rest_at..rest_end]
 }

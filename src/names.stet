@@ -79,6 +79,8 @@ inline fn Shard.add(edit self, name: [u8], name_hash: u64) -> u32 {
 }
 
 inline fn begins_with_line(text: [u8], name: [u8]) -> Bool {
+  claim result == (text.size > name.size and text[name.size] == '\n' and appears_at(text, name, 0))
+
   if text.size <= name.size or text[name.size] != '\n' { return false }
   if not 8 <= name.size <= 32 { return text.starts_with(name) }
 
@@ -88,7 +90,12 @@ inline fn begins_with_line(text: [u8], name: [u8]) -> Bool {
   (front | back) == 0
 }
 
-inline fn difference(a: [u8], b: [u8], at: Int) -> u64 { a.load_le64(at) ^ b.load_le64(at) }
+inline fn difference(a: [u8], b: [u8], at: Int) -> u64 {
+  claim (result == 0) == every k in at..at + 8 { a[k] == b[k] }
+
+  proof if 0 <= at and at + 8 <= min(a.size, b.size) { loads_same(a, at, b, at) }
+  a.load_le64(at) ^ b.load_le64(at)
+}
 
 inline fn tag_of(name_hash: u64) -> u64 { name_hash % (1 << tag_bits) }
 

@@ -5,7 +5,7 @@ part proofs/merging
 import masks
 import sorted/numbers
 import ./ranges { Block, Malformed, Range, covers, rises }
-import ./set_bits
+import ./set_bits { is_listed, one_more_listed }
 
 pub type Union {
   limit: Size,

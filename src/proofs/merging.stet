@@ -178,41 +178,6 @@ proof fn long_range_is_painted(before: [u64], after: [u64], start: u32, end: u32
 
 // Reading off the runs
 
-// Whether the first few positions are written from `start` on, and `left` has the others.
-spec fn is_listed(
-  bounds: [u32],
-  start: Int,
-  few: Int,
-  listed: [Int],
-  left: u64,
-  base: Int,
-) -> Bool {
-  0 <= start
-    and 0 <= few
-    and (few == 0 or start + few <= bounds.size)
-    and set_bits.positions(left, base) == set_bits.after(listed, few)
-    and every j in 0..min(few, listed.size) { bounds[start + j] == listed[j] }
-}
-
-proof fn one_more_listed(
-  before: [u32],
-  after: [u32],
-  start: Int,
-  few: Int,
-  listed: [Int],
-  left: u64,
-  base: Int,
-) {
-  require is_listed(before, start, few, listed, left, base),
-    start + few < before.size,
-    after.size == before.size
-  require after[start + few] == base + masks.first_set_bit(left),
-    every j in 0..start + few { after[j] == before[j] }
-  claim is_listed(after, start, few + 1, listed, masks.clear_first_set_bit(left), base)
-
-  cases left == 0
-}
-
 // Each bound starts a run or ends one, in turn. The last run may still be open.
 spec fn is_inside(bounds: [Int], number: Int) -> Bool {
   last = bounds.last() else return false
