@@ -38,3 +38,28 @@ test "a loaded index answers as its file does" {
   expect for_checks.check_all(pairs.flatten())
     == pairs.map(pair => saved.reaches_all(pair[0], pair[1..]))
 }
+
+// The proofs of `paged` and `loaded` have conditions. This checks that real indexes meet them.
+fn meet_conditions(body: [u8], saved: Paged, for_checks: Loaded, for_counts: Loaded) {
+  tested claim saved.is_of(body)
+    and for_checks.has_labels_of(body)
+    and for_counts.has_counts_of(body)
+  tested claim every failed in 0..saved.layout.counts.systems {
+    saved.layout.has_whole_label(body, failed)
+  }
+}
+
+test "a built index meets the conditions of the proofs" {
+  set_max_claim_steps(100_000_000)
+  input = model.tangled(each(0, 30, 300), 3).reliances.map(((a, b)) => "s{a}: s{b}\n").join("")
+  body = building.build(samples.parsed(input)).body
+  pages.save("index", body)
+  var saved = Paged(pages.open("index"))
+  if saved.find("s0") is some(number) { expect saved.reaches_all(number, [number]) }
+  meet_conditions(
+    body.flatten(),
+    saved,
+    Loaded(saved, :check, least_span_bits: 1),
+    Loaded(saved, :count),
+  )
+}

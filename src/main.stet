@@ -30,10 +30,13 @@ Command is cli.Cli
 
 type Misuse = overwrites_other_file | half_a_pair
 
-fn build(source: Path?, target: Path) {
-  // A slip of the arguments mustn't overwrite the input, or any other file of the user's.
-  claim before pages.save(saved, _, _) { pages.is_replaceable(saved) returned true }
+// A slip of the arguments mustn't overwrite the input, or any other file of the user's. No command
+// changes a file in any other way, and none saves what a malformed input gave.
+claim before pages.save(saved, _, _) { pages.is_replaceable(saved) returned true }
+claim before pages.save(_, _, _) { reliances.parse returned _ }
+claim never uses files except [files.read, pages.save]
 
+fn build(source: Path?, target: Path) {
   if not pages.is_replaceable(target) { fail Misuse.overwrites_other_file }
 
   cores.use_huge_pages()
@@ -89,6 +92,9 @@ fn list_causes(path: Path, complaint_names: [Text]) {
 }
 
 fn run(command: Command) {
+  // No command carries on past a name that it looked up by itself and didn't find.
+  claim if succeeds { system_named never failed }
+
   match command {
     :build(source, target) => build(source.path(), target.path())
     :check(file, failed, other) => check(file.path(), failed, other)

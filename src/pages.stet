@@ -45,6 +45,9 @@ fn begins_index(start: [u8]) -> Bool {
 // Saves the parts as one body. It replaces the file all at once, so a reader sees the old body or
 // the new one.
 pub fn save(path: Path, parts: [List<u8>], version: Version = :second) {
+  claim before io.save_with(saved, _, _) { saved == path }
+  claim never uses files except [io.save_with]
+
   stamp =
     crc.crc32c(0, parallel.map(parts, part => crc.crc32c(0, part).le_bytes().list()).flatten())
   body_size = parts.sum(part => Int(part.size))

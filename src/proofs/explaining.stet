@@ -453,3 +453,32 @@ proof fn search_ends(
 
   permutation_has_same_items(in_order, found)
 }
+
+// A claim about every sound Truth would say nothing if there were none. Here 1 relies on 0.
+pub proof fn some_truth_is_sound() {
+  claim example().is_sound([System { number: 1 }]) and example().explains([System { number: 1 }], 0)
+
+  truth = example()
+  prove next_to(truth.suppliers, 0) == [] and next_to(truth.suppliers, 1) == [0]
+  chains.leads_to_itself(truth.suppliers, 0)
+  chains.leads_to_itself(truth.suppliers, 1)
+  chains.leads_on(truth.suppliers, 1, 1, 0)
+  chains.first_step(truth.suppliers, 0, 1)
+  prove range_list(0, 2) == [0, 1]
+  prove truth.reaches(0, 0)
+    and truth.reaches(0, 1)
+    and truth.reaches(1, 1)
+    and not truth.reaches(1, 0)
+  prove truth.has_true_group(0) and truth.has_true_group(1)
+}
+
+spec fn example() -> Truth {
+  Truth {
+    names: [['a'], ['b']],
+    groups: [
+      Group { first_number: 0, member_count: 1, others_affected: 1, suppliers: [] },
+      Group { first_number: 1, member_count: 1, others_affected: 0, suppliers: [0] },
+    ],
+    suppliers: Graph { offsets: [0, 0, 1], targets: [0] },
+  }
+}
