@@ -100,10 +100,10 @@ pub fn suspects(edit index: Index, complaints: [System]) -> List<Suspect> {
 fn other_numbers(complaints: [System], left_out: u32) -> List<u32> {
   claim are_others(result, complaints, left_out)
 
-  var others = complaints.map(complaint => complaint.number).sorted()
-  others.dedup()
-  prove rises(others)
+  var others = complaints.map(complaint => complaint.number)
   others.retain(number => number != left_out)
+  others.sort()
+  others.dedup()
   others
 }
 
@@ -115,22 +115,8 @@ fn add_suppliers(
 ) {
   claim are_added(old seen, old waiting, seen, waiting, suppliers, is_cause)
 
-  for i, supplier in suppliers {
-    invariant are_added(old seen, old waiting, seen, waiting, suppliers[..i], is_cause)
-
-    spec (was_seen, were_waiting) = (seen, waiting)
+  for supplier in suppliers {
     if seen.add(supplier) { waiting.push((supplier, is_cause)) }
-    proof one_more_supplier(
-      old seen,
-      old waiting,
-      was_seen,
-      were_waiting,
-      seen,
-      waiting,
-      suppliers,
-      i,
-      is_cause,
-    )
   }
 }
 
@@ -146,14 +132,6 @@ fn add_members(edit index: Index, edit found: List<Suspect>, first_number: u32, 
   }
 
   for member in first_number..first_number + group.member_count {
-    invariant (old found).is_prefix_of(found)
-      and found.size == old found.size + member - first_number
-    invariant every truth: Truth {
-      if are_names_told(truth) {
-        truth.has_members(found[old found.size..], first_number, group)
-      }
-    }
-
     found.push(Suspect { others_affected: group.others_affected, name: index.name_of(member) })
   }
 }

@@ -107,11 +107,6 @@ pub inline fn spell(cell: [u8], key: Size, edit out: [u8]) -> Size fails Malform
     out[parts.prefix_size + 32..][..32].copy_from(cell[parts.rest_at + 32..][..32])
   }
 
-  prove every k in 0..parts.prefix_size { out[k] == cell[parts.prefix_at + k] }
-  prove every k in parts.prefix_size + 32..parts.size {
-    out[k] == cell[parts.rest_at + k - parts.prefix_size]
-  }
-
   out[parts.prefix_size..][..32].copy_from(cell[parts.rest_at..][..32])
   parts.size
 }
@@ -131,13 +126,7 @@ pub inline fn is_spelled(cell: [u8], key: Size, text: [u8], size: Size) -> Bool 
   in_prefix = (u64(1) << parts.prefix_size) - 1
   wrong = (u64(masks.bitmask_x32(k => wanted[k] != by_prefix[k])) & in_prefix)
     | (u64(masks.bitmask_x32(k => wanted[k] != by_rest[k])) & ~in_prefix)
-  prove every k in 0..32 {
-    has_bit(wrong, k)
-      == (wanted[k] != if k < parts.prefix_size { by_prefix[k] } else { by_rest[k] })
-  }
 
-  prove cell.size < cell_size
-    or every k in 0..min(32, parts.size) { has_bit(wrong, k) == (text[k] != name_in(cell, key)[k]) }
   (parts.size == size) & (masks.first_set_bit(wrong) >= size)
 }
 

@@ -26,8 +26,6 @@ pub spec fn leads(graph: Graph, start: u32, end: u32) -> Bool {
 proof fn chain_leads(graph: Graph, chain: Chain, start: u32, end: u32) {
   require chain.joins(graph, start, end)
   claim leads(graph, start, end)
-
-  unfold leads(graph, start, end)
 }
 
 pub proof fn leads_to_itself(graph: Graph, node: u32) {
@@ -88,35 +86,7 @@ pub spec fn is_closed(graph: Graph, nodes: Set<u32>) -> Bool {
   }
 }
 
-proof fn chain_stays_inside(
-  graph: Graph,
-  nodes: Set<u32>,
-  chain: Chain,
-  start: u32,
-  end: u32,
-  i: Int,
-) {
-  require is_closed(graph, nodes),
-    nodes.has(start),
-    chain.joins(graph, start, end),
-    0 <= i < chain.nodes.size
-  decreases i
-  claim nodes.has(chain.nodes[i])
-
-  if i > 0 {
-    chain_stays_inside(graph, nodes, chain, start, end, i - 1)
-    prove next_to(graph, chain.nodes[i - 1]).has(chain.nodes[i])
-  }
-}
-
 pub proof fn no_chain_leaves(graph: Graph, nodes: Set<u32>, start: u32, end: u32) {
   require is_closed(graph, nodes), nodes.has(start)
   claim if leads(graph, start, end) { nodes.has(end) }
-
-  unfold leads(graph, start, end)
-  prove every chain: Chain {
-    if chain.joins(graph, start, end) { nodes.has(end) }
-  } by {
-    chain_stays_inside(graph, nodes, chain, start, end, chain.nodes.size - 1)
-  }
 }

@@ -38,14 +38,11 @@ pub fn Graph.rows(self, nodes: [u32]) -> Graph {
     invariant rows.is_in_order()
       and rows.offsets.size == i + 1
       and rows.offsets[i] == rows.targets.size
-    invariant every j in 0..i { next_to(rows, j) == next_to(self, nodes[j]) }
 
-    spec before = rows
     @offsets.prefetch(nodes[min(i + 2 * lookahead, nodes.size - 1)])
     @targets.prefetch(@offsets[nodes[min(i + lookahead, nodes.size - 1)]])
     rows.targets.extend(@successors(node))
     rows.end_node()
-    prove every j in 0..i { next_to(rows, j) == next_to(before, j) }
   }
 
   rows

@@ -51,7 +51,6 @@ pub fn Labels.new(groups: Groups) -> Labels {
     invariant union.is_empty() and labels.plan(groups) == plan
     invariant if plan.is_sound() { labels.has_levels(plan, level) }
 
-    spec before = labels
     proof if plan.is_sound() { level_is_ready(labels, plan, level) }
     peers = groups.levels.successors(level)
     range_count = labels.range_count
@@ -64,7 +63,6 @@ pub fn Labels.new(groups: Groups) -> Labels {
       labels.label_on_all_cores(groups, peers)
     }
 
-    proof if plan.is_sound() { level_is_done(before, labels, plan, level) }
     ranges_below = labels.range_count - range_count
   }
 
@@ -85,23 +83,14 @@ fn Labels.label_on_all_cores(edit self, groups: Groups, peers: [u32]) {
   claim if (old self).is_ready(plan, peers) { @adds_to(old self, plan, peers) }
 
   batches = peers.chunks(min(peers.size.ceil_div(64), max_batch_size)).list()
-  prove batches.flat_map(batch => batch) == peers
   proof batches_have_peers(self, plan, batches, peers)
   results = parallel.map(batches, batch => @label_apart(groups, batch))
-  spec all = results
-  prove if @is_ready(plan, peers) {
-    every i, batch in batches { all[i].is_of(plan, batch) }
-  }
 
   for i, labeled in take results {
-    invariant @subtrees == old @subtrees
     invariant if (old self).is_ready(plan, peers) {
       @adds_to(old self, plan, batches[..i].flat_map(batch => batch))
     }
 
-    prove batches[..i + 1] == batches[..i] + [batches[i]]
-    prove batches[..i + 1].flat_map(batch => batch)
-      == batches[..i].flat_map(batch => batch) + batches[i]
     @keep(batches[i], labeled, proof_only(plan))
   }
 }
@@ -162,10 +151,6 @@ simd fn Labels.label_all(self, groups: Groups, batch: [u32], edit union: Union) 
     @add_labels(edit union, sources, dependents.offsets[i], dependents.offsets[i + 1], size)
     proof if @is_ready(plan, batch) {
       prove next_to(dependents, i) == next_to(groups.dependents, group)
-      prove @are_located(
-        sources[dependents.offsets[i]..dependents.offsets[i + 1]],
-        next_to(dependents, i),
-      )
       union_is_label(
         self,
         plan,
@@ -187,9 +172,7 @@ simd fn Labels.label_all(self, groups: Groups, batch: [u32], edit union: Union) 
     labeled.facts.push((labeled.records.size - start, u32(reach)))
     labeled.range_count += bounds.size / 2
     proof if @is_ready(plan, batch) {
-      prove relied_on.size == next_to(groups.suppliers, group).size
       record_is_label(plan, group, labeled.records[start..], reach, bounds)
-      prove labeled.records == before.records + labeled.records[start..]
       one_more_record(
         plan,
         before.records,
@@ -199,14 +182,11 @@ simd fn Labels.label_all(self, groups: Groups, batch: [u32], edit union: Union) 
         batch[..i],
         group,
       )
-      prove batch[..i + 1] == batch[..i] + [group]
     }
   }
 
-  spec unpadded = labeled.records
   labeled.records.grow_by(ranges.padding, 0)
   labeled.records.shrink_to_fit()
-  prove without_padding(labeled.records) == unpadded and batch[..batch.size] == batch
   labeled
 }
 
@@ -236,9 +216,7 @@ inline fn Labels.add_labels(
 
     @prefetch(sources[min(edge + lookahead, sources.size - 1)])
     (piece, position) = split(sources[edge])
-    proof one_more_source(self, sources, first, edge, size)
     record = @pieces[piece][position..]
-    prove record == @record_at(sources[edge])
     add_label(edit union, record, size) catch _ { panic("`records.put` wrote this label") }
   }
 }
@@ -260,11 +238,6 @@ inline fn add_label(edit union: Union, record: [u8], size: Size) fails ranges.Ma
         })
     }
 
-    prove every number: u32 {
-      ranges.block_has(label.count, label.signposts, label.blocks, _n, number)
-        == block.has(bytes, number)
-    }
-
     union.add_block(block, bytes)
   })
 }
@@ -273,11 +246,7 @@ inline fn count_covered(bounds: [u32]) -> Int {
   claim result == total_size(bounds, bounds.size / 2)
 
   var count = 0
-  for n in 0..bounds.size / 2 {
-    invariant count == total_size(bounds, n)
-
-    count += Int(bounds[2 * n + 1]) - bounds[2 * n]
-  }
+  for n in 0..bounds.size / 2 { count += Int(bounds[2 * n + 1]) - bounds[2 * n] }
 
   count
 }
@@ -304,26 +273,19 @@ fn Labels.keep(edit self, batch: [u32], take labeled: Labeled, plan: ProofOnly<P
   }
 
   spec first = position
-  prove @pieces[@pieces.size - 1][first..] == added
   proof if was_of { longer_pieces_keep_labels(old self, self, plan) }
   for i, (size, reach) in labeled.facts {
     invariant position == first + bytes_before(facts, i)
     invariant if was_of { @adds_to(old self, plan, batch[..i]) }
 
-    spec before = self
     @locations[batch[i]] = locate(@pieces.size - 1, position)
     @reaches[batch[i]] = reach
     @largest_record = max(@largest_record, size)
-    proof if was_of {
-      one_more_location(old self, before, self, plan, first, facts, batch, i)
-    }
 
     position += size
   }
 
-  spec kept = self
   @range_count += labeled.range_count
-  prove every group: u32 { @is_labeled(plan, group) == kept.is_labeled(plan, group) }
 }
 
 // What labels are made from.

@@ -127,7 +127,6 @@ pub inline fn Column.value(self, i: Size, bytes: [u8]) -> Size {
       @value_in(whole, i) == (bytes.load_le64(0) >> (i * @width % 8)) & low_bits.low_mask(@width)
     }
   } by {
-    prove whole.load_le64(i * @width / 8) == bytes.load_le64(0)
     low_bits.shifted_load_matches(whole, i * @width)
     low_bits.field_is_number(bytes.load_le64(0) >> (i * @width % 8), whole, i * @width, 0, @width)
   }

@@ -54,9 +54,7 @@ pub simd fn separators(text: [u8]) -> List<Size> {
     if positions.size < count + 64 { positions.grow_by(512, 0) }
     found = masks.bitmask_x64(k => is_separator(text[at + k]))
     proof mask_has_spaces(text, at, found, 0)
-    spec earlier = positions[..count]
     put_positions(edit positions[count..count + 64], at, found)
-    prove positions[..count + found.count_ones()] == earlier + set_bits.positions(found, at)
     count += found.count_ones()
     at += 64
   }

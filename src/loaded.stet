@@ -189,7 +189,6 @@ pub simd fn Loaded.check_all(self, pairs: [u32]) -> List<Bool> {
   count = pairs.size / 2
   positions = @values(@layout.positions, List.filled_by(count, i => pairs[2 * i]))
   spans = @stretches[4..].map(stretch => stretch.bytes())
-  prove @are_spans(spans)
   number_size = records.number_size(@layout.counts.systems)
 
   var labels = List<Label>(), blocks = List<Block>(), verdicts = List<Bool>()
@@ -305,14 +304,4 @@ proof fn span_begins_record(loaded: Loaded, body: [u8], position: Size, system: 
   require loaded.has_labels_of(body)
   require position == loaded.layout.positions.value_in(loaded.stretches[3].shown(), system)
   claim loaded.span_from(position).is_prefix_of(loaded.layout.record_in(body, system))
-
-  n = position >> loaded.span_bits
-  prove (n << loaded.span_bits) + (position & ((1 << loaded.span_bits) - 1)) == position
-  if n + 4 < loaded.stretches.size {
-    prove appears_at(
-      loaded.layout.part_of(body, :records),
-      loaded.stretches[n + 4].shown(),
-      n << loaded.span_bits,
-    )
-  }
 }

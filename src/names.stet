@@ -93,7 +93,6 @@ inline fn begins_with_line(text: [u8], name: [u8]) -> Bool {
 inline fn difference(a: [u8], b: [u8], at: Int) -> u64 {
   claim (result == 0) == every k in at..at + 8 { a[k] == b[k] }
 
-  proof if 0 <= at and at + 8 <= min(a.size, b.size) { loads_same(a, at, b, at) }
   a.load_le64(at) ^ b.load_le64(at)
 }
 

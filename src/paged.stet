@@ -58,24 +58,10 @@ fn Paged.bring(edit self, part: Part, at: Size, size: Int) -> Int fails Damaged 
     }
   }
 
-  spec before = self
   edit view = @views[Int(part)]
   start = view.start + at
   if not 0 <= size <= view.end - start { fail Damaged {} }
   if not view.window.has(start, start + size) { view.fetch(@pages, start, start + size) }
-  prove every body: List<u8> {
-    if before.is_of(body) and are_reads_of(body) {
-      @is_of(body)
-        and (not @views[Int(part)].window.has(start, start + size)
-          or appears_at(
-            @layout.part_of(body, part),
-            @views[Int(part)].window.shown(start, start + size),
-            at,
-          ))
-    }
-  } by {
-    view_shows_part(before, self, body, part, at, size)
-  }
 
   start
 }

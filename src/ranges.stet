@@ -57,10 +57,8 @@ pub fn pack(bounds: [u32], edit out: List<u8>) {
       out.store_le32(at + 4, u32(out.size - blocks_at))
     }
 
-    spec posted = out
     pack_block(previous_end, bounds[first..].first_items(2 * block_size), edit out)
     proof if bounds.size % 2 == 0 {
-      prove out[signposts_at..blocks_at] == posted[signposts_at..blocks_at]
       prove out[blocks_at..] == before[blocks_at..] + out[before.size..]
       prove bounds[first..].first_items(2 * block_size) == bounds_in(bounds, n)
       one_more_block(
@@ -73,12 +71,6 @@ pub fn pack(bounds: [u32], edit out: List<u8>) {
       )
     }
   }
-
-  spec packed = out[old out.size..]
-  spec count_size = leb128.encoding(count).size
-  prove packed[..count_size] == leb128.encoding(count)
-  prove packed[count_size..count_size + signpost_bytes(count)] == out[signposts_at..blocks_at]
-  prove packed[count_size + signpost_bytes(count)..] == out[blocks_at..]
 }
 
 inline fn pack_block(previous_end: u32, bounds: [u32], edit out: List<u8>) {
@@ -98,11 +90,7 @@ simd fn pack_full_block(previous_end: u32, bounds: [u32], edit out: List<u8>) {
 
   var before = [previous_end; 2 * block_size], steps = [u32(0); 2 * block_size]
   before[1..].copy_from(bounds[..2 * block_size - 1])
-  for k in 0..2 * block_size {
-    invariant every j in 0..k { steps[j] == bounds[j] - before[j] - j % 2 }
-
-    steps[k] = bounds[k] - before[k] - u32(k % 2)
-  }
+  for k in 0..2 * block_size { steps[k] = bounds[k] - before[k] - u32(k % 2) }
 
   pack_fields(block_size, edit out, i => (steps[2 * i], steps[2 * i + 1]))
 }
@@ -198,7 +186,6 @@ pub inline fn put_bits(edit bytes: [u8], edit pending: u64, i: Size, width: Size
   pending |= value << (bit % 8)
   bytes.store_le64(bit / 8, pending)
   proof if is_pending(old bytes, old pending, bit) and fits(value, width) {
-    prove width != 64 or bit % 8 == 0
     storing_adds_bits(old bytes, bytes, old pending, bit, width, value)
   }
 
@@ -273,7 +260,6 @@ pub inline fn Block.find(self, bytes: [u8], number: u32) -> Range? fails Malform
   fields = Fields(bytes)
   var previous_end = @previous_end
   for i in 0..@count {
-    invariant previous_end == @end_after(bytes, i)
     invariant every whole: List<u8> {
       if bytes.is_prefix_of(whole) { previous_end == @end_after(whole, i) }
     }
@@ -298,12 +284,6 @@ pub inline fn Block.find(self, bytes: [u8], number: u32) -> Range? fails Malform
     }
 
     previous_end = range.end
-  }
-
-  prove every whole: List<u8> {
-    if bytes.is_prefix_of(whole) { not @has(whole, number) }
-  } by {
-    ranges_rise(self, whole)
   }
 
   none

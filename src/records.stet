@@ -34,31 +34,19 @@ pub inline fn put(
   shape = u64(2 * suppliers.size + Int(is_circle))
   leb128.put(edit out, shape)
   leb128.put(edit out, reach)
-  spec head = out
   if is_circle {
     put_numbers(edit out, size, [members.start, members.end - members.start])
   }
 
   put_numbers(edit out, size, suppliers)
-  spec packed_at = out.size
   ranges.pack(bounds, edit out)
-  proof if bounds.size > 0 and bounds.size % 2 == 0 and size <= 4 and suppliers.size <= 1 << 30 {
-    record = out[old out.size..]
-    prove head.is_prefix_of(out)
-    prove record[..head.size - old out.size] == leb128.encoding(shape) + leb128.encoding(reach)
-    counts_read_back(record, shape, reach)
-    prove packed_at == head.size + size * numbers_in(shape)
-    prove record[packed_at - old out.size..] == out[packed_at..]
-  }
 }
 
 inline fn put_numbers(edit out: List<u8>, size: Size, numbers: [u32]) {
   claim (old out).is_prefix_of(out)
   claim if size <= 4 { out.size == old out.size + size * numbers.size }
 
-  for i, number in numbers {
-    invariant (old out).is_prefix_of(out) and (size > 4 or out.size == old out.size + size * i)
-
+  for number in numbers {
     out.put_le32(number)
     out.truncate(out.size - 4 + size)
   }

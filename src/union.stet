@@ -49,11 +49,8 @@ pub inline fn Union.add(edit self, range: Range) {
   }
 
   if @count >= @keys.size { @paint_keys() }
-  spec before = @keys[..@count]
   @keys[@count] = key_of(range.start, range.end)
   @count += 1
-  prove @keys[..@count] == before + [key_of(range.start, range.end)]
-  proof one_more_key(before, range)
 }
 
 pub inline fn Union.add_block(edit self, block: Block, bytes: [u8]) fails Malformed {
@@ -76,11 +73,8 @@ pub inline fn Union.add_block(edit self, block: Block, bytes: [u8]) fails Malfor
         == (keys_have(earlier, number) or block.first_have(bytes, count - start, number))
     }
 
-    spec before = keys[..count]
     keys[count] = key_of(range.start, range.end)
     count += 1
-    prove keys[..count] == before + [key_of(range.start, range.end)]
-    proof one_more_key(before, range)
   })
 
   @count = count
@@ -120,11 +114,6 @@ inline fn Union.drain_keys(edit self) -> Size {
   @count = 0
   @bounds.grow_to(2 * count, 0)
   for i, key in @keys[..count] {
-    invariant 2 * count <= @bounds.size
-    invariant every j in 0..i {
-      @bounds[2 * j] == start_of(@keys[j]) and @bounds[2 * j + 1] == end_of(@keys[j])
-    }
-
     @bounds[2 * i] = range_of(key).start
     @bounds[2 * i + 1] = range_of(key).end
   }
@@ -153,15 +142,12 @@ inline fn merge(edit keys: [u64]) -> Size {
     invariant start == start_of(keys[last]) and end == end_of(keys[last])
     invariant is_union_of(keys[..last + 1], sorted, i)
 
-    spec before = keys[..last + 1]
-    prove keys[i] == sorted[i]
     range = range_of(keys[i])
     is_apart = u32(range.start > end)
     last += is_apart
     start = max(start, range.start * is_apart)
     end = max(end, range.end)
     keys[last] = key_of(start, end)
-    proof one_more_merged(before, keys[..last + 1], sorted, i)
   }
 
   last + 1
@@ -175,13 +161,11 @@ simd fn Union.paint_keys(edit self) {
   count = replace(edit @count, 0)
   spec (words, long_keys) = (@bitmap, @long_keys)
   for i, key in @keys[..count] {
-    invariant are_ranges(@long_keys) and (i > 0 or (@bitmap == words and @long_keys == long_keys))
     invariant every number: u32 {
       is_painted(@bitmap, @long_keys, number)
         == (is_painted(words, long_keys, number) or keys_have(@keys[..i], number))
     }
 
-    proof one_key_further(@keys, i)
     paint(edit @bitmap, edit @long_keys, range_of(key))
   }
 }
@@ -198,8 +182,6 @@ simd fn Union.paint_block(edit self, block: Block, bytes: [u8]) fails Malformed 
   spec (earlier, long_keys) = (@bitmap, @long_keys)
   edit words = @bitmap[..]
   block.each_nth(bytes, (_done, range) => {
-    invariant are_ranges(@long_keys)
-      and (_done > 0 or (words == earlier and @long_keys == long_keys))
     invariant every number: u32 {
       is_painted(words, @long_keys, number)
         == (is_painted(earlier, long_keys, number) or block.first_have(bytes, _done, number))
@@ -228,7 +210,6 @@ inline fn paint(edit words: [u64], edit long_keys: List<u64>, range: Range) {
       == (is_painted(old words, old long_keys, number) or range.start <= number < range.end)
   }
 
-  proof one_more_key(long_keys, range)
   size = Int(range.end) - range.start
   if not 1 <= size <= 64 { return long_keys.push(key_of(range.start, range.end)) }
 
@@ -262,7 +243,6 @@ fn Union.drain_bitmap(edit self) -> Size {
       is_set(@bitmap, number) == (is_set(words, number) or keys_have(@long_keys[..i], number))
     }
 
-    proof one_key_further(@long_keys, i)
     paint_long(edit @bitmap, range_of(key))
   }
 
@@ -282,7 +262,6 @@ inline fn paint_long(edit words: [u64], range: Range) {
   words[start / 64] |= u64.max_value() <<% (start % 64)
   words[start / 64 + 1..end / 64].fill(u64.max_value())
   words[end / 64] |= (u64(1) << (end % 64)) - 1
-  proof long_range_is_painted(old words, words, start, end)
 }
 
 // Writes the bounds of each run of set bits, and clears it. It needs room for a few bounds more.
@@ -295,8 +274,8 @@ simd fn take_runs(edit bitmap: [u64], edit bounds: [u32]) -> Size {
   var count: Size = 0, open_end = -1
   spec whole = bitmap
   for line in 0..bitmap.size.ceil_div(64) {
+    // The words so far have been read off as runs, and the rest are as they were.
     invariant count <= bounds.size and are_runs(bounds[..count], open_end, whole, 64 * line)
-    invariant every w in 0..64 * line { bitmap[w] == 0 }
     invariant every w in 64 * line..bitmap.size { bitmap[w] == whole[w] }
 
     spec was = bitmap
@@ -326,9 +305,7 @@ simd fn take_runs(edit bitmap: [u64], edit bounds: [u32]) -> Size {
     }
 
     proof blank_words_add_no_runs(bounds[..count], open_end, whole, first + done, first + 64)
-    prove every w in first..first + 64 { bitmap[w] == 0 }
     prove every w in 0..first { bitmap[w] == was[w] }
-    prove every w in first + 64..bitmap.size { bitmap[w] == was[w] }
   }
 
   proof runs_cover_bitmap(bounds[..count], open_end, whole)
@@ -345,12 +322,10 @@ inline fn add_runs(edit bounds: [u32], edit count: Size, edit open_end: Int, bas
   goes_on = word & u64(open_end == base)
   changes = word ^ (word <<% 1) ^ goes_on
   count -= Int(goes_on)
-  spec kept = bounds[..count]
   put_positions(edit bounds, count, base, changes)
   count += changes.count_ones()
 
   bounds[count] = base + 64
-  prove bounds[..count] == kept + set_bits.positions(changes, base)
   count += Int(word >> 63)
   open_end = base + 64 * Int(word >> 63)
 }

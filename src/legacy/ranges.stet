@@ -49,13 +49,13 @@ pub fn Packed.find(self, number: u32) -> Range? fails Malformed {
   var at = 0, previous_end = u32(0)
   var low = 0, high = @signposts.size / signpost_size
   while low < high {
+    // A signpost only skips ranges that end before the number.
     invariant previous_end <= number
       and (not @has_true_signposts() or @comes_to(0, 0, at, previous_end))
 
     middle = (low + high) / 2
     end = @signposts.load_le32(middle * signpost_size)
     if end <= number {
-      prove not @has_true_signposts() or @is_true_signpost(middle)
       previous_end = end
       at = @signposts.load_le32(middle * signpost_size + 4)
       low = middle + 1
@@ -65,9 +65,6 @@ pub fn Packed.find(self, number: u32) -> Range? fails Malformed {
   }
 
   while at < @gaps.size {
-    invariant previous_end <= number
-      and (not @has_true_signposts() or @comes_to(0, 0, at, previous_end))
-
     spec was_at = at
     range = @unpack(edit at, previous_end)
     proof if @has_true_signposts() {
@@ -95,22 +92,10 @@ pub fn Packed.has_all(self, numbers: [u32]) -> Bool fails Malformed {
 
   var rest = numbers
   while rest.first() is some(first) {
-    invariant if @has_true_signposts() and rises(numbers) {
-      rises(rest) and @has_each(rest) == @has_each(numbers)
-    }
-
     range = @find(first) else return false
-    spec before = rest
     rest = rest[1..]
     skipped = rest.partition_point(number => number < range.end)
     rest = rest[skipped..]
-    proof if @has_true_signposts() and rises(numbers) {
-      prove every i in 0..skipped + 1 { @has(before[i]) } by {
-        prove range.start <= before[i] < range.end
-      }
-
-      prove before == before[..skipped + 1] + rest
-    }
   }
 
   true

@@ -46,44 +46,6 @@ spec fn are_added(
     }
 }
 
-proof fn one_more_entry(waiting: [(u32, Bool)], entry: (u32, Bool)) {
-  claim every group: u32 {
-    is_waiting(waiting + [entry], group) == (is_waiting(waiting, group) or entry.0 == group)
-  }
-}
-
-proof fn one_more_supplier(
-  first_seen: Set<u32>,
-  first_waiting: [(u32, Bool)],
-  was_seen: Set<u32>,
-  were_waiting: [(u32, Bool)],
-  seen: Set<u32>,
-  waiting: [(u32, Bool)],
-  suppliers: [u32],
-  i: Int,
-  is_cause: Bool,
-) {
-  require 0 <= i < suppliers.size
-  require are_added(first_seen, first_waiting, was_seen, were_waiting, suppliers[..i], is_cause)
-  require every group: u32 {
-    seen.has(group) == (was_seen.has(group) or group == suppliers[i])
-  }
-
-  require waiting
-    == if was_seen.has(suppliers[i]) {
-      were_waiting
-    } else {
-      were_waiting + [(suppliers[i], is_cause)]
-    }
-
-  claim are_added(first_seen, first_waiting, seen, waiting, suppliers[..i + 1], is_cause)
-
-  prove suppliers[..i + 1] == suppliers[..i] + [suppliers[i]]
-
-  one_more_entry(were_waiting, (suppliers[i], is_cause))
-  cases was_seen.has(suppliers[i])
-}
-
 spec fn members_of(first_number: u32, count: u32) -> [u32] {
   claim result.size == count
   claim every i in 0..count { result[i] == min(first_number + i, u32.max_value()) }
@@ -151,21 +113,6 @@ spec fn Truth.is_searching(
     and @has_found(complaints, seen, waiting, numbers)
 }
 
-proof fn first_stands_for_group(truth: Truth, complaints: [System], system: u32) {
-  require truth.is_sound(complaints), system < truth.groups.size
-
-  spec first = truth.groups[system].first_number
-  claim truth.is_first(first) and truth.groups[first] == truth.groups[system]
-  claim first <= system < first + truth.groups[first].member_count
-  claim truth.explains(complaints, first) == truth.explains(complaints, system)
-
-  prove truth.has_true_group(system)
-  prove truth.groups[first] == truth.groups[system]
-  prove every complaint in complaints {
-    truth.reaches(first, complaint.number) == truth.reaches(system, complaint.number)
-  }
-}
-
 proof fn search_starts(truth: Truth, complaints: [System], origin: u32, seen: Set<u32>) {
   require truth.is_sound(complaints), origin < truth.groups.size
   require any complaint in complaints { complaint.number == origin }
@@ -176,9 +123,7 @@ proof fn search_starts(truth: Truth, complaints: [System], origin: u32, seen: Se
 
   claim truth.is_searching(complaints, origin, seen, [(start, false)], [])
 
-  first_stands_for_group(truth, complaints, origin)
   chains.leads_to_itself(truth.suppliers, start)
-  prove is_waiting([(start, false)], start)
 }
 
 // A failure that reaches some different systems has at least that reach.
@@ -187,7 +132,6 @@ proof fn reach_is_enough(truth: Truth, failed: Int, systems: [u32]) {
   claim systems.size <= truth.reach(failed)
 
   all = range_list(0, truth.groups.size)
-  filter_is(all, other => truth.reaches(failed, other))
   reached = all.filter(other => truth.reaches(failed, other))
   prove every system in systems { reached.has(Int(system)) } by { prove all[system] == system }
   pigeonhole(systems, system => Int(system), reached)
@@ -212,9 +156,6 @@ proof fn others_decide(
   claim truth.explains(complaints, group) == truth.reaches_each(group, others)
   claim if truth.explains(complaints, group) { truth.groups[group].others_affected >= others.size }
 
-  prove seen.has(group) and truth.reaches(group, origin)
-  prove truth.explains(complaints, group) == truth.reaches_each(group, others)
-  prove truth.has_true_group(group)
   if truth.explains(complaints, group) { reach_is_enough(truth, group, others + [origin]) }
 }
 
@@ -230,8 +171,6 @@ proof fn supplier_reaches_too(
     next_to(truth.suppliers, group).has(supplier)
   claim truth.is_first(supplier)
     and (not truth.reaches(group, system) or truth.reaches(supplier, system))
-
-  prove truth.has_true_group(group)
 
   if system < truth.groups.size {
     chains.leads_on(truth.suppliers, truth.groups[system].first_number, group, supplier)
@@ -252,41 +191,6 @@ spec fn is_step(
         == (is_visited(was_seen, were_waiting, group)
           or group == were_waiting[were_waiting.size - 1].0)
     }
-}
-
-proof fn spreads_on(
-  truth: Truth,
-  complaints: [System],
-  origin: u32,
-  was_seen: Set<u32>,
-  were_waiting: [(u32, Bool)],
-  seen: Set<u32>,
-  waiting: [(u32, Bool)],
-  is_cause: Bool,
-) {
-  require truth.is_sound(complaints),
-    truth.is_spreading(origin, was_seen, were_waiting),
-    were_waiting.size > 0
-
-  spec rest = were_waiting[..were_waiting.size - 1]
-  spec visited = were_waiting[were_waiting.size - 1].0
-
-  require are_added(was_seen, rest, seen, waiting, next_to(truth.suppliers, visited), is_cause)
-
-  claim truth.is_first(visited) and is_step(was_seen, were_waiting, seen, waiting)
-  claim truth.is_spreading(origin, seen, waiting)
-
-  prove were_waiting == rest + [were_waiting[were_waiting.size - 1]]
-  one_more_entry(rest, were_waiting[were_waiting.size - 1])
-  prove is_queue(was_seen, rest) and was_seen.has(visited) and not is_waiting(rest, visited)
-  prove is_step(was_seen, were_waiting, seen, waiting)
-  prove every group: u32 {
-    if seen.has(group) { truth.is_first(group) and truth.reaches(group, origin) }
-  } by {
-    if not was_seen.has(group) {
-      supplier_reaches_too(truth, complaints, visited, group, origin)
-    }
-  }
 }
 
 proof fn finds_on(
@@ -314,22 +218,6 @@ proof fn finds_on(
 
   members_are_group(truth, complaints, visited)
   prove every member in members { not earlier.has(member) }
-  prove every j in 0..numbers.size {
-    every i in 0..j { numbers[i] != numbers[j] }
-  } by {
-    if i < earlier.size <= j { prove earlier.has(numbers[i]) and members.has(numbers[j]) }
-  }
-
-  prove every system: u32 {
-    numbers.has(system)
-      == (system < truth.groups.size
-        and is_visited(seen, waiting, truth.groups[system].first_number)
-        and truth.explains(complaints, system))
-  } by {
-    if system < truth.groups.size { first_stands_for_group(truth, complaints, system) }
-    prove numbers.has(system)
-      == (earlier.has(system) or (truth.explains(complaints, visited) and members.has(system)))
-  }
 }
 
 proof fn members_are_group(truth: Truth, complaints: [System], group: u32) {
@@ -341,12 +229,8 @@ proof fn members_are_group(truth: Truth, complaints: [System], group: u32) {
     members.has(system)
       == (system < truth.groups.size and truth.groups[system].first_number == group)
   } by {
-    prove truth.has_true_group(group)
-    if system < truth.groups.size { first_stands_for_group(truth, complaints, system) }
     if group <= system < group + members.size { prove members[system - group] == system }
   }
-
-  prove truth.has_true_group(group)
 }
 
 proof fn one_more_group(
@@ -378,8 +262,6 @@ proof fn one_more_group(
 
   claim truth.is_searching(complaints, origin, seen, waiting, numbers)
 
-  prove truth.has_true_group(visited)
-  spreads_on(truth, complaints, origin, was_seen, were_waiting, seen, waiting, is_cause)
   finds_on(truth, complaints, was_seen, were_waiting, earlier, seen, waiting, numbers)
   prove every entry in waiting { not entry.1 or truth.explains(complaints, entry.0) } by {
     if entry.1 and not rest.has(entry) {
@@ -407,13 +289,6 @@ proof fn members_are_described(
 
   spec numbers = earlier + members_of(first, group.member_count)
   claim truth.describes(numbers, found)
-
-  prove every i in 0..found.size { truth.is_suspect(found[i], numbers[i]) } by {
-    if i >= earlier.size {
-      prove numbers[i] == first + i - earlier.size and truth.groups[numbers[i]] == group
-      prove found[i] == found[were_found.size..][i - earlier.size]
-    }
-  }
 }
 
 proof fn search_ends(
@@ -429,7 +304,6 @@ proof fn search_ends(
   require truth.describes(numbers, found), is_permutation(in_order, found)
   claim truth.has_causes(complaints, in_order)
 
-  prove chains.is_closed(truth.suppliers, seen)
   prove every system in 0..truth.groups.size {
     if truth.explains(complaints, system) {
       any suspect in found { truth.is_suspect(suspect, system) }
@@ -443,15 +317,6 @@ proof fn search_ends(
     )
     prove numbers.has(u32(system))
   }
-
-  prove every i in 0..found.size { truth.explains(complaints, numbers[i]) } by {
-    prove numbers.has(numbers[i])
-  }
-
-  prove found.all_distinct(suspect => suspect.name)
-  prove truth.has_causes(complaints, found)
-
-  permutation_has_same_items(in_order, found)
 }
 
 // A claim about every sound Truth would say nothing if there were none. Here 1 relies on 0.
@@ -461,15 +326,7 @@ pub proof fn some_truth_is_sound() {
   truth = example()
   prove next_to(truth.suppliers, 0) == [] and next_to(truth.suppliers, 1) == [0]
   chains.leads_to_itself(truth.suppliers, 0)
-  chains.leads_to_itself(truth.suppliers, 1)
-  chains.leads_on(truth.suppliers, 1, 1, 0)
   chains.first_step(truth.suppliers, 0, 1)
-  prove range_list(0, 2) == [0, 1]
-  prove truth.reaches(0, 0)
-    and truth.reaches(0, 1)
-    and truth.reaches(1, 1)
-    and not truth.reaches(1, 0)
-  prove truth.has_true_group(0) and truth.has_true_group(1)
 }
 
 spec fn example() -> Truth {

@@ -10,7 +10,6 @@ proof fn down_by_first_step(plan: Plan, group: u32, number: Int) {
     == (plan.is_member(group, number)
       or any dependent in next_to(graph, group) { plan.is_down(dependent, number) })
 
-  chains.leads_to_itself(graph, group)
   prove every end: u32 {
     leads(graph, group, end)
       == (group == end or any next in next_to(graph, group) { leads(graph, next, end) })
@@ -23,8 +22,6 @@ proof fn subtree_is_down(plan: Plan, group: u32, number: Int) {
   require plan.is_sound(), group < plan.count()
   decreases plan.count() - group
   claim if plan.subtree_has(group, number) { plan.is_down(group, number) }
-
-  prove plan.has_sound_group(group)
 
   down_by_first_step(plan, group, number)
   prove every dependent in next_to(plan.groups.dependents, group) {
@@ -53,10 +50,7 @@ proof fn stretch_is_counted(plan: Plan, group: u32, start: Int, end: Int, is_dow
   claim plan.down_below(group, end)
     == plan.down_below(group, start) + if is_down { end - start } else { 0 }
 
-  if start < end {
-    stretch_is_counted(plan, group, start, end - 1, is_down)
-    prove range_list(0, end) == range_list(0, end - 1) + [end - 1]
-  }
+  if start < end { stretch_is_counted(plan, group, start, end - 1, is_down) }
 }
 
 spec fn Plan.are_bounds_of(self, bounds: [u32], group: u32) -> Bool {
@@ -73,13 +67,9 @@ proof fn sizes_add_up(plan: Plan, group: u32, bounds: [u32], few: Int) {
   claim total_size(bounds, few) == plan.down_below(group, next_start)
 
   end = if few == 0 { 0 } else { Int(bounds[2 * few - 1]) }
-  prove every number in end..next_start { not ranges.covers(bounds, number) }
   stretch_is_counted(plan, group, end, next_start, false)
   if few > 0 {
     sizes_add_up(plan, group, bounds, few - 1)
-    prove every number in Int(bounds[2 * (few - 1)])..bounds[2 * (few - 1) + 1] {
-      ranges.covers(bounds, number)
-    }
 
     stretch_is_counted(plan, group, bounds[2 * few - 2], end, true)
   }
@@ -105,24 +95,13 @@ spec fn Plan.begins_label(self, bytes: [u8], group: u32) -> Bool {
   }
 }
 
-proof fn label_ignores_what_follows(plan: Plan, short: [u8], long: [u8], group: u32) {
-  require plan.begins_label(short, group), short.is_prefix_of(long)
-  claim plan.begins_label(long, group)
-
-  unfold plan.begins_label(short, group)
-  unfold plan.begins_label(long, group)
-}
-
 proof fn record_is_label(plan: Plan, group: u32, bytes: [u8], reach: Int, bounds: [u32]) {
   require plan.is_sound(), group < plan.count(), plan.are_bounds_of(bounds, group)
   require reach == total_size(bounds, bounds.size / 2)
   require bounds.size == 0 or records.is_record_of(bytes, plan.number_size(), reach, bounds)
   claim plan.begins_label(bytes, group) and reach == plan.reach(group)
 
-  prove plan.has_sound_group(group)
-
   subtree_is_down(plan, group, plan.subtrees[group].start)
-  prove ranges.covers(bounds, plan.subtrees[group].start)
   bounds_are_few(bounds, bounds.size - 1)
   sizes_add_up(plan, group, bounds, bounds.size / 2)
   prove every record: List<u8> {
@@ -137,8 +116,6 @@ proof fn record_is_label(plan: Plan, group: u32, bytes: [u8], reach: Int, bounds
       records.record_reads_back(bytes, record, plan.number_size(), reach, bounds, number)
     }
   }
-
-  unfold plan.begins_label(bytes, group)
 }
 
 // A batch of records
@@ -168,14 +145,6 @@ spec fn Labeled.is_of(self, plan: Plan, batch: [u32]) -> Bool {
   @records.size >= ranges.padding and plan.has_records(without_padding(@records), @facts, batch)
 }
 
-proof fn earlier_bytes_stay(facts: [(Size, u32)], more: [(Size, u32)], i: Int) {
-  require facts.is_prefix_of(more), 0 <= i <= facts.size
-  decreases i
-  claim bytes_before(more, i) == bytes_before(facts, i)
-
-  if i > 0 { earlier_bytes_stay(facts, more, i - 1) }
-}
-
 proof fn one_more_record(
   plan: Plan,
   bytes: [u8],
@@ -189,17 +158,6 @@ proof fn one_more_record(
   require facts.is_prefix_of(more), more.size == facts.size + 1
   require more[facts.size].0 == record.size, more[facts.size].1 == plan.reach(group)
   claim plan.has_records(bytes + record, more, batch + [group])
-
-  earlier_bytes_stay(facts, more, facts.size)
-  prove (bytes + record)[bytes.size..] == record
-  prove every i in 0..batch.size {
-    plan.has_record(bytes + record, bytes_before(more, i), more[i].1, batch[i])
-  } by {
-    earlier_bytes_stay(facts, more, i)
-    at = bytes_before(facts, i)
-    prove plan.has_record(bytes, at, facts[i].1, batch[i])
-    label_ignores_what_follows(plan, bytes[at..], (bytes + record)[at..], batch[i])
-  }
 }
 
 // Keeping records
@@ -228,76 +186,11 @@ proof fn longer_pieces_keep_labels(before: Labels, after: Labels, plan: Plan) {
   }
 
   claim after.adds_to(before, plan, [])
-
-  prove every group: u32 {
-    if before.is_labeled(plan, group) { after.is_labeled(plan, group) }
-  } by {
-    (piece, position) = split(before.locations[group])
-    label_ignores_what_follows(
-      plan,
-      without_padding(before.pieces[piece])[position..],
-      without_padding(after.pieces[piece])[position..],
-      group,
-    )
-  }
-}
-
-proof fn one_more_location(
-  original: Labels,
-  before: Labels,
-  after: Labels,
-  plan: Plan,
-  first: Int,
-  facts: [(Size, u32)],
-  batch: [u32],
-  i: Int,
-) {
-  require after.pieces == before.pieces, after.pieces.size > 0, 0 <= i < batch.size
-
-  spec piece = after.pieces[after.pieces.size - 1]
-
-  require 0 <= first,
-    first + ranges.padding <= piece.size,
-    plan.has_records(without_padding(piece[first..]), facts, batch)
-  require before.adds_to(original, plan, batch[..i]),
-    batch[i] < min(before.locations.size, before.reaches.size)
-  require after.reaches == before.reaches.with_item_at(batch[i], facts[i].1),
-    after.locations.size == before.locations.size
-  require every group in 0..before.locations.size {
-    group == batch[i] or after.locations[group] == before.locations[group]
-  }
-
-  spec (last, position) = (split(after.locations[batch[i]]).0, split(after.locations[batch[i]]).1)
-
-  require last == after.pieces.size - 1, position == first + bytes_before(facts, i)
-
-  claim after.adds_to(original, plan, batch[..i + 1])
-
-  prove plan.has_record(
-    without_padding(piece[first..]),
-    bytes_before(facts, i),
-    facts[i].1,
-    batch[i],
-  )
-  prove without_padding(piece[first..])[bytes_before(facts, i)..]
-    == without_padding(piece)[position..]
-  prove after.is_labeled(plan, batch[i])
-  prove every group: u32 {
-    group == batch[i] or after.is_labeled(plan, group) == before.is_labeled(plan, group)
-  }
-
-  prove batch[..i + 1] == batch[..i] + [batch[i]]
 }
 
 proof fn labeled_is_right(labels: Labels, plan: Plan, group: u32) {
   require labels.is_labeled(plan, group)
   claim labels.is_right(plan, group)
-
-  (piece, position) = split(labels.locations[group])
-  record = labels.pieces[piece][position..]
-  unfold plan.begins_label(without_padding(labels.pieces[piece])[position..], group)
-  prove without_padding(labels.pieces[piece])[position..].is_prefix_of(record)
-  prove plan.is_label(record, group)
 }
 
 // Merging labels
@@ -312,17 +205,6 @@ spec fn Labels.is_ready(self, plan: Plan, batch: [u32]) -> Bool {
 
 spec fn Labels.any_holds(self, sources: [u64], size: Int, number: u32) -> Bool {
   any source in sources { records.holds(@record_at(source), size, number) }
-}
-
-proof fn one_more_source(labels: Labels, sources: [u64], first: Int, edge: Int, size: Int) {
-  require 0 <= first <= edge < sources.size
-  claim every number: u32 {
-    labels.any_holds(sources[first..edge + 1], size, number)
-      == (labels.any_holds(sources[first..edge], size, number)
-        or records.holds(labels.record_at(sources[edge]), size, number))
-  }
-
-  prove sources[first..edge + 1] == sources[first..edge] + [sources[edge]]
 }
 
 spec fn Labels.are_located(self, sources: [u64], groups: [u32]) -> Bool {
@@ -347,7 +229,6 @@ proof fn union_is_label(labels: Labels, plan: Plan, group: u32, sources: [u64], 
       labeled_is_right(labels, plan, dependents[i])
     }
 
-    prove plan.has_sound_group(group)
     down_by_first_step(plan, group, number)
     subtree_is_down(plan, group, number)
   }
@@ -364,27 +245,11 @@ proof fn level_is_ready(labels: Labels, plan: Plan, level: Int) {
     labels.has_levels(plan, level),
     0 <= level < plan.groups.levels.offsets.size - 1
   claim labels.is_ready(plan, next_to(plan.groups.levels, level))
-
-  prove plan.has_sound_level(level)
-}
-
-proof fn level_is_done(before: Labels, after: Labels, plan: Plan, level: Int) {
-  require plan.is_sound(),
-    before.has_levels(plan, level),
-    0 <= level < plan.groups.levels.offsets.size - 1
-  require after.adds_to(before, plan, next_to(plan.groups.levels, level))
-  claim after.has_levels(plan, level + 1)
-
-  prove plan.below(level + 1) == plan.below(level) + next_to(plan.groups.levels, level)
 }
 
 proof fn batches_have_peers(labels: Labels, plan: Plan, batches: [[u32]], peers: [u32]) {
   require batches.flat_map(batch => batch) == peers
   claim if labels.is_ready(plan, peers) {
     every batch in batches { labels.is_ready(plan, batch) }
-  }
-
-  prove every batch in batches {
-    every group in batch { peers.has(group) }
   }
 }

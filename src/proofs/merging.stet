@@ -13,24 +13,6 @@ spec fn keys_have(keys: [u64], number: Int) -> Bool {
   any key in keys { start_of(key) <= number < end_of(key) }
 }
 
-proof fn one_more_key(keys: [u64], range: Range) {
-  spec more = keys + [key_of(range.start, range.end)]
-  claim are_ranges(more) == (are_ranges(keys) and range.start < range.end)
-  claim every number: u32 {
-    keys_have(more, number) == (keys_have(keys, number) or range.start <= number < range.end)
-  }
-}
-
-proof fn one_key_further(keys: [u64], i: Int) {
-  require 0 <= i < keys.size
-  claim every number: u32 {
-    keys_have(keys[..i + 1], number)
-      == (keys_have(keys[..i], number) or start_of(keys[i]) <= number < end_of(keys[i]))
-  }
-
-  prove keys[..i + 1] == keys[..i] + [keys[i]]
-}
-
 // Sorting
 
 spec fn are_merged(keys: [u64]) -> Bool {
@@ -48,8 +30,6 @@ proof fn sorting_keeps_ranges(before: [u64], after: [u64]) {
   require every i in 1..after.size { after[i - 1] <= after[i] }
   claim are_in_order(after)
   claim every number: u32 { keys_have(after, number) == keys_have(before, number) }
-
-  permutation_has_same_items(after, before)
 }
 
 // Whether `merged` is the union of the first few of the sorted keys.
@@ -63,29 +43,6 @@ spec fn is_union_of(merged: [u64], sorted: [u64], few: Int) -> Bool {
     }
 }
 
-proof fn one_more_merged(before: [u64], after: [u64], sorted: [u64], i: Int) {
-  require are_in_order(sorted), is_union_of(before, sorted, i), i < sorted.size, after.size > 0
-
-  spec was = before[before.size - 1]
-  spec now = after[after.size - 1]
-  spec is_apart = start_of(sorted[i]) > end_of(was)
-
-  require after.size == before.size + Int(is_apart),
-    every j in 0..after.size - 1 { after[j] == before[j] }
-  require start_of(now) == (if is_apart { start_of(sorted[i]) } else { start_of(was) })
-  require end_of(now) == max(end_of(was), end_of(sorted[i]))
-
-  claim is_union_of(after, sorted, i + 1)
-
-  one_key_further(sorted, i)
-  one_key_further(before, before.size - 1)
-  one_key_further(after, after.size - 1)
-  prove after[..after.size - 1] == before[..after.size - 1]
-  prove before[..before.size] == before and after[..after.size] == after
-  prove are_merged(after)
-  cases is_apart
-}
-
 proof fn keys_give_bounds(keys: [u64], bounds: [u32]) {
   require are_merged(keys), bounds.size == 2 * keys.size
   require every j in 0..keys.size {
@@ -94,15 +51,6 @@ proof fn keys_give_bounds(keys: [u64], bounds: [u32]) {
 
   claim are_apart(bounds)
   claim every number: u32 { covers(bounds, number) == keys_have(keys, number) }
-
-  prove every j in 0..bounds.size {
-    every i in 0..j { bounds[i] < bounds[j] }
-  } by {
-    prove bounds[2 * (i / 2)] == start_of(keys[i / 2])
-      and bounds[2 * (i / 2) + 1] == end_of(keys[i / 2])
-    prove bounds[2 * (j / 2)] == start_of(keys[j / 2])
-      and bounds[2 * (j / 2) + 1] == end_of(keys[j / 2])
-  }
 }
 
 // Painting
@@ -117,10 +65,6 @@ spec fn is_blank(words: [u64]) -> Bool {
 
 spec fn is_painted(words: [u64], long_keys: [u64], number: Int) -> Bool {
   is_set(words, number) or keys_have(long_keys, number)
-}
-
-proof fn or_has_bits(a: u64, b: u64, k: Int) {
-  claim has_bit(a | b, k) == (has_bit(a, k) or has_bit(b, k))
 }
 
 proof fn short_range_has_bits(shift: Int, size: Int, k: Int) {
@@ -148,31 +92,6 @@ proof fn short_range_is_painted(before: [u64], after: [u64], start: u32, size: I
     is_set(after, number) == (is_set(before, number) or start <= number < start + size)
   } by {
     short_range_has_bits(start % 64, size, number % 64)
-    or_has_bits(before[start / 64], low, number % 64)
-    or_has_bits(before[start / 64 + 1], high, number % 64)
-    cases number / 64 == start / 64, number / 64 == start / 64 + 1
-  }
-}
-
-proof fn edges_have_bits(word: u64, edge: Int, k: Int) {
-  require 0 <= edge < 64, 0 <= k < 64
-  claim has_bit(word | (u64.max_value() <<% edge), k) == (has_bit(word, k) or k >= edge)
-  claim has_bit(word | ((u64(1) <<% edge) -% 1), k) == (has_bit(word, k) or k < edge)
-  claim has_bit(u64.max_value(), k)
-}
-
-proof fn long_range_is_painted(before: [u64], after: [u64], start: u32, end: u32) {
-  require start / 64 < end / 64 < before.size, after.size == before.size
-  require after[start / 64] == before[start / 64] | (u64.max_value() <<% (start % 64))
-  require after[end / 64] == before[end / 64] | ((u64(1) <<% (end % 64)) -% 1)
-  require every w in Int(start / 64) + 1..end / 64 { after[w] == u64.max_value() }
-  require every w in 0..after.size { start / 64 <= w <= end / 64 or after[w] == before[w] }
-  claim every number: u32 {
-    is_set(after, number) == (is_set(before, number) or start <= number < end)
-  } by {
-    edges_have_bits(before[start / 64], start % 64, number % 64)
-    edges_have_bits(before[end / 64], end % 64, number % 64)
-    cases number / 64 == start / 64, number / 64 == end / 64, start / 64 < number / 64 < end / 64
   }
 }
 
@@ -220,28 +139,16 @@ proof fn blank_words_add_no_runs(bounds: [Int], open_end: Int, words: [u64], few
   require are_runs(bounds, open_end, words, few), few <= more <= words.size
   require every w in few..more { words[w] == 0 }
   claim are_runs(bounds, open_end, words, more)
-
-  zero_has_no_bits()
-  prove every number in 64 * few..64 * more {
-    not is_inside(bounds, number) and not is_set(words, number)
-  }
 }
 
 proof fn one_more_bound(bounds: [Int], words: [u64], end: Int) {
   require traces(bounds, words, end), not ends_at(bounds, end)
   claim traces(bounds + [end], words, end)
-
-  prove (bounds + [end])[..bounds.size] == bounds
-  prove every number in 0..end {
-    is_inside(bounds + [end], number) == is_inside(bounds, number)
-  }
 }
 
 proof fn one_more_bit(bounds: [Int], words: [u64], end: Int) {
   require traces(bounds, words, end), (bounds.size % 2 == 1) == is_set(words, end)
   claim traces(bounds, words, end + 1) and not ends_at(bounds, end + 1)
-
-  prove is_inside(bounds, end) == is_set(words, end)
 }
 
 // `left` has each bit from the kth on that differs from the one before it.
@@ -266,18 +173,14 @@ proof fn changes_trace_word(bounds: [Int], left: u64, words: [u64], w: Int, k: I
 
   if k == 64 {
     prove masks.first_set_bit(left) == 64
-    prove all == bounds
   } else {
-    prove is_set(words, 64 * w + k) == has_bit(words[w], k)
     if has_bit(left, k) {
       prove masks.first_set_bit(left) == k
       rest = masks.clear_first_set_bit(left)
       one_more_bound(bounds, words, 64 * w + k)
       one_more_bit(bounds + [64 * w + k], words, 64 * w + k)
       changes_trace_word(bounds + [64 * w + k], rest, words, w, k + 1)
-      prove all == (bounds + [64 * w + k]) + set_bits.positions(rest, 64 * w)
     } else {
-      one_more_bit(bounds, words, 64 * w + k)
       changes_trace_word(bounds, left, words, w, k + 1)
     }
   }
@@ -310,14 +213,11 @@ proof fn one_more_word(
   goes_on = words[w] & u64(was_open == 64 * w)
   changes = words[w] ^ (words[w] <<% 1) ^ goes_on
   kept = before[..before.size - Int(goes_on)]
-  prove every number in 0..64 * w { is_inside(kept, number) == is_inside(before, number) } by {
-    cases goes_on == 1
-  }
+  prove every number in 0..64 * w { is_inside(kept, number) == is_inside(before, number) }
 
   changes_trace_word(kept, changes, words, w, 0)
   all = kept + set_bits.positions(changes, 64 * w)
   one_more_bound(all, words, 64 * w + 64)
-  if has_bit(words[w], 63) { prove after == all + [64 * w + 64] } else { prove after == all }
 }
 
 proof fn inside_is_covered(bounds: [u32], number: Int) {
@@ -328,10 +228,6 @@ proof fn inside_is_covered(bounds: [u32], number: Int) {
   if bounds.size > 0 {
     rest = bounds[..bounds.size - 2]
     inside_is_covered(rest, number)
-    prove bounds[..bounds.size - 1][..bounds.size - 2] == rest
-    prove covers(bounds, number)
-      == (covers(rest, number) or bounds[bounds.size - 2] <= number < bounds[bounds.size - 1])
-    unfold is_inside(bounds, number) 2
   }
 }
 

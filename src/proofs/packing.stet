@@ -39,22 +39,6 @@ proof fn storing_adds_bits(
 
   low_bits.stored_word_matches(word, after, bit / 8)
   word_has_both(pending, value, used, width)
-  prove every k in 0..bit { low_bits.bit_at(after, k) == low_bits.bit_at(before, k) } by {
-    cases k < bit - used
-    if k >= bit - used {
-      prove has_bit(word, k - (bit - used)) == has_bit(pending, k - (bit - used))
-    }
-  }
-
-  prove every k in 0..width { Int(has_bit(value, k)) == low_bits.bit_at(after, bit + k) } by {
-    prove has_bit(word, used + k) == has_bit(value, k)
-  }
-
-  if width <= 56 {
-    spec whole = (used + width) & ~7
-    prove whole == used + width - (bit + width) % 8
-    low_bits.right_shift_matches(word, after, bit - used, 64, whole)
-  }
 }
 
 proof fn word_has_both(pending: u64, value: u64, used: Int, width: Int) {
@@ -100,27 +84,6 @@ proof fn range_fits(gap_width: Width, size_width: Width, gap: u32, size: u32) {
   claim (both >> gap_width) & low_bits.low_mask(size_width) == size
 }
 
-proof fn same_number(a: [u8], b: [u8], end: Int, at: Int, width: Int) {
-  require have_same_bits(a, b, end), 0 <= at, at + width <= end
-  claim number_at(a, at, width) == number_at(b, at, width)
-
-  low_bits.same_bits_give_same_number(a, at, b, at, width)
-}
-
-proof fn same_fields(a: [u8], b: [u8], gap_width: Width, size_width: Width, few: Int, i: Int) {
-  spec width = range_width(gap_width, size_width)
-
-  require have_same_bits(a, b, few * width), 0 <= i < few
-
-  claim number_at(a, i * width, gap_width) == number_at(b, i * width, gap_width)
-  claim number_at(a, i * width + gap_width, size_width)
-    == number_at(b, i * width + gap_width, size_width)
-
-  prove i * width + width <= few * width
-  same_number(a, b, few * width, i * width, gap_width)
-  same_number(a, b, few * width, i * width + gap_width, size_width)
-}
-
 proof fn one_more_range(
   before: [u8],
   after: [u8],
@@ -144,12 +107,6 @@ proof fn one_more_range(
   range_fits(gap_width, size_width, gaps[few], sizes[few])
   low_bits.field_is_number(both, after, few * width, 0, gap_width)
   low_bits.field_is_number(both, after, few * width, gap_width, size_width)
-  prove every i in 0..few {
-    number_at(after, i * width, gap_width) == gaps[i]
-      and number_at(after, i * width + gap_width, size_width) == sizes[i]
-  } by {
-    same_fields(after, before, gap_width, size_width, few, i)
-  }
 }
 
 proof fn halves_of(first: u64, second: u64, width: Int) {
@@ -209,18 +166,7 @@ proof fn two_more_ranges(
 
   claim has_fields(after, gap_width, size_width, gaps, sizes, few + 2)
 
-  range_fits(gap_width, size_width, gaps[few], sizes[few])
-  range_fits(gap_width, size_width, gaps[few + 1], sizes[few + 1])
-  first = joined((gaps[few], sizes[few]), gap_width)
-  second = joined((gaps[few + 1], sizes[few + 1]), gap_width)
-  halves_of(first, second, width)
-  prove pairs * (2 * width) == few * width and (few + 1) * width == few * width + width
   one_more_range(before, after, gap_width, size_width, gaps, sizes, few)
-  prove every k in 0..width {
-    Int(has_bit(second, k)) == low_bits.bit_at(after, few * width + width + k)
-  } by {
-    prove has_bit(first | (second <<% width), width + k) == has_bit(second, k)
-  }
 
   one_more_range(after, after, gap_width, size_width, gaps, sizes, few + 1)
 }
@@ -251,9 +197,6 @@ proof fn fields_make_block(
   require block[2..].is_prefix_of(bits)
   claim every i in 0..gaps.size {
     gap_in(block, i) == gaps[i] and size_in(block, i) == sizes[i] + 1
-  } by {
-    prefix_has_same_bits(block[2..], bits, gaps.size * range_width(gap_width, size_width))
-    same_fields(block[2..], bits, gap_width, size_width, gaps.size, i)
   }
 }
 
@@ -269,14 +212,7 @@ proof fn block_ignores_what_follows(short: [u8], long: [u8], previous_end: Int, 
   require is_block_of(short, previous_end, bounds), short.is_prefix_of(long)
   claim is_block_of(long, previous_end, bounds)
 
-  prove short[0] == long[0] and short[1] == long[1]
-
   prefix_has_same_bits(short[2..], long[2..], bounds.size / 2 * width_in(short))
-  prove every i in 0..bounds.size / 2 {
-    gap_in(long, i) == gap_in(short, i) and size_in(long, i) == size_in(short, i)
-  } by {
-    same_fields(short[2..], long[2..], Width(short[0]), Width(short[1]), bounds.size / 2, i)
-  }
 }
 
 // The bounds of the ranges in the nth block.
@@ -311,7 +247,6 @@ proof fn blocks_ignore_what_follows(
 
   prove every n in 0..few { has_block(signposts, long, bounds, n) } by {
     block = block_of(bounds.size / 2, signposts, n)
-    prove has_block(signposts, short, bounds, n)
     block_ignores_what_follows(
       short[block.at..],
       long[block.at..],
@@ -341,13 +276,6 @@ proof fn one_more_block(
   claim has_first_blocks(after, blocks + block, bounds, n + 1)
 
   blocks_ignore_what_follows(before, blocks, blocks + block, bounds, n)
-  prove every m in 0..n { has_block(after, blocks + block, bounds, m) } by {
-    prove block_of(bounds.size / 2, after, m) == block_of(bounds.size / 2, before, m)
-    prove has_block(before, blocks + block, bounds, m)
-  }
-
-  prove (blocks + block)[blocks.size..] == block
-  prove has_block(after, blocks + block, bounds, n)
 }
 
 proof fn block_reads_back(block: Block, bytes: [u8], bounds: [u32], few: Int) {
@@ -377,8 +305,6 @@ proof fn nth_block_reads_back(signposts: [u8], short: [u8], blocks: [u8], bounds
       and block.end_after(blocks[block.at..], i + 1) == bounds[2 * (block_size * n + i) + 1]
   }
 
-  prove has_block(signposts, short, bounds, n)
-  prove block.count == bounds_in(bounds, n).size / 2 and block.count > 0
   block_ignores_what_follows(
     short[block.at..],
     blocks[block.at..],
@@ -386,9 +312,6 @@ proof fn nth_block_reads_back(signposts: [u8], short: [u8], blocks: [u8], bounds
     bounds_in(bounds, n),
   )
   block_reads_back(block, blocks[block.at..], bounds_in(bounds, n), block.count)
-  prove width_in(blocks[block.at..]) == width_in(short[block.at..])
-  prove block.is_whole(blocks[block.at..])
-  prove n == (count - 1) / block_size or has_block(signposts, short, bounds, n + 1)
 }
 
 // A packed label is whole, and has just the numbers that were packed, whatever its padding is.
@@ -422,9 +345,6 @@ pub proof fn label_reads_back(
     if bounds[2 * i] <= number < bounds[2 * i + 1] { label_has(count, signposts, blocks, number) }
   } by {
     nth_block_reads_back(signposts, short, blocks, bounds, i / block_size)
-    block = block_of(count, signposts, i / block_size)
-    prove block.range_has(blocks[block.at..], i % block_size, number)
-    prove block_has(count, signposts, blocks, i / block_size, number)
   }
 }
 
@@ -435,7 +355,6 @@ pub proof fn packed_ignores_what_follows(short: [u8], long: [u8], bounds: [u32])
   count = bounds.size / 2
   signposts_at = leb128.encoding(count).size
   blocks_at = signposts_at + (count - 1) / block_size * signpost_size
-  prove long[signposts_at..blocks_at] == short[signposts_at..blocks_at]
   blocks_ignore_what_follows(
     short[signposts_at..blocks_at],
     short[blocks_at..],

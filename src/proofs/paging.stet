@@ -1,28 +1,6 @@
 // Why the few stretches that a question reads give the answer that the whole body does.
 part of paged
 
-proof fn view_shows_part(before: Paged, after: Paged, body: [u8], part: Part, at: Size, size: Int) {
-  require before.is_of(body), after.layout == before.layout, after.views.size == before.views.size
-
-  spec (was, view) = (before.views[Int(part)], after.views[Int(part)])
-
-  require every i in 0..after.views.size { i == Int(part) or after.views[i] == before.views[i] }
-  require view.start == was.start, view.end == was.end, view.window.shows(body)
-
-  spec start = view.start + at
-
-  require 0 <= size <= view.end - start
-
-  claim after.is_of(body)
-  claim if view.window.has(start, start + size) {
-    appears_at(after.layout.part_of(body, part), view.window.shown(start, start + size), at)
-  }
-
-  prove Part.all[Int(part)] == part
-  unfold after.layout.part_of(body, part)
-  prove after.layout.part_of(body, part) == body[view.start..view.end]
-}
-
 spec fn is_head_in(format: Layout, body: [u8], system: u32, at: Int, head: Head) -> Bool {
   record = format.record_in(body, system)
   0 <= at <= format.part_of(body, :records).size
@@ -61,9 +39,7 @@ proof fn pieces_make_label(
   claim label.is_in(format, body, system)
 
   record = format.record_in(body, system)
-  size = records.number_size(format.counts.systems)
   records.count_is_same(record, count_bytes, head.label_at, 0)
-  prove records.has_label(record, size) and at + records.blocks_at(record, size) == label.blocks_at
 }
 
 spec fn is_found_in(format: Layout, body: [u8], failed: u32, number: u32, found: Range?) -> Bool {
@@ -92,14 +68,12 @@ proof fn block_decides(
   claim is_found_in(format, body, failed, number, found)
 
   blocks = format.part_of(body, :records)[label.blocks_at..]
-  prove ranges.is_whole_label(label.count, label.signposts, blocks)
-  prove block.has(blocks[block.at..], number) == format.is_affected(body, failed, number)
   prove bytes.is_prefix_of(blocks[block.at..])
-  prove block.is_found(blocks[block.at..], number, found)
   if found is some(range) {
+    prove block.is_found(blocks[block.at..], number, found)
     prove every other in range.start..range.end { format.is_affected(body, failed, other) } by {
-      prove block.has(blocks[block.at..], other)
-      prove ranges.label_has(label.count, label.signposts, blocks, other)
+      // Without this step the search for the block takes half a minute.
+      ranges.label_has_what_block_does(label.count, label.signposts, blocks, block, other)
     }
   }
 }
@@ -118,10 +92,4 @@ proof fn range_is_skipped(
   require systems[skipped] < range.end
   claim format.are_affected(body, failed, systems[1..][skipped..])
     == format.are_affected(body, failed, systems)
-
-  prove every i in 0..skipped + 1 { format.is_affected(body, failed, systems[i]) } by {
-    prove range.start <= systems[i] < range.end
-  }
-
-  prove systems == systems[..skipped + 1] + systems[1..][skipped..]
 }

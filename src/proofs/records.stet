@@ -19,12 +19,11 @@ proof fn short_count_is_in_word(bytes: [u8], word: u32) {
     == if bytes[0] < 128 { 1 } else if bytes[1] < 128 { 2 } else if bytes[2] < 128 { 3 } else { 4 }
   prove bytes[size - 1] < 128
   prove leb128.end(bytes, 0) == size by { unfold leb128.end(bytes, 0) 5 }
-  prove leb128.value(bytes, 1) == seven_of_each(word, 1) by { unfold leb128.value(bytes, 1) 2 }
+  prove leb128.value(bytes, 1) == seven_of_each(word, 1)
   prove leb128.value(bytes, 2) == seven_of_each(word, 2)
   prove leb128.value(bytes, 3) == seven_of_each(word, 3)
   prove leb128.value(bytes, 4) == seven_of_each(word, 4)
   prove leb128.first(bytes) == seven_of_each(word, size)
-  prove seven_of_each(word, size) == (pairs & 0x3fff) | ((pairs & 0x3fff_0000) >> 2) by bits
 }
 
 // The low seven bits of each of the word's first few bytes, side by side.
@@ -33,19 +32,6 @@ spec fn seven_of_each(word: u32, few: Int) -> u32 {
     | (if few > 1 { (word & 0x7f00) >> 1 } else { 0 })
     | (if few > 2 { (word & 0x7f_0000) >> 2 } else { 0 })
     | (if few > 3 { (word & 0x7f00_0000) >> 3 } else { 0 })
-}
-
-proof fn counts_read_back(bytes: [u8], first: u64, second: u64) {
-  spec middle = leb128.encoding(first).size
-
-  require (leb128.encoding(first) + leb128.encoding(second)).is_prefix_of(bytes)
-
-  claim count_at(bytes, 0) == first and count_end(bytes, 0) == middle
-  claim count_at(bytes, middle) == second
-  claim count_end(bytes, middle) == middle + leb128.encoding(second).size
-
-  leb128.reads_back(bytes, first)
-  leb128.reads_back(bytes[middle..], second)
 }
 
 pub proof fn record_ignores_what_follows(
@@ -60,8 +46,6 @@ pub proof fn record_ignores_what_follows(
   claim has_head(long) and label_at(long, size) <= short.size
   claim ranges.is_packed(short[label_at(long, size)..], bounds)
 
-  shape = count_at(short, 0)
-  counts_read_back(long, u64(shape), u64(reach))
   at = label_at(long, size)
   ranges.packed_ignores_what_follows(short[at..], long[at..], bounds)
 }
@@ -83,11 +67,7 @@ pub proof fn record_reads_back(
   record_ignores_what_follows(short, record, size, reach, bounds)
   at = label_at(record, size)
   count_size = leb128.encoding(bounds.size / 2).size
-  prove record[at..][..count_size] == short[at..][..count_size]
-  leb128.reads_back(record[at..], u64(bounds.size / 2))
   end = count_size + ranges.signposts_size(bounds.size / 2)
-  prove has_label(record, size) and blocks_at(record, size) == at + end
-  prove signposts_in(record, size) == short[at..][count_size..end]
   ranges.label_reads_back(
     signposts_in(record, size),
     short[at..][end..],
@@ -129,7 +109,6 @@ pub proof fn head_is_same(short: [u8], long: [u8], size: Int) {
   require short.is_prefix_of(long), has_head(short)
   claim has_head(long) and label_at(long, size) == label_at(short, size)
 
-  count_is_same(long, short, 0, 0)
   count_is_same(long, short, 0, count_end(short, 0))
 }
 
@@ -168,6 +147,5 @@ pub proof fn search_decides(
     label_is_same(start, record, size)
     blocks = blocks_in(record, size)
     prove block.has(blocks[block.at..], number) == holds(record, size, number)
-    prove block.is_found(blocks[block.at..], number, found)
   }
 }

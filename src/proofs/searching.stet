@@ -11,7 +11,6 @@ proof fn load_has_fields(bits: [u8], i: Int, gap_width: Width, size_width: Width
   claim lowest_bits(both, gap_width) == number_at(bits, at, gap_width)
   claim lowest_bits(both >> gap_width, size_width) == number_at(bits, at + gap_width, size_width)
 
-  prove at % 8 + gap_width + size_width <= 64
   low_bits.shifted_load_matches(bits, at)
   low_bits.field_is_number(both, bits, at, 0, gap_width)
   low_bits.field_is_number(both, bits, at, gap_width, size_width)
@@ -28,8 +27,6 @@ proof fn ends_rise(block: Block, bytes: [u8], i: Int, j: Int) {
 pub proof fn ranges_rise(block: Block, bytes: [u8]) {
   claim every j in 0..block.count + 1 {
     every i in 0..j + 1 { block.end_after(bytes, i) <= block.end_after(bytes, j) }
-  } by {
-    ends_rise(block, bytes, i, j)
   }
 }
 
@@ -39,9 +36,6 @@ proof fn whole_block_has_range(block: Block, bytes: [u8], i: Int) {
     2 + i * width_in(bytes) / 8 + 8 <= bytes.size
       and block.end_after(bytes, i + 1) <= u32.max_value()
   }
-
-  ends_rise(block, bytes, i + 1, block.count)
-  if block.is_whole(bytes) { prove i * width_in(bytes) <= block.count * width_in(bytes) }
 }
 
 proof fn range_ignores_what_follows(short: [u8], long: [u8], i: Int) {
@@ -49,11 +43,7 @@ proof fn range_ignores_what_follows(short: [u8], long: [u8], i: Int) {
   require 0 <= i, 2 + i * width_in(short) / 8 + 8 <= short.size
   claim gap_in(short, i) == gap_in(long, i) and size_in(short, i) == size_in(long, i)
 
-  prove short[0] == long[0] and short[1] == long[1]
-  prove (i + 1) * width_in(short) <= 8 * (short.size - 2)
-
   prefix_has_same_bits(short[2..], long[2..], (i + 1) * width_in(short))
-  same_fields(short[2..], long[2..], Width(short[0]), Width(short[1]), i + 1, i)
 }
 
 proof fn first_to_pass_decides(block: Block, bytes: [u8], i: Int, range: Range, number: u32) {
@@ -61,11 +51,7 @@ proof fn first_to_pass_decides(block: Block, bytes: [u8], i: Int, range: Range, 
   require range.start == block.end_after(bytes, i) + gap_in(bytes, i),
     range.end == block.end_after(bytes, i + 1)
   claim if number < range.start { not block.has(bytes, number) }
-  claim every other in range.start..range.end { block.has(bytes, other) } by {
-    prove block.range_has(bytes, i, other)
-  }
-
-  ranges_rise(block, bytes)
+  claim every other in range.start..range.end { block.has(bytes, other) }
 }
 
 spec fn signposts_rise(count: Int, signposts: [u8]) -> Bool {
@@ -84,7 +70,6 @@ proof fn signpost_is_later(count: Int, signposts: [u8], blocks: [u8], i: Int, j:
   if i < j {
     signpost_is_later(count, signposts, blocks, i, j - 1)
     block = block_of(count, signposts, j - 1)
-    prove is_whole_block(count, signposts, blocks, j - 1)
     ends_rise(block, blocks[block.at..], 0, block.count)
   }
 }
@@ -114,9 +99,24 @@ proof fn only_one_block_has(count: Int, signposts: [u8], blocks: [u8], n: Int, n
 
   prove every m in 0..last + 1 { m == n or not block_has(count, signposts, blocks, m, number) } by {
     block = block_of(count, signposts, m)
-    prove is_whole_block(count, signposts, blocks, m)
     ranges_rise(block, blocks[block.at..])
     if m < n { signpost_is_later(count, signposts, blocks, m + 1, n) }
     if m > n { signpost_is_later(count, signposts, blocks, n + 1, m) }
+  }
+}
+
+pub proof fn label_has_what_block_does(
+  count: Int,
+  signposts: [u8],
+  blocks: [u8],
+  block: Block,
+  number: Int,
+) {
+  require any n in 0..signposts.size / signpost_size + 1 { block == block_of(count, signposts, n) }
+  require block.at <= blocks.size, block.has(blocks[block.at..], number)
+  claim label_has(count, signposts, blocks, number)
+
+  prove every n in 0..signposts.size / signpost_size + 1 {
+    block != block_of(count, signposts, n) or block_has(count, signposts, blocks, n, number)
   }
 }
