@@ -26,11 +26,13 @@ None.
 - Suspected causes that affect equally many systems are in the byte order of their names.
 - Stating a reliance or a complaint twice changes nothing, and nor does a system's relying on itself.
 - `build` replaces only an index or an empty file, so that a slip of the arguments loses nothing.
+  It knows an index, even a damaged one, by `REACHIX` and a zero byte among the first 16 bytes, or by
+  a file that has just `REACHIX` and a digit. An input isn't one just because its first name begins so.
 - Standard input is answered up to the first bad line or unknown name, and then the command stops.
   `causes` prints nothing in that case.
 - When no single failure explains the complaints, `causes` says so on standard error.
 - `affected` lists names in byte order.
 - Damage to an index is reported only by the questions that read the damaged page. Others are still
-  answered correctly.
+  answered correctly. What was printed before the damage was found is right, but may not be all.
 - An input can have at most 2^30 systems, and as many reliances.
 - The same input gives the same index, byte for byte, on any number of cores.

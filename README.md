@@ -64,26 +64,54 @@ number of systems.
 
 ## What's proved, and what's tested
 
-Proved:
-- The list of causes is in rising order of the counts that it holds, and ranking it loses and adds
-  nothing. Finding the causes and their counts is only tested.
-- Choosing a block of a packed label and searching it can't panic, whatever their bytes, and a range
-  that's found holds the number that was asked for. Finding the label in the index, and finding a
-  range whenever there is one, are only tested.
-- `build` saves only after the test for "missing, empty or an index" has passed on that path. That
-  test itself is only tested.
+The proofs cover the middle of the program, from the groups to the answers. Reading the input, finding
+the groups, laying out the file and looking up a name are only tested. Unless it's said below, a proof
+is about a call that gives an answer, and that it gives one, with no refusal or panic, is only tested.
+The claims stand beside the code, and the longer arguments are in [src/proofs](src/proofs).
 
-Tested:
-- Who is affected, the counts, and the causes and their order match a plain model on generated
-  organizations, and a plain search on samples from a million systems.
-- A build reads the same names and reliances as a plain build, and chooses the same tree.
+**Proved of a build:**
+- Each group's label has just the systems that a chain of reliance leads to, and its count has each
+  of them once. That's proved of the packed bytes, on one core or several. It takes for granted that
+  the groups are in levels and the tree is numbered as `Plan.is_sound` says, which is only tested, in
+  every whole build of the Stet tests.
+- Merged ranges rise, don't touch, and cover just what was merged, whether they're sorted or painted.
+- A packed label reads back as the ranges that were packed, whatever follows it.
+- No command changes a file except by saving an index. It saves only after its input has been
+  accepted, and the test for "missing, empty or an index" has passed on that path. That test itself
+  is only tested.
+
+**Proved of a question:**
+- A search of a label finds a range just when the label has the number. Choosing a block and searching
+  it can't panic, whatever their bytes, and can't fail on a label that a build packed.
+- `check` and `count` give what the index's bytes say, and so the same answer, whether it's read by
+  pages or loaded for a long input. That's given the systems' numbers, a label that's well formed,
+  and that what was read or loaded is the index. Reading and loading are only tested.
+- A search of a first-format label finds a range just when there is one, if its signposts are right.
+- `causes` finds every system that explains all the complaints, no other, and none twice, each with
+  its count. That's given that the index answers truly about groups, names and reach. Storing and
+  reading a group's members and suppliers, and the names, are only tested.
+- Causes are in rising order of their counts, and ties are in the byte order of their names.
+- A command stops at a name that it can't find. For a long standard input that's only tested.
+
+**Proved of the fast paths for text:** the separators that are found are just the blanks, a build's
+comparison of two names looks at every byte, and a name that's in a cell is spelled and compared as
+the same bytes.
+
+**Only tested:**
+- Each path gives a plain model's answers on generated organizations: the first format, paged, loaded,
+  and the listing on one core or several. All of `affected` is only tested, and so is printing.
+- The built program matches a plain search on both sides of the sizes where it changes its method
+  ([test/edges.py](test/edges.py)), and on samples from a million systems.
+- A build reads the same names and reliances as a plain build, with any byte at any place in a line.
+  It finds the same groups as the graph library, and chooses the same tree as the plain build.
 - Comments and blank lines don't change what a build reads, on generated inputs and on a million
   systems, and a malformed line among them is refused under its own number.
-- An index that the first version wrote gives the same answers as a new one.
-- A long standard input gets the same answers as single questions do, in order and as it arrives.
+- Saved indexes of both formats, which earlier versions wrote, give the model's answers.
+- A long standard input is answered in order, and as it arrives.
 - A kill, a power loss or a failing disk during a build leaves the old index or the new one, and
   commands can run at the same time.
-- Malformed lines, unknown names and damaged indexes are refused.
+- Malformed lines and unknown names are refused, even a name with another's hash. Whichever page of
+  an index is damaged, an answer is right or it's refused.
 
-Checked at run time: each page of the index against its checksum when it's read, which catches
+**Checked at run time:** each page of the index against its checksum when it's read, which catches
 accidents but not forgery, and any index or sum that the compiler couldn't prove safe.
