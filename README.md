@@ -82,7 +82,7 @@ The claims stand beside the code, and the longer arguments are in [src/proofs](s
 
 **Proved of a question:**
 - A search of a label finds a range just when the label has the number. Choosing a block and searching
-  it can't panic, whatever their bytes, and can't fail on a label that a build packed.
+  it can't panic, whatever their bytes, and can't fail if it's given all of a well-formed label.
 - `check` and `count` give what the index's bytes say, and so the same answer, whether it's read by
   pages or loaded for a long input. That's given the systems' numbers, a label that's well formed,
   and that what was read or loaded is the index. Reading and loading are only tested.

@@ -7,6 +7,7 @@ with Fs, Disk, FileInfo, FileControl = FakeDisk.new(), Stdout = FakeStdout.new()
 
 test "an outage is listed in byte order, on one core or several" {
   set_max_claim_steps(200_000_000)
+  set_time_limit(120s)
 
   // These names share little, so they take several batches of cells, and some are long.
   spelled = List.filled_by(2600, id => "{id}{"-".repeat(45 + id % 17)}")

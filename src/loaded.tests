@@ -7,6 +7,7 @@ with Fs, Disk, FileInfo, FileControl = FakeDisk.new()
 
 test "a loaded index answers as its file does" {
   set_max_claim_steps(20_000_000)
+  set_time_limit(120s)
 
   // Some names are too long for a vector or a cell, and two labels have several blocks.
   spelled = List.filled_by(400, id => "{"system".repeat(id % 13)}{id}")
@@ -51,6 +52,7 @@ fn meet_conditions(body: [u8], saved: Paged, for_checks: Loaded, for_counts: Loa
 
 test "a built index meets the conditions of the proofs" {
   set_max_claim_steps(100_000_000)
+  set_time_limit(120s)
   input = model.tangled(each(0, 30, 300), 3).reliances.map(((a, b)) => "s{a}: s{b}\n").join("")
   body = building.build(samples.parsed(input)).body
   pages.save("index", body)

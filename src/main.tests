@@ -335,6 +335,7 @@ test "a tangled organization matches the model" with scenarios {
 
 test "whichever page is damaged, an answer is right or it's refused" with scenarios {
   set_max_claim_steps(20_000_000)
+  set_time_limit(120s)
   input = List.filled_by(300, id => "{name(id)}: {name(id / 2)} {name(id % 7)}\n").join("")
   names = List.filled_by(300, name).join(" ")
   (command, asked) = each(

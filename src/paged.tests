@@ -26,6 +26,7 @@ test "the format, worked by hand" {
 
 test "each name is found, and no other" {
   set_max_claim_steps(20_000_000)
+  set_time_limit(120s)
   count = each(0, 1, 2, 3, 4, 5, 1024, 1025)
   var saved = opened(List.filled_by(count, i => "host{i}:").join("\n"))
   for i in 0..count {

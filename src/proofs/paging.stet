@@ -65,14 +65,17 @@ proof fn block_decides(
     if bytes.is_prefix_of(whole) { block.is_found(whole, number, found) }
   }
 
+  require body.size <= 1 << 48
   claim is_found_in(format, body, failed, number, found)
 
   blocks = format.part_of(body, :records)[label.blocks_at..]
-  prove bytes.is_prefix_of(blocks[block.at..])
+
+  // The rest of the blocks are short enough to be a List, so what's required of each `whole`
+  // applies.
+  prove blocks.size <= body.size by { unfold format.part_of(body, :records) }
+  prove bytes.is_prefix_of(blocks[block.at..]) and block.is_found(blocks[block.at..], number, found)
   if found is some(range) {
-    prove block.is_found(blocks[block.at..], number, found)
     prove every other in range.start..range.end { format.is_affected(body, failed, other) } by {
-      // Without this step the search for the block takes half a minute.
       ranges.label_has_what_block_does(label.count, label.signposts, blocks, block, other)
     }
   }
