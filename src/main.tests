@@ -218,6 +218,25 @@ test "an input that begins as an index does isn't overwritten" with scenarios {
   })
 }
 
+test "a zero byte in a comment doesn't make an index of an input" with scenarios {
+  input = each("REACHIX: db #\u{0}\nwiki: db\n", "REACHIX2: #\u{0}\nwiki: db\n")
+  source = each("input", "office")
+  scenarios.run(main, autostart: false, files: [("input", input), ("office", office)], () => {
+    expect run_command("build {source} input")
+      == refusal(2, "that would overwrite a file that isn't an index")
+    expect read_file("input") == input
+  })
+}
+
+test "an archive of a folder named REACHIX isn't overwritten" with scenarios {
+  archive = "REACHIX/".pad_end(512, '\u{0}')
+  scenarios.run(main, autostart: false, files: [("a.tar", archive), ("office", office)], () => {
+    expect run_command("build office a.tar")
+      == refusal(2, "that would overwrite a file that isn't an index")
+    expect read_file("a.tar") == archive
+  })
+}
+
 test "whatever fails in a build, the index is the old one or the new one" with scenarios {
   with_office(() => {
     write_file("moved", "disk:\nwiki: cloud")
