@@ -1,4 +1,6 @@
+import sim
 import system { FakeDisk }
+import ./plain
 
 with Fs, Disk, FileInfo, FileControl = FakeDisk.new()
 
@@ -95,6 +97,38 @@ test "a damaged index may be replaced, if it still begins as one" {
   size = each(16, header_size, page_size)
   Fs.files["index"].truncate(size)
   expect is_replaceable("index")
+}
+
+// A comment can hold any bytes, and so can the size in a header.
+test "no input may be replaced, however like a header it begins" (comment: List<u8>) {
+  name = family + sim.one_of(["", "1", "2", "3", "22", "2#", "2:a", "-a"])
+  zeros = List.filled(Sim.below(9), u8(0))
+  input = concat([
+    name,
+    ":",
+    sim.one_of([" ", "\n", "\t", " a "]),
+    "#",
+    zeros,
+    comment.filter(byte => byte != '\n'),
+  ])
+  _ = plain.parse(input)
+
+  Fs.files["input"] = input
+  expect not is_replaceable("input")
+}
+
+test "an index may be replaced, even if its size looks like text" {
+  marks = [":", " ", "#", "\n", "\u{0}"]
+  size = concat([each(marks), each(marks)]).load_le16(0)
+  save("index", [sample(size)], each(Version.all))
+  expect is_replaceable("index")
+}
+
+test "a file without a version's digit isn't an index" (later: List<u8>) {
+  for byte in 0..256 {
+    Fs.files["other"] = concat([family, [u8(byte)], u64(later.size).le_bytes(), later])
+    expect is_replaceable("other") == u8(byte).is_digit()
+  }
 }
 
 test "a file that's cut short after it's opened is refused" {
