@@ -26,8 +26,9 @@ None.
 - Suspected causes that affect equally many systems are in the byte order of their names.
 - Stating a reliance or a complaint twice changes nothing, and nor does a system's relying on itself.
 - `build` replaces only an index or an empty file, so that a slip of the arguments loses nothing.
-  It knows an index, even a damaged one, by `REACHIX` and a zero byte among the first 16 bytes, or by
-  a file that has just `REACHIX` and a digit. An input isn't one just because its first name begins so.
+  It knows an index, even a damaged one, by `REACHIX`, a digit and then a zero byte among the first 16
+  bytes, or by a file that has just `REACHIX` and a digit. If that zero byte could be in an input's
+  comment, the file's size and its first page's checksum have to be right too.
 - Standard input is answered up to the first bad line or unknown name, and then the command stops.
   `causes` prints nothing in that case.
 - When no single failure explains the complaints, `causes` says so on standard error.

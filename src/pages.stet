@@ -31,15 +31,28 @@ pub data Damaged {}
 // Whether saving here would lose nothing but an index, of this version or another.
 pub fn is_replaceable(path: Path) -> Bool {
   stat = io.stat(path) else return true
-  stat.size == 0
-    or io.open(path).read_exact(0, min(stat.size, 16)) is some(start) and begins_index(start)
+  if stat.size == 0 { return true }
+
+  start = io.open(path).read_exact(0, min(stat.size, 16)) else return false
+  begins_index(start) or has_sound_first_page(path)
 }
 
-// A system's name may begin with the family's. But in an index the version is followed by the
-// body's size, which has zeros, unless the file has lost all that follows.
+// This knows a damaged index too. Its version is followed by the body's size, which has a zero
+// byte, unless the file has lost all that follows.
 fn begins_index(start: [u8]) -> Bool {
   rest = start.strip_prefix(family) else return false
-  rest.has(0) or (rest.size == 1 and rest[0].is_digit())
+  if not (rest.first() is some(version) and version.is_digit()) { return false }
+  if rest.size == 1 { return true }
+
+  // An input can have a zero byte too, but only after a system's colon and a comment's mark.
+  (before_zero, some(_)) = rest.cut(0) else return false
+  not (before_zero.has(':') and before_zero.has('#'))
+}
+
+fn has_sound_first_page(path: Path) -> Bool {
+  var window = Window()
+  window.move_to(open(path), 0, 1) catch NotAnIndex(_) | Damaged(_) { return false }
+  true
 }
 
 // Saves the parts as one body. It replaces the file all at once, so a reader sees the old body or
