@@ -1,7 +1,9 @@
 // These tests run the real main on a simulated machine.
 import server/scenarios {
-  CommandResult, check_all_or_nothing, check_concurrent, read_file, run_command, write_file,
+  CommandResult, check_all_or_nothing, check_concurrent, read_file, run_command, start_command,
+  write_file,
 }
+import tasks
 import ./model { Organization, System }
 import ./plain
 
@@ -234,6 +236,21 @@ test "an archive of a folder named REACHIX isn't overwritten" with scenarios {
     expect run_command("build office a.tar")
       == refusal(2, "that would overwrite a file that isn't an index")
     expect read_file("a.tar") == archive
+  })
+}
+
+// As in `export | tee office | reach build - office`.
+test "an input that's being saved at the index's path isn't overwritten" with scenarios {
+  scenarios.run(main, autostart: false, files: [("office", "")], () => {
+    builder = start_command("build - office")
+    _ = tasks.sleep(1s)
+    write_file("office", office)
+    builder.type_text(office)
+    builder.close_input()
+
+    expect builder.wait_for_exit(1s) == 2
+    expect builder.stderr() == "reach: that would overwrite a file that isn't an index\n"
+    expect read_file("office") == office
   })
 }
 
