@@ -37,8 +37,11 @@ claim before pages.save(_, _, _) { reliances.parse returned _ }
 claim never uses files except [files.read, pages.save]
 
 fn build(source: Path?, target: Path) {
-  // The test is made in this very build, and not just earlier in the run.
-  claim before pages.save(saved, _, _) { pages.is_replaceable(saved) returned true }
+  // A file may be put there while the input is read or labeled, so the test has to pass after that.
+  claim before pages.save(saved, _, _) {
+    building.build returned _
+      and after building.build returned _ { last pages.is_replaceable(saved) returned true }
+  }
 
   if not pages.is_replaceable(target) { fail Misuse.overwrites_other_file }
 
