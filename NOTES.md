@@ -29,6 +29,8 @@ None.
   It knows an index, even a damaged one, by `REACHIX`, a digit and then a zero byte among the first 16
   bytes, or by a file that has just `REACHIX` and a digit. If that zero byte could be in an input's
   comment, the file's size and its first page's checksum have to be right too.
+- `build` looks at that file when it starts, and again just before it writes. One that another program
+  puts there during the write itself is still replaced.
 - Standard input is answered up to the first bad line or unknown name, and then the command stops.
   `causes` prints nothing in that case.
 - When no single failure explains the complaints, `causes` says so on standard error.

@@ -77,8 +77,8 @@ The claims stand beside the code, and the longer arguments are in [src/proofs](s
 - Merged ranges rise, don't touch, and cover just what was merged, whether they're sorted or painted.
 - A packed label reads back as the ranges that were packed, whatever follows it.
 - No command changes a file except by saving an index. It saves only after its input has been
-  accepted, and the test for "missing, empty or an index" has passed on that path. That test itself
-  is only tested.
+  accepted, the index is made, and the test for "missing, empty or an index" has then passed on that
+  path. That test itself is only tested.
 
 **Proved of a question:**
 - A search of a label finds a range just when the label has the number. Choosing a block and searching

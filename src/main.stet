@@ -43,10 +43,12 @@ fn build(source: Path?, target: Path) {
       and after building.build returned _ { last pages.is_replaceable(saved) returned true }
   }
 
+  // This early test only saves the user a wasted build.
   if not pages.is_replaceable(target) { fail Misuse.overwrites_other_file }
 
   cores.use_huge_pages()
   built = building.build(reliances.parse(Pieces(io.reader_or_stdin(source))))
+  if not pages.is_replaceable(target) { fail Misuse.overwrites_other_file }
   pages.save(target, built.body)
 
   systems = built.system_count.with_noun("system", "systems")
