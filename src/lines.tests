@@ -1,6 +1,6 @@
-import system { FakeDisk }
+import system { FakeDisk, FakeStdin, Stdin }
 
-with Fs, Disk, FileInfo, FileControl = FakeDisk.new()
+with Fs, Disk, FileInfo, FileControl = FakeDisk.new(), Stdin = FakeStdin.new([])
 
 fn pieces_of(text: Str, size: Size) -> List<Text> {
   io.save("input", text)
@@ -15,6 +15,24 @@ test "pieces are whole lines, and lose only the first byte-order mark" {
   expect pieces.size > 2 and pieces.all(piece => piece.ends_with("\n"))
   expect "\u{feff}{pieces.join("")}" == "{text}\n"
   expect pieces_of("", 1) == []
+}
+
+// Standard input, as a pipe whose writer pauses after each write.
+fn slow_pipe(writes: [[u8]]) -> io.Reader {
+  for i, bytes in writes { Stdin.after(1ms * i, bytes) }
+  io.stdin()
+}
+
+fn Pieces.all(take self) -> List<List<u8>> {
+  var found = List<List<u8>>()
+  while @next() is some(piece) { found.push(piece) }
+  found
+}
+
+// A build's memory grows with its count of pieces times its count of systems.
+test "a slow pipe doesn't make a piece of each line" {
+  input = List.filled_by(100, i => "s{i}: s{i / 2}\n")
+  expect Pieces(slow_pipe(input.map(line => line.bytes))).all().size == 1
 }
 
 test "the separators are the bytes that `words` splits at" (bytes: List<u8>) {
