@@ -35,6 +35,23 @@ test "a slow pipe doesn't make a piece of each line" {
   expect Pieces(slow_pipe(input.map(line => line.bytes))).all().size == 1
 }
 
+test "however a pipe is written, its count of pieces is bounded by its size" (
+  writes: List<List<u8>>,
+  extra_size: u8,
+) {
+  // About a quarter of the bytes end a line.
+  written = writes.map(bytes => bytes.map(byte => "abc\n".bytes[byte % 4]))
+  text = written.flatten()
+  size: Size = Int(extra_size) + 1
+  pieces = Pieces(slow_pipe(written.map(bytes => bytes[..])), size).all()
+
+  // A piece may be short if a long line follows it.
+  expect pieces.size <= 2 * (text.size / size) + 2
+  expect pieces.all(piece => piece.ends_with("\n"))
+  expect pieces.flatten()
+    == if text.is_empty() or text.ends_with("\n") { text } else { concat([text, "\n"]) }
+}
+
 test "the separators are the bytes that `words` splits at" (bytes: List<u8>) {
   text = bytes + List.filled_by(256, i => u8(i)) + List.filled(130, u8(' ')) + bytes
   expect separators(text) == List<Size>.filled_by(text.size, i => i).filter(i => text[i].is_space())
