@@ -31,6 +31,8 @@ None.
   comment, the file's size and its first page's checksum have to be right too.
 - `build` looks at that file when it starts, and again just before it writes. One that another program
   puts there during the write itself is still replaced.
+- `build` reads a pipe or a terminal 256 KB at a time, so it may not refuse a bad line until that
+  much has arrived, or the input ends.
 - Standard input is answered up to the first bad line or unknown name, and then the command stops.
   `causes` prints nothing in that case.
 - When no single failure explains the complaints, `causes` says so on standard error.

@@ -8,8 +8,13 @@ const piece_size = 1 << 18
 
 pub type Pieces { input: io.Reader, size: Size, is_first: Bool = true }
 
-// A stream's pieces are whatever has arrived, since its writer may be waiting for an answer.
-pub fn Pieces.new(take input: io.Reader, size_in_file: Size = piece_size) -> Pieces {
+// Each piece waits for `size` bytes, so a slow writer doesn't make a great many small ones.
+pub fn Pieces.new(take input: io.Reader, size: Size = piece_size) -> Pieces {
+  Pieces { input, size }
+}
+
+// A stream's pieces are whatever has arrived, for when its writer may be waiting for an answer.
+pub fn Pieces.as_they_arrive(take input: io.Reader, size_in_file: Size) -> Pieces {
   size: Size = if input.size() is none { 1 } else { size_in_file }
   Pieces { input, size }
 }

@@ -43,6 +43,9 @@ fn build(source: Path?, target: Path) {
       and after building.build returned _ { last pages.is_replaceable(saved) returned true }
   }
 
+  // Each piece is kept until the end, and costs more the more systems there are.
+  claim never uses Pieces.as_they_arrive
+
   // This early test only saves the user a wasted build.
   if not pages.is_replaceable(target) { fail Misuse.overwrites_other_file }
 

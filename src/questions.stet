@@ -33,7 +33,8 @@ pub fn count(edit saved: Index, name: [u8]) {
 pub fn print_count(others: u32, name: [u8]) { Console.print("{others} {name.utf8_lossy()}") }
 
 pub fn answer_stdin(edit saved: Index, question: Question) {
-  var input = Pieces(io.stdin(), piece_size), line_count = 0, byte_count = 0, may_load = true
+  var input = Pieces.as_they_arrive(io.stdin(), piece_size)
+  var line_count = 0, byte_count = 0, may_load = true
   while input.next() is some(text) {
     byte_count += text.size
     if may_load
