@@ -78,6 +78,15 @@ test "a name that would hide a reliance is refused" {
   expect parsed(['a', 0xff, ':']) fails BadLine { line_number: 1, problem: :unprintable }
 }
 
+test "a character that shows nothing doesn't join two names" {
+  // The blank braille pattern, an annotation's anchor and a joiner of hieroglyphs.
+  blank = each("\u{2800}", "\u{fff9}", "\u{13430}")
+  expect parsed("payroll: database{blank}login") fails BadLine {
+    line_number: 1,
+    problem: :unprintable,
+  }
+}
+
 test "a line may go on through several reads" {
   suppliers = List.filled_by(each(254, 255, 768, 3000), i => "s{i}")
   found = parsed("a: {suppliers.join(" ")}\nb: a")
