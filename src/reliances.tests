@@ -87,6 +87,22 @@ test "a character that shows nothing doesn't join two names" {
   }
 }
 
+test "no name has any of Unicode's controls, formats or separators, and any may have its letters" {
+  (category, problem) = each(
+    ("Cc", some(Problem.unprintable)),
+    ("Cf", some(Problem.unprintable)),
+    ("Z", some(Problem.unprintable)),
+    ("LC", none),
+  )
+  bounds = unicode.category_ranges(category) else panic("it's a category")
+  for range in bounds.chunks(2) {
+    for code in range[0]..=range[1] {
+      char = Char.of(u32(code)) else panic("it's no surrogate")
+      expect name_problem("a{char}b") == problem
+    }
+  }
+}
+
 test "a line may go on through several reads" {
   suppliers = List.filled_by(each(254, 255, 768, 3000), i => "s{i}")
   found = parsed("a: {suppliers.join(" ")}\nb: a")
