@@ -22,6 +22,8 @@ None.
 - One failed supplier is enough: a system that relies on two servers is affected when either fails.
 - The program is designed for a million systems.
 - Only a line feed ends a line, and so a comment. A carriage return is a blank.
+- The characters that a name can't have are Unicode's controls, formats, spaces and default-ignorable
+  ones, and the blank braille pattern. Others that a font may leave blank are accepted.
 - A byte-order mark is passed over only as an input's first bytes, so a comment can't go before it.
 - Suspected causes that affect equally many systems are in the byte order of their names.
 - Stating a reliance or a complaint twice changes nothing, and nor does a system's relying on itself.

@@ -34,6 +34,8 @@ fn problem_with(name: [u8]) -> Problem? {
     if char.is_unsafe_to_print() or char.is_space() or unicode.is_default_ignorable(char) {
       return :unprintable
     }
+
+    if unicode.category(char) is :format or char == '\u{2800}' { return :unprintable }
   }
 
   none

@@ -196,10 +196,19 @@ fn name_problem(name: [u8]) -> Problem? {
   text = name.utf8() else return :unprintable
   for char in text.chars {
     if char == ',' { return :comma }
-    if char.is_unsafe_to_print() or char.is_space() or unicode.is_default_ignorable(char) {
-      return :unprintable
-    }
+    if char is not '!'..='~' and is_unprintable(char) { return :unprintable }
   }
 
   none
+}
+
+// Unicode counts it as a symbol, but it looks just like a space.
+const blank_braille_pattern = '\u{2800}'
+
+fn is_unprintable(char: Char) -> Bool {
+  char.is_unsafe_to_print()
+    or char.is_space()
+    or char == blank_braille_pattern
+    or unicode.is_default_ignorable(char)
+    or unicode.category(char) is :format
 }
