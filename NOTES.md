@@ -1,14 +1,27 @@
 # Notes
 
 ## Open questions about the spec
-None.
+1. **Should a supplier have to have a line of its own?** Today it needn't. So `payroll: databse` builds,
+   and an outage of `database` is said not to reach payroll. Asking for a line would catch such slips,
+   but would refuse inputs that build today.
+2. **Should `build` notice an input that was cut short?** If the program that feeds it dies, it
+   replaces a good index with what had arrived, even nothing, and exits with 0. Later answers may be a
+   wrong "no". It could refuse an input with no systems, or ask for a closing line.
+3. **Should a lone carriage return end a line?** Today it's a blank. So a file with only those, whose
+   first line is a comment, is all one comment, and builds an index of no systems.
+4. **Does an index have to withstand tampering?** Someone who changes it and mends its checksums gets
+   wrong answers with exit code 0. Ruling that out would take a signature, and a key to keep.
+5. **Is the worst case of an index's size acceptable?** A chain of 80,000 systems, each with an
+   application that also relies on two much-shared services, took 17 s and made 1.2 GB. Twice the chain
+   takes four times that. Another tree would avoid this case, but would change the counts of ranges.
 
 ## What must always hold
 1. A system is reported as affected exactly when a chain of reliance leads to it from the failure.
 2. An affected system is counted once, and listed once, however many chains lead to it.
 3. Every suspected cause explains every complaint, and no system that does so is left out.
 4. Suspected causes that affect the fewest other systems come first.
-5. A misspelled name, a malformed line or a damaged index is refused. It never becomes "not affected".
+5. A misspelled name in a question, a malformed line or a damaged index is refused. It never becomes
+   "not affected".
 6. A build that fails or is interrupted never leaves half an index, and never harms its input.
 7. An index that an earlier version wrote still opens.
 8. Adding or removing comments and blank lines, anywhere in an input of any size, never changes an
@@ -30,7 +43,8 @@ None.
 - `build` replaces only an index or an empty file, so that a slip of the arguments loses nothing.
   It knows an index, even a damaged one, by `REACHIX`, a digit and then a zero byte among the first 16
   bytes, or by a file that has just `REACHIX` and a digit. If that zero byte could be in an input's
-  comment, the file's size and its first page's checksum have to be right too.
+  comment, the file's size and its first page's checksum have to be right too. A file of another kind
+  that passes this test is replaced.
 - `build` looks at that file when it starts, and again just before it writes. One that another program
   puts there during the write itself is still replaced.
 - `build` reads a pipe or a terminal 256 KB at a time, so it may not refuse a bad line until that
@@ -41,5 +55,6 @@ None.
 - `affected` lists names in byte order.
 - Damage to an index is reported only by the questions that read the damaged page. Others are still
   answered correctly. What was printed before the damage was found is right, but may not be all.
-- An input can have at most 2^30 systems, and as many reliances.
+- An input can have at most 2^30 systems, and as many reliances, counting repeats. The line that
+  the refusal names may be a little after the one that passed the limit.
 - The same input gives the same index, byte for byte, on any number of cores.

@@ -29,16 +29,18 @@ of it that it needs.
 
 A number before a name is how many other systems its failure affects. Given no names, `count` and
 `causes` read them from standard input, and `check` reads a pair from each line. `build` takes `-`
-for standard input.
+for standard input. Put `--` before a name that starts with a dash.
 
 **The input** has a system, a colon, and the systems that it relies on, separated by spaces. A system
 may have several lines, or none of its own. A word that starts with `#` begins a comment, which runs
 to the end of its line, whatever it holds. A `#` inside a name is part of the name. Names are UTF-8
 and are compared byte for byte. They can't end in a colon, or have commas or blank, invisible or
-control characters. Build again when the input changes.
+control characters. A misspelled name in the input is just another system, so it isn't noticed.
+Build again when the input changes.
 
 **The exit code** is 0 for an answer, even "no" or no cause, 1 for a bad line, an unknown name or no
-complaints, 2 for wrong arguments or a file that can't be used, and 3 for a bad index.
+complaints, 2 for wrong arguments or a file that can't be used, and 3 for a bad index. It's 101 if
+the output couldn't be written, as on a full disk.
 
 ## Speed
 
@@ -73,7 +75,8 @@ The claims stand beside the code, and the longer arguments are in [src/proofs](s
 - Each group's label has just the systems that a chain of reliance leads to, and its count has each
   of them once. That's proved of the packed bytes, on one core or several. It takes for granted that
   the groups are in levels and the tree is numbered as `Plan.is_sound` says, which is only tested, in
-  every whole build of the Stet tests.
+  every whole build of the Stet tests. The proof is about the systems' numbers, and that no two
+  systems share a number is only tested too.
 - Merged ranges rise, don't touch, and cover just what was merged, whether they're sorted or painted.
 - A packed label reads back as the ranges that were packed, whatever follows it.
 - No command changes a file except by saving an index. It saves only after its input has been
@@ -85,7 +88,8 @@ The claims stand beside the code, and the longer arguments are in [src/proofs](s
   it can't panic, whatever their bytes, and can't fail if it's given all of a well-formed label.
 - `check` and `count` give what the index's bytes say, and so the same answer, whether it's read by
   pages or loaded for a long input. That's given the systems' numbers, a label that's well formed,
-  and that what was read or loaded is the index. Reading and loading are only tested.
+  and that what was read or loaded is the index. Reading, loading, and passing each question's
+  systems in the right order are only tested.
 - A search of a first-format label finds a range just when there is one, if its signposts are right.
 - `causes` finds every system that explains all the complaints, no other, and none twice, each with
   its count. That's given that the index answers truly about groups, names and reach. Storing and
@@ -108,6 +112,8 @@ the same bytes.
   systems, and a malformed line among them is refused under its own number.
 - Saved indexes of both formats, which earlier versions wrote, give the model's answers.
 - A long standard input is answered in order, and as it arrives.
+- A build doesn't replace an input, even one that begins like an index, and reads a slow pipe in no
+  more pieces than its size calls for.
 - A kill, a power loss or a failing disk during a build leaves the old index or the new one, and
   commands can run at the same time.
 - Malformed lines and unknown names are refused, even a name with another's hash. Whichever page of
