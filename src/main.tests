@@ -211,6 +211,17 @@ test "a refused build leaves its input and the old index alone" with scenarios {
   })
 }
 
+const no_systems = refusal(1, "the input has no systems")
+
+// The first is what `false | reach build - index` reads. The second is all one comment.
+test "an input with no systems doesn't replace a good index" with scenarios {
+  input = each("", "\n# office\rpayroll: database\rdatabase: disk\r")
+  with_office(() => {
+    expect run_command("build - index", input: input) == no_systems
+    expect run_command("check index disk payroll") == answer("yes\n")
+  })
+}
+
 test "an input that begins as an index does isn't overwritten" with scenarios {
   input = each("REACHIX:", "REACHIX2: db", "REACHIX2-monitoring: db\n")
   scenarios.run(main, autostart: false, files: [("input", input)], () => {
