@@ -36,6 +36,11 @@ claim before pages.save(saved, _, _) { pages.is_replaceable(saved) returned true
 claim before pages.save(_, _, _) { reliances.parse returned _ }
 claim never uses files except [files.read, pages.save]
 
+// An index of no systems can answer nothing, so it mustn't take a good one's place.
+claim before pages.save(_, body, _) {
+  any building.build(_) returned built { built.body == body and built.system_count > 0 }
+}
+
 fn build(source: Path?, target: Path) {
   // A file may be put there while the input is read or labeled, so the test has to pass after that.
   claim before pages.save(saved, _, _) {

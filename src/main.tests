@@ -3,6 +3,7 @@ import server/scenarios {
   CommandResult, check_all_or_nothing, check_concurrent, read_file, run_command, start_command,
   write_file,
 }
+import sim
 import tasks
 import ./model { Organization, System }
 import ./plain
@@ -219,6 +220,45 @@ test "an input with no systems doesn't replace a good index" with scenarios {
   with_office(() => {
     expect run_command("build - index", input: input) == no_systems
     expect run_command("check index disk payroll") == answer("yes\n")
+  })
+}
+
+// Runs a build that should be refused, over the office's index and where there's none.
+fn expect_refused_build(arguments: Str, input: [u8], expected: CommandResult) {
+  before = scenarios.read_file_bytes("index")
+  for target in ["index", "new"] {
+    expect run_command("build {arguments} {target}", input: input) == expected
+  }
+
+  expect scenarios.read_file_bytes("index") == before
+  expect scenarios.read_file_bytes("new") is none
+}
+
+test "whatever its comments and blank lines, an input needs a system, and one is enough" (
+  comments: List<List<u8>?>,
+) with scenarios {
+  var lines = List<List<u8>>()
+  for comment in comments {
+    var line = sim.one_of(["", " ", "\t\r"]).bytes.list()
+    if comment is some(bytes) {
+      line.append(concat(["#", bytes.filter(byte => byte != '\n')]))
+    }
+
+    lines.push(line)
+  }
+
+  mark = sim.one_of(["", "\u{feff}"])
+  source = sim.one_of(["input", "-"])
+  with_office(() => {
+    without = concat([mark, lines.join("\n")])
+    write_file("input", without)
+    expect_refused_build(source, without, no_systems)
+
+    lines.insert(Sim.below(lines.size + 1), "printer:".bytes.list())
+    with_one = concat([mark, lines.join("\n")])
+    write_file("input", with_one)
+    expect run_command("build {source} index", input: with_one)
+      == answer("1 system in 1 group, labeled with 1 range\n")
   })
 }
 
