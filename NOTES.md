@@ -4,14 +4,9 @@
 1. **Should a supplier have to have a line of its own?** Today it needn't. So `payroll: databse` builds,
    and an outage of `database` is said not to reach payroll. Asking for a line would catch such slips,
    but would refuse inputs that build today.
-2. **Should `build` notice an input that was cut short?** If the program that feeds it dies, it
-   replaces a good index with what had arrived, even nothing, and exits with 0. Later answers may be a
-   wrong "no". It could refuse an input with no systems, or ask for a closing line.
-3. **Should a lone carriage return end a line?** Today it's a blank. So a file with only those, whose
-   first line is a comment, is all one comment, and builds an index of no systems.
-4. **Does an index have to withstand tampering?** Someone who changes it and mends its checksums gets
+2. **Does an index have to withstand tampering?** Someone who changes it and mends its checksums gets
    wrong answers with exit code 0. Ruling that out would take a signature, and a key to keep.
-5. **Is the worst case of an index's size acceptable?** A chain of 80,000 systems, each with an
+3. **Is the worst case of an index's size acceptable?** A chain of 80,000 systems, each with an
    application that also relies on two much-shared services, took 17 s and made 1.2 GB. Twice the chain
    takes four times that. Another tree would avoid this case, but would change the counts of ranges.
 
@@ -23,18 +18,22 @@
 5. A misspelled name in a question, a malformed line or a damaged index is refused. It never becomes
    "not affected".
 6. A build that fails or is interrupted never leaves half an index, and never harms its input.
-7. An index that an earlier version wrote still opens.
+   One that's refused leaves the index that was there exactly as it was, and makes none where there
+   was none.
+7. An index that an earlier version wrote still opens, even one of no systems.
 8. Adding or removing comments and blank lines, anywhere in an input of any size, never changes an
    answer or whether the input is accepted.
 9. An index holds exactly the systems and reliances that its input states.
 10. A malformed line is refused under its own line number, which counts comments and blank lines too.
+11. An input that states no systems is refused.
 
 ## Other rules
 - A failure reaches the system that failed, and so explains a complaint about it. Counts and lists of
   those affected are of *other* systems, even when a circle of reliance leads back to the first.
 - One failed supplier is enough: a system that relies on two servers is affected when either fails.
 - The program is designed for a million systems.
-- Only a line feed ends a line, and so a comment. A carriage return is a blank.
+- Only a line feed ends a line, and so a comment. A carriage return is a blank. So a file whose lines
+  end in lone carriage returns is one line, and if it begins with a comment, it has no systems.
 - The characters that a name can't have are Unicode's controls, formats, spaces and default-ignorable
   ones, and the blank braille pattern. Others that a font may leave blank are accepted.
 - A byte-order mark is passed over only as an input's first bytes, so a comment can't go before it.

@@ -38,9 +38,15 @@ and are compared byte for byte. They can't end in a colon, or have commas or bla
 control characters. A misspelled name in the input is just another system, so it isn't noticed.
 Build again when the input changes.
 
-**The exit code** is 0 for an answer, even "no" or no cause, 1 for a bad line, an unknown name or no
-complaints, 2 for wrong arguments or a file that can't be used, and 3 for a bad index. It's 101 if
-the output couldn't be written, as on a full disk.
+**An input with no systems is refused,** and the old index stays. One that's cut short later can't be
+told from a smaller organization, so it builds, and its index may give a wrong "no". So don't pipe an
+export into `build`. Export to a file, and build only if the export succeeded:
+
+    $ export-systems > systems.txt && reach build systems.txt systems.index
+
+**The exit code** is 0 for an answer, even "no" or no cause, 1 for a bad line, an input with no
+systems, an unknown name or no complaints, 2 for wrong arguments or a file that can't be used, and 3
+for a bad index. It's 101 if the output couldn't be written, as on a full disk.
 
 ## Speed
 
@@ -82,6 +88,7 @@ The claims stand beside the code, and the longer arguments are in [src/proofs](s
 - No command changes a file except by saving an index. It saves only after its input has been
   accepted, the index is made, and the test for "missing, empty or an index" has then passed on that
   path. That test itself is only tested.
+- An index is saved only if the build counted at least one system in it. Counting them is only tested.
 
 **Proved of a question:**
 - A search of a label finds a range just when the label has the number. Choosing a block and searching

@@ -29,6 +29,7 @@ type Command =
 Command is cli.Cli
 
 type Misuse = overwrites_other_file | half_a_pair
+data NoSystems {}
 
 // A slip of the arguments mustn't overwrite the input, or any other file of the user's. No command
 // changes a file in any other way, and none saves what a malformed input gave.
@@ -56,6 +57,7 @@ fn build(source: Path?, target: Path) {
 
   cores.use_huge_pages()
   built = building.build(reliances.parse(Pieces(io.reader_or_stdin(source))))
+  if built.system_count == 0 { fail NoSystems {} }
   if not pages.is_replaceable(target) { fail Misuse.overwrites_other_file }
   pages.save(target, built.body)
 
@@ -129,6 +131,7 @@ fn main() -> u8 {
   run(command) catch failure {
     return match failure {
       reliances.BadLine(bad) => report(1, "line {bad.line_number}: {bad.problem.message}")
+      NoSystems(_) => report(1, "the input has no systems")
       Mistake(:unknown_system(name)) => report(1, "no system is named \"{name}\"")
       Mistake(:not_a_pair(line_number)) => report(1, "line {line_number}: expected two names")
       Mistake(:no_complaints) => report(1, "there are no complaints to explain")

@@ -75,14 +75,18 @@ test "a long input is answered up to its first mistake" with scenarios {
   })
 }
 
+// An earlier version wrote this, and today's can't.
+const empty_index: [u8] = embed "golden/empty.index"
+
 test "an index of no systems knows no name, however long the input" with scenarios {
   command = each("check", "count")
-  scenarios.run(main, autostart: false, () => {
-    expect run_command("build - index") == answer("0 systems in 0 groups, labeled with 0 ranges\n")
+  scenarios.run(main, autostart: false, files: [("index", empty_index)], () => {
     for line_count in [1, 1000] {
       expect run_command("{command} index", input: "disk wiki\n".repeat(line_count))
         == refusal(1, "no system is named \"disk\"")
     }
+
+    expect run_command("build - index", input: "printer:").exit_code == 0
   })
 }
 

@@ -16,6 +16,7 @@ expect() {
 
 printf 'payroll: database\ndatabase: disk\n' > office
 expect 0 '3 systems in 3 groups, labeled with 3 ranges' build office index
+false | expect 1 'reach: the input has no systems' build - index
 expect 0 yes check index disk payroll
 echo 'payroll disk' | expect 0 no check index
 expect 1 'reach: no system is named "tape"' check index tape payroll
