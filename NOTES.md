@@ -1,22 +1,12 @@
 # Notes
 
-## Open questions about the spec
-1. **Should a supplier have to have a line of its own?** Today it needn't. So `payroll: databse` builds,
-   and an outage of `database` is said not to reach payroll. Asking for a line would catch such slips,
-   but would refuse inputs that build today.
-2. **Does an index have to withstand tampering?** Someone who changes it and mends its checksums gets
-   wrong answers with exit code 0. Ruling that out would take a signature, and a key to keep.
-3. **Is the worst case of an index's size acceptable?** A chain of 80,000 systems, each with an
-   application that also relies on two much-shared services, took 17 s and made 1.2 GB. Twice the chain
-   takes four times that. Another tree would avoid this case, but would change the counts of ranges.
-
 ## What must always hold
 1. A system is reported as affected exactly when a chain of reliance leads to it from the failure.
 2. An affected system is counted once, and listed once, however many chains lead to it.
 3. Every suspected cause explains every complaint, and no system that does so is left out.
 4. Suspected causes that affect the fewest other systems come first.
 5. A misspelled name in a question, a malformed line or a damaged index is refused. It never becomes
-   "not affected".
+   "not affected". With `--strict`, a misspelled supplier in an input is refused too, by rule 12.
 6. A build that fails or is interrupted never leaves half an index, and never harms its input.
    One that's refused leaves the index that was there exactly as it was, and makes none where there
    was none.
@@ -26,6 +16,10 @@
 9. An index holds exactly the systems and reliances that its input states.
 10. A malformed line is refused under its own line number, which counts comments and blank lines too.
 11. An input that states no systems is refused.
+12. `build --strict` refuses a well-formed input that has systems exactly when one of them has no line
+    of its own. It names just those, each once, under the line that first mentions it and in that
+    order, for an input of any size, on any number of cores.
+13. An input that `--strict` accepts gives the same output and the same index as it does without it.
 
 ## Other rules
 - A failure reaches the system that failed, and so explains a complaint about it. Counts and lists of
@@ -34,6 +28,7 @@
 - The program is designed for a million systems.
 - Only a line feed ends a line, and so a comment. A carriage return is a blank. So a file whose lines
   end in lone carriage returns is one line, and if it begins with a comment, it has no systems.
+- If an input has a malformed line, `--strict` reports only that.
 - The characters that a name can't have are Unicode's controls, formats, spaces and default-ignorable
   ones, and the blank braille pattern. Others that a font may leave blank are accepted.
 - A byte-order mark is passed over only as an input's first bytes, so a comment can't go before it.
@@ -54,6 +49,9 @@
 - `affected` lists names in byte order.
 - Damage to an index is reported only by the questions that read the damaged page. Others are still
   answered correctly. What was printed before the damage was found is right, but may not be all.
+- An index has to withstand accidents, but not tampering. One that's changed, with its checksums mended,
+  may give wrong answers.
+- It's acceptable that at worst an index grows with the square of the number of systems.
 - An input can have at most 2^30 systems, and as many reliances, counting repeats. The line that
   the refusal names may be a little after the one that passed the limit.
 - The same input gives the same index, byte for byte, on any number of cores.
