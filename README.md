@@ -35,8 +35,17 @@ for standard input. Put `--` before a name that starts with a dash.
 may have several lines, or none of its own. A word that starts with `#` begins a comment, which runs
 to the end of its line, whatever it holds. A `#` inside a name is part of the name. Names are UTF-8
 and are compared byte for byte. They can't end in a colon, or have commas or blank, invisible or
-control characters. A misspelled name in the input is just another system, so it isn't noticed.
-Build again when the input changes.
+control characters. Build again when the input changes.
+
+**A misspelled supplier** is just another system, so it gives a wrong "no". `build --strict` catches
+it, by accepting an input only if every system has a line of its own. That line may be anywhere, and
+may list no suppliers, as `disk:` does. Each system that lacks one is named once, under the line that
+first mentions it, and the old index stays. An input that's accepted gives the same index either way.
+
+    $ printf 'payroll: databse\ndatabase: disk\ndisk:\n' | reach build --strict - tmp/office.index
+    reach: line 1: "databse" has no line of its own
+
+It can't catch a slip that spells another system's name, or one that has its own line too.
 
 **An input with no systems is refused,** and the old index stays. One that's cut short later can't be
 told from a smaller organization, so it builds, and its index may give a wrong "no". So don't pipe an
@@ -44,9 +53,9 @@ export into `build`. Export to a file, and build only if the export succeeded:
 
     $ export-systems > systems.txt && reach build systems.txt systems.index
 
-**The exit code** is 0 for an answer, even "no" or no cause, 1 for a bad line, an input with no
-systems, an unknown name or no complaints, 2 for wrong arguments or a file that can't be used, and 3
-for a bad index. It's 101 if the output couldn't be written, as on a full disk.
+**The exit code** is 0 for an answer, even "no" or no cause, 1 for an input that's refused, an
+unknown name or no complaints, 2 for wrong arguments or a file that can't be used, and 3 for a bad
+index. It's 101 if the output couldn't be written, as on a full disk.
 
 ## Speed
 

@@ -15,8 +15,9 @@ import ./reliances
 
 // Tells which systems an outage can affect. Build an index, and then ask it questions.
 type Command =
-  // index a file (or -) of lines such as "payroll: database login"
-  | build(reliances: cli.FileOrDash, index: cli.File)
+  // index a file (or -) of lines such as "payroll: database login".
+  // With --strict, every system needs a line of its own
+  | build(reliances: cli.FileOrDash, index: cli.File, BuildOptions)
   // say whether a failure reaches a system, or do so for each pair on standard input
   | check(index: cli.File, failed: Text?, system: Text?)
   // count the other systems that each failure affects. With no names, read them from standard input
@@ -25,6 +26,10 @@ type Command =
   | affected(index: cli.File, failed: Text)
   // list the single failures that would explain all of these complaints, or those on standard input
   | causes(index: cli.File, complaints: List<Text>)
+
+data BuildOptions {
+  strict: Bool,  // refuse the input unless every system has a line of its own, such as "disk:"
+}
 
 Command is cli.Cli
 
@@ -42,7 +47,7 @@ claim before pages.save(_, body, _) {
   any building.build(_) returned built { built.body == body and built.system_count > 0 }
 }
 
-fn build(source: Path?, target: Path) {
+fn build(source: Path?, target: Path, is_strict: Bool) {
   // A file may be put there while the input is read or labeled, so the test has to pass after that.
   claim before pages.save(saved, _, _) {
     building.build returned _
@@ -56,7 +61,7 @@ fn build(source: Path?, target: Path) {
   if not pages.is_replaceable(target) { fail Misuse.overwrites_other_file }
 
   cores.use_huge_pages()
-  built = building.build(reliances.parse(Pieces(io.reader_or_stdin(source))))
+  built = building.build(reliances.parse(Pieces(io.reader_or_stdin(source)), is_strict))
   if built.system_count == 0 { fail NoSystems {} }
   if not pages.is_replaceable(target) { fail Misuse.overwrites_other_file }
   pages.save(target, built.body)
@@ -114,7 +119,7 @@ fn run(command: Command) {
   claim if succeeds { system_named never failed }
 
   match command {
-    :build(source, target) => build(source.path(), target.path())
+    :build(source, target, options) => build(source.path(), target.path(), options.strict)
     :check(file, failed, other) => check(file.path(), failed, other)
     :count(file, failed) => count(file.path(), failed)
     :affected(file, failed) => affected(file.path(), failed)
@@ -126,11 +131,22 @@ fn report(exit_code: u8, message: Str) -> u8 {
   io.report(exit_code, "reach: {system.unquoted_line(message)}")
 }
 
+// There may be a million of them, and `report` would cut a long name short.
+fn report_strays(strays: [reliances.Stray]) -> u8 {
+  messages = strays.map(stray => {
+    "reach: line {stray.line_number}: \"{stray.name}\" has no line of its own"
+  })
+
+  io.print_error(messages.join("\n"))
+  1
+}
+
 fn main() -> u8 {
   command = cli.read<Command>("reach") catch e { return cli.report(e) }
   run(command) catch failure {
     return match failure {
       reliances.BadLine(bad) => report(1, "line {bad.line_number}: {bad.problem.message}")
+      reliances.Strays(strays) => report_strays(strays.systems)
       NoSystems(_) => report(1, "the input has no systems")
       Mistake(:unknown_system(name)) => report(1, "no system is named \"{name}\"")
       Mistake(:not_a_pair(line_number)) => report(1, "line {line_number}: expected two names")

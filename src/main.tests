@@ -252,17 +252,77 @@ test "whatever its comments and blank lines, an input needs a system, and one is
   }
 
   mark = sim.one_of(["", "\u{feff}"])
-  source = sim.one_of(["input", "-"])
+  arguments = sim.one_of(["input", "-", "--strict input", "--strict -"])
   with_office(() => {
     without = concat([mark, lines.join("\n")])
     write_file("input", without)
-    expect_refused_build(source, without, no_systems)
+    expect_refused_build(arguments, without, no_systems)
 
     lines.insert(Sim.below(lines.size + 1), "printer:".bytes.list())
     with_one = concat([mark, lines.join("\n")])
     write_file("input", with_one)
-    expect run_command("build {source} index", input: with_one)
+    expect run_command("build {arguments} index", input: with_one)
       == answer("1 system in 1 group, labeled with 1 range\n")
+  })
+}
+
+test "a strict build of a complete input gives the same output and the same index" with scenarios {
+  input = "payroll: database\ndatabase: disk\ndisk:\n"
+  scenarios.run(main, autostart: false, files: [("input", input)], () => {
+    for arguments in ["--strict input strict", "input lenient"] {
+      expect run_command("build {arguments}")
+        == answer("3 systems in 3 groups, labeled with 3 ranges\n")
+    }
+
+    expect scenarios.read_file_bytes("strict") == scenarios.read_file_bytes("lenient")
+  })
+}
+
+test "a misspelled supplier is refused, but only by a strict build" with scenarios {
+  input = "# Office\npayroll: databse\n\ndatabase: disk\nwiki: databse\ndisk:\n"
+  with_office(() => {
+    expect_refused_build(
+      "--strict -",
+      input,
+      refusal(1, `line 2: "databse" has no line of its own`),
+    )
+    expect run_command("check index disk payroll") == answer("yes\n")
+    expect run_command("build - index", input: input)
+      == answer("5 systems in 5 groups, labeled with 5 ranges\n")
+  })
+}
+
+test "one strict build names all that lack a line, and a comment isn't one" with scenarios {
+  stderr = """
+    reach: line 2: "disk" has no line of its own
+    reach: line 4: "login" has no line of its own
+
+    """
+  with_office(() => {
+    write_file("input", "power:\nwiki: disk power\n#disk: power\nmail: login disk\n")
+    expect_refused_build("--strict input", "", CommandResult { exit_code: 1, stderr })
+  })
+}
+
+test "a name that lacks a line is given whole, just as it's spelled" with scenarios {
+  supplier = each("db:5432", "c#", "café", `"a\b"`, "long".repeat(500))
+  with_office(() => {
+    expected = refusal(1, "line 1: \"{supplier}\" has no line of its own")
+    expect_refused_build("--strict -", "wiki: {supplier}", expected)
+  })
+}
+
+test "a strict build reports a malformed line alone" with scenarios {
+  expected = refusal(1, `line 2: expected a system and a colon, as in "payroll: database login"`)
+  with_office(() => {
+    expect_refused_build("--strict -", "payroll: databse\ndatabase disk\n", expected)
+  })
+}
+
+test "the help tells of a strict build" with scenarios {
+  arguments = each("--help", "build --help")
+  scenarios.run(main, autostart: false, () => {
+    expect run_command(arguments).stdout.contains("--strict")
   })
 }
 

@@ -2,7 +2,7 @@
 // sorts. The fast build has to choose the very same tree, since it reports its count of ranges.
 import graph { Components, Graph }
 import unicode
-import ./reliances { BadLine, Problem }
+import ./reliances { BadLine, Problem, Stray }
 
 pub data Parsed { names: List<List<u8>>, suppliers: Graph }
 
@@ -39,6 +39,24 @@ fn problem_with(name: [u8]) -> Problem? {
   }
 
   none
+}
+
+// Returns the systems of a well-formed input that have no line of their own.
+pub fn strays(input: [u8]) -> List<Stray> {
+  var first_mentions = Map<Text, Int>(), subjects = Set<Text>(), line_number = 0
+  for line in (input.strip_prefix("\u{feff}") else input).split('\n') {
+    line_number += 1
+    for word in line.words() {
+      if word.starts_with("#") { break }
+      name = (word.strip_suffix(":") else word).utf8_lossy()
+      if word.ends_with(":") { subjects.add(name) }
+      if not first_mentions.has(name) { first_mentions.put(name, line_number) }
+    }
+  }
+
+  first_mentions
+    .map((name, first) => Stray { line_number: first, name })
+    .filter(mentioned => not subjects.has(mentioned.name))
 }
 
 pub data Group {

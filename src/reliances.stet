@@ -6,6 +6,7 @@ import unicode
 import ./graphs { Edge, Graph }
 import ./lines { Pieces }
 import ./names { Mention, Names, Shard, shard_count }
+import ./own_lines
 
 // The most systems, and the most reliances, that an input can have.
 const max_count = 1 << 30
@@ -29,6 +30,10 @@ pub table Problem | message: Str {
 
 pub data BadLine { line_number: Int, problem: Problem }
 
+// A system that has no line of its own, and the line that first mentions it.
+pub data Stray { line_number: Int, name: Text }
+pub data Strays { systems: List<Stray> }
+
 // The first argument picks a shard, and the call holds that shard's lock.
 port Shards {
   add_all(shard: Int, text: [u8], batch: [Mention], edit ids: [u32]) -> Size
@@ -45,19 +50,29 @@ LockedShard is Shards {
 }
 
 // Pieces are scanned on all cores, and then joined in order. So the result doesn't depend on which
-// core reached a shard first.
-pub fn parse(take input: Pieces) -> Reliances {
+// core reached a shard first. A strict reading also asks that every system has a line of its own.
+pub fn parse(take input: Pieces, is_strict: Bool = false) -> Reliances {
   var locked_shards = List.filled_by(shard_count, _ => LockedShard {})
   (joined, _) = with Shards = edit locked_shards {
-    cores.fold_stream(input, Pieces.next, :in_order, Joined {}, text => scan(text), Joined.add)
+    cores.fold_stream(
+      input,
+      Pieces.next,
+      :in_order,
+      Joined {},
+      text => scan(text, is_strict),
+      Joined.add,
+    )
   }
 
   var shards = List<Shard>()
   for each_shard in take locked_shards { shards.push(take each_shard.shard) }
   shards.parallel_each((i, edit shard) => shard.finish(joined.ids[i]))
+  spellings = Names { shards }
+  if is_strict { joined.require_own_lines(spellings) }
+
   suppliers =
     graphs.from_batches(joined.system_count, joined.pieces.size, i => edges_in(joined.pieces[i]))
-  Reliances { names: Names { shards }, suppliers }
+  Reliances { names: spellings, suppliers }
 }
 
 // A piece's names, in order.
@@ -66,12 +81,14 @@ data Scanned {
   problem: Problem? = none,
   marks: List<u8> = [],  // Twice each name's shard, plus 1 if the name starts a line.
   ids: List<u32> = [],  // Each name's id within its shard.
+  line_numbers: List<Int> = [],  // Each name's, within the piece, if the reading is strict.
   shard_sizes: [Size; shard_count] = [0; shard_count],  // Above any of those ids.
 }
 
-fn scan(text: [u8]) -> Scanned {
+fn scan(text: [u8], is_strict: Bool) -> Scanned {
   var scanned = Scanned {}
   mentions = scanned.find_names(text) catch problem { return Scanned { ..scanned, problem } }
+  if is_strict { scanned.line_numbers = line_numbers_of(mentions, text) }
 
   var ends = [Size(0); shard_count], total: Size = 0
   for mark in scanned.marks { ends[mark / 2] += 1 }
@@ -131,6 +148,17 @@ fn Scanned.find_names(edit self, text: [u8]) -> List<Mention> fails Problem {
   mentions
 }
 
+fn line_numbers_of(mentions: [Mention], text: [u8]) -> List<Int> {
+  var numbers = List<Int>(), line_number = 1, counted: Size = 0
+  for mention in mentions {
+    line_number += text[counted..mention.start].count(byte => byte == '\n')
+    counted = mention.start
+    numbers.push(line_number)
+  }
+
+  numbers
+}
+
 const unseen = u32.max_value()
 
 type Joined {
@@ -139,9 +167,11 @@ type Joined {
   reliance_count: Int = 0,
   ids: List<List<u32>> = List.filled(shard_count, List<u32>()),  // By shard, and id within it.
   pieces: List<List<u32>> = [],  // Twice each name's id, plus 1 if the name starts a line.
+  line_numbers: List<Int> = [],  // Of each name in those pieces, if the reading is strict.
 }
 
 fn Joined.add(edit self, take scanned: Scanned) fails BadLine {
+  for number in scanned.line_numbers { @line_numbers.push(@line_count + number) }
   @line_count += scanned.line_count
   if scanned.problem is some(problem) { fail BadLine { line_number: @line_count + 1, problem } }
   for shard, size in scanned.shard_sizes { @ids[shard].grow_to(size, unseen) }
@@ -164,6 +194,21 @@ fn Joined.add(edit self, take scanned: Scanned) fails BadLine {
   @pieces.push(words)
   if max(@system_count, @reliance_count) > max_count {
     fail BadLine { line_number: @line_count, problem: :too_many }
+  }
+}
+
+fn Joined.require_own_lines(self, spellings: Names) {
+  words = @pieces.flatten()
+  missing = own_lines.find_missing(words, @system_count)
+  if missing.is_empty() { return }
+
+  var by_id = List.filled(@system_count, names.Stored(0))
+  for stored in spellings.all() { by_id[spellings.id(stored)] = stored }
+  fail Strays {
+    systems: missing.map(at => Stray {
+      line_number: @line_numbers[at],
+      name: spellings.name(by_id[words[at] / 2]).utf8() else panic("the scan accepts only UTF-8"),
+    }),
   }
 }
 

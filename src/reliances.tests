@@ -110,19 +110,46 @@ test "a line may go on through several reads" {
   expect found.suppliers.successors(suppliers.size + 1) == [0]
 }
 
+fn strays_in(input: [u8]) -> List<Stray> {
+  _ = parsed(input, is_strict: true) catch Strays(strays) {
+    expect not strays.systems.is_empty()
+    return strays.systems
+  }
+
+  []
+}
+
+test "a system's own line may come before or after it's relied on, and may list nothing" {
+  expect strays_in("disk:\npayroll: database disk\ndatabase: database") == []
+}
+
+test "each system that lacks a line is named once, in the order of first mentions" {
+  expect strays_in("power:\nwiki: tape disk power # login\n#disk: power\n\nmail: disk login tape")
+    == [
+      Stray { line_number: 2, name: "tape" },
+      Stray { line_number: 2, name: "disk" },
+      Stray { line_number: 5, name: "login" },
+    ]
+}
+
 fn expect_plain_reading(input: [u8]) {
   expected = plain.parse(input) catch bad {
-    _ = parsed(input) catch BadLine(found) {
-      expect found == bad
-      return
+    for is_strict in [false, true] {
+      _ = parsed(input, is_strict) catch BadLine(found) {
+        expect found == bad
+        continue
+      }
+
+      panic("line {bad.line_number} should be refused")
     }
 
-    panic("line {bad.line_number} should be refused")
+    return
   }
 
   found = parsed(input)
   expect by_id(found.names) == expected.names
   expect samples.lists(found.suppliers) == expected.suppliers.to_lists()
+  expect strays_in(input) == plain.strays(input)
 }
 
 fn any_name() -> Text {
@@ -193,6 +220,19 @@ test "whatever the comments and blank lines, what's read is what's stated" (draw
   input = drawn.flat_map(line => line.spelled())
   expect described(input) == stated(drawn)
   expect described(input.strip_suffix("\n") else input) == stated(drawn)
+}
+
+test "a strict reading names the systems that lack a line, and giving them one mends the input" (
+  drawn: List<Line>,
+) {
+  input = drawn.flat_map(line => line.spelled())
+  strays = strays_in(input)
+  expect strays == plain.strays(input)
+
+  mended = concat([input, strays.map(stray => "{stray.name}:\n").join("")])
+  (strict, lenient) = (parsed(mended, is_strict: true), parsed(input))
+  expect by_id(strict.names) == by_id(lenient.names)
+  expect samples.lists(strict.suppliers) == samples.lists(lenient.suppliers)
 }
 
 test "whatever surrounds a malformed line, it's refused under its own number" (

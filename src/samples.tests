@@ -27,7 +27,7 @@ pub fn lists(graph: Graph) -> List<List<Int>> {
 }
 
 // Reads the input from the test's disk, in pieces of a few KB.
-pub fn parsed(input: [u8]) -> Reliances {
+pub fn parsed(input: [u8], is_strict: Bool = false) -> Reliances {
   io.save("input", input)
-  reliances.parse(Pieces(io.open("input").into_reader(), 1))
+  reliances.parse(Pieces(io.open("input").into_reader(), 1), is_strict)
 }

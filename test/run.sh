@@ -21,6 +21,13 @@ expect 0 yes check index disk payroll
 echo 'payroll disk' | expect 0 no check index
 expect 1 'reach: no system is named "tape"' check index tape payroll
 
+expect 1 'reach: line 2: "disk" has no line of its own' build --strict office index
+echo 'disk:' >> office
+expect 0 '3 systems in 3 groups, labeled with 3 ranges' build --strict office before
+expect 0 '3 systems in 3 groups, labeled with 3 ranges' build - after --strict < office
+cmp index before
+cmp index after
+
 ln -s office link
 expect 2 "reach: that would overwrite a file that isn't an index" build office link
 expect 2 "reach: that would overwrite a file that isn't an index" build - office < office
