@@ -98,6 +98,9 @@ The claims stand beside the code, and the longer arguments are in [src/proofs](s
   accepted, the index is made, and the test for "missing, empty or an index" has then passed on that
   path. That test itself is only tested.
 - An index is saved only if the build counted at least one system in it. Counting them is only tested.
+- A strict build saves only if every system that it read has a line of its own. The search for those
+  that don't finds just them, each once, at its first mention and in that order. Reading the mentions,
+  and giving each its name and line number, are only tested.
 
 **Proved of a question:**
 - A search of a label finds a range just when the label has the number. Choosing a block and searching
@@ -126,6 +129,8 @@ the same bytes.
   It finds the same groups as the graph library, and chooses the same tree as the plain build.
 - Comments and blank lines don't change what a build reads, on generated inputs and on a million
   systems, and a malformed line among them is refused under its own number.
+- A strict build names the same systems and lines as a plain reading, or else writes the same index as
+  a usual build, on up to a million systems, on one core or several ([test/strict.py](test/strict.py)).
 - Saved indexes of both formats, which earlier versions wrote, give the model's answers.
 - A long standard input is answered in order, and as it arrives.
 - A build doesn't replace an input, even one that begins like an index, and reads a slow pipe in no

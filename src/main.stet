@@ -54,6 +54,9 @@ fn build(source: Path?, target: Path, is_strict: Bool) {
       and after building.build returned _ { last pages.is_replaceable(saved) returned true }
   }
 
+  // A strict build saves only what a strict reading has accepted.
+  claim before pages.save(_, _, _) { reliances.parse(_, is_strict) returned _ }
+
   // Each piece is kept until the end, and costs more the more systems there are.
   claim never uses Pieces.as_they_arrive
 

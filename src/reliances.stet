@@ -52,6 +52,9 @@ LockedShard is Shards {
 // Pieces are scanned on all cores, and then joined in order. So the result doesn't depend on which
 // core reached a shard first. A strict reading also asks that every system has a line of its own.
 pub fn parse(take input: Pieces, is_strict: Bool = false) -> Reliances {
+  claim if is_strict and succeeds { Joined.require_own_lines returned _ }
+  claim if not is_strict { Joined.require_own_lines never called }
+
   var locked_shards = List.filled_by(shard_count, _ => LockedShard {})
   (joined, _) = with Shards = edit locked_shards {
     cores.fold_stream(
@@ -198,6 +201,8 @@ fn Joined.add(edit self, take scanned: Scanned) fails BadLine {
 }
 
 fn Joined.require_own_lines(self, spellings: Names) {
+  claim succeeds == any own_lines.find_missing(_, _) returned missing { missing.is_empty() }
+
   words = @pieces.flatten()
   missing = own_lines.find_missing(words, @system_count)
   if missing.is_empty() { return }
