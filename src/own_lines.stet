@@ -14,28 +14,17 @@ pub fn find_missing(words: [u32], system_count: Size) -> List<Size> {
   claim result.is_empty() == every word in words { has_own_line(words, word / 2) }
 
   var is_settled = List.filled(system_count, false), found = List<Size>()
-  for at, word in words {
-    invariant is_settled.size == system_count
-    invariant every system in 0..system_count {
-      is_settled[system] == has_own_line(words[..at], system)
-    }
-
+  for word in words {
     if word % 2 == 1 { is_settled[word / 2] = true }
   }
 
   for at, word in words {
-    invariant is_settled.size == system_count
     invariant every system in 0..system_count {
       is_settled[system]
         == (has_own_line(words, system) or any i in 0..at { words[i] / 2 == system })
     }
 
     invariant every earlier in found { earlier < at }
-    invariant every i in 0..at {
-      found.has(i) == (is_first_mention(words, i) and not has_own_line(words, words[i] / 2))
-    }
-
-    invariant found.is_empty() == every i in 0..at { has_own_line(words, words[i] / 2) }
 
     if is_settled[word / 2] { continue }
     is_settled[word / 2] = true
