@@ -99,8 +99,8 @@ The claims stand beside the code, and the longer arguments are in [src/proofs](s
   path. That test itself is only tested.
 - An index is saved only if the build counted at least one system in it. Counting them is only tested.
 - A strict build saves only if every system that it read has a line of its own. The search for those
-  that don't finds just them, each once, at its first mention and in that order. Reading the mentions,
-  and giving each its name and line number, are only tested.
+  that don't finds just them, each once, at its first mention and in that order. Reading the option
+  and the mentions, and printing each one's name and line number, are only tested.
 
 **Proved of a question:**
 - A search of a label finds a range just when the label has the number. Choosing a block and searching

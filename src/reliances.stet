@@ -201,7 +201,9 @@ fn Joined.add(edit self, take scanned: Scanned) fails BadLine {
 }
 
 fn Joined.require_own_lines(self, spellings: Names) {
-  claim succeeds == any own_lines.find_missing(_, _) returned missing { missing.is_empty() }
+  claim succeeds == any own_lines.find_missing(searched, _) returned missing {
+    searched == @pieces.flatten() and missing.is_empty()
+  }
 
   words = @pieces.flatten()
   missing = own_lines.find_missing(words, @system_count)
