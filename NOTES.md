@@ -3,7 +3,8 @@
 ## What must always hold
 1. A system is reported as affected exactly when a chain of reliance leads to it from the failure.
 2. An affected system is counted once, and listed once, however many chains lead to it.
-3. Every suspected cause explains every complaint, and no system that does so is left out.
+3. Every suspected cause explains every complaint, and no system that does so is left out unless it's
+   cleared. A system is cleared just when its failure would reach one that's known to be working.
 4. Suspected causes that affect the fewest other systems come first.
 5. A misspelled name in a question, a malformed line or a damaged index is refused. It never becomes
    "not affected". With `--strict`, a misspelled supplier in an input is refused too, by rule 12.
@@ -20,6 +21,14 @@
     of its own. It names just those, each once, under the line that first mentions it and in that
     order, for an input of any size, on any number of cores.
 13. An input that `--strict` accepts gives the same output and the same index as it does without it.
+14. Neither `causes` nor `triage` ever names a cause whose failure would reach a working system.
+15. Every complaint appears exactly once in the answer of `triage`: under a cause whose failure reaches
+    it, or as unexplained just when it's cleared.
+16. Each incident's cause is the system, of those that aren't cleared, whose failure reaches the most
+    complaints that aren't in an earlier incident, and the incident has all of those. On a tie, it's
+    the one that affects the fewest other systems, and then the first name in byte order.
+17. Whenever `causes` lists something, `triage` of the same complaints and working systems gives one
+    incident, whose cause is the first one listed.
 
 ## Other rules
 - A failure reaches the system that failed, and so explains a complaint about it. Counts and lists of
@@ -33,7 +42,8 @@
   ones, and the blank braille pattern. Others that a font may leave blank are accepted.
 - A byte-order mark is passed over only as an input's first bytes, so a comment can't go before it.
 - Suspected causes that affect equally many systems are in the byte order of their names.
-- Stating a reliance or a complaint twice changes nothing, and nor does a system's relying on itself.
+- Stating a reliance, a complaint or a working system twice changes nothing, and nor does a system's
+  relying on itself, or the order of the complaints.
 - `build` replaces only an index or an empty file, so that a slip of the arguments loses nothing.
   It knows an index, even a damaged one, by `REACHIX`, a digit and then a zero byte among the first 16
   bytes, or by a file that has just `REACHIX` and a digit. If that zero byte could be in an input's
@@ -44,8 +54,11 @@
 - `build` reads a pipe or a terminal 256 KB at a time, so it may not refuse a bad line until that
   much has arrived, or the input ends.
 - Standard input is answered up to the first bad line or unknown name, and then the command stops.
-  `causes` prints nothing in that case.
-- When no single failure explains the complaints, `causes` says so on standard error.
+  `causes` and `triage` print nothing in that case, or if the index is damaged.
+- When no single failure explains the complaints, `causes` says so on standard error. It says the same
+  when all that would are cleared.
+- The working systems are read before the complaints, so a mistake in them is the one that's reported.
+- Giving `--working` twice exits with 2, since to pass over one file could blame a system that it clears.
 - `affected` lists names in byte order.
 - Damage to an index is reported only by the questions that read the damaged page. Others are still
   answered correctly. What was printed before the damage was found is right, but may not be all.
