@@ -31,6 +31,15 @@ A number before a name is how many other systems its failure affects. Given no n
 `causes` read them from standard input, and `check` reads a pair from each line. `build` takes `-`
 for standard input. Put `--` before a name that starts with a dash.
 
+**Working systems** rule out causes. `--working FILE` names systems that are known to be working,
+separated by blanks or line ends, and may be empty. A system is *cleared* if its failure would reach
+one of them. So a working system is cleared, and so is all that it relies on, but not what relies on
+it. `causes` leaves those out. FILE may be `-` for standard input, if the complaints are arguments.
+
+    $ echo mail | reach causes --working - tmp/office.index payroll wiki
+    2 database
+    3 disk
+
 **The input** has a system, a colon, and the systems that it relies on, separated by spaces. A system
 may have several lines, or none of its own. A word that starts with `#` begins a comment, which runs
 to the end of its line, whatever it holds. A `#` inside a name is part of the name. Names are UTF-8

@@ -5,11 +5,13 @@ import ./chains { leads, next_to }
 import ./graphs { Graph }
 import ./index { Group, Index, System }
 import ./ranges { rises }
+import ./upstream
 
 pub data Suspect { others_affected: u32, name: List<u8> }
 
-// Returns every system whose failure reaches all of the complaints, the narrowest first.
-pub fn suspects(edit index: Index, complaints: [System]) -> List<Suspect> {
+// Returns every system whose failure reaches all of the complaints and none of the working systems,
+// the narrowest first.
+pub fn suspects(edit index: Index, complaints: [System], working: [System]) -> List<Suspect> {
   require not complaints.is_empty()
   claim if succeeds { is_narrowest_first(result) }
 
@@ -19,6 +21,8 @@ pub fn suspects(edit index: Index, complaints: [System]) -> List<Suspect> {
       truth.has_causes(complaints, result)
     }
   }
+
+  cleared = upstream.groups_of(edit index, working)
 
   // A cause is upstream of every complaint, so it's enough to search upstream of the shallowest.
   shallowest = complaints.min_by(complaint => complaint.depth) else panic("there's a complaint")
@@ -64,7 +68,7 @@ pub fn suspects(edit index: Index, complaints: [System]) -> List<Suspect> {
 
     add_suppliers(edit seen, edit waiting, group.suppliers, is_cause)
     spec (earlier, were_found) = (numbers, found)
-    if is_cause {
+    if is_cause and not cleared.has(first_number) {
       add_members(edit index, edit found, first_number, group)
       spec numbers = numbers + members_of(first_number, group.member_count)
     }

@@ -62,17 +62,22 @@ fn Case.expect_answers_from(self, path: Path, failure_count: Size) {
 
     last = numbers.size - 1
     for batch in [[last - failed, last / 2].list(), @others_affected(failed) + [failed]] {
-      found = causes.suspects(edit saved, batch.map(id => systems[id]))
-      expect found.map(suspect => (Int(suspect.others_affected), suspect.name.utf8_lossy()))
-        == @causes(batch)
+      for working in [List<Int>(), [last - failed / 2, last / 3]] {
+        found =
+          causes.suspects(edit saved, batch.map(id => systems[id]), working.map(id => systems[id]))
+        expect found.map(suspect => (Int(suspect.others_affected), suspect.name.utf8_lossy()))
+          == @causes(batch, working)
+      }
     }
   }
 
   if edit saved is :second(paged) { @expect_fast_answers(edit paged, numbers, failure_count) }
 }
 
-fn Case.causes(self, complaints: [Int]) -> List<(Int, Text)> {
-  explaining = @ids().filter(failed => complaints.all(complaint => @down[failed][complaint]))
+fn Case.causes(self, complaints: [Int], working: [Int]) -> List<(Int, Text)> {
+  explaining = @ids()
+    .filter(failed => complaints.all(complaint => @down[failed][complaint]))
+    .filter(failed => not working.any(system => @down[failed][system]))
   explaining.map(failed => (Int(@others_affected(failed).size), @names[failed])).sorted()
 }
 

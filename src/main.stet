@@ -24,16 +24,21 @@ type Command =
   | count(index: cli.File, failed: List<Text>)
   // list the other systems that a failure affects
   | affected(index: cli.File, failed: Text)
-  // list the single failures that would explain all of these complaints, or those on standard input
-  | causes(index: cli.File, complaints: List<Text>)
+  // list the single failures that would explain all of these complaints, or those on standard
+  // input. With --working, leave out those that would reach a system that's known to be working
+  | causes(index: cli.File, complaints: List<Text>, Evidence)
 
 data BuildOptions {
   strict: Bool,  // refuse the input unless every system has a line of its own, such as "disk:"
 }
 
+data Evidence {
+  working: cli.FileOrDash?,  // names of systems that are working, as is all that they rely on
+}
+
 Command is cli.Cli
 
-type Misuse = overwrites_other_file | half_a_pair
+type Misuse = overwrites_other_file | half_a_pair | both_on_stdin
 data NoSystems {}
 
 // A slip of the arguments mustn't overwrite the input, or any other file of the user's. No command
@@ -99,18 +104,36 @@ fn affected(path: Path, failed_name: Str) {
   saved.print_others_affected(failed)
 }
 
-fn list_causes(path: Path, complaint_names: [Text]) {
-  var saved = index.open(path), complaints = List<index.System>()
-  for name in complaint_names { complaints.push(system_named(edit saved, name)) }
-  if complaint_names.is_empty() {
-    io.each_stdin_line(
-      line => for name in line.words() { complaints.push(system_named(edit saved, name)) }
-    )
+fn systems_in(edit saved: Index, take input: io.Reader) -> List<index.System> {
+  var systems = List<index.System>()
+  input.each_line(line => for name in line.words() { systems.push(system_named(edit saved, name)) })
+  systems
+}
+
+// Returns the index, the complaints and the working systems.
+fn open_batch(
+  path: Path,
+  complaint_names: [Text],
+  evidence: Evidence,
+) -> (Index, List<index.System>, List<index.System>) {
+  if complaint_names.is_empty() and evidence.working is some(file) and file.path() is none {
+    fail Misuse.both_on_stdin
   }
 
-  if complaints.is_empty() { fail Mistake.no_complaints }
+  var saved = index.open(path), complaints = List<index.System>(), working = List<index.System>()
+  if evidence.working is some(file) {
+    working = systems_in(edit saved, io.reader_or_stdin(file.path()))
+  }
 
-  suspects = causes.suspects(edit saved, complaints)
+  for name in complaint_names { complaints.push(system_named(edit saved, name)) }
+  if complaint_names.is_empty() { complaints = systems_in(edit saved, io.stdin()) }
+  if complaints.is_empty() { fail Mistake.no_complaints }
+  (saved, complaints, working)
+}
+
+fn list_causes(path: Path, complaint_names: [Text], evidence: Evidence) {
+  var (saved, complaints, working) = open_batch(path, complaint_names, evidence)
+  suspects = causes.suspects(edit saved, complaints, working)
   for suspect in suspects { print_count(suspect.others_affected, suspect.name) }
   if suspects.is_empty() {
     io.print_error("reach: no single failure explains every complaint")
@@ -126,7 +149,7 @@ fn run(command: Command) {
     :check(file, failed, other) => check(file.path(), failed, other)
     :count(file, failed) => count(file.path(), failed)
     :affected(file, failed) => affected(file.path(), failed)
-    :causes(file, complaints) => list_causes(file.path(), complaints)
+    :causes(file, complaints, evidence) => list_causes(file.path(), complaints, evidence)
   }
 }
 
@@ -145,7 +168,8 @@ fn report_strays(strays: [reliances.Stray]) -> u8 {
 }
 
 fn main() -> u8 {
-  command = cli.read<Command>("reach") catch e { return cli.report(e) }
+  // To pass over one of two `--working` files could blame a system that it clears.
+  command = cli.read<Command>("reach", reject_repeats: true) catch e { return cli.report(e) }
   run(command) catch failure {
     return match failure {
       reliances.BadLine(bad) => report(1, "line {bad.line_number}: {bad.problem.message}")
@@ -156,6 +180,7 @@ fn main() -> u8 {
       Mistake(:no_complaints) => report(1, "there are no complaints to explain")
       Misuse(:overwrites_other_file) => report(2, "that would overwrite a file that isn't an index")
       Misuse(:half_a_pair) => report(2, "check takes two names, or none to read pairs")
+      Misuse(:both_on_stdin) => report(2, "with --working -, the complaints have to be arguments")
       io.Error(reason) => report(2, "{reason}")
       pages.NotAnIndex(_) => report(3, "that file isn't an index. Make one with `reach build`")
       pages.Damaged(_) | ranges.Malformed(_) | cursor.Error(_) =>

@@ -158,6 +158,54 @@ test "no complaint is passed over" with scenarios {
   })
 }
 
+test "a working system clears all that it relies on, but not what relies on it" with scenarios {
+  with_office(() => {
+    expect run_command("causes --working - index payroll wiki", input: "mail\n")
+      == answer("2 database\n3 disk\n")
+    expect run_command("causes index wiki --working -", input: "database") == answer("0 wiki\n")
+    expect run_command("causes --working - index mail", input: "directory") == answer("0 mail\n")
+    expect run_command("causes --working - index payroll wiki", input: "wiki") == no_cause
+  })
+}
+
+test "working systems are written as complaints are, and there may be none" with scenarios {
+  (working, listed) = each(
+    ("", "0 payroll\n2 database\n3 directory\n3 disk\n3 login\n6 power\n"),
+    ("\u{feff}\n disk\tdisk\r\n\nprinter  mail", "0 payroll\n2 database\n"),
+  )
+
+  with_office(() => {
+    write_file("working", working)
+    expect run_command("causes --working working index", input: "payroll") == answer(listed)
+    expect run_command("causes --working - index payroll", input: working) == answer(listed)
+  })
+}
+
+test "no working system is passed over" with scenarios {
+  command = "causes"
+  with_office(() => {
+    write_file("typo", "mail\nprnter\n")
+    write_file("mail", "mail\n")
+    expect run_command("{command} --working typo index payroll")
+      == refusal(1, "no system is named \"prnter\"")
+    expect run_command("{command} --working none index payroll")
+      == refusal(2, "\"none\": no such file or folder")
+    expect run_command("{command} --working - index", input: "mail\n")
+      == refusal(2, "with --working -, the complaints have to be arguments")
+    expect run_command("{command} --working typo --working mail index payroll")
+      == refusal(2, "--working was given twice (see --help)")
+    expect run_command("{command} --working mail index")
+      == refusal(1, "there are no complaints to explain")
+  })
+}
+
+test "the help tells of working systems" with scenarios {
+  arguments = each("--help", "causes --help")
+  scenarios.run(main, autostart: false, () => {
+    expect run_command(arguments).stdout.contains("--working")
+  })
+}
+
 test "a missing, foreign or damaged index is refused" with scenarios {
   with_office(() => {
     expect run_command("check none a b") == refusal(2, "\"none\": no such file or folder")
@@ -496,6 +544,7 @@ test "whichever page is damaged, an answer is right or it's refused" with scenar
     ("affected index s0", ""),
     ("affected index s40", ""),
     ("causes index s200 s201", ""),
+    ("causes --working - index s200 s201", "s299 s7"),
   )
 
   scenarios.run(main, autostart: false, () => {

@@ -59,7 +59,8 @@ test "a wrong byte under right checksums causes no panic or endless search" {
       _ = saved.reaches_all(number, [3]) catch _ { false }
       _ = saved.count_others_affected(number) catch _ { 0 }
       saved.print_others_affected(number) catch _ {}
-      _ = causes.suspects(edit saved, [System { number }, System { number: 3 }]) catch _ { [] }
+      _ = causes.suspects(edit saved, [System { number }, System { number: 3 }], []) catch _ { [] }
+      _ = causes.suspects(edit saved, [System { number: 3 }], [System { number }]) catch _ { [] }
       if edit saved is :second(paged) { ask_fast_paths(edit paged, name, number) }
     }
   }
