@@ -3,6 +3,7 @@ import ./legacy/index as legacy
 import ./listing
 import ./paged { Paged }
 import ./pages
+import ./ranges { Range }
 
 pub type Index = first(legacy.Index) | second(Paged)
 
@@ -59,6 +60,14 @@ pub fn Index.reaches_all(edit self, failed: u32, systems: [u32]) -> Bool {
   match edit self {
     :first(index) => index.reaches_all(failed, systems)
     :second(index) => index.reaches_all(failed, systems)
+  }
+}
+
+// Returns the ranges of all the systems that a failure reaches, in rising order.
+pub fn Index.reached(edit self, failed: u32) -> List<Range> {
+  match edit self {
+    :first(index) => index.reached(failed)
+    :second(index) => index.reached(failed)
   }
 }
 

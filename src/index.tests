@@ -10,6 +10,7 @@ import ./model { Organization }
 import ./layout
 import ./names { hash }
 import ./samples
+import ./triage
 
 with Fs, Disk, FileInfo, FileControl = FakeDisk.new(), Stdout = FakeStdout.new()
 
@@ -59,6 +60,8 @@ fn Case.expect_answers_from(self, path: Path, failure_count: Size) {
   for failed, number in numbers.first_items(failure_count) {
     expect numbers.map(other => saved.reaches_all(number, [other])) == @down[failed]
     expect printed_by(() => saved.print_others_affected(number)) == @listing(failed)
+    expect saved.reached(number).flat_map(range => numbers_in(range))
+      == (@others_affected(failed) + [failed]).map(id => numbers[id]).sorted()
 
     last = numbers.size - 1
     for batch in [[last - failed, last / 2].list(), @others_affected(failed) + [failed]] {
@@ -71,7 +74,38 @@ fn Case.expect_answers_from(self, path: Path, failure_count: Size) {
     }
   }
 
+  for complaints in [@ids(), @ids().filter(id => id % 3 != 0)] {
+    for working in [[], @ids().first_items(2).list(), @ids().filter(id => id % 50 == 7)] {
+      @expect_triage(edit saved, systems, complaints, working)
+    }
+  }
+
   if edit saved is :second(paged) { @expect_fast_answers(edit paged, numbers, failure_count) }
+}
+
+fn numbers_in(range: Range) -> List<u32> {
+  List.filled_by(range.end - range.start, i => range.start + u32(i))
+}
+
+fn Case.expect_triage(
+  self,
+  edit saved: Index,
+  systems: [System],
+  complaints: [Int],
+  working: [Int],
+) {
+  found = triage.sort(edit saved, complaints.map(id => systems[id]), working.map(id => systems[id]))
+  names = Map.of(@ids(), id => (systems[id].number, @names[id]))
+  expect model.triage(@down, @names, complaints, working) == model.Triage {
+    incidents: found.incidents.map(
+      incident => (
+        Int(incident.cause.others_affected),
+        incident.cause.name.utf8_lossy(),
+        incident.complaints.map(number => names[number]).sorted(),
+      )
+    ),
+    unexplained: found.unexplained.map(number => names[number]).sorted(),
+  }
 }
 
 fn Case.causes(self, complaints: [Int], working: [Int]) -> List<(Int, Text)> {

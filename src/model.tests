@@ -40,3 +40,25 @@ pub fn Organization.down_with(self, failed: Int) -> List<Bool> {
 
   is_down
 }
+
+// Each incident has the count of others that its cause affects, the cause and its complaints.
+pub data Triage { incidents: List<(Int, Text, List<Text>)>, unexplained: List<Text> }
+
+// `down` has `down_with` of each system.
+pub fn triage(down: [List<Bool>], names: [Text], complaints: [Int], working: [Int]) -> Triage {
+  systems = List.filled_by(names.size, id => id)
+  counts = down.map(is_down => is_down.count(it_is => it_is) - 1)
+  uncleared = systems.filter(failed => not working.any(system => down[failed][system]))
+  var left = systems.filter(id => complaints.has(id)), incidents = List<(Int, Text, List<Text>)>()
+  while uncleared.any(failed => left.any(id => down[failed][id])) {
+    cause = uncleared.min_by(failed => {
+      (-left.count(id => down[failed][id]), counts[failed], names[failed][..])
+    }) else panic("one isn't cleared")
+
+    explained = left.filter(id => down[cause][id]).map(id => names[id])
+    incidents.push((counts[cause], names[cause], explained.sorted()))
+    left.retain(id => not down[cause][id])
+  }
+
+  Triage { incidents, unexplained: left.map(id => names[id]).sorted() }
+}

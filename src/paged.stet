@@ -274,7 +274,7 @@ pub fn Paged.reaches_all(edit self, failed: u32, systems: [u32]) -> Bool {
 }
 
 // Returns the ranges of all the systems that a failure reaches, in rising order.
-fn Paged.reached(edit self, failed: u32) -> List<Range> {
+pub fn Paged.reached(edit self, failed: u32) -> List<Range> {
   label = @label(failed)
   var found = List<Range>()
   found.reserve_exact(label.count)

@@ -4,6 +4,7 @@ import ./causes
 import ./listing
 import ./loaded { Loaded, Word }
 import ./samples
+import ./triage
 
 with Fs, Disk, FileInfo, FileControl = FakeDisk.new(), Stdout = FakeStdout.new()
 
@@ -61,6 +62,14 @@ test "a wrong byte under right checksums causes no panic or endless search" {
       saved.print_others_affected(number) catch _ {}
       _ = causes.suspects(edit saved, [System { number }, System { number: 3 }], []) catch _ { [] }
       _ = causes.suspects(edit saved, [System { number: 3 }], [System { number }]) catch _ { [] }
+      _ = (triage.sort(
+        edit saved,
+        [System { number }, System { number: 3 }],
+        [],
+      ).incidents) catch _ {
+        []
+      }
+
       if edit saved is :second(paged) { ask_fast_paths(edit paged, name, number) }
     }
   }

@@ -75,12 +75,15 @@ pub fn Index.reaches_all(edit self, failed: u32, systems: [u32]) -> Bool {
   @with_group(failed, group => group.label.has_all(systems))
 }
 
-pub fn Index.others_affected(edit self, failed: u32) -> List<List<u8>> {
-  var reached = List<Range>()
-  @with_group(failed, group => group.label.each(range => reached.push(range)))
+pub fn Index.reached(edit self, failed: u32) -> List<Range> {
+  var found = List<Range>()
+  @with_group(failed, group => group.label.each(range => found.push(range)))
+  found
+}
 
+pub fn Index.others_affected(edit self, failed: u32) -> List<List<u8>> {
   var found = List<List<u8>>()
-  for range in reached {
+  for range in @reached(failed) {
     for system in range.start..range.end {
       if system != failed { found.push(@name_of(system)) }
     }

@@ -1,6 +1,7 @@
 import system { FakeDisk }
 import ../causes
 import ../pages
+import ../triage
 
 with Fs, Disk, FileInfo, FileControl = FakeDisk.new()
 
@@ -56,5 +57,6 @@ test "a wrong byte under right checksums causes no panic or endless search" {
     systems = [number, 3].map(n => any_version.System { number: n })
     _ = causes.suspects(edit reopened, systems, []) catch _ { [] }
     _ = causes.suspects(edit reopened, systems[1..], systems[..1]) catch _ { [] }
+    _ = (triage.sort(edit reopened, systems, []).incidents) catch _ { [] }
   }
 }
