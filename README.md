@@ -26,19 +26,34 @@ of it that it needs.
     2 database
     3 disk
     6 power
+    $ reach triage tmp/office.index wiki printer payroll
+    2 database: payroll wiki
+    0 printer: printer
 
-A number before a name is how many other systems its failure affects. Given no names, `count` and
-`causes` read them from standard input, and `check` reads a pair from each line. `build` takes `-`
-for standard input. Put `--` before a name that starts with a dash.
+A number before a name is how many other systems its failure affects. Given no names, `count`,
+`causes` and `triage` read them from standard input, and `check` reads a pair from each line. `build`
+takes `-` for standard input. Put `--` before a name that starts with a dash.
+
+**`triage`** sorts a mixed batch of complaints into incidents. It takes the failure that reaches the
+most complaints, and repeats with those that are left. A tie goes to the system that affects the
+fewest others, and then to the first name in byte order. Each line has a cause and its complaints.
 
 **Working systems** rule out causes. `--working FILE` names systems that are known to be working,
 separated by blanks or line ends, and may be empty. A system is *cleared* if its failure would reach
 one of them. So a working system is cleared, and so is all that it relies on, but not what relies on
-it. `causes` leaves those out. FILE may be `-` for standard input, if the complaints are arguments.
+it. `causes` and `triage` never name a cleared system as a cause, so `triage` lists the complaints
+about those last, as unexplained. FILE may be `-` for standard input, if the complaints are arguments.
 
     $ echo mail | reach causes --working - tmp/office.index payroll wiki
     2 database
     3 disk
+    $ echo wiki | reach triage --working - tmp/office.index wiki payroll mail database
+    3 directory: mail payroll
+    unexplained: database wiki
+
+**`triage` has two limits.** With few working systems, one wide failure may be blamed for unrelated
+complaints, as `power` is for `wiki` and `mail`. And the incidents aren't always the fewest possible,
+since the failure that reaches the most may leave a rest that's scattered.
 
 **The input** has a system, a colon, and the systems that it relies on, separated by spaces. A system
 may have several lines, or none of its own. A word that starts with `#` begins a comment, which runs

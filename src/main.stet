@@ -12,8 +12,10 @@ import ./pages
 import ./questions { Mistake, system_named, print_count }
 import ./ranges
 import ./reliances
+import ./triage
 
 // Tells which systems an outage can affect. Build an index, and then ask it questions.
+// With --working FILE, causes and triage never blame what a working system relies on.
 type Command =
   // index a file (or -) of lines such as "payroll: database login".
   // With --strict, every system needs a line of its own
@@ -24,16 +26,17 @@ type Command =
   | count(index: cli.File, failed: List<Text>)
   // list the other systems that a failure affects
   | affected(index: cli.File, failed: Text)
-  // list the single failures that would explain all of these complaints, or those on standard
-  // input. With --working, leave out those that would reach a system that's known to be working
+  // list the single failures that would explain all of these complaints, or those on standard input
   | causes(index: cli.File, complaints: List<Text>, Evidence)
+  // sort these complaints, or those on standard input, into incidents that each have one cause
+  | triage(index: cli.File, complaints: List<Text>, Evidence)
 
 data BuildOptions {
   strict: Bool,  // refuse the input unless every system has a line of its own, such as "disk:"
 }
 
 data Evidence {
-  working: cli.FileOrDash?,  // names of systems that are working, as is all that they rely on
+  working: cli.FileOrDash?,  // names of working systems, which clear all that they rely on
 }
 
 Command is cli.Cli
@@ -140,6 +143,28 @@ fn list_causes(path: Path, complaint_names: [Text], evidence: Evidence) {
   }
 }
 
+fn list_incidents(path: Path, complaint_names: [Text], evidence: Evidence) {
+  var (saved, complaints, working) = open_batch(path, complaint_names, evidence)
+  sorted = triage.sort(edit saved, complaints, working)
+
+  // Part of an answer would seem to be whole, so nothing is printed until every name has been read.
+  var report = List<Text>()
+  for incident in sorted.incidents {
+    cause = "{incident.cause.others_affected} {incident.cause.name.utf8_lossy()}"
+    report.push("{cause}: {names_in_order(edit saved, incident.complaints)}")
+  }
+
+  if not sorted.unexplained.is_empty() {
+    report.push("unexplained: {names_in_order(edit saved, sorted.unexplained)}")
+  }
+
+  for line in report { Console.print(line) }
+}
+
+fn names_in_order(edit saved: Index, systems: [u32]) -> Text {
+  systems.map(system => saved.name_of(system)).sorted().join(" ").utf8_lossy()
+}
+
 fn run(command: Command) {
   // No command carries on past a name that it looked up by itself and didn't find.
   claim if succeeds { system_named never failed }
@@ -150,6 +175,7 @@ fn run(command: Command) {
     :count(file, failed) => count(file.path(), failed)
     :affected(file, failed) => affected(file.path(), failed)
     :causes(file, complaints, evidence) => list_causes(file.path(), complaints, evidence)
+    :triage(file, complaints, evidence) => list_incidents(file.path(), complaints, evidence)
   }
 }
 

@@ -182,7 +182,7 @@ test "working systems are written as complaints are, and there may be none" with
 }
 
 test "no working system is passed over" with scenarios {
-  command = "causes"
+  command = each("causes", "triage")
   with_office(() => {
     write_file("typo", "mail\nprnter\n")
     write_file("mail", "mail\n")
@@ -199,10 +199,54 @@ test "no working system is passed over" with scenarios {
   })
 }
 
-test "the help tells of working systems" with scenarios {
-  arguments = each("--help", "causes --help")
+test "the help tells of working systems and of triage" with scenarios {
+  arguments = each("--help", "causes --help", "triage --help")
   scenarios.run(main, autostart: false, () => {
     expect run_command(arguments).stdout.contains("--working")
+    expect run_command("--help").stdout.contains("triage INDEX [COMPLAINTS...]")
+  })
+}
+
+test "triage takes the failure that reaches the most complaints, and then the rest" with scenarios {
+  with_office(() => {
+    expect run_command("triage index wiki printer payroll wiki")
+      == answer("2 database: payroll wiki\n0 printer: printer\n")
+    expect run_command("triage index", input: "printer printer\npayroll mail\n\nwiki\n")
+      == answer("6 power: mail payroll wiki\n0 printer: printer\n")
+  })
+}
+
+// The circle and the database each reach two of the three complaints.
+test "a tie goes to the narrower failure, and then to the first name" with scenarios {
+  with_office(() => {
+    expect run_command("triage --working - index wiki payroll mail", input: "power")
+      == answer("2 database: payroll wiki\n0 mail: mail\n")
+    expect run_command("triage index mail payroll") == answer("3 directory: mail payroll\n")
+    expect run_command("triage index wiki printer") == answer("0 printer: printer\n0 wiki: wiki\n")
+  })
+}
+
+test "triage blames nothing that's cleared, and a complaint about it is unexplained"
+    with scenarios {
+  with_office(() => {
+    write_file("power", "power\n")
+    write_file("wiki", "\nwiki  wiki\n")
+    expect run_command("triage --working power index wiki payroll mail login")
+      == answer("3 directory: login mail payroll\n0 wiki: wiki\n")
+    expect run_command("triage --working wiki index wiki payroll mail database")
+      == answer("3 directory: mail payroll\nunexplained: database wiki\n")
+    expect run_command("triage --working wiki index", input: "wiki power wiki")
+      == answer("unexplained: power wiki\n")
+  })
+}
+
+test "triage passes over no complaint" with scenarios {
+  with_office(() => {
+    expect run_command("triage index wiki tape") == refusal(1, "no system is named \"tape\"")
+    expect run_command("triage index", input: "wiki\ntape")
+      == refusal(1, "no system is named \"tape\"")
+    expect run_command("triage index", input: "\n")
+      == refusal(1, "there are no complaints to explain")
   })
 }
 
@@ -429,12 +473,16 @@ const first_version_index: [u8] = embed "legacy/office.index"
 test "an index that the first version wrote gives the same answers" with scenarios {
   with_office(() => {
     write_file("older", first_version_index)
+    write_file("working", "disk")
     for system in ["power", "disk", "login", "directory", "payroll", "printer", "tape"] {
       for (command, more) in [
         ("check", " mail"),
         ("count", ""),
         ("affected", ""),
         ("causes", " mail"),
+        ("causes --working working", " payroll"),
+        ("triage", " mail wiki"),
+        ("triage --working working", " mail wiki payroll"),
       ] {
         expect run_command("{command} older {system}{more}")
           == run_command("{command} index {system}{more}")
@@ -464,14 +512,17 @@ test "two commands at once act as if one ran after the other" with scenarios {
 
 fn name(id: Int) -> Text { "s{id}" }
 
+fn Organization.input(self) -> Text {
+  lines = @reliances.map(((a, b)) => "{name(a)}: {name(b)}")
+  (lines + List.filled_by(@size, id => "{name(id)}:")).join("\n")
+}
+
 // Builds the organization's index, and compares each answer with the model's.
 fn expect_model_answers(organization: Organization, batches: [List<Int>]) {
   systems = List.filled_by(organization.size, id => id)
   down = systems.map(failed => organization.down_with(failed))
-  lines = organization.reliances.map(((a, b)) => "{name(a)}: {name(b)}")
-    + systems.map(id => "{name(id)}:")
   scenarios.run(main, autostart: false, () => {
-    input = lines.join("\n")
+    input = organization.input()
     expect run_command("build - index", input: input) == answer(plain.summary(input))
 
     var pairs = "", verdicts = ""
@@ -532,6 +583,68 @@ test "a tangled organization matches the model" with scenarios {
   expect_model_answers(organization, arbitrary + outages.filter(batch => not batch.is_empty()))
 }
 
+// Compares what `triage` prints with the model's answer. Each batch has complaints and working
+// systems.
+fn expect_model_triage(organization: Organization, batches: [(List<Int>, List<Int>)]) {
+  down = List.filled_by(organization.size, failed => organization.down_with(failed))
+  names = List.filled_by(organization.size, name)
+  scenarios.run(main, autostart: false, () => {
+    expect run_command("build - index", input: organization.input()).exit_code == 0
+    for (complaints, working) in batches {
+      expected = model.triage(down, names, complaints, working)
+      var lines = expected.incidents.map(((others, cause, listed)) => {
+        "{others} {cause}: {listed.join(" ")}\n"
+      })
+
+      if not expected.unexplained.is_empty() {
+        lines.push("unexplained: {expected.unexplained.join(" ")}\n")
+      }
+
+      write_file("working", working.map(name).join("\n"))
+      arguments = "--working working index {complaints.map(name).join(" ")}"
+      printed = run_command("triage {arguments}")
+      expect printed == answer(lines.join(""))
+
+      // The two commands never disagree.
+      if run_command("causes {arguments}").stdout.lines().first() is some(narrowest) {
+        expect printed.stdout.lines().size == 1 and printed.stdout.starts_with("{narrowest}: ")
+      }
+    }
+  })
+}
+
+test "small organizations are triaged as the model says" (
+  reliances: List<(System, System)>,
+  complaints: [System; 6],
+  working: [System; 2],
+) with scenarios {
+  var batches = List<(List<Int>, List<Int>)>()
+  for complaint_count in [2, 6] {
+    for working_count in 0..=2 {
+      batches.push(
+        (
+          complaints[..complaint_count].map(id => Int(id)),
+          working[..working_count].map(id => Int(id)),
+        )
+      )
+    }
+  }
+
+  expect_model_triage(model.small(reliances), batches)
+}
+
+test "a tangled organization is triaged as the model says" with scenarios {
+  batches = List.filled_by(
+    12,
+    i => (
+      List<Int>.filled_by(2 + 5 * i, j => (149 + 37 * j + i) % 150),
+      List<Int>.filled_by(i % 4 * 5, j => (53 * j + i) % 150),
+    ),
+  )
+
+  expect_model_triage(model.tangled(150, 7), batches)
+}
+
 test "whichever page is damaged, an answer is right or it's refused" with scenarios {
   set_max_claim_steps(20_000_000)
   set_time_limit(120s)
@@ -545,6 +658,7 @@ test "whichever page is damaged, an answer is right or it's refused" with scenar
     ("affected index s40", ""),
     ("causes index s200 s201", ""),
     ("causes --working - index s200 s201", "s299 s7"),
+    ("triage --working - index s200 s201 s90 s150 s3", "s299 s7"),
   )
 
   scenarios.run(main, autostart: false, () => {

@@ -21,6 +21,13 @@ expect 0 yes check index disk payroll
 echo 'payroll disk' | expect 0 no check index
 expect 1 'reach: no system is named "tape"' check index tape payroll
 
+echo database > working
+expect 0 '0 payroll' causes --working working index payroll
+echo database | expect 0 'unexplained: disk' triage --working - index disk
+echo payroll | expect 0 '0 payroll: payroll' triage --working working index
+mkdir folder
+expect 2 "reach: \"folder\": it's a folder" triage --working folder index payroll
+
 expect 1 'reach: line 2: "disk" has no line of its own' build --strict office index
 echo 'disk:' >> office
 expect 0 '3 systems in 3 groups, labeled with 3 ranges' build --strict office before
