@@ -31,7 +31,17 @@ fn beats(a: Bid, b: Bid) -> Bool { a.count > b.count or (a.count == b.count and 
 
 // Returns the ranges that have some of the numbers, which are all that a pick needs of a set.
 pub fn narrowed(set: [Range], numbers: [u32]) -> List<Range> {
-  set.filter(range => count_below(numbers, range.start) < count_below(numbers, range.end))
+  var kept = List<Range>(), passed: Size = 0
+  for range in set {
+    // A wide failure has far more ranges than there are numbers, so most need no search.
+    if passed < numbers.size and numbers[passed] < range.start {
+      passed = count_below(numbers, range.start)
+    }
+
+    if passed < numbers.size and numbers[passed] < range.end { kept.push(range) }
+  }
+
+  kept
 }
 
 fn count_below(numbers: [u32], limit: u32) -> Int {
