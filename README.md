@@ -94,10 +94,13 @@ On four cores:
 | A count of every system | 0.04 s | 32 MB |
 | One `affected`, of up to half a million systems | 4 ms on average | 7 MB |
 | One `causes`, of up to 500 complaints | 2 ms on average | 3 MB |
+| One `triage`, of 5,000 complaints | 0.3 s | 76 MB |
+| The same, with 100,000 working systems | 0.3 s | 92 MB |
 | One `check` | 1 ms | 2 MB |
 
 Large jobs use every core, unless `STET_CORES` sets a limit. An index from the first version of
-`reach` still opens, but is slower to ask until it's built again.
+`reach` still opens, but is slower to ask until it's built again. `triage` takes under 2 s for 100,000
+complaints, and up to half a minute if all the million systems complain.
 
 The more tangled the reliances, the more ranges there are: 200,000 systems that each rely on up to
 four earlier ones at random need about 160 each. At worst the index grows with the square of the

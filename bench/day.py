@@ -107,6 +107,8 @@ def make_inputs():
     write("batches", (" ".join(rng.choices(down if i % 7 else systems, k=round(2 * 250 ** rng.random())))
                       for i, down in enumerate(2 * outages)))
     write("singles", (pair() for _ in range(300)))
+    write("complaints", systems[:5000])
+    write("working", systems[-100_000:])
 
 
 def jobs(index):
@@ -120,6 +122,8 @@ def jobs(index):
         "count": [(["count", index], "systems")],
         "affected": runs("affected", "outages"),
         "causes": runs("causes", "batches"),
+        "triage": [(["triage", index], "complaints")],
+        "working": [(["triage", "--working", "working", index], "complaints")],
         "singles": runs("check", "singles"),
     }
 
@@ -148,7 +152,7 @@ def main(folder, *programs):
     os.chdir(folder)
 
     # A child's peak starts from this process's size, so another process makes the inputs.
-    if not os.path.exists("singles"):
+    if not os.path.exists("working"):
         if os.fork() == 0:
             return make_inputs()
         os.wait()

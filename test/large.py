@@ -1,5 +1,6 @@
 #!/usr/bin/env python3
 # Runs the built program, $PROGRAM, on a million systems, and compares it with a plain search.
+import heapq
 import os
 import random
 import subprocess
@@ -51,8 +52,8 @@ def organization():
     return suppliers
 
 
-def search(edges, start):
-    found, waiting = {start}, [start]
+def search(edges, *starts):
+    found, waiting = set(starts), list(starts)
     while waiting:
         for system in edges.get(waiting.pop(), ()):
             if system not in found:
@@ -86,6 +87,52 @@ def try_organization():
     rng.shuffle(systems)
     verdicts = reach("check", "index", lines=(f"power-7 {system}" for system in systems))
     assert verdicts == ["yes" if system in down else "no" for system in systems]
+
+    # Some batches are arbitrary, and one is a real outage with a few unrelated complaints.
+    outage = search(dependents, "storage-2220")
+    healthy = [system for system in systems[-110_000:] if system not in outage][:100_000]
+    for complaints, working in [(systems[:5000], []), (systems[:5000], healthy[:10]), (systems[:5000], healthy),
+                                (sorted(outage) + systems[:20], healthy)]:
+        lines = triage(complaints, working)
+        assert lines == plain_triage(suppliers, counts, complaints, working)
+    assert lines[0].startswith(f"{counts['storage-2220']} storage-2220: ")
+
+    complaints = sorted(outage)[:2]
+    left = search(suppliers, complaints[0]) & search(suppliers, complaints[1]) - search(suppliers, *healthy)
+    assert (reach("causes", "--working", "-", "index", *complaints, lines=healthy)
+            == [f"{n} {name}" for n, name in sorted((counts[s], s) for s in left)] != [])
+
+
+def triage(complaints, working=()):
+    with open("working", "w") as file:
+        file.write("\n".join(working))
+    start = time.monotonic()
+    lines = reach("triage", "--working", "working", "index", lines=complaints)
+    assert len(complaints) > 5000 or time.monotonic() - start < 10
+    return lines
+
+
+def plain_triage(suppliers, counts, complaints, working):
+    """Reads no label: each complaint is credited to all that's upstream of it, until it's explained."""
+    cleared, reached, lines = search(suppliers, *working), {}, []
+    blamed = {complaint: search(suppliers, complaint) - cleared for complaint in complaints}
+    for complaint, causes in blamed.items():
+        for cause in causes:
+            reached.setdefault(cause, set()).add(complaint)
+
+    ranking = sorted((-len(its), counts[cause], cause) for cause, its in reached.items())
+    while ranking:
+        size, count, cause = heapq.heappop(ranking)
+        if size == -len(reached[cause]) != 0:
+            explained = sorted(reached[cause])
+            lines.append(f"{count} {cause}: {' '.join(explained)}")
+            for complaint in explained:
+                for other in blamed[complaint]:
+                    reached[other].remove(complaint)
+                    heapq.heappush(ranking, (-len(reached[other]), counts[other], other))
+
+    unexplained = sorted(cleared.intersection(complaints))
+    return lines + ([f"unexplained: {' '.join(unexplained)}"] if unexplained else [])
 
 
 def try_comments():
@@ -135,13 +182,19 @@ def try_extremes():
     build("chain", chain)
     assert reach("causes", "index", names[-1]) == [f"{i} {name}" for i, name in enumerate(names[::-1])]
     assert reach("causes", "index", lines=names) == [f"{SIZE - 1} s0"]
+    assert triage(names[199::200]) == [f"{SIZE - 200} s199: {' '.join(sorted(names[199::200]))}"]
+    assert triage(names, ["s0"]) == [f"{SIZE - 2} s1: {' '.join(sorted(names[1:]))}", "unexplained: s0"]
+    assert triage(["s7"], names[-1:]) == ["unexplained: s7"]
 
     build("circle", chain | {"s0": [names[-1]]})
     assert reach("causes", "index", "s5", "s9") == [f"{SIZE - 1} {name}" for name in sorted(names)]
+    assert triage(["s5", "s9"]) == [f"{SIZE - 1} s0: s5 s9"]
 
     build("one-line", {"top": names})
     assert reach("count", "index", "top", "s7") == ["0 top", "1 s7"]
     assert reach("causes", "index", "top") == ["0 top"] + [f"1 {name}" for name in sorted(names)]
+    apart = sorted(names[::10])
+    assert triage(apart + ["top"]) == ["1 s0: s0 top"] + [f"1 {name}: {name}" for name in apart[1:]]
 
 
 try_organization()
