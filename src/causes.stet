@@ -1,10 +1,11 @@
 // Finds the single failures that would explain a batch of complaints.
 part proofs/explaining
 
-import ./chains { leads, next_to }
+import ./chains { next_to }
 import ./graphs { Graph }
 import ./index { Group, Index, System }
 import ./ranges { rises }
+import ./truths { Truth, are_names_told, is_told }
 import ./upstream
 
 pub data Suspect { others_affected: u32, name: List<u8> }
@@ -18,7 +19,7 @@ pub fn suspects(edit index: Index, complaints: [System], working: [System]) -> L
   // If the index's answers are true of an organization, then these are its causes, each once.
   claim every truth: Truth {
     if succeeds and truth.is_sound(complaints) and is_told(truth) {
-      truth.has_causes(complaints, result)
+      has_causes(truth, complaints, result)
     }
   }
 
@@ -37,7 +38,7 @@ pub fn suspects(edit index: Index, complaints: [System], working: [System]) -> L
   var waiting: List<(u32, Bool)> = [(start, false)]
   prove every truth: Truth {
     if truth.is_sound(complaints) and is_told(truth) {
-      truth.is_searching(complaints, shallowest.number, seen, waiting, numbers)
+      is_searching(truth, complaints, shallowest.number, seen, waiting, numbers)
     }
   } by {
     search_starts(truth, complaints, shallowest.number, seen)
@@ -46,8 +47,8 @@ pub fn suspects(edit index: Index, complaints: [System], working: [System]) -> L
   while waiting.pop() is some((first_number, supplies_cause)) {
     invariant every truth: Truth {
       if truth.is_sound(complaints) and is_told(truth) {
-        truth.is_searching(complaints, shallowest.number, seen, waiting, numbers)
-          and truth.describes(numbers, found)
+        is_searching(truth, complaints, shallowest.number, seen, waiting, numbers)
+          and describes(truth, numbers, found)
       }
     }
 
@@ -57,10 +58,10 @@ pub fn suspects(edit index: Index, complaints: [System], working: [System]) -> L
     spec (was_seen, were_waiting) = (seen, waiting + [(first_number, supplies_cause)])
     prove every truth: Truth {
       if truth.is_sound(complaints) and is_told(truth) {
-        truth.is_searching(complaints, shallowest.number, was_seen, were_waiting, numbers)
+        is_searching(truth, complaints, shallowest.number, was_seen, were_waiting, numbers)
           and truth.is_first(first_number)
           and truth.groups[first_number] == group
-          and is_cause == truth.explains(complaints, first_number)
+          and is_cause == explains(truth, complaints, first_number)
       }
     } by {
       others_decide(truth, complaints, shallowest.number, others, seen, were_waiting, numbers)
@@ -75,8 +76,8 @@ pub fn suspects(edit index: Index, complaints: [System], working: [System]) -> L
 
     prove every truth: Truth {
       if truth.is_sound(complaints) and is_told(truth) {
-        truth.is_searching(complaints, shallowest.number, seen, waiting, numbers)
-          and truth.describes(numbers, found)
+        is_searching(truth, complaints, shallowest.number, seen, waiting, numbers)
+          and describes(truth, numbers, found)
       }
     } by {
       one_more_group(
@@ -92,7 +93,7 @@ pub fn suspects(edit index: Index, complaints: [System], working: [System]) -> L
   spec unranked = found
   in_order = ranked(found)
   prove every truth: Truth {
-    if truth.is_sound(complaints) and is_told(truth) { truth.has_causes(complaints, in_order) }
+    if truth.is_sound(complaints) and is_told(truth) { has_causes(truth, complaints, in_order) }
   } by {
     search_ends(truth, complaints, shallowest.number, seen, numbers, unranked, in_order)
   }
@@ -131,7 +132,7 @@ fn add_members(edit index: Index, edit found: List<Suspect>, first_number: u32, 
 
   claim every truth: Truth {
     if succeeds and are_names_told(truth) {
-      truth.has_members(found[old found.size..], first_number, group)
+      has_members(truth, found[old found.size..], first_number, group)
     }
   }
 
@@ -157,83 +158,25 @@ fn ranked(take suspects: List<Suspect>) -> List<Suspect> {
   suspects
 }
 
-// An organization, whose systems go by their numbers. A group goes by its first.
-spec data Truth { names: List<List<u8>>, groups: List<Group>, suppliers: Graph }
-
-// Whether a chain of reliance leads from the failed system's group to the other's.
-spec fn Truth.reaches(self, failed: Int, system: Int) -> Bool {
-  0 <= failed < @groups.size
-    and 0 <= system < @groups.size
-    and leads(@suppliers, @groups[system].first_number, @groups[failed].first_number)
+spec fn explains(truth: Truth, complaints: [System], failed: Int) -> Bool {
+  every complaint in complaints { truth.reaches(failed, complaint.number) }
 }
 
-spec fn Truth.is_first(self, number: u32) -> Bool {
-  number < @groups.size and @groups[number].first_number == number
+spec fn is_suspect(truth: Truth, suspect: Suspect, system: Int) -> Bool {
+  0 <= system < min(truth.names.size, truth.groups.size)
+    and suspect.name == truth.names[system]
+    and suspect.others_affected == truth.groups[system].others_affected
 }
 
-// Whether the system's group is what `Group` says that one is.
-spec fn Truth.has_true_group(self, system: Int) -> Bool {
-  require 0 <= system < @groups.size
-
-  group = @groups[system]
-  end = Int(group.first_number) + group.member_count
-  group.first_number <= system < end <= @groups.size
-    and (every member in Int(group.first_number)..end { @groups[member] == group })
-    and group.suppliers == next_to(@suppliers, group.first_number)
-    and (every supplier in group.suppliers { @is_first(supplier) })
-    and group.others_affected + 1 == @reach(system)
-}
-
-spec fn Truth.reach(self, failed: Int) -> Int {
-  range_list(0, @groups.size).count(other => @reaches(failed, other))
-}
-
-spec fn Truth.is_sound(self, complaints: [System]) -> Bool {
-  @names.size == @groups.size
-    and @groups.size <= u32.max_value()
-    and (every j in 0..@names.size {
-      every i in 0..j { @names[i] != @names[j] }
-    })
-    and (every system in 0..@groups.size { @has_true_group(system) })
-    and every complaint in complaints { complaint.number < @groups.size }
-}
-
-// Whether all that the index has answered is true.
-spec fn is_told(truth: Truth) -> Bool {
-  are_names_told(truth)
-    and (every Index.group_of(_, system) returned group { truth.groups.get(system) == group })
-    and every Index.reaches_all(_, failed, systems) returned answer {
-      not rises(systems) or answer == truth.reaches_each(failed, systems)
-    }
-}
-
-spec fn are_names_told(truth: Truth) -> Bool {
-  every Index.name_of(_, system) returned name { truth.names.get(system) == name }
-}
-
-spec fn Truth.reaches_each(self, failed: Int, systems: [u32]) -> Bool {
-  every system in systems { @reaches(failed, system) }
-}
-
-spec fn Truth.explains(self, complaints: [System], failed: Int) -> Bool {
-  every complaint in complaints { @reaches(failed, complaint.number) }
-}
-
-spec fn Truth.is_suspect(self, suspect: Suspect, system: Int) -> Bool {
-  0 <= system < min(@names.size, @groups.size)
-    and suspect.name == @names[system]
-    and suspect.others_affected == @groups[system].others_affected
-}
-
-spec fn Truth.has_causes(self, complaints: [System], listed: [Suspect]) -> Bool {
+spec fn has_causes(truth: Truth, complaints: [System], listed: [Suspect]) -> Bool {
   (every suspect in listed {
-    any system in 0..@groups.size {
-      @is_suspect(suspect, system) and @explains(complaints, system)
+    any system in 0..truth.groups.size {
+      is_suspect(truth, suspect, system) and explains(truth, complaints, system)
     }
   })
-    and (every system in 0..@groups.size {
-      if @explains(complaints, system) {
-        any suspect in listed { @is_suspect(suspect, system) }
+    and (every system in 0..truth.groups.size {
+      if explains(truth, complaints, system) {
+        any suspect in listed { is_suspect(truth, suspect, system) }
       }
     })
     and listed.all_distinct(suspect => suspect.name)

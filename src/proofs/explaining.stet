@@ -53,36 +53,37 @@ spec fn members_of(first_number: u32, count: u32) -> [u32] {
   range_list(0, count).map(i => u32(min(max(first_number + i, 0), u32.max_value())))
 }
 
-spec fn Truth.has_members(self, found: [Suspect], first_number: u32, group: Group) -> Bool {
+spec fn has_members(truth: Truth, found: [Suspect], first_number: u32, group: Group) -> Bool {
   every i, suspect in found {
-    @names.get(first_number + i) == suspect.name
+    truth.names.get(first_number + i) == suspect.name
       and suspect.others_affected == group.others_affected
   }
 }
 
-spec fn Truth.describes(self, numbers: [u32], found: [Suspect]) -> Bool {
-  numbers.size == found.size and every i in 0..found.size { @is_suspect(found[i], numbers[i]) }
+spec fn describes(truth: Truth, numbers: [u32], found: [Suspect]) -> Bool {
+  numbers.size == found.size
+    and every i in 0..found.size { is_suspect(truth, found[i], numbers[i]) }
 }
 
 // Whether the groups that have been seen are upstream of the origin, and all of a visited one's
 // suppliers have been seen.
-spec fn Truth.is_spreading(self, origin: u32, seen: Set<u32>, waiting: [(u32, Bool)]) -> Bool {
-  origin < @groups.size
-    and seen.has(@groups[origin].first_number)
+spec fn is_spreading(truth: Truth, origin: u32, seen: Set<u32>, waiting: [(u32, Bool)]) -> Bool {
+  origin < truth.groups.size
+    and seen.has(truth.groups[origin].first_number)
     and is_queue(seen, waiting)
     and (every group: u32 {
-      if seen.has(group) { @is_first(group) and @reaches(group, origin) }
+      if seen.has(group) { truth.is_first(group) and truth.reaches(group, origin) }
     })
     and every group: u32 {
       if is_visited(seen, waiting, group) {
-        every supplier in next_to(@suppliers, group) { seen.has(supplier) }
+        every supplier in next_to(truth.suppliers, group) { seen.has(supplier) }
       }
     }
 }
 
 // Whether the numbers are the causes in the groups that have been visited.
-spec fn Truth.has_found(
-  self,
+spec fn has_found(
+  truth: Truth,
   complaints: [System],
   seen: Set<u32>,
   waiting: [(u32, Bool)],
@@ -93,14 +94,14 @@ spec fn Truth.has_found(
   })
     and every system: u32 {
       numbers.has(system)
-        == (system < @groups.size
-          and is_visited(seen, waiting, @groups[system].first_number)
-          and @explains(complaints, system))
+        == (system < truth.groups.size
+          and is_visited(seen, waiting, truth.groups[system].first_number)
+          and explains(truth, complaints, system))
     }
 }
 
-spec fn Truth.is_searching(
-  self,
+spec fn is_searching(
+  truth: Truth,
   complaints: [System],
   origin: u32,
   seen: Set<u32>,
@@ -108,9 +109,9 @@ spec fn Truth.is_searching(
   numbers: [u32],
 ) -> Bool {
   (any complaint in complaints { complaint.number == origin })
-    and @is_spreading(origin, seen, waiting)
-    and (every entry in waiting { not entry.1 or @explains(complaints, entry.0) })
-    and @has_found(complaints, seen, waiting, numbers)
+    and is_spreading(truth, origin, seen, waiting)
+    and (every entry in waiting { not entry.1 or explains(truth, complaints, entry.0) })
+    and has_found(truth, complaints, seen, waiting, numbers)
 }
 
 proof fn search_starts(truth: Truth, complaints: [System], origin: u32, seen: Set<u32>) {
@@ -121,7 +122,7 @@ proof fn search_starts(truth: Truth, complaints: [System], origin: u32, seen: Se
 
   require every group: u32 { seen.has(group) == (group == start) }
 
-  claim truth.is_searching(complaints, origin, seen, [(start, false)], [])
+  claim is_searching(truth, complaints, origin, seen, [(start, false)], [])
 
   chains.leads_to_itself(truth.suppliers, start)
 }
@@ -148,15 +149,15 @@ proof fn others_decide(
   numbers: [u32],
 ) {
   require truth.is_sound(complaints), are_others(others, complaints, origin), waiting.size > 0
-  require truth.is_searching(complaints, origin, seen, waiting, numbers)
+  require is_searching(truth, complaints, origin, seen, waiting, numbers)
 
   spec group = waiting[waiting.size - 1].0
   spec is_known = waiting[waiting.size - 1].1
-  claim truth.is_first(group) and (not is_known or truth.explains(complaints, group))
-  claim truth.explains(complaints, group) == truth.reaches_each(group, others)
-  claim if truth.explains(complaints, group) { truth.groups[group].others_affected >= others.size }
+  claim truth.is_first(group) and (not is_known or explains(truth, complaints, group))
+  claim explains(truth, complaints, group) == truth.reaches_each(group, others)
+  claim if explains(truth, complaints, group) { truth.groups[group].others_affected >= others.size }
 
-  if truth.explains(complaints, group) { reach_is_enough(truth, group, others + [origin]) }
+  if explains(truth, complaints, group) { reach_is_enough(truth, group, others + [origin]) }
 }
 
 proof fn supplier_reaches_too(
@@ -203,7 +204,7 @@ proof fn finds_on(
   waiting: [(u32, Bool)],
   numbers: [u32],
 ) {
-  require truth.is_sound(complaints), truth.has_found(complaints, was_seen, were_waiting, earlier)
+  require truth.is_sound(complaints), has_found(truth, complaints, was_seen, were_waiting, earlier)
   require is_step(was_seen, were_waiting, seen, waiting)
 
   spec visited = were_waiting[were_waiting.size - 1].0
@@ -212,9 +213,9 @@ proof fn finds_on(
 
   spec members = members_of(visited, truth.groups[visited].member_count)
 
-  require numbers == if truth.explains(complaints, visited) { earlier + members } else { earlier }
+  require numbers == if explains(truth, complaints, visited) { earlier + members } else { earlier }
 
-  claim truth.has_found(complaints, seen, waiting, numbers)
+  claim has_found(truth, complaints, seen, waiting, numbers)
 
   members_are_group(truth, complaints, visited)
   prove every member in members { not earlier.has(member) }
@@ -245,11 +246,11 @@ proof fn one_more_group(
   numbers: [u32],
 ) {
   require truth.is_sound(complaints), were_waiting.size > 0
-  require truth.is_searching(complaints, origin, was_seen, were_waiting, earlier)
+  require is_searching(truth, complaints, origin, was_seen, were_waiting, earlier)
 
   spec rest = were_waiting[..were_waiting.size - 1]
   spec visited = were_waiting[were_waiting.size - 1].0
-  spec is_cause = truth.explains(complaints, visited)
+  spec is_cause = explains(truth, complaints, visited)
 
   require truth.is_first(visited)
   require are_added(was_seen, rest, seen, waiting, truth.groups[visited].suppliers, is_cause)
@@ -260,10 +261,10 @@ proof fn one_more_group(
       earlier
     }
 
-  claim truth.is_searching(complaints, origin, seen, waiting, numbers)
+  claim is_searching(truth, complaints, origin, seen, waiting, numbers)
 
   finds_on(truth, complaints, was_seen, were_waiting, earlier, seen, waiting, numbers)
-  prove every entry in waiting { not entry.1 or truth.explains(complaints, entry.0) } by {
+  prove every entry in waiting { not entry.1 or explains(truth, complaints, entry.0) } by {
     if entry.1 and not rest.has(entry) {
       prove every complaint in complaints { truth.reaches(entry.0, complaint.number) } by {
         supplier_reaches_too(truth, complaints, visited, entry.0, complaint.number)
@@ -283,12 +284,12 @@ proof fn members_are_described(
 
   spec group = truth.groups[first]
 
-  require truth.describes(earlier, were_found), were_found.is_prefix_of(found)
+  require describes(truth, earlier, were_found), were_found.is_prefix_of(found)
   require found.size == were_found.size + group.member_count
-  require truth.has_members(found[were_found.size..], first, group)
+  require has_members(truth, found[were_found.size..], first, group)
 
   spec numbers = earlier + members_of(first, group.member_count)
-  claim truth.describes(numbers, found)
+  claim describes(truth, numbers, found)
 }
 
 proof fn search_ends(
@@ -300,13 +301,13 @@ proof fn search_ends(
   found: [Suspect],
   in_order: [Suspect],
 ) {
-  require truth.is_sound(complaints), truth.is_searching(complaints, origin, seen, [], numbers)
-  require truth.describes(numbers, found), is_permutation(in_order, found)
-  claim truth.has_causes(complaints, in_order)
+  require truth.is_sound(complaints), is_searching(truth, complaints, origin, seen, [], numbers)
+  require describes(truth, numbers, found), is_permutation(in_order, found)
+  claim has_causes(truth, complaints, in_order)
 
   prove every system in 0..truth.groups.size {
-    if truth.explains(complaints, system) {
-      any suspect in found { truth.is_suspect(suspect, system) }
+    if explains(truth, complaints, system) {
+      any suspect in found { is_suspect(truth, suspect, system) }
     }
   } by {
     chains.no_chain_leaves(
@@ -321,7 +322,8 @@ proof fn search_ends(
 
 // A claim about every sound Truth would say nothing if there were none. Here 1 relies on 0.
 pub proof fn some_truth_is_sound() {
-  claim example().is_sound([System { number: 1 }]) and example().explains([System { number: 1 }], 0)
+  claim example().is_sound([System { number: 1 }])
+    and explains(example(), [System { number: 1 }], 0)
 
   truth = example()
   prove next_to(truth.suppliers, 0) == [] and next_to(truth.suppliers, 1) == [0]
