@@ -19,7 +19,7 @@ pub fn suspects(edit index: Index, complaints: [System], working: [System]) -> L
   // If the index's answers are true of an organization, then these are its causes, each once.
   claim every truth: Truth {
     if succeeds and truth.is_sound(complaints) and is_told(truth) {
-      has_causes(truth, complaints, result)
+      has_causes(truth, complaints, working, result)
     }
   }
 
@@ -34,20 +34,20 @@ pub fn suspects(edit index: Index, complaints: [System], working: [System]) -> L
   spec var numbers = List<u32>()
 
   // Each group to visit comes with whether it's known to be upstream of a cause. That makes it a
-  // cause too, with no need to read its label.
+  // cause too, unless it's cleared, with no need to read its label.
   var waiting: List<(u32, Bool)> = [(start, false)]
   prove every truth: Truth {
     if truth.is_sound(complaints) and is_told(truth) {
-      is_searching(truth, complaints, shallowest.number, seen, waiting, numbers)
+      is_searching(truth, complaints, working, shallowest.number, seen, waiting, numbers)
     }
   } by {
-    search_starts(truth, complaints, shallowest.number, seen)
+    search_starts(truth, complaints, working, shallowest.number, seen)
   }
 
   while waiting.pop() is some((first_number, supplies_cause)) {
     invariant every truth: Truth {
       if truth.is_sound(complaints) and is_told(truth) {
-        is_searching(truth, complaints, shallowest.number, seen, waiting, numbers)
+        is_searching(truth, complaints, working, shallowest.number, seen, waiting, numbers)
           and describes(truth, numbers, found)
       }
     }
@@ -58,33 +58,37 @@ pub fn suspects(edit index: Index, complaints: [System], working: [System]) -> L
     spec (was_seen, were_waiting) = (seen, waiting + [(first_number, supplies_cause)])
     prove every truth: Truth {
       if truth.is_sound(complaints) and is_told(truth) {
-        is_searching(truth, complaints, shallowest.number, was_seen, were_waiting, numbers)
+        is_searching(truth, complaints, working, shallowest.number, was_seen, were_waiting, numbers)
           and truth.is_first(first_number)
           and truth.groups[first_number] == group
           and is_cause == explains(truth, complaints, first_number)
+          and cleared.has(first_number) == truth.reaches_any(first_number, working)
       }
     } by {
-      others_decide(truth, complaints, shallowest.number, others, seen, were_waiting, numbers)
+      others_decide(
+        truth, complaints, working, shallowest.number, others, seen, were_waiting, numbers,
+      )
     }
 
     add_suppliers(edit seen, edit waiting, group.suppliers, is_cause)
     spec (earlier, were_found) = (numbers, found)
-    if is_cause and not cleared.has(first_number) {
+    is_listed = is_cause and not cleared.has(first_number)
+    if is_listed {
       add_members(edit index, edit found, first_number, group)
       spec numbers = numbers + members_of(first_number, group.member_count)
     }
 
     prove every truth: Truth {
       if truth.is_sound(complaints) and is_told(truth) {
-        is_searching(truth, complaints, shallowest.number, seen, waiting, numbers)
+        is_searching(truth, complaints, working, shallowest.number, seen, waiting, numbers)
           and describes(truth, numbers, found)
       }
     } by {
       one_more_group(
-        truth, complaints, shallowest.number, was_seen, were_waiting, earlier, seen, waiting,
-        numbers,
+        truth, complaints, working, shallowest.number, was_seen, were_waiting, earlier, seen,
+        waiting, numbers,
       )
-      if is_cause {
+      if is_listed {
         members_are_described(truth, earlier, were_found, found, first_number)
       }
     }
@@ -93,9 +97,11 @@ pub fn suspects(edit index: Index, complaints: [System], working: [System]) -> L
   spec unranked = found
   in_order = ranked(found)
   prove every truth: Truth {
-    if truth.is_sound(complaints) and is_told(truth) { has_causes(truth, complaints, in_order) }
+    if truth.is_sound(complaints) and is_told(truth) {
+      has_causes(truth, complaints, working, in_order)
+    }
   } by {
-    search_ends(truth, complaints, shallowest.number, seen, numbers, unranked, in_order)
+    search_ends(truth, complaints, working, shallowest.number, seen, numbers, unranked, in_order)
   }
 
   in_order
@@ -162,20 +168,29 @@ spec fn explains(truth: Truth, complaints: [System], failed: Int) -> Bool {
   every complaint in complaints { truth.reaches(failed, complaint.number) }
 }
 
+spec fn is_to_blame(truth: Truth, complaints: [System], working: [System], failed: Int) -> Bool {
+  explains(truth, complaints, failed) and not truth.reaches_any(failed, working)
+}
+
 spec fn is_suspect(truth: Truth, suspect: Suspect, system: Int) -> Bool {
   0 <= system < min(truth.names.size, truth.groups.size)
     and suspect.name == truth.names[system]
     and suspect.others_affected == truth.groups[system].others_affected
 }
 
-spec fn has_causes(truth: Truth, complaints: [System], listed: [Suspect]) -> Bool {
+spec fn has_causes(
+  truth: Truth,
+  complaints: [System],
+  working: [System],
+  listed: [Suspect],
+) -> Bool {
   (every suspect in listed {
     any system in 0..truth.groups.size {
-      is_suspect(truth, suspect, system) and explains(truth, complaints, system)
+      is_suspect(truth, suspect, system) and is_to_blame(truth, complaints, working, system)
     }
   })
     and (every system in 0..truth.groups.size {
-      if explains(truth, complaints, system) {
+      if is_to_blame(truth, complaints, working, system) {
         any suspect in listed { is_suspect(truth, suspect, system) }
       }
     })

@@ -35,14 +35,17 @@ pub spec fn Truth.reach(self, failed: Int) -> Int {
   range_list(0, @groups.size).count(other => @reaches(failed, other))
 }
 
-pub spec fn Truth.is_sound(self, complaints: [System]) -> Bool {
+pub spec fn Truth.is_consistent(self) -> Bool {
   @names.size == @groups.size
     and @groups.size <= u32.max_value()
     and (every j in 0..@names.size {
       every i in 0..j { @names[i] != @names[j] }
     })
-    and (every system in 0..@groups.size { @has_true_group(system) })
-    and every complaint in complaints { complaint.number < @groups.size }
+    and every system in 0..@groups.size { @has_true_group(system) }
+}
+
+pub spec fn Truth.is_sound(self, complaints: [System]) -> Bool {
+  @is_consistent() and every complaint in complaints { complaint.number < @groups.size }
 }
 
 // Whether all that the index has answered is true.
@@ -60,4 +63,17 @@ pub spec fn are_names_told(truth: Truth) -> Bool {
 
 pub spec fn Truth.reaches_each(self, failed: Int, systems: [u32]) -> Bool {
   every system in systems { @reaches(failed, system) }
+}
+
+// If the systems are those known to be working, this is whether the failed one is cleared.
+pub spec fn Truth.reaches_any(self, failed: Int, systems: [System]) -> Bool {
+  any system in systems { @reaches(failed, system.number) }
+}
+
+// Whether the set has just the first numbers of the groups whose failure reaches one of the
+// systems.
+pub spec fn Truth.is_upstream(self, groups: Set<u32>, systems: [System]) -> Bool {
+  every group: u32 {
+    groups.has(group) == (@is_first(group) and @reaches_any(group, systems))
+  }
 }

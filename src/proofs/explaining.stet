@@ -85,6 +85,7 @@ spec fn is_spreading(truth: Truth, origin: u32, seen: Set<u32>, waiting: [(u32, 
 spec fn has_found(
   truth: Truth,
   complaints: [System],
+  working: [System],
   seen: Set<u32>,
   waiting: [(u32, Bool)],
   numbers: [u32],
@@ -96,13 +97,14 @@ spec fn has_found(
       numbers.has(system)
         == (system < truth.groups.size
           and is_visited(seen, waiting, truth.groups[system].first_number)
-          and explains(truth, complaints, system))
+          and is_to_blame(truth, complaints, working, system))
     }
 }
 
 spec fn is_searching(
   truth: Truth,
   complaints: [System],
+  working: [System],
   origin: u32,
   seen: Set<u32>,
   waiting: [(u32, Bool)],
@@ -111,10 +113,16 @@ spec fn is_searching(
   (any complaint in complaints { complaint.number == origin })
     and is_spreading(truth, origin, seen, waiting)
     and (every entry in waiting { not entry.1 or explains(truth, complaints, entry.0) })
-    and has_found(truth, complaints, seen, waiting, numbers)
+    and has_found(truth, complaints, working, seen, waiting, numbers)
 }
 
-proof fn search_starts(truth: Truth, complaints: [System], origin: u32, seen: Set<u32>) {
+proof fn search_starts(
+  truth: Truth,
+  complaints: [System],
+  working: [System],
+  origin: u32,
+  seen: Set<u32>,
+) {
   require truth.is_sound(complaints), origin < truth.groups.size
   require any complaint in complaints { complaint.number == origin }
 
@@ -122,7 +130,7 @@ proof fn search_starts(truth: Truth, complaints: [System], origin: u32, seen: Se
 
   require every group: u32 { seen.has(group) == (group == start) }
 
-  claim is_searching(truth, complaints, origin, seen, [(start, false)], [])
+  claim is_searching(truth, complaints, working, origin, seen, [(start, false)], [])
 
   chains.leads_to_itself(truth.suppliers, start)
 }
@@ -142,6 +150,7 @@ proof fn reach_is_enough(truth: Truth, failed: Int, systems: [u32]) {
 proof fn others_decide(
   truth: Truth,
   complaints: [System],
+  working: [System],
   origin: u32,
   others: [u32],
   seen: Set<u32>,
@@ -149,7 +158,7 @@ proof fn others_decide(
   numbers: [u32],
 ) {
   require truth.is_sound(complaints), are_others(others, complaints, origin), waiting.size > 0
-  require is_searching(truth, complaints, origin, seen, waiting, numbers)
+  require is_searching(truth, complaints, working, origin, seen, waiting, numbers)
 
   spec group = waiting[waiting.size - 1].0
   spec is_known = waiting[waiting.size - 1].1
@@ -197,6 +206,7 @@ spec fn is_step(
 proof fn finds_on(
   truth: Truth,
   complaints: [System],
+  working: [System],
   was_seen: Set<u32>,
   were_waiting: [(u32, Bool)],
   earlier: [u32],
@@ -204,7 +214,8 @@ proof fn finds_on(
   waiting: [(u32, Bool)],
   numbers: [u32],
 ) {
-  require truth.is_sound(complaints), has_found(truth, complaints, was_seen, were_waiting, earlier)
+  require truth.is_sound(complaints),
+    has_found(truth, complaints, working, was_seen, were_waiting, earlier)
   require is_step(was_seen, were_waiting, seen, waiting)
 
   spec visited = were_waiting[were_waiting.size - 1].0
@@ -213,9 +224,10 @@ proof fn finds_on(
 
   spec members = members_of(visited, truth.groups[visited].member_count)
 
-  require numbers == if explains(truth, complaints, visited) { earlier + members } else { earlier }
+  require numbers
+    == if is_to_blame(truth, complaints, working, visited) { earlier + members } else { earlier }
 
-  claim has_found(truth, complaints, seen, waiting, numbers)
+  claim has_found(truth, complaints, working, seen, waiting, numbers)
 
   members_are_group(truth, complaints, visited)
   prove every member in members { not earlier.has(member) }
@@ -237,6 +249,7 @@ proof fn members_are_group(truth: Truth, complaints: [System], group: u32) {
 proof fn one_more_group(
   truth: Truth,
   complaints: [System],
+  working: [System],
   origin: u32,
   was_seen: Set<u32>,
   were_waiting: [(u32, Bool)],
@@ -246,7 +259,7 @@ proof fn one_more_group(
   numbers: [u32],
 ) {
   require truth.is_sound(complaints), were_waiting.size > 0
-  require is_searching(truth, complaints, origin, was_seen, were_waiting, earlier)
+  require is_searching(truth, complaints, working, origin, was_seen, were_waiting, earlier)
 
   spec rest = were_waiting[..were_waiting.size - 1]
   spec visited = were_waiting[were_waiting.size - 1].0
@@ -255,15 +268,15 @@ proof fn one_more_group(
   require truth.is_first(visited)
   require are_added(was_seen, rest, seen, waiting, truth.groups[visited].suppliers, is_cause)
   require numbers
-    == if is_cause {
+    == if is_to_blame(truth, complaints, working, visited) {
       earlier + members_of(visited, truth.groups[visited].member_count)
     } else {
       earlier
     }
 
-  claim is_searching(truth, complaints, origin, seen, waiting, numbers)
+  claim is_searching(truth, complaints, working, origin, seen, waiting, numbers)
 
-  finds_on(truth, complaints, was_seen, were_waiting, earlier, seen, waiting, numbers)
+  finds_on(truth, complaints, working, was_seen, were_waiting, earlier, seen, waiting, numbers)
   prove every entry in waiting { not entry.1 or explains(truth, complaints, entry.0) } by {
     if entry.1 and not rest.has(entry) {
       prove every complaint in complaints { truth.reaches(entry.0, complaint.number) } by {
@@ -295,18 +308,20 @@ proof fn members_are_described(
 proof fn search_ends(
   truth: Truth,
   complaints: [System],
+  working: [System],
   origin: u32,
   seen: Set<u32>,
   numbers: [u32],
   found: [Suspect],
   in_order: [Suspect],
 ) {
-  require truth.is_sound(complaints), is_searching(truth, complaints, origin, seen, [], numbers)
+  require truth.is_sound(complaints),
+    is_searching(truth, complaints, working, origin, seen, [], numbers)
   require describes(truth, numbers, found), is_permutation(in_order, found)
-  claim has_causes(truth, complaints, in_order)
+  claim has_causes(truth, complaints, working, in_order)
 
   prove every system in 0..truth.groups.size {
-    if explains(truth, complaints, system) {
+    if is_to_blame(truth, complaints, working, system) {
       any suspect in found { is_suspect(truth, suspect, system) }
     }
   } by {
