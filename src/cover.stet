@@ -1,23 +1,45 @@
 // Shares numbers out among sets, each time to the set that has the most of those that are left.
 // The numbers are in rising order, and so are each set's ranges, which don't overlap.
-import ./ranges { Range }
+part proofs/covering
+
+import ./ranges { Range, rises }
 
 // The position of a set, and the numbers that it took.
 pub data Pick { set: Size, taken: List<u32> }
 
 // Picks sets until none has a number that's left. Of those that tie, it picks the first.
 pub fn greedy(sets: [List<Range>], edit left: List<u32>) -> List<Pick> {
+  spec is_sound = rises(old left) and every set in sets { is_in_order(set) }
+  claim every pick in result { pick.set < sets.size }
+  claim if is_sound { are_greedy(sets, old left, result, left) }
+  claim if is_sound {
+    every set in sets { held(set, left).size == 0 }
+  }
+
   // A set's count can only fall, so it's counted again only when its old count is the best.
   var bids =
     Heap.of(List.filled_by(sets.size, set => Bid { set, count: count_in(sets[set], left) }), beats)
   var picks = List<Pick>()
   while not left.is_empty() and bids.pop(beats) is some(bid) {
+    invariant every pick in picks { pick.set < sets.size }
+    invariant is_heap(bids.items(), beats)
+    invariant if is_sound { rises(left) and are_greedy(sets, old left, picks, left) }
+    invariant if is_sound { are_high_enough(bids.items(), sets, left) }
+
     count = count_in(sets[bid.set], left)
     if count == 0 { continue }
     if count < bid.count {
       bids.push(Bid { set: bid.set, count }, beats)
     } else {
-      picks.push(Pick { set: bid.set, taken: take_out(sets[bid.set], edit left) })
+      spec (was_left, earlier) = (left, picks)
+      prove if is_sound { is_best(sets, was_left, bid.set) }
+      pick = Pick { set: bid.set, taken: take_out(sets[bid.set], edit left) }
+      proof if is_sound {
+        one_more_pick(sets, old left, earlier, was_left, pick, left)
+        counts_fall(sets, was_left, bid.set, left)
+      }
+
+      picks.push(pick)
     }
   }
 
@@ -31,8 +53,21 @@ fn beats(a: Bid, b: Bid) -> Bool { a.count > b.count or (a.count == b.count and 
 
 // Returns the ranges that have some of the numbers, which are all that a pick needs of a set.
 pub fn narrowed(set: [Range], numbers: [u32]) -> List<Range> {
+  claim if rises(numbers) and is_in_order(set) { is_narrowing(result, set, numbers) }
+
   var kept = List<Range>(), passed: Size = 0
-  for range in set {
+  for i, range in set {
+    invariant passed <= numbers.size
+    invariant if rises(numbers) and is_in_order(set) {
+      is_narrowing(kept, set[..i], numbers)
+        and (every earlier in kept {
+          every j in i..set.size { earlier.end <= set[j].start }
+        })
+        and every k in 0..passed {
+          every j in i..set.size { numbers[k] < set[j].start }
+        }
+    }
+
     // A wide failure has far more ranges than there are numbers, so most need no search.
     if passed < numbers.size and numbers[passed] < range.start {
       passed = count_below(numbers, range.start)
@@ -45,20 +80,85 @@ pub fn narrowed(set: [Range], numbers: [u32]) -> List<Range> {
 }
 
 fn count_below(numbers: [u32], limit: u32) -> Int {
+  claim 0 <= result <= numbers.size
+  claim if rises(numbers) { is_cut(numbers, limit, result) }
+
   numbers.partition_point(number => number < limit)
 }
 
 fn count_in(set: [Range], numbers: [u32]) -> Int {
-  set.sum(range => count_below(numbers, range.end) - count_below(numbers, range.start))
+  claim if rises(numbers) and is_in_order(set) { result == held(set, numbers).size }
+
+  var count = 0
+  for i, range in set {
+    invariant if rises(numbers) and is_in_order(set) { count == held(set[..i], numbers).size }
+
+    (start, end) = (count_below(numbers, range.start), count_below(numbers, range.end))
+    proof if rises(numbers) and is_in_order(set) { one_more_range(set, i, numbers, start, end) }
+    count += end - start
+  }
+
+  count
 }
 
 fn take_out(set: [Range], edit left: List<u32>) -> List<u32> {
+  claim if rises(old left) and is_in_order(set) {
+    result == held(set, old left) and left == (old left).filter(number => not holds(set, number))
+  }
+
   var taken = List<u32>()
-  for range in set {
+  for i, range in set {
+    invariant if rises(old left) and is_in_order(set) { is_split(old left, set[..i], taken, left) }
+
     (start, end) = (count_below(left, range.start), count_below(left, range.end))
+    proof if rises(old left) and is_in_order(set) {
+      splits_on(old left, set, i, taken, left, start, end)
+    }
+
     taken.extend(left[start..end])
     left.remove_range(start, end)
   }
 
+  proof if rises(old left) and is_in_order(set) { split_ends(old left, set, taken, left) }
   taken
+}
+
+pub spec fn is_in_order(set: [Range]) -> Bool {
+  every j in 0..set.size {
+    set[j].start <= set[j].end and every i in 0..j { set[i].end <= set[j].start }
+  }
+}
+
+pub spec fn holds(set: [Range], number: Int) -> Bool {
+  any range in set { range.start <= number < range.end }
+}
+
+pub spec fn held(set: [Range], numbers: [u32]) -> [u32] {
+  numbers.filter(number => holds(set, number))
+}
+
+pub spec fn is_narrowing(kept: [Range], set: [Range], numbers: [u32]) -> Bool {
+  is_in_order(kept) and every number in numbers { holds(kept, number) == holds(set, number) }
+}
+
+// The numbers that are in none of the lists.
+pub spec fn without(numbers: [u32], lists: [List<u32>]) -> [u32] {
+  numbers.filter(number => not lists.any(list => list.has(number)))
+}
+
+// Whether the set has some of the numbers, more than those before it, and as many as any.
+pub spec fn is_best(sets: [List<Range>], numbers: [u32], best: Int) -> Bool {
+  0 <= best < sets.size and held(sets[best], numbers).size > 0 and every set in 0..sets.size {
+    held(sets[set], numbers).size + Int(set < best) <= held(sets[best], numbers).size
+  }
+}
+
+pub spec fn is_pick(sets: [List<Range>], numbers: [u32], pick: Pick) -> Bool {
+  is_best(sets, numbers, pick.set) and pick.taken == held(sets[pick.set], numbers)
+}
+
+pub spec fn are_greedy(sets: [List<Range>], numbers: [u32], picks: [Pick], left: [u32]) -> Bool {
+  taken = picks.map(pick => pick.taken)
+  left == without(numbers, taken)
+    and every i, pick in picks { is_pick(sets, without(numbers, taken[..i]), pick) }
 }
