@@ -49,6 +49,30 @@ pub proof fn leads_on(graph: Graph, start: u32, middle: u32, end: u32) {
   }
 }
 
+pub proof fn chains_join(graph: Graph, start: u32, middle: u32, end: u32) {
+  require leads(graph, start, middle), leads(graph, middle, end)
+  claim leads(graph, start, end)
+
+  unfold leads(graph, middle, end)
+  prove every chain: Chain {
+    if chain.joins(graph, middle, end) { leads(graph, start, end) }
+  } by {
+    leads_along(graph, start, chain, chain.nodes.size - 1)
+  }
+}
+
+proof fn leads_along(graph: Graph, start: u32, chain: Chain, at: Int) {
+  require 0 <= at < chain.nodes.size, leads(graph, start, chain.nodes[0])
+  require chain.joins(graph, chain.nodes[0], chain.nodes[chain.nodes.size - 1])
+  decreases at
+  claim leads(graph, start, chain.nodes[at])
+
+  if at > 0 {
+    leads_along(graph, start, chain, at - 1)
+    leads_on(graph, start, chain.nodes[at - 1], chain.nodes[at])
+  }
+}
+
 // A chain has no edges, or it has a first one.
 pub proof fn first_step(graph: Graph, start: u32, end: u32) {
   claim leads(graph, start, end)

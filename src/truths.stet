@@ -1,8 +1,9 @@
 // Says what an index's answers mean, for claims. None of this is built into the program.
 import ./chains { leads, next_to }
+import ./cover
 import ./graphs { Graph }
 import ./index { Group, Index, System }
-import ./ranges { rises }
+import ./ranges { Range, rises }
 
 // An organization, whose systems go by their numbers. A group goes by its first.
 pub spec data Truth { names: List<List<u8>>, groups: List<Group>, suppliers: Graph }
@@ -76,4 +77,14 @@ pub spec fn Truth.is_upstream(self, groups: Set<u32>, systems: [System]) -> Bool
   every group: u32 {
     groups.has(group) == (@is_first(group) and @reaches_any(group, systems))
   }
+}
+
+// Whether each label that the index has given is true.
+pub spec fn are_labels_told(truth: Truth) -> Bool {
+  every Index.reached(_, failed) returned label { truth.is_label(failed, label) }
+}
+
+pub spec fn Truth.is_label(self, failed: Int, label: [Range]) -> Bool {
+  cover.is_in_order(label)
+    and every system: u32 { cover.holds(label, system) == @reaches(failed, system) }
 }

@@ -7,7 +7,9 @@ import ./truths { Truth, is_told }
 // those are known to be working, then these are the groups that are cleared.
 pub fn groups_of(edit index: Index, systems: [System]) -> Set<u32> {
   claim every truth: Truth {
-    if succeeds and truth.is_consistent() and is_told(truth) { truth.is_upstream(result, systems) }
+    if succeeds and truth.is_consistent() and is_told(truth) {
+      truth.is_sound(systems) and truth.is_upstream(result, systems)
+    }
   }
 
   var found = Set<u32>(), visited_count: Size = 0

@@ -81,7 +81,7 @@ proof fn splits_on(
   prove every number in taken { number < set[i].start }
 }
 
-proof fn filter_rises(numbers: [u32], keeps: fn(u32) -> Bool) {
+pub proof fn filter_rises(numbers: [u32], keeps: fn(u32) -> Bool) {
   require rises(numbers)
   claim rises(numbers.filter(keeps))
 }
@@ -118,7 +118,7 @@ proof fn counts_fall(sets: [List<Range>], was_left: [u32], picked: Int, left: [u
   claim every set in sets { held(set, left).size <= held(set, was_left).size }
 }
 
-proof fn one_more_list(numbers: [u32], lists: [List<u32>], last: List<u32>) {
+pub proof fn one_more_list(numbers: [u32], lists: [List<u32>], last: List<u32>) {
   claim without(numbers, lists + [last])
     == without(numbers, lists).filter(number => not last.has(number))
 }
