@@ -148,7 +148,7 @@ fn add_members(edit index: Index, edit found: List<Suspect>, first_number: u32, 
 }
 
 // Those that affect equally many are in the byte order of their names.
-spec fn is_narrowest_first(suspects: [Suspect]) -> Bool {
+pub spec fn is_narrowest_first(suspects: [Suspect]) -> Bool {
   every i in 1..suspects.size {
     suspects[i - 1].others_affected < suspects[i].others_affected
       or (suspects[i - 1].others_affected == suspects[i].others_affected
@@ -168,17 +168,22 @@ spec fn explains(truth: Truth, complaints: [System], failed: Int) -> Bool {
   every complaint in complaints { truth.reaches(failed, complaint.number) }
 }
 
-spec fn is_to_blame(truth: Truth, complaints: [System], working: [System], failed: Int) -> Bool {
+pub spec fn is_to_blame(
+  truth: Truth,
+  complaints: [System],
+  working: [System],
+  failed: Int,
+) -> Bool {
   explains(truth, complaints, failed) and not truth.reaches_any(failed, working)
 }
 
-spec fn is_suspect(truth: Truth, suspect: Suspect, system: Int) -> Bool {
+pub spec fn is_suspect(truth: Truth, suspect: Suspect, system: Int) -> Bool {
   0 <= system < min(truth.names.size, truth.groups.size)
     and suspect.name == truth.names[system]
     and suspect.others_affected == truth.groups[system].others_affected
 }
 
-spec fn has_causes(
+pub spec fn has_causes(
   truth: Truth,
   complaints: [System],
   working: [System],

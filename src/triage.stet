@@ -1,6 +1,7 @@
 // Sorts a mixed batch of complaints into incidents, each with one cause.
 part proofs/triaging
 
+import ./causes { Suspect, has_causes, is_narrowest_first, is_suspect, is_to_blame }
 import ./cover { without }
 import ./index { Index, System }
 import ./ranges { Range, rises }
@@ -59,6 +60,44 @@ pub fn sort(edit index: Index, complaints: [System], working: [System]) -> Triag
   }
 
   sorted
+}
+
+// Whenever `causes` lists something, there's one incident, and its cause is the first one listed.
+// It requires just what `causes.suspects`, `distinct_numbers` and `sort` claim of their results.
+pub proof fn agrees_with_causes(
+  truth: Truth,
+  complaints: [System],
+  working: [System],
+  listed: [Suspect],
+  numbers: [u32],
+  sorted: Triage,
+) {
+  require truth.is_sound(complaints), complaints.size > 0, listed.size > 0
+  require has_causes(truth, complaints, working, listed), is_narrowest_first(listed)
+  require are_numbers_of(numbers, complaints), is_triage(truth, numbers, working, sorted)
+  claim sorted.incidents.size == 1 and sorted.unexplained.size == 0
+  claim sorted.incidents[0].complaints == numbers
+  claim sorted.incidents[0].cause.name == listed[0].name
+  claim sorted.incidents[0].cause.others_affected == listed[0].others_affected
+
+  prove every system in 0..truth.groups.size {
+    if is_suspect(truth, listed[0], system) and is_to_blame(truth, complaints, working, system) {
+      is_one_incident(numbers, sorted)
+        and wins_tie(sorted.incidents[0].cause, listed[0].others_affected, listed[0].name)
+    }
+  } by {
+    one_cause_is_enough(truth, working, numbers, sorted, system)
+  }
+
+  cause = sorted.incidents[0].cause
+  prove is_to_blame(truth, complaints, working, cause.number)
+  prove every i, suspect in listed {
+    if is_suspect(truth, suspect, cause.number) {
+      cause.name == listed[0].name and cause.others_affected == listed[0].others_affected
+    }
+  } by {
+    first_is_narrowest(listed, i)
+  }
 }
 
 fn distinct_numbers(systems: [System]) -> List<u32> {

@@ -305,3 +305,50 @@ proof fn cleared_spreads(truth: Truth, working: [System], failed: Int, system: I
     prove truth.reaches(failed, known.number)
   }
 }
+
+spec fn is_one_incident(numbers: [u32], sorted: Triage) -> Bool {
+  sorted.incidents.size == 1
+    and sorted.incidents[0].complaints == numbers
+    and sorted.unexplained.size == 0
+}
+
+// If a system that isn't cleared reaches every complaint, then so does the first incident's cause.
+proof fn one_cause_is_enough(
+  truth: Truth,
+  working: [System],
+  numbers: [u32],
+  sorted: Triage,
+  system: Int,
+) {
+  require is_triage(truth, numbers, working, sorted), numbers.size > 0
+  require truth.reaches_each(system, numbers), not truth.reaches_any(system, working)
+  claim is_one_incident(numbers, sorted)
+    and is_no_better(truth, system, numbers, sorted.incidents[0])
+  claim reached_by(truth, system, numbers) == numbers
+    and truth.reaches_each(sorted.incidents[0].cause.number, numbers)
+
+  explained = sorted.incidents.map(incident => incident.complaints)
+  cleared_spreads(truth, working, system, numbers[0])
+  prove without(numbers, explained[..0]) == numbers
+  prove sorted.incidents.size > 0
+  prove reached_by(truth, system, numbers) == numbers
+  first = sorted.incidents[0]
+  prove is_next(truth, numbers, working, first)
+  prove is_no_better(truth, system, numbers, first)
+  prove truth.reaches_each(first.cause.number, numbers)
+  prove first.complaints == numbers
+  prove without(numbers, explained[..1]).size == 0
+  if sorted.incidents.size > 1 {
+    prove is_next(truth, without(numbers, explained[..1]), working, sorted.incidents[1])
+  }
+}
+
+proof fn first_is_narrowest(listed: [Suspect], at: Int) {
+  require is_narrowest_first(listed), 0 <= at < listed.size
+  decreases at
+  claim listed[0].others_affected < listed[at].others_affected
+    or (listed[0].others_affected == listed[at].others_affected
+      and listed[0].name <= listed[at].name)
+
+  if at > 0 { first_is_narrowest(listed, at - 1) }
+}
