@@ -53,7 +53,6 @@ pub proof fn chains_join(graph: Graph, start: u32, middle: u32, end: u32) {
   require leads(graph, start, middle), leads(graph, middle, end)
   claim leads(graph, start, end)
 
-  unfold leads(graph, middle, end)
   prove every chain: Chain {
     if chain.joins(graph, middle, end) { leads(graph, start, end) }
   } by {

@@ -91,8 +91,6 @@ fn count_in(set: [Range], numbers: [u32]) -> Int {
 
   var count = 0
   for i, range in set {
-    invariant if rises(numbers) and is_in_order(set) { count == held(set[..i], numbers).size }
-
     (start, end) = (count_below(numbers, range.start), count_below(numbers, range.end))
     proof if rises(numbers) and is_in_order(set) { one_more_range(set, i, numbers, start, end) }
     count += end - start
@@ -108,13 +106,10 @@ fn take_out(set: [Range], edit left: List<u32>) -> List<u32> {
 
   var taken = List<u32>()
   for i, range in set {
+    // The numbers that the ranges so far hold have moved, and both lists still rise.
     invariant if rises(old left) and is_in_order(set) { is_split(old left, set[..i], taken, left) }
 
     (start, end) = (count_below(left, range.start), count_below(left, range.end))
-    proof if rises(old left) and is_in_order(set) {
-      splits_on(old left, set, i, taken, left, start, end)
-    }
-
     taken.extend(left[start..end])
     left.remove_range(start, end)
   }

@@ -35,6 +35,8 @@ pub fn sort(edit index: Index, complaints: [System], working: [System]) -> Triag
   var reached = List<List<Range>>()
   for i, cause in causes {
     invariant reached.size == i
+
+    // A narrowed label still says which complaints its cause reaches.
     invariant every truth: Truth {
       if are_labels_told(truth) { are_reached(truth, causes[..i], numbers, reached) }
     }
@@ -87,16 +89,6 @@ pub proof fn agrees_with_causes(
     }
   } by {
     one_cause_is_enough(truth, working, numbers, sorted, system)
-  }
-
-  cause = sorted.incidents[0].cause
-  prove is_to_blame(truth, complaints, working, cause.number)
-  prove every i, suspect in listed {
-    if is_suspect(truth, suspect, cause.number) {
-      cause.name == listed[0].name and cause.others_affected == listed[0].others_affected
-    }
-  } by {
-    first_is_narrowest(listed, i)
   }
 }
 

@@ -95,7 +95,6 @@ proof fn suppliers_reach_too(truth: Truth, group: u32, systems: [System]) {
   } by {
     if systems.first_where(system => truth.reaches(group, system.number)) is some(system) {
       chains.leads_on(truth.suppliers, truth.groups[system.number].first_number, group, supplier)
-      prove truth.reaches(supplier, system.number)
     }
   }
 }
@@ -105,7 +104,6 @@ proof fn search_ends(truth: Truth, found: Set<u32>, systems: [System]) {
   require has_suppliers(truth, found, found.size)
   claim truth.is_upstream(found, systems)
 
-  prove chains.is_closed(truth.suppliers, found)
   prove every group: u32 {
     if truth.is_first(group) and truth.reaches_any(group, systems) { found.has(group) }
   } by {

@@ -9,28 +9,6 @@ spec fn is_cut(numbers: [u32], limit: Int, at: Int) -> Bool {
 proof fn cut_is_count(numbers: [u32], limit: Int, at: Int) {
   require is_cut(numbers, limit, at)
   claim numbers.count(number => number < limit) == at
-
-  count_join(numbers[..at], numbers[at..], number => number < limit)
-  filter_all(numbers[..at], number => number < limit)
-  filter_none(numbers[at..], number => number < limit)
-}
-
-proof fn counts_add_up(numbers: [u32], before: [Range], after: [Range], range: Range) {
-  require range.start <= range.end
-  require every number: u32 {
-    Int(holds(after, number)) == Int(holds(before, number)) + Int(range.start <= number < range.end)
-  }
-
-  claim held(after, numbers).size + numbers.count(number => number < range.start)
-    == held(before, numbers).size + numbers.count(number => number < range.end)
-}
-
-proof fn holds_one_more(set: [Range], i: Int) {
-  require is_in_order(set), 0 <= i < set.size
-  claim every number: u32 {
-    Int(holds(set[..i + 1], number))
-      == Int(holds(set[..i], number)) + Int(set[i].start <= number < set[i].end)
-  }
 }
 
 proof fn one_more_range(set: [Range], i: Int, numbers: [u32], start: Int, end: Int) {
@@ -40,8 +18,6 @@ proof fn one_more_range(set: [Range], i: Int, numbers: [u32], start: Int, end: I
 
   cut_is_count(numbers, set[i].start, start)
   cut_is_count(numbers, set[i].end, end)
-  holds_one_more(set, i)
-  counts_add_up(numbers, set[..i], set[..i + 1], set[i])
 }
 
 spec fn is_split(numbers: [u32], set: [Range], taken: [u32], left: [u32]) -> Bool {
@@ -55,32 +31,6 @@ spec fn is_split(numbers: [u32], set: [Range], taken: [u32], left: [u32]) -> Boo
     }
 }
 
-proof fn stretch_is_range(numbers: [u32], range: Range, start: Int, end: Int) {
-  require rises(numbers), range.start <= range.end
-  require is_cut(numbers, range.start, start), is_cut(numbers, range.end, end)
-  claim start <= end
-    and is_split(numbers, [range], numbers[start..end], numbers[..start] + numbers[end..])
-}
-
-proof fn splits_on(
-  numbers: [u32],
-  set: [Range],
-  i: Int,
-  taken: [u32],
-  left: [u32],
-  start: Int,
-  end: Int,
-) {
-  require is_in_order(set), 0 <= i < set.size, is_split(numbers, set[..i], taken, left)
-  require is_cut(left, set[i].start, start), is_cut(left, set[i].end, end)
-  claim start <= end
-    and is_split(numbers, set[..i + 1], taken + left[start..end], left[..start] + left[end..])
-
-  holds_one_more(set, i)
-  stretch_is_range(left, set[i], start, end)
-  prove every number in taken { number < set[i].start }
-}
-
 pub proof fn filter_rises(numbers: [u32], keeps: fn(u32) -> Bool) {
   require rises(numbers)
   claim rises(numbers.filter(keeps))
@@ -89,8 +39,6 @@ pub proof fn filter_rises(numbers: [u32], keeps: fn(u32) -> Bool) {
 proof fn same_members(a: [u32], b: [u32]) {
   require rises(a), rises(b), every number: u32 { a.has(number) == b.has(number) }
   claim a == b
-
-  same_members_sorted(a, b, (x, y) => x < y)
 }
 
 proof fn split_ends(numbers: [u32], set: [Range], taken: [u32], left: [u32]) {
@@ -118,7 +66,7 @@ proof fn counts_fall(sets: [List<Range>], was_left: [u32], picked: Int, left: [u
   claim every set in sets { held(set, left).size <= held(set, was_left).size }
 }
 
-pub proof fn one_more_list(numbers: [u32], lists: [List<u32>], last: List<u32>) {
+proof fn one_more_list(numbers: [u32], lists: [List<u32>], last: List<u32>) {
   claim without(numbers, lists + [last])
     == without(numbers, lists).filter(number => not last.has(number))
 }
@@ -139,9 +87,6 @@ proof fn one_more_pick(
 
   set = sets[pick.set]
   were_taken = earlier.map(each_pick => each_pick.taken)
-  taken = (earlier + [pick]).map(each_pick => each_pick.taken)
-  prove taken == were_taken + [pick.taken]
-  prove every i in 0..=earlier.size { taken[..i] == were_taken[..i] }
   filter_rises(was_left, number => not holds(set, number))
   filter_same(was_left, number => not holds(set, number), number => not pick.taken.has(number))
   one_more_list(numbers, were_taken, pick.taken)

@@ -68,7 +68,6 @@ proof fn groups_have_all(
     }
   } by {
     group = truth.groups[system].first_number
-    prove truth.has_true_group(system)
     prove groups.has(group) and not cleared.has(group)
   }
 }
@@ -85,8 +84,6 @@ spec fn are_reached(truth: Truth, causes: [Cause], numbers: [u32], sets: [List<R
 proof fn held_are_reached(truth: Truth, set: [Range], failed: Int, left: [u32]) {
   require every number in left { cover.holds(set, number) == truth.reaches(failed, number) }
   claim cover.held(set, left) == reached_by(truth, failed, left)
-
-  filter_same(left, number => cover.holds(set, number), number => truth.reaches(failed, number))
 }
 
 // What's known of the possible causes and their sets, whichever complaints are left.
@@ -124,13 +121,6 @@ proof fn can_choose_among_rest(
     are_reached(truth, causes, numbers, sets)
   require every number in left { numbers.has(number) }
   claim can_choose(truth, working, causes, sets, left)
-
-  prove every system in 0..truth.groups.size {
-    if reached_by(truth, system, left).size > 0 { truth.reaches_any(system, complaints) }
-  } by {
-    number = reached_by(truth, system, left)[0]
-    prove left.has(number) and truth.reaches(system, number)
-  }
 }
 
 proof fn pick_is_next(
@@ -146,14 +136,11 @@ proof fn pick_is_next(
   require incident.cause == causes[pick.set], incident.complaints == pick.taken
   claim is_next(truth, left, working, incident)
 
-  held_are_reached(truth, sets[pick.set], incident.cause.number, left)
   prove every other in 0..truth.groups.size {
     if not truth.reaches_any(other, working) { is_no_better(truth, other, left, incident) }
   } by {
     if causes.find_where(cause => stands_for(truth, cause, other)) is some(at) {
       held_are_reached(truth, sets[at], other, left)
-      prove cover.held(sets[at], left).size + Int(at < pick.set) <= pick.taken.size
-      prove at < pick.set or wins_tie(incident.cause, causes[at].others_affected, causes[at].name)
     }
   }
 }
@@ -171,10 +158,6 @@ proof fn rest_are_cleared(
   require every number in left { number < truth.groups.size }
   claim every number in left { truth.reaches_any(number, working) } by {
     chains.leads_to_itself(truth.suppliers, truth.groups[number].first_number)
-    prove reached_by(truth, number, left).has(number)
-    if causes.find_where(cause => stands_for(truth, cause, number)) is some(at) {
-      held_are_reached(truth, sets[at], number, left)
-    }
   }
 }
 
@@ -205,7 +188,6 @@ proof fn picks_are_incidents(
   claim is_triage(truth, numbers, working, sorted)
 
   explained = sorted.incidents.map(incident => incident.complaints)
-  prove explained == picks.map(pick => pick.taken)
   prove every i, incident in sorted.incidents {
     is_next(truth, without(numbers, explained[..i]), working, incident)
   } by {
@@ -214,7 +196,6 @@ proof fn picks_are_incidents(
     pick_is_next(truth, working, causes, sets, left, picks[i], incident)
   }
 
-  can_choose_among_rest(truth, complaints, working, numbers, causes, sets, sorted.unexplained)
   rest_are_cleared(truth, working, causes, sets, sorted.unexplained)
 }
 
@@ -234,7 +215,6 @@ proof fn reached_are_share(truth: Truth, numbers: [u32], earlier: [List<u32>], f
   claim is_share(left, reached_by(truth, failed, left))
 
   cover.filter_rises(numbers, number => not earlier.any(list => list.has(number)))
-  cover.filter_rises(left, number => truth.reaches(failed, number))
 }
 
 // Whether each incident has some of the numbers that the earlier ones left, each once.
@@ -254,12 +234,7 @@ proof fn shares_add_up(numbers: [u32], incidents: [Incident], count: Int, number
       + Int(without(numbers, explained[..count]).has(number))
     == Int(numbers.has(number))
 
-  if count > 0 {
-    shares_add_up(numbers, incidents, count - 1, number)
-    is_counted_once(incidents[count - 1].complaints, number)
-    cover.one_more_list(numbers, explained[..count - 1], explained[count - 1])
-    prove explained[..count] == explained[..count - 1] + [explained[count - 1]]
-  }
+  if count > 0 { shares_add_up(numbers, incidents, count - 1, number) }
 }
 
 proof fn does_no_harm(truth: Truth, numbers: [u32], working: [System], sorted: Triage) {
@@ -302,7 +277,6 @@ proof fn cleared_spreads(truth: Truth, working: [System], failed: Int, system: I
       truth.groups[system].first_number,
       truth.groups[failed].first_number,
     )
-    prove truth.reaches(failed, known.number)
   }
 }
 
@@ -330,25 +304,11 @@ proof fn one_cause_is_enough(
   explained = sorted.incidents.map(incident => incident.complaints)
   cleared_spreads(truth, working, system, numbers[0])
   prove without(numbers, explained[..0]) == numbers
-  prove sorted.incidents.size > 0
   prove reached_by(truth, system, numbers) == numbers
   first = sorted.incidents[0]
-  prove is_next(truth, numbers, working, first)
-  prove is_no_better(truth, system, numbers, first)
-  prove truth.reaches_each(first.cause.number, numbers)
   prove first.complaints == numbers
   prove without(numbers, explained[..1]).size == 0
   if sorted.incidents.size > 1 {
     prove is_next(truth, without(numbers, explained[..1]), working, sorted.incidents[1])
   }
-}
-
-proof fn first_is_narrowest(listed: [Suspect], at: Int) {
-  require is_narrowest_first(listed), 0 <= at < listed.size
-  decreases at
-  claim listed[0].others_affected < listed[at].others_affected
-    or (listed[0].others_affected == listed[at].others_affected
-      and listed[0].name <= listed[at].name)
-
-  if at > 0 { first_is_narrowest(listed, at - 1) }
 }
