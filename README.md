@@ -36,7 +36,8 @@ takes `-` for standard input. Put `--` before a name that starts with a dash.
 
 **`triage`** sorts a mixed batch of complaints into incidents. It takes the failure that reaches the
 most complaints, and repeats with those that are left. A tie goes to the system that affects the
-fewest others, and then to the first name in byte order. Each line has a cause and its complaints.
+fewest others, and then to the first name in byte order. Each line has a cause and its complaints,
+which are in byte order.
 
 **Working systems** rule out causes. `--working FILE` names systems that are known to be working,
 separated by blanks or line ends, and may be empty. A system is *cleared* if its failure would reach
@@ -77,9 +78,9 @@ export into `build`. Export to a file, and build only if the export succeeded:
 
     $ export-systems > systems.txt && reach build systems.txt systems.index
 
-**The exit code** is 0 for an answer, even "no" or no cause, 1 for an input that's refused, an
-unknown name or no complaints, 2 for wrong arguments or a file that can't be used, and 3 for a bad
-index. It's 101 if the output couldn't be written, as on a full disk.
+**The exit code** is 0 for an answer, even "no", no cause or no incident, 1 for an input that's
+refused, an unknown name or no complaints, 2 for wrong arguments or a file that can't be used, and 3
+for a bad index. It's 101 if the output couldn't be written, as on a full disk.
 
 ## Speed
 
@@ -99,8 +100,8 @@ On four cores:
 | One `check` | 1 ms | 2 MB |
 
 Large jobs use every core, unless `STET_CORES` sets a limit. An index from the first version of
-`reach` still opens, but is slower to ask until it's built again. `triage` takes under 2 s for 100,000
-complaints, and up to half a minute if all the million systems complain.
+`reach` still opens, but is slower to ask until it's built again. `triage` takes under 2 s for
+100,000 complaints, and up to half a minute if all the million systems complain.
 
 The more tangled the reliances, the more ranges there are: 200,000 systems that each rely on up to
 four earlier ones at random need about 160 each. At worst the index grows with the square of the
@@ -137,10 +138,16 @@ The claims stand beside the code, and the longer arguments are in [src/proofs](s
   and that what was read or loaded is the index. Reading, loading, and passing each question's
   systems in the right order are only tested.
 - A search of a first-format label finds a range just when there is one, if its signposts are right.
-- `causes` finds every system that explains all the complaints, no other, and none twice, each with
-  its count. That's given that the index answers truly about groups, names and reach. Storing and
-  reading a group's members and suppliers, and the names, are only tested.
+- `causes` finds every system that explains all the complaints and isn't cleared, no other, and none
+  twice, each with its count. That's given that the index answers truly about groups, names and reach.
+  Storing and reading a group's members and suppliers, and the names, are only tested.
 - Causes are in rising order of their counts, and ties are in the byte order of their names.
+- `triage` finds just the incidents that its rule gives, in that order, ties included. Each complaint
+  is in its answer exactly once: under a cause that reaches it, or as unexplained just when it's
+  cleared. No cause would reach a working system. Whenever `causes` finds something, `triage` finds
+  one incident, whose cause is the first of those. That's given the same of the index, and that a
+  whole label reads truly, which is only tested. So are reading the complaints and the working
+  systems and passing them on, and spelling, ordering and printing each line's complaints.
 - A command stops at a name that it can't find. For a long standard input that's only tested.
 
 **Proved of the fast paths for text:** the separators that are found are just the blanks, a build's
@@ -152,6 +159,8 @@ the same bytes.
   and the listing on one core or several. All of `affected` is only tested, and so is printing.
 - The built program matches a plain search on both sides of the sizes where it changes its method
   ([test/edges.py](test/edges.py)), and on samples from a million systems.
+- `triage` prints a plain search's answer on a million systems, with up to 100,000 of them working
+  ([test/large.py](test/large.py)).
 - A build reads the same names and reliances as a plain build, with any byte at any place in a line.
   It finds the same groups as the graph library, and chooses the same tree as the plain build.
 - Comments and blank lines don't change what a build reads, on generated inputs and on a million
