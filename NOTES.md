@@ -54,7 +54,7 @@
 - `build` reads a pipe or a terminal 256 KB at a time, so it may not refuse a bad line until that
   much has arrived, or the input ends.
 - Standard input is answered up to the first bad line or unknown name, and then the command stops.
-  `causes` and `triage` print nothing in that case, or if the index is damaged.
+  `causes` and `triage` print nothing in that case, or if they find that the index is damaged.
 - When no single failure explains the complaints, `causes` says so on standard error. It says the same
   when all that would are cleared.
 - The working systems are read before the complaints, so a mistake in them is the one that's reported.

@@ -100,7 +100,7 @@ On four cores:
 | One `check` | 1 ms | 2 MB |
 
 Large jobs use every core, unless `STET_CORES` sets a limit. An index from the first version of
-`reach` still opens, but is slower to ask until it's built again. `triage` takes under 2 s for
+`reach` still opens, but is slower to ask until it's built again. `triage` takes about 2 s for
 100,000 complaints, and up to half a minute if all the million systems complain.
 
 The more tangled the reliances, the more ranges there are: 200,000 systems that each rely on up to
