@@ -29,10 +29,15 @@
     the one that affects the fewest other systems, and then the first name in byte order.
 17. Whenever `causes` lists something, `triage` of the same complaints and working systems gives one
     incident, whose cause is the first one listed.
+18. The figure of `count --total` is how many systems the named failures reach, themselves included.
+    Each is counted once, however many of the failures reach it and however often it's named.
+19. All that `count --total` prints before its `down:` line is just what `count` prints without it.
+20. The `down:` line is printed only if every name was answered.
 
 ## Other rules
 - A failure reaches the system that failed, and so explains a complaint about it. Counts and lists of
-  those affected are of *other* systems, even when a circle of reliance leads back to the first.
+  those affected are of *other* systems, even when a circle of reliance leads back to the first. Only
+  the `down:` line takes in those that failed.
 - One failed supplier is enough: a system that relies on two servers is affected when either fails.
 - The program is designed for a million systems.
 - Only a line feed ends a line, and so a comment. A carriage return is a blank. So a file whose lines
@@ -59,6 +64,8 @@
   when all that would are cleared.
 - The working systems are read before the complaints, so a mistake in them is the one that's reported.
 - Giving `--working` twice exits with 2, since to pass over one file could blame a system that it clears.
+- The total reads pages that the other lines of `count` don't, and only once the names have ended. If
+  one of those is damaged, every other line is still printed, and then the command exits with 3.
 - `affected` lists names in byte order.
 - Damage to an index is reported only by the questions that read the damaged page. Others are still
   answered correctly. What was printed before the damage was found is right, but may not be all.
