@@ -25,6 +25,13 @@ pub fn open(path: Path) -> Index {
   }
 }
 
+pub fn Index.system_count(self) -> Size {
+  match self {
+    :first(index) => index.system_count
+    :second(index) => index.layout.counts.systems
+  }
+}
+
 // Returns the system with exactly this name.
 pub fn Index.find(edit self, name: [u8]) -> System? {
   match edit self {

@@ -9,6 +9,7 @@ import ./loaded { Loaded, Word }
 import ./model { Organization }
 import ./layout
 import ./names { hash }
+import ./outage
 import ./samples
 import ./triage
 
@@ -78,6 +79,16 @@ fn Case.expect_answers_from(self, path: Path, failure_count: Size) {
     for working in [[], @ids().first_items(2).list(), @ids().filter(id => id % 50 == 7)] {
       @expect_triage(edit saved, systems, complaints, working)
     }
+  }
+
+  var outages = [[], @ids(), @ids().filter(id => id % 3 == 2)].list()
+  for id in @ids().first_items(failure_count) {
+    outages.append([[id], [numbers.size - 1 - id, id / 2], @ids()[id..].first_items(4).list()])
+  }
+
+  for failures in outages {
+    expect outage.count_down(edit saved, Set.of(failures.map(id => numbers[id])))
+      == model.total(@down, failures)
   }
 
   if edit saved is :second(paged) { @expect_fast_answers(edit paged, numbers, failure_count) }

@@ -10,7 +10,7 @@ import ./groups { Groups }
 import ./ranges { Range }
 import ./records { Label }
 import ./tree
-import ./union { Union, are_apart }
+import ./union { Union, are_apart, count_covered, total_size }
 
 const lookahead = 12
 const max_batch_size = 4096
@@ -240,15 +240,6 @@ inline fn add_label(edit union: Union, record: [u8], size: Size) fails ranges.Ma
 
     union.add_block(block, bytes)
   })
-}
-
-inline fn count_covered(bounds: [u32]) -> Int {
-  claim result == total_size(bounds, bounds.size / 2)
-
-  var count = 0
-  for n in 0..bounds.size / 2 { count += Int(bounds[2 * n + 1]) - bounds[2 * n] }
-
-  count
 }
 
 inline fn Labels.prefetch(self, location: u64) {

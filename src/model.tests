@@ -41,6 +41,11 @@ pub fn Organization.down_with(self, failed: Int) -> List<Bool> {
   is_down
 }
 
+// How many systems are down when all of these have failed. `down` has `down_with` of each system.
+pub fn total(down: [List<Bool>], failures: [Int]) -> Int {
+  List.filled_by(down.size, id => id).count(id => failures.any(failed => down[failed][id]))
+}
+
 // Each incident has the count of others that its cause affects, the cause and its complaints.
 pub data Triage { incidents: List<(Int, Text, List<Text>)>, unexplained: List<Text> }
 

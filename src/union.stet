@@ -91,6 +91,23 @@ pub inline fn Union.drain(edit self) -> Size {
   if @painted_count > 0 { @drain_bitmap() } else { @drain_keys() }
 }
 
+// Returns how many numbers there are in the ranges that `drain` wrote.
+pub inline fn count_covered(bounds: [u32]) -> Int {
+  claim result == total_size(bounds, bounds.size / 2)
+
+  var count = 0
+  for n in 0..bounds.size / 2 { count += Int(bounds[2 * n + 1]) - bounds[2 * n] }
+
+  count
+}
+
+pub spec fn total_size(bounds: [u32], few: Int) -> Int {
+  decreases few
+
+  if not 0 < few <= bounds.size / 2 { return 0 }
+  total_size(bounds, few - 1) + bounds[2 * few - 1] - bounds[2 * few - 2]
+}
+
 inline fn key_of(start: u32, end: u32) -> u64 {
   claim start_of(result) == start and end_of(result) == end
 

@@ -29,7 +29,7 @@ fn first_slot(name: [u8], slots: Size) -> Int { Int(xxh.xxh64(name) & u64(slots 
 
 pub type Index {
   pages: Pages,
-  system_count: u32 = 0,
+  pub readonly system_count: u32 = 0,
   body: List<u8>,  // The system gives this memory only where a page is loaded.
   is_loaded: List<Bool>,
   window: Window = Window(),

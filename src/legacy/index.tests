@@ -1,5 +1,6 @@
 import system { FakeDisk }
 import ../causes
+import ../outage
 import ../pages
 import ../triage
 
@@ -58,5 +59,6 @@ test "a wrong byte under right checksums causes no panic or endless search" {
     _ = causes.suspects(edit reopened, systems, []) catch _ { [] }
     _ = causes.suspects(edit reopened, systems[1..], systems[..1]) catch _ { [] }
     _ = (triage.sort(edit reopened, systems, []).incidents) catch _ { [] }
+    _ = outage.count_down(edit reopened, Set.of([number, 3])) catch _ { 0 }
   }
 }

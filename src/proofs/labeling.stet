@@ -33,13 +33,6 @@ proof fn subtree_is_down(plan: Plan, group: u32, number: Int) {
 
 // Counting
 
-spec fn total_size(bounds: [u32], few: Int) -> Int {
-  decreases few
-
-  if not 0 < few <= bounds.size / 2 { return 0 }
-  total_size(bounds, few - 1) + bounds[2 * few - 1] - bounds[2 * few - 2]
-}
-
 spec fn Plan.down_below(self, group: u32, end: Int) -> Int {
   range_list(0, end).count(number => @is_down(group, number))
 }
