@@ -34,6 +34,16 @@ A number before a name is how many other systems its failure affects. Given no n
 `causes` and `triage` read them from standard input, and `check` reads a pair from each line. `build`
 takes `-` for standard input. Put `--` before a name that starts with a dash.
 
+**`count --total`** ends with one figure for the whole outage: how many systems are down when all of
+the named ones have failed. That takes in the failed systems as well as those that they affect, each
+once. From standard input, it comes when the input ends. It isn't printed if a name is unknown, or
+if the index is found to be damaged.
+
+    $ reach count --total tmp/office.index disk printer
+    3 disk
+    0 printer
+    down: 5
+
 **`triage`** sorts a mixed batch of complaints into incidents. It takes the failure that reaches the
 most complaints, and repeats with those that are left. A tie goes to the system that affects the
 fewest others, and then to the first name in byte order. Each line has a cause and its complaints,

@@ -8,6 +8,7 @@ import ./building
 import ./causes
 import ./index { Index }
 import ./lines { Pieces }
+import ./outage
 import ./pages
 import ./questions { Mistake, system_named, print_count }
 import ./ranges
@@ -22,8 +23,9 @@ type Command =
   | build(reliances: cli.FileOrDash, index: cli.File, BuildOptions)
   // say whether a failure reaches a system, or do so for each pair on standard input
   | check(index: cli.File, failed: Text?, system: Text?)
-  // count the other systems that each failure affects. With no names, read them from standard input
-  | count(index: cli.File, failed: List<Text>)
+  // count the other systems that each failure affects, and with --total, all that are down.
+  // With no names, read them from standard input
+  | count(index: cli.File, failed: List<Text>, CountOptions)
   // list the other systems that a failure affects
   | affected(index: cli.File, failed: Text)
   // list the single failures that would explain all of these complaints, or those on standard input
@@ -33,6 +35,10 @@ type Command =
 
 data BuildOptions {
   strict: Bool,  // refuse the input unless every system has a line of its own, such as "disk:"
+}
+
+data CountOptions {
+  total: Bool,  // end with "down: N": how many are down when all have failed, themselves included
 }
 
 data Evidence {
@@ -91,14 +97,21 @@ fn check(path: Path, failed_name: Str?, other_name: Str?) {
   if failed_name is some(failed) and other_name is some(other) {
     questions.check(edit saved, failed, other)
   } else {
-    questions.answer_stdin(edit saved, :check)
+    _ = questions.answer_stdin(edit saved, :check)
   }
 }
 
-fn count(path: Path, failed_names: [Text]) {
-  var saved = index.open(path)
-  for name in failed_names { questions.count(edit saved, name) }
-  if failed_names.is_empty() { questions.answer_stdin(edit saved, :count) }
+fn count(path: Path, failed_names: [Text], has_total: Bool) {
+  var saved = index.open(path), failed = Set<u32>()
+  for name in failed_names { failed.add(questions.count(edit saved, name)) }
+  if failed_names.is_empty() {
+    failed = questions.answer_stdin(edit saved, :count, has_total)
+  }
+
+  // Labels are read last, so that damage to one can't cut short the lines that don't need it.
+  if has_total {
+    Console.print("down: {outage.count_down(edit saved, failed)}")
+  }
 }
 
 fn affected(path: Path, failed_name: Str) {
@@ -172,7 +185,7 @@ fn run(command: Command) {
   match command {
     :build(source, target, options) => build(source.path(), target.path(), options.strict)
     :check(file, failed, other) => check(file.path(), failed, other)
-    :count(file, failed) => count(file.path(), failed)
+    :count(file, failed, options) => count(file.path(), failed, options.total)
     :affected(file, failed) => affected(file.path(), failed)
     :causes(file, complaints, evidence) => list_causes(file.path(), complaints, evidence)
     :triage(file, complaints, evidence) => list_incidents(file.path(), complaints, evidence)

@@ -79,13 +79,14 @@ test "a long input is answered up to its first mistake" with scenarios {
 const empty_index: [u8] = embed "golden/empty.index"
 
 test "an index of no systems knows no name, however long the input" with scenarios {
-  command = each("check", "count")
+  command = each("check", "count", "count --total")
   scenarios.run(main, autostart: false, files: [("index", empty_index)], () => {
     for line_count in [1, 1000] {
       expect run_command("{command} index", input: "disk wiki\n".repeat(line_count))
         == refusal(1, "no system is named \"disk\"")
     }
 
+    expect run_command("count --total index") == answer("down: 0\n")
     expect run_command("build - index", input: "printer:").exit_code == 0
   })
 }
@@ -128,6 +129,90 @@ test "an unknown system isn't said to affect nothing" with scenarios {
   command = each("count", "affected")
   with_office(() => {
     expect run_command("{command} index tape") == refusal(1, "no system is named \"tape\"")
+  })
+}
+
+test "a total takes in the failed systems, and those that they affect" with scenarios {
+  with_office(() => {
+    expect run_command("count --total index disk printer") == answer("3 disk\n0 printer\ndown: 5\n")
+    expect run_command("count --total index database") == answer("2 database\ndown: 3\n")
+    expect run_command("count --total index", input: "login\n\nwiki printer\n")
+      == answer("3 login\n0 wiki\n0 printer\ndown: 6\n")
+    expect run_command("count --total index") == answer("down: 0\n")
+    expect run_command("count --total index", input: " \n\n") == answer("down: 0\n")
+    expect run_command("count index disk printer") == answer("3 disk\n0 printer\n")
+  })
+}
+
+test "a total has each system once, however many failures reach it" with scenarios {
+  (names, total) = each(
+    ("disk disk", 4),
+    ("disk login", 7),
+    ("login directory", 4),
+    ("wiki database power", 7),
+    ("printer power disk mail", 9),
+  )
+
+  with_office(() => {
+    expected = answer("{run_command("count index {names}").stdout}down: {total}\n")
+    expect run_command("count --total index {names}") == expected
+    expect run_command("count --total index", input: names) == expected
+  })
+}
+
+test "there's no total unless every name was answered" with scenarios {
+  with_office(() => {
+    expect run_command("count --total index disk prnter mail")
+      == CommandResult { ..refusal(1, "no system is named \"prnter\""), stdout: "3 disk\n" }
+    for repeats in [1, 1000] {
+      expect run_command("count --total index", input: "{"mail\n".repeat(repeats)}dsk\nwiki\n")
+        == CommandResult {
+          ..refusal(1, "no system is named \"dsk\""),
+          stdout: "0 mail\n".repeat(repeats),
+        }
+    }
+  })
+}
+
+// The first name is answered from the file, the second as the index is loaded, and the third after.
+test "each count comes as its name arrives, and the total when the input ends" with scenarios {
+  (last_name, ending, exit_code) = each(("mail", "0 mail\ndown: 6\n", 0), ("tape", "", 1))
+  with_office(() => {
+    counter = start_command("count --total index")
+    var printed = ""
+    for (names, counts) in [
+      ("printer\n", "0 printer\n"),
+      ("{" ".repeat(2000)}disk\n", "3 disk\n"),
+      ("wiki\n", "0 wiki\n"),
+    ] {
+      counter.type_text(names)
+      printed.add(counts)
+      _ = tasks.sleep(1s)
+      expect counter.stdout() == printed
+    }
+
+    counter.type_text(last_name)
+    counter.close_input()
+    expect counter.wait_for_exit(1s) == exit_code
+    expect counter.stdout() == printed + ending
+  })
+}
+
+test "the help tells of the total, and only count takes it" with scenarios {
+  with_office(() => {
+    for arguments in ["--help", "count --help"] {
+      expect run_command(arguments).stdout.contains("--total")
+    }
+
+    for arguments in [
+      "build office index",
+      "check index disk wiki",
+      "affected index disk",
+      "causes index wiki",
+      "triage index wiki",
+    ] {
+      expect run_command("{arguments} --total") == refusal(2, "unknown option --total (see --help)")
+    }
   })
 }
 
@@ -478,6 +563,7 @@ test "an index that the first version wrote gives the same answers" with scenari
       for (command, more) in [
         ("check", " mail"),
         ("count", ""),
+        ("count --total", " mail wiki"),
         ("affected", ""),
         ("causes", " mail"),
         ("causes --working working", " payroll"),
@@ -556,6 +642,10 @@ fn expect_model_answers(organization: Organization, batches: [List<Int>]) {
         .join("")
       expect run_command("causes index {batch.map(name).join(" ")}")
         == if listed.is_empty() { no_cause } else { answer(listed) }
+
+      lines = batch.map(failed => "{model.total(down, [failed]) - 1} {name(failed)}\n").join("")
+      expect run_command("count --total index {batch.map(name).join(" ")}")
+        == answer("{lines}down: {model.total(down, batch)}\n")
     }
   })
 }
@@ -680,5 +770,41 @@ test "whichever page is damaged, an answer is right or it's refused" with scenar
     }
 
     expect right.exit_code == 0 and refusal_count > 1
+  })
+}
+
+test "whichever page is damaged, a total changes no other line, and is right or refused"
+    with scenarios {
+  set_max_claim_steps(20_000_000)
+  set_time_limit(120s)
+  input = List.filled_by(300, id => "{name(id)}: {name(id / 2)}\n").join("")
+  (arguments, asked, ending) = each(
+    ("s200 s3 s75", "", "down: 130\n"),
+    ("", "s200 s3\ns75\n", "down: 130\n"),
+    ("", "s200 s3\ns75\n".repeat(200), "down: 130\n"),
+    ("s200 s3 s75 tape", "", ""),
+  )
+
+  scenarios.run(main, autostart: false, () => {
+    expect run_command("build - index", input: input).exit_code == 0
+    whole = scenarios.read_file_bytes("index") else panic("it was built")
+    var late_refusal_count = 0
+    for at in 100..whole.size by 1024 {
+      write_file("index", concat([whole[..at], [whole[at] ^ 1], whole[at + 1..]]))
+      without = run_command("count index {arguments}", input: asked)
+      found = run_command("count --total index {arguments}", input: asked)
+      if without.exit_code != 0 {
+        expect found == without
+      } else if found != answer(without.stdout + ending) {
+        expect found == CommandResult {
+          ..refusal(3, "the index is damaged. Build it again"),
+          stdout: without.stdout,
+        }
+
+        late_refusal_count += 1
+      }
+    }
+
+    expect (late_refusal_count > 0) == not ending.is_empty()
   })
 }

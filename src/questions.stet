@@ -25,16 +25,22 @@ pub fn check(edit saved: Index, failed_name: [u8], other_name: [u8]) {
   Console.print(if saved.reaches_all(failed, [other]) { "yes" } else { "no" })
 }
 
-pub fn count(edit saved: Index, name: [u8]) {
+// Returns the system's number.
+pub fn count(edit saved: Index, name: [u8]) -> u32 {
   failed = system_named(edit saved, name).number
   print_count(saved.count_others_affected(failed), name)
+  failed
 }
 
 pub fn print_count(others: u32, name: [u8]) { Console.print("{others} {name.utf8_lossy()}") }
 
-pub fn answer_stdin(edit saved: Index, question: Question) {
+// What has been answered so far. The systems that were counted are kept only for a total.
+data Progress { has_total: Bool, line_count: Int = 0, counted: Set<u32> = Set() }
+
+// Returns the systems that were counted, if they're wanted for a total.
+pub fn answer_stdin(edit saved: Index, question: Question, has_total: Bool = false) -> Set<u32> {
   var input = Pieces.as_they_arrive(io.stdin(), piece_size)
-  var line_count = 0, byte_count = 0, may_load = true
+  var progress = Progress { has_total }, byte_count = 0, may_load = true
   while input.next() is some(text) {
     byte_count += text.size
     if may_load
@@ -45,16 +51,16 @@ pub fn answer_stdin(edit saved: Index, question: Question) {
       cores.use_huge_pages()
       whole: Loaded? = Loaded(paged, question) catch _ { none }
       if whole is some(ready) {
-        print_answers(edit line_count, answer_piece(ready, question, text))
-        _ = cores.fold_stream(
+        print_answers(edit progress, answer_piece(ready, question, text))
+        (finished, _) = cores.fold_stream(
           input,
           Pieces.next,
           :in_order,
-          line_count,
+          progress,
           piece => answer_piece(ready, question, piece),
           print_answers,
         )
-        return
+        return finished.counted
       }
     }
 
@@ -63,13 +69,18 @@ pub fn answer_stdin(edit saved: Index, question: Question) {
       name = text[words[0].start..words[0].end]
       match question {
         :check => check(edit saved, name, text[words[1].start..words[1].end])
-        :count => count(edit saved, name)
+        :count => {
+          failed = count(edit saved, name)
+          if has_total { progress.counted.add(failed) }
+        }
       }
     }
 
-    line_count += asked.line_count
-    if asked.has_bad_line { fail Mistake.not_a_pair(line_count + 1) }
+    progress.line_count += asked.line_count
+    if asked.has_bad_line { fail Mistake.not_a_pair(progress.line_count + 1) }
   }
+
+  progress.counted
 }
 
 // The words of a piece, and how many lines they take. They stop before a line that should be a pair
@@ -96,7 +107,13 @@ fn split(question: Question, text: [u8]) -> Asked {
 }
 
 // The answers to a piece, up to its first unknown name or bad line.
-data Answers { text: List<u8>, line_count: Int, unknown_name: Text?, has_bad_line: Bool }
+data Answers {
+  text: List<u8>,
+  numbers: List<u32>,
+  line_count: Int,
+  unknown_name: Text?,
+  has_bad_line: Bool,
+}
 
 fn answer_piece(ready: Loaded, question: Question, text: [u8]) -> Answers {
   Asked { words, line_count, has_bad_line } = split(question, text)
@@ -123,15 +140,16 @@ fn answer_piece(ready: Loaded, question: Question, text: [u8]) -> Answers {
   }
 
   unknown_name = words.get(numbers.size).map(word => text[word.start..word.end].utf8_lossy())
-  Answers { text: out, line_count, unknown_name, has_bad_line }
+  Answers { text: out, numbers, line_count, unknown_name, has_bad_line }
 }
 
-fn print_answers(edit line_count: Int, take answers: Answers) {
+fn print_answers(edit progress: Progress, take answers: Answers) {
   // Another core may be waiting for input already. Output that's lost sets the exit code.
   Stdout.write(answers.text)
   _ = Stdout.flush()
 
-  line_count += answers.line_count
+  if progress.has_total { progress.counted.extend(answers.numbers) }
+  progress.line_count += answers.line_count
   if answers.unknown_name is some(name) { fail Mistake.unknown_system(name) }
-  if answers.has_bad_line { fail Mistake.not_a_pair(line_count + 1) }
+  if answers.has_bad_line { fail Mistake.not_a_pair(progress.line_count + 1) }
 }
