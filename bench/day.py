@@ -120,6 +120,7 @@ def jobs(index):
         "build": [(["build", "reliances", index], os.devnull)],
         "pairs": [(["check", index], "pairs")],
         "count": [(["count", index], "systems")],
+        "total": [(["count", "--total", index], "complaints")],
         "affected": runs("affected", "outages"),
         "causes": runs("causes", "batches"),
         "triage": [(["triage", index], "complaints")],

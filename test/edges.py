@@ -59,6 +59,11 @@ def try_organization(suppliers, failures=()):
         assert (reach("check", "index", lines=(f"{names[a]} {names[b]}" for a, b in asked))
                 == ["yes" if b in down[a] else "no" for a, b in asked])
 
+    for asked in [failures[-3:], failures, rng.choices(systems, k=40), rng.choices(systems, k=3000)]:
+        total = len(set().union(*(down[failed] for failed in set(asked))))
+        assert (reach("count", "--total", "index", lines=(names[failed] for failed in asked))
+                == [*map(counted, asked), f"down: {total}"])
+
     for failed in failures:
         assert reach("affected", "index", names[failed]) == sorted(names[s] for s in down[failed] - {failed})
         complaints = set(rng.choices(sorted(down[failed]), k=rng.choice([1, 2, 300])))

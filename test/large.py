@@ -88,6 +88,12 @@ def try_organization():
     verdicts = reach("check", "index", lines=(f"power-7 {system}" for system in systems))
     assert verdicts == ["yes" if system in down else "no" for system in systems]
 
+    # The widest failures have the longest labels, and those of hosts barely overlap.
+    widest = sorted(systems, key=lambda system: -counts[system])
+    hosts = [system for system in systems if system.startswith("host-")]
+    for failures in [systems[:5000], widest[:5000], widest[1000:6000], hosts[:5000], systems]:
+        assert total(failures) == len(search(dependents, *failures))
+
     # Some batches are arbitrary, and one is a real outage with a few unrelated complaints.
     outage = search(dependents, "storage-2220")
     healthy = [system for system in systems[-110_000:] if system not in outage][:100_000]
@@ -101,6 +107,14 @@ def try_organization():
     left = search(suppliers, complaints[0]) & search(suppliers, complaints[1]) - search(suppliers, *healthy)
     assert (reach("causes", "--working", "-", "index", *complaints, lines=healthy)
             == [f"{n} {name}" for n, name in sorted((counts[s], s) for s in left)] != [])
+
+
+def total(failures):
+    start = time.monotonic()
+    *lines, last = reach("count", "--total", "index", lines=failures)
+    assert len(failures) > 5000 or time.monotonic() - start < 5
+    assert lines == reach("count", "index", lines=failures) and last.startswith("down: ")
+    return int(last[len("down: "):])
 
 
 def triage(complaints, working=()):
@@ -185,18 +199,33 @@ def try_extremes():
     assert triage(names[199::200]) == [f"{SIZE - 200} s199: {' '.join(sorted(names[199::200]))}"]
     assert triage(names, ["s0"]) == [f"{SIZE - 2} s1: {' '.join(sorted(names[1:]))}", "unexplained: s0"]
     assert triage(["s7"], names[-1:]) == ["unexplained: s7"]
+    assert total(names[:6:-1]) == SIZE - 7
 
     build("circle", chain | {"s0": [names[-1]]})
     assert reach("causes", "index", "s5", "s9") == [f"{SIZE - 1} {name}" for name in sorted(names)]
     assert triage(["s5", "s9"]) == [f"{SIZE - 1} s0: s5 s9"]
+    assert total(names[::200]) == SIZE
 
     build("one-line", {"top": names})
     assert reach("count", "index", "top", "s7") == ["0 top", "1 s7"]
     assert reach("causes", "index", "top") == ["0 top"] + [f"1 {name}" for name in sorted(names)]
     apart = sorted(names[::10])
     assert triage(apart + ["top"]) == ["1 s0: s0 top"] + [f"1 {name}: {name}" for name in apart[1:]]
+    assert total(names) == SIZE + 1
+
+
+def try_scattered_circle():
+    """All the members of a circle share a label, which here has about a third of a million ranges."""
+    members, count = [f"member-{i}" for i in range(5000)], SIZE // 3
+    suppliers = {member: [members[i - 1]] for i, member in enumerate(members)}
+    suppliers["deep"] = [f"feed-{i}" for i in range(10_000)]
+    for i in range(count):
+        suppliers |= {f"host-{i}": ["deep"], f"app-{i}": [f"host-{i}", members[0]]}
+    build("scattered", suppliers)
+    assert total(members) == len(members) + count
 
 
 try_organization()
 try_comments()
 try_extremes()
+try_scattered_circle()

@@ -25,6 +25,14 @@ with subprocess.Popen([PROGRAM, "check", "index"], stdin=PIPE, stdout=PIPE, stde
     assert child.wait() == 1
     assert child.stderr.read() == "reach: line 2000: expected two names\n"
 
+# Each count comes at once, before the index is loaded and after, and the total when the input ends.
+with subprocess.Popen([PROGRAM, "count", "--total", "index"], stdin=PIPE, stdout=PIPE, text=True) as child:
+    for i in range(SIZE - 2000, SIZE):
+        print(f"system-{i}", file=child.stdin, flush=True)
+        assert child.stdout.readline() == f"0 system-{i}\n"
+    child.stdin.close()
+    assert (child.stdout.read(), child.wait()) == ("down: 2000\n", 0)
+
 # A file is answered in order, up to its first mistake.
 with open("pairs", "w") as file:
     file.writelines(f"system-2 system-{i}\n" for i in range(2 * SIZE))
