@@ -102,6 +102,11 @@ fn check(path: Path, failed_name: Str?, other_name: Str?) {
 }
 
 fn count(path: Path, failed_names: [Text], has_total: Bool) {
+  // A total is worked out only if it's asked for, and only if no name has gone unanswered.
+  claim if outage.count_down called {
+    has_total and questions.count never failed and questions.answer_stdin never failed
+  }
+
   var saved = index.open(path), failed = Set<u32>()
   for name in failed_names { failed.add(questions.count(edit saved, name)) }
   if failed_names.is_empty() {
