@@ -75,7 +75,6 @@ pub fn count_down(edit index: Index, failed: Set<u32>) -> Int {
     }
   } by {
     sizes_add_up(truth, failed.keys(), bounds, bounds.size / 2)
-    stretch_is_counted(truth, failed.keys(), truth.groups.size, 1 << 32, false)
   }
 
   union.count_covered(bounds)
@@ -98,10 +97,6 @@ spec fn is_plausible(truth: Truth, failed: [u32], total: Int) -> Bool {
 proof fn count_is_plausible(truth: Truth, failed: [u32]) {
   require truth.is_consistent()
   claim is_plausible(truth, failed, down_below(truth, failed, truth.groups.size))
-
-  prove every failure in failed {
-    truth.reach(failure) <= down_below(truth, failed, truth.groups.size)
-  }
 }
 
 proof fn outage_spreads(truth: Truth, failed: [u32], system: Int, other: Int) {
