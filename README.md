@@ -103,6 +103,7 @@ On four cores:
 | One build | 0.7 s | 185 MB |
 | Three million pairs on standard input | 0.2 s | 82 MB |
 | A count of every system | 0.04 s | 32 MB |
+| One `count --total`, of 5,000 names | 0.02 s | 28 MB |
 | One `affected`, of up to half a million systems | 4 ms on average | 7 MB |
 | One `causes`, of up to 500 complaints | 2 ms on average | 3 MB |
 | One `triage`, of 5,000 complaints | 0.3 s | 76 MB |
@@ -158,6 +159,11 @@ The claims stand beside the code, and the longer arguments are in [src/proofs](s
   one incident, whose cause is the first of those. That's given the same of the index, and that a
   whole label reads truly, which is only tested. So are reading the complaints and the working
   systems and passing them on, and spelling, ordering and printing each line's complaints.
+- The figure of `count --total` has each system that one of the failures reaches, once, and no other.
+  So it's more than any one failure's count, and no more than there are systems. That's given that a
+  whole label reads truly. It's worked out only with the option, and only if the answering of the
+  names didn't fail. Passing on just the systems that were named, and printing the figure, are only
+  tested.
 - A command stops at a name that it can't find. For a long standard input that's only tested.
 
 **Proved of the fast paths for text:** the separators that are found are just the blanks, a build's
@@ -171,6 +177,8 @@ the same bytes.
   ([test/edges.py](test/edges.py)), and on samples from a million systems.
 - `triage` prints a plain search's answer on a million systems, with up to 100,000 of them working
   ([test/large.py](test/large.py)).
+- `count --total` prints what `count` does and then a plain search's figure, on up to a million
+  systems. Whichever page is damaged, it prints the same other lines, and the right figure or none.
 - A build reads the same names and reliances as a plain build, with any byte at any place in a line.
   It finds the same groups as the graph library, and chooses the same tree as the plain build.
 - Comments and blank lines don't change what a build reads, on generated inputs and on a million
