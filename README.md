@@ -120,55 +120,55 @@ number of systems.
 
 ## What's proved, and what's tested
 
-The proofs cover the middle of the program, from the groups to the answers. Reading the input, finding
-the groups, laying out the file and looking up a name are only tested. Unless it's said below, a proof
-is about a call that gives an answer, and that it gives one, with no refusal or panic, is only tested.
-The claims stand beside the code, and the longer arguments are in [src/proofs](src/proofs).
+The proofs cover the middle of the program. These jobs around it are only tested, so no rule below is
+proved from end to end:
+- reading the options, the input and the names in a question, and passing the right ones on
+- finding the circular groups, and giving each system a number of its own
+- laying out the index file, reading it back and looking up a name
+- printing the answer, and choosing the exit code
+
+Most proofs say that an answer is right if there is one. That a good question gets an answer, with no
+refusal or panic, is only tested. The claims stand beside the code, and the longer arguments are in
+[src/proofs](src/proofs).
 
 **Proved of a build:**
-- Each group's label has just the systems that a chain of reliance leads to, and its count has each
-  of them once. That's proved of the packed bytes, on one core or several. It takes for granted that
-  the groups are in levels and the tree is numbered as `Plan.is_sound` says, which is only tested, in
-  every whole build of the Stet tests. The proof is about the systems' numbers, and that no two
-  systems share a number is only tested too.
-- Merged ranges rise, don't touch, and cover just what was merged, whether they're sorted or painted.
-- A packed label reads back as the ranges that were packed, whatever follows it.
-- No command changes a file except by saving an index. It saves only after its input has been
-  accepted, the index is made, and the test for "missing, empty or an index" has then passed on that
-  path. That test itself is only tested.
+- A group's *label*, which is its packed ranges, has just the systems that a chain of reliance leads
+  to. Its count has each of them once. That holds on one core or several, provided that the groups are
+  ordered and numbered soundly (`Plan.is_sound`), which is only tested.
+- Merged ranges are in order, don't touch, and cover just what was merged.
+- A label reads back as the ranges that were packed, whatever follows it.
+- No command changes a file except by saving an index. It saves only after the input is accepted, the
+  index is made, and a check then says that the target is missing, empty or an index. That the check
+  judges a file rightly is only tested.
 - An index is saved only if the build counted at least one system in it. Counting them is only tested.
-- A strict build saves only if every system that it read has a line of its own. The search for those
-  that don't finds just them, each once, at its first mention and in that order. Reading the option
-  and the mentions, and printing each one's name and line number, are only tested.
+- A strict build saves only if every system that it read has a line of its own. It finds just those
+  that don't, each once, in the order of their first mentions. The names and line numbers that it
+  reports for them are only tested.
 
-**Proved of a question:**
-- A search of a label finds a range just when the label has the number. Choosing a block and searching
-  it can't panic, whatever their bytes, and can't fail if it's given all of a well-formed label.
-- `check` and `count` give what the index's bytes say, and so the same answer, whether it's read by
-  pages or loaded for a long input. That's given the systems' numbers, a label that's well formed,
-  and that what was read or loaded is the index. Reading, loading, and passing each question's
-  systems in the right order are only tested.
-- A search of a first-format label finds a range just when there is one, if its signposts are right.
-- `causes` finds every system that explains all the complaints and isn't cleared, no other, and none
-  twice, each with its count. That's given that the index answers truly about groups, names and reach.
-  Storing and reading a group's members and suppliers, and the names, are only tested.
-- Causes are in rising order of their counts, and ties are in the byte order of their names.
+**Proved of `check` and `count`:**
+- A search of a well-formed label finds a system just when the label has it, and can't fail. No bytes
+  can make the search of a block of ranges panic.
+- They give what a well-formed index says, whether it's read by pages or loaded for a long input.
+- For an index from the first version of `reach`, only the search of a well-formed label is proved.
+
+**Proved of `causes`, `triage` and `count --total`,** provided that the index tells the truth about
+names, groups, counts and labels. That a saved index does so is only tested.
+- `causes` finds just the systems that explain every complaint and aren't cleared, each once and with
+  its count. The smallest counts come first, and ties are in the byte order of their names.
 - `triage` finds just the incidents that its rule gives, in that order, ties included. Each complaint
-  is in its answer exactly once: under a cause that reaches it, or as unexplained just when it's
-  cleared. No cause would reach a working system. Whenever `causes` finds something, `triage` finds
-  one incident, whose cause is the first of those. That's given the same of the index, and that a
-  whole label reads truly, which is only tested. So are reading the complaints and the working
-  systems and passing them on, and spelling, ordering and printing each line's complaints.
-- The figure of `count --total` has each system that one of the failures reaches, once, and no other.
-  So it's more than any one failure's count, and no more than there are systems. That's given that a
-  whole label reads truly. It's worked out only with the option, and only if the answering of the
-  names didn't fail. Passing on just the systems that were named, and printing the figure, are only
-  tested.
-- A command stops at a name that it can't find. For a long standard input that's only tested.
+  appears exactly once: under a cause that reaches it, or as unexplained just when it's cleared. No
+  cause would reach a working system. The names and order of a line's complaints are only tested.
+- Whenever `causes` finds something, `triage` finds one incident, whose cause is the first of those.
+- The total counts each system that one of the failures reaches, once, and no other. So it's more than
+  any one failure's count, and no more than there are systems.
+- The total is worked out only if it's asked for, and never after a name has failed to get its answer.
 
-**Proved of the fast paths for text:** the separators that are found are just the blanks, a build's
-comparison of two names looks at every byte, and a name that's in a cell is spelled and compared as
-the same bytes.
+**An unknown name stops a command.** Only part of that is proved: once a name has been refused, the
+command can't succeed. That every unknown name is refused, and that nothing is answered after it, are
+only tested. For `check` and `count` on a long standard input, the whole rule is only tested.
+
+**Proved of the fast code for text:** it finds just the blanks between words, a build compares every
+byte of two names, and a short name in the index is spelled and compared as the same bytes.
 
 **Only tested:**
 - Each path gives a plain model's answers on generated organizations: the first format, paged, loaded,
