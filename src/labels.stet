@@ -7,6 +7,7 @@ import parallel
 import ./chains { leads, next_to }
 import ./graphs { Graph }
 import ./groups { Groups }
+import ./leaps
 import ./ranges { Range }
 import ./records { Label }
 import ./tree
@@ -199,37 +200,70 @@ inline fn Labels.add_labels(
   end: Size,
   size: Size,
 ) {
-  claim if first <= end <= sources.size {
+  claim if first <= end <= sources.size and @are_whole(sources[first..end], size) {
     every number: u32 {
       union.has(number)
         == ((old union).has(number) or @any_holds(sources[first..end], size, number))
     }
   }
 
+  var may_leap = end - first > 1
   for edge in first..end {
-    invariant if first <= edge <= sources.size {
+    invariant if first <= edge <= end <= sources.size and @are_whole(sources[first..end], size) {
       every number: u32 {
-        union.has(number)
-          == ((old union).has(number) or @any_holds(sources[first..edge], size, number))
+        if union.has(number) {
+          (old union).has(number) or @any_holds(sources[first..end], size, number)
+        } else {
+          not (old union).has(number) and not @any_holds(sources[first..edge], size, number)
+        }
       }
     }
 
     @prefetch(sources[min(edge + lookahead, sources.size - 1)])
-    (piece, position) = split(sources[edge])
-    record = @pieces[piece][position..]
-    add_label(edit union, record, size) catch _ { panic("`records.put` wrote this label") }
+    label = @label_at(sources[edge], size)
+    if may_leap and label.count > leaps.ranges_per_search {
+      if @try_leaps(edit union, sources[first..end], size) { return }
+      may_leap = false
+    }
+
+    add_label(edit union, label) catch _ { panic("`records.put` wrote this label") }
   }
 }
 
-inline fn add_label(edit union: Union, record: [u8], size: Size) fails ranges.Malformed {
-  claim if records.is_whole(record, size) { succeeds }
-  claim if succeeds {
+// Returns whether it added all of the labels, and not just some of their ranges.
+fn Labels.try_leaps(self, edit union: Union, sources: [u64], size: Size) -> Bool {
+  claim if @are_whole(sources, size) {
     every number: u32 {
-      union.has(number) == ((old union).has(number) or records.holds(record, size, number))
+      if union.has(number) {
+        (old union).has(number) or @any_holds(sources, size, number)
+      } else {
+        not (old union).has(number) and not (result and @any_holds(sources, size, number))
+      }
     }
   }
 
-  label = Label(record, size)
+  labels = sources.map(source => @label_at(source, size))
+  max_searches = labels.sum(label => Int(label.count)) / leaps.ranges_per_search
+  leaps.try_to_add(edit union, labels, max_searches) catch _ {
+    panic("`records.put` wrote these labels")
+  }
+}
+
+inline fn Labels.label_at(self, location: u64, size: Size) -> Label {
+  claim result.is_in(@record_at(location), size)
+
+  (piece, position) = split(location)
+  Label(@pieces[piece][position..], size) catch _ { panic("`records.put` wrote this label") }
+}
+
+inline fn add_label(edit union: Union, label: Label) fails ranges.Malformed {
+  claim if label.is_whole() { succeeds }
+  claim if succeeds {
+    every number: u32 {
+      union.has(number) == ((old union).has(number) or label.has(number))
+    }
+  }
+
   label.each_block((_n, block, bytes) => {
     invariant every number: u32 {
       union.has(number)

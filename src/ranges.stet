@@ -219,6 +219,11 @@ pub inline fn nth_block(count: Size, signposts: [u8], n: Size) -> Block {
 pub inline fn block_for(count: Size, signposts: [u8], number: u32) -> Block {
   claim never panics
   claim result.is_for(count, signposts, number)
+  claim every blocks: List<u8> {
+    if is_whole_label(count, signposts, blocks) {
+      result.leads_on(count, signposts, blocks, number)
+    }
+  }
 
   var low: Size = 0, choices = block_count(signposts)
   while choices > 1 {
@@ -236,11 +241,13 @@ pub inline fn block_for(count: Size, signposts: [u8], number: u32) -> Block {
   prove every blocks: List<u8> {
     if is_whole_label(count, signposts, blocks) {
       block_has(count, signposts, blocks, low, number)
-        == label_has(count, signposts, blocks, number)
+          == label_has(count, signposts, blocks, number)
+        and block_of(count, signposts, low).leads_on(count, signposts, blocks, number)
     }
   } by {
     whole_labels_rise(count, signposts, blocks)
     only_one_block_has(count, signposts, blocks, low, number)
+    block_leads_on(count, signposts, blocks, low, number)
   }
 
   nth_block(count, signposts, low)
@@ -257,6 +264,19 @@ pub inline fn Block.find(self, bytes: [u8], number: u32) -> Range? fails Malform
     if succeeds and bytes.is_prefix_of(whole) { @is_found(whole, number, result) }
   }
 
+  range = try @find_next(bytes, number)
+  if range.start <= number { range } else { none }
+}
+
+// Returns the range that holds the number, or else the first one after it.
+pub inline fn Block.find_next(self, bytes: [u8], number: u32) -> Range? fails Malformed {
+  claim never panics
+  claim if succeeds and result is some(range) { number < range.end }
+  claim if @is_whole(bytes) { succeeds }
+  claim every whole: List<u8> {
+    if succeeds and bytes.is_prefix_of(whole) { @is_next(whole, number, result) }
+  }
+
   fields = Fields(bytes)
   var previous_end = @previous_end
   for i in 0..@count {
@@ -271,18 +291,14 @@ pub inline fn Block.find(self, bytes: [u8], number: u32) -> Range? fails Malform
     prove every whole: List<u8> {
       if bytes.is_prefix_of(whole) {
         range.end == @end_after(whole, i + 1)
-          and (number >= range.end
-            or @is_found(whole, number, if range.start <= number { range } else { none }))
+          and (number >= range.end or @is_next(whole, number, range))
       }
     } by {
       range_ignores_what_follows(bytes, whole, i)
       first_to_pass_decides(self, whole, i, range, number)
     }
 
-    if number < range.end {
-      return if range.start <= number { range } else { none }
-    }
-
+    if number < range.end { return range }
     previous_end = range.end
   }
 
@@ -384,6 +400,15 @@ pub spec fn Block.is_found(self, bytes: [u8], number: Int, found: Range?) -> Boo
   range.start <= number < range.end and every other in range.start..range.end { @has(bytes, other) }
 }
 
+// Whether this is a range of the block's numbers that ends after the number, with none of them
+// between the two. It's none just if all of the block's ranges end sooner.
+pub spec fn Block.is_next(self, bytes: [u8], number: Int, found: Range?) -> Bool {
+  range = found else return @count == 0 or @end_after(bytes, @count) <= number
+  max(number, range.start) < range.end <= @end_after(bytes, @count)
+    and (every other in range.start..range.end { @has(bytes, other) })
+    and every other in number..range.start { not @has(bytes, other) }
+}
+
 // Whether the block can be read to its end.
 pub spec fn Block.is_whole(self, bytes: [u8]) -> Bool {
   bytes.size >= 2
@@ -411,6 +436,17 @@ pub spec fn Block.is_for(self, count: Int, signposts: [u8], number: Int) -> Bool
           and @has(blocks[@at..], number) == label_has(count, signposts, blocks, number)
       }
     }
+}
+
+// Whether each of the label's numbers from this one on is in the block, unless the block ends
+// between the two.
+pub spec fn Block.leads_on(self, count: Int, signposts: [u8], blocks: [u8], number: Int) -> Bool {
+  @at <= blocks.size and every other: Int {
+    if other >= number and label_has(count, signposts, blocks, other) {
+      @has(blocks[@at..], other)
+        or (@count > 0 and number < @end_after(blocks[@at..], @count) <= other)
+    }
+  }
 }
 
 pub spec fn block_has(count: Int, signposts: [u8], blocks: [u8], n: Int, number: Int) -> Bool {

@@ -112,6 +112,14 @@ pub inline fn Label.each_block(self, visit: fn(Int, ranges.Block, [u8]) fails Ma
   }
 }
 
+// Returns the range that holds the number, or else the first one after it.
+pub fn Label.find_next(self, number: u32) -> Range? fails Malformed {
+  claim if @is_whole() { succeeds and @is_next(number, result) }
+
+  block = ranges.block_for(@count, @signposts, number)
+  block.find_next(@bytes_of(block), number)
+}
+
 pub inline fn Label.bytes_of(self, block: ranges.Block) -> [u8] fails Malformed {
   @blocks.slice(block.at, @blocks.size) else fail Malformed {}
 }
@@ -165,6 +173,25 @@ pub spec fn Label.is_in(self, record: [u8], size: Int) -> Bool {
     and @count == count_at(record, label_at(record, size))
     and @signposts == signposts_in(record, size)
     and @blocks == blocks_in(record, size)
+}
+
+pub spec fn Label.is_whole(self) -> Bool { ranges.is_whole_label(@count, @signposts, @blocks) }
+
+pub spec fn Label.has(self, number: Int) -> Bool {
+  ranges.label_has(@count, @signposts, @blocks, number)
+}
+
+pub spec fn Label.has_all(self, range: Range) -> Bool {
+  every number in range.start..range.end { @has(number) }
+}
+
+// Whether this is a range of the label's numbers that ends after the number, with none of them
+// between the two. It's none just if the label has none from the number on.
+pub spec fn Label.is_next(self, number: u32, found: Range?) -> Bool {
+  range = found else return every other: u32 { other < number or not @has(other) }
+  max(number, range.start) < range.end
+    and @has_all(range)
+    and every other in number..range.start { not @has(other) }
 }
 
 // Whether the verdict says if the number is held by any whole record that begins with these bytes.

@@ -89,11 +89,24 @@ def clustered(size):
     return suppliers
 
 
+def shared_hosts(apps):
+    """Two services on each host, one scattered through the other. Each host has one more agent than the last."""
+    hosts, cluster, storage = range(12), 12, 13
+    suppliers = [[] for _ in hosts] + [list(hosts), list(hosts)]
+    for _ in range(apps):
+        suppliers += [[cluster], [len(suppliers), storage]]
+    return suppliers + [[host] for host in hosts for _ in range(host)]
+
+
 # Graphs are built 2^13 systems at a time, and a number takes a third byte at 2^16.
 for size in [8191, 8192, 8193, 65_535, 65_536, 65_537]:
     try_organization(scattered(size, rng.choice([12, 100, 1000])))
 try_organization(clustered(4096))
 try_organization(clustered(100_000))
+
+# A build leaps over covered ranges if that takes one search for 128 ranges, and gives up if it doesn't.
+for apps in [128, 129, 1000, 2000]:
+    try_organization(shared_hosts(apps), range(14))
 
 # An outage is listed from a bitmap above 200, and on several cores from 1,000. Among this many
 # systems, the keys of the smaller ones are read one at a time.

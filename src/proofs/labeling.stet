@@ -200,6 +200,10 @@ spec fn Labels.any_holds(self, sources: [u64], size: Int, number: u32) -> Bool {
   any source in sources { records.holds(@record_at(source), size, number) }
 }
 
+spec fn Labels.are_whole(self, sources: [u64], size: Int) -> Bool {
+  every source in sources { records.is_whole(@record_at(source), size) }
+}
+
 spec fn Labels.are_located(self, sources: [u64], groups: [u32]) -> Bool {
   sources.size == groups.size and every i, group in groups { @locations.get(group) == sources[i] }
 }
@@ -209,15 +213,19 @@ proof fn union_is_label(labels: Labels, plan: Plan, group: u32, sources: [u64], 
 
   require plan.is_sound(), group < plan.count(), labels.are_located(sources, dependents)
   require every dependent in dependents { labels.is_labeled(plan, dependent) }
-  require every number: u32 {
-    union.has(number)
-      == (plan.subtree_has(group, number) or labels.any_holds(sources, plan.number_size(), number))
+  require if labels.are_whole(sources, plan.number_size()) {
+    every number: u32 {
+      union.has(number)
+        == (plan.subtree_has(group, number)
+          or labels.any_holds(sources, plan.number_size(), number))
+    }
   }
 
   claim every number: u32 { union.has(number) == plan.is_down(group, number) } by {
     prove every i in 0..sources.size {
-      records.holds(labels.record_at(sources[i]), plan.number_size(), number)
-        == plan.is_down(dependents[i], number)
+      records.is_whole(labels.record_at(sources[i]), plan.number_size())
+        and records.holds(labels.record_at(sources[i]), plan.number_size(), number)
+          == plan.is_down(dependents[i], number)
     } by {
       labeled_is_right(labels, plan, dependents[i])
     }

@@ -50,8 +50,9 @@ proof fn first_to_pass_decides(block: Block, bytes: [u8], i: Int, range: Range, 
   require 0 <= i < block.count, i == 0 or block.end_after(bytes, i) <= number
   require range.start == block.end_after(bytes, i) + gap_in(bytes, i),
     range.end == block.end_after(bytes, i + 1)
-  claim if number < range.start { not block.has(bytes, number) }
-  claim every other in range.start..range.end { block.has(bytes, other) }
+  claim if number < range.end { block.is_next(bytes, number, range) }
+
+  ranges_rise(block, bytes)
 }
 
 spec fn signposts_rise(count: Int, signposts: [u8]) -> Bool {
@@ -102,6 +103,24 @@ proof fn only_one_block_has(count: Int, signposts: [u8], blocks: [u8], n: Int, n
     ranges_rise(block, blocks[block.at..])
     if m < n { signpost_is_later(count, signposts, blocks, m + 1, n) }
     if m > n { signpost_is_later(count, signposts, blocks, n + 1, m) }
+  }
+}
+
+proof fn block_leads_on(count: Int, signposts: [u8], blocks: [u8], n: Int, number: Int) {
+  spec last = signposts.size / signpost_size
+
+  require is_whole_label(count, signposts, blocks), 0 <= n <= last
+  require block_of(count, signposts, n).previous_end <= number
+  require n == last or number < block_of(count, signposts, n + 1).previous_end
+
+  claim block_of(count, signposts, n).leads_on(count, signposts, blocks, number)
+
+  prove every other: Int {
+    if other >= number and (n == last or other < block_of(count, signposts, n + 1).previous_end) {
+      block_has(count, signposts, blocks, n, other) == label_has(count, signposts, blocks, other)
+    }
+  } by {
+    only_one_block_has(count, signposts, blocks, n, other)
   }
 }
 
