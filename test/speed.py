@@ -37,6 +37,22 @@ def try_shared_hosts():
         assert reach("count", "index", lines=hosts)[0] == [f"{others} {host}" for host in hosts]
 
 
+def try_large_circle():
+    apps = named("app", 500_000)
+    reach("build", "-", "index", lines=(f"{app}: app{(i + 1) % len(apps)} host{i}" for i, app in enumerate(apps)))
+    for complaints, limit in [(apps[:100_000], 2), (apps, 5)]:
+        lines, _ = reach("triage", "index", lines=complaints, limit=limit)
+        assert lines == [f"499999 app0: {' '.join(sorted(complaints))}"]
+    assert reach("causes", "--working", "-", "index", "host7", lines=apps[:100_000], limit=2)[0] == []
+
+
+def try_repeats():
+    reach("build", "-", "index", lines=[f"top: {' '.join(named('host', 1_000_000))}"])
+    for arguments in [["triage", "index"], ["causes", "--working", "-", "index", "host7"]]:
+        once, seconds = reach(*arguments, lines=["top"])
+        assert reach(*arguments, lines=["top"] * 5000, limit=2 * seconds + 0.5)[0] == once
+
+
 def draw_services(rng):
     """Services on pools of hosts. Each application also uses other services, which scatters their labels."""
     lines = []
@@ -76,5 +92,7 @@ def try_drawn_builds():
         assert times < 8, f"organization {seed} took {times:.0f} times as long as a tree, for its size"
 
 
-try_drawn_builds()
 try_shared_hosts()
+try_large_circle()
+try_repeats()
+try_drawn_builds()
