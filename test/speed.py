@@ -92,7 +92,40 @@ def try_drawn_builds():
         assert times < 8, f"organization {seed} took {times:.0f} times as long as a tree, for its size"
 
 
+def draw_large_groups(rng):
+    """Circles of any size, or lone systems, with many suppliers or many dependents. Returns their members too."""
+    lines, members = [], []
+    for group in named("group", rng.choice([1, 2])):
+        circle, shape = named(f"{group}-member", rng.choice([1, 100, 50_000])), rng.choice(["ring", "tangle"])
+        lines += [f"{member}: {circle[i - 1] if shape == 'ring' else ' '.join(rng.choices(circle, k=4))}"
+                  for i, member in enumerate(circle)]
+        if rng.random() < 0.7:
+            lines += [f"{rng.choice(circle)}: {host}" for host in named(f"{group}-host", 100_000)]
+        else:
+            lines += [f"{app}: {app}-db {rng.choice(circle)}\n{app}-db: deep" for app in named(f"{group}-app", 50_000)]
+        members += circle
+    return lines + [f"deep: {' '.join(named('feed', 100))}"], members
+
+
+def try_drawn_questions():
+    """However large a name's group, and however often it's named, a batch takes about as long as on a tree."""
+    systems = named("system", 300_000)
+    reach("build", "-", "index", lines=(f"{system}: system{i // 2}" for i, system in enumerate(systems)))
+    limit = 5 * reach("triage", "index", lines=systems)[1]
+    for seed in range(8):
+        rng = random.Random(seed)
+        lines, members = draw_large_groups(rng)
+        print(f"organization {seed}:", *reach("build", "-", "index", lines=lines)[0])
+        batch = rng.choices(rng.sample(members, min(len(members), rng.choice([3, 100_000]))), k=100_000)
+        for command in ["causes", "triage"]:
+            reach(command, "index", lines=batch, limit=limit)
+            reach(command, "--working", "-", "index", "feed0", lines=batch, limit=limit)
+        reach("count", "--total", "index", lines=batch, limit=limit)
+        reach("check", "index", lines=map(" ".join, zip(batch, batch[1:])), limit=limit)
+
+
 try_shared_hosts()
 try_large_circle()
 try_repeats()
 try_drawn_builds()
+try_drawn_questions()
