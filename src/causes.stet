@@ -70,7 +70,7 @@ pub fn suspects(edit index: Index, complaints: [System], working: [System]) -> L
       )
     }
 
-    add_suppliers(edit seen, edit waiting, group.suppliers, is_cause)
+    add_suppliers(edit seen, edit waiting, index.suppliers_of(first_number), is_cause)
     spec (earlier, were_found) = (numbers, found)
     is_listed = is_cause and not cleared.has(first_number)
     if is_listed {

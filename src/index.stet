@@ -14,7 +14,6 @@ pub data Group {
   first_number: u32,
   member_count: u32,
   others_affected: u32,  // By the failure of any one member.
-  suppliers: List<u32>,  // The first number of each group that it relies on directly.
 }
 
 pub fn open(path: Path) -> Index {
@@ -51,6 +50,15 @@ pub fn Index.group_of(edit self, system: u32) -> Group {
   match edit self {
     :first(index) => index.group_of(system)
     :second(index) => index.group_of(system)
+  }
+}
+
+// Returns the first number of each group that the system's relies on directly. There may be a
+// million, so a question asks this once for a group, however many of its names it has.
+pub fn Index.suppliers_of(edit self, system: u32) -> List<u32> {
+  match edit self {
+    :first(index) => index.suppliers_of(system)
+    :second(index) => index.suppliers_of(system)
   }
 }
 

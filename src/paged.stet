@@ -165,21 +165,26 @@ fn Paged.head(edit self, system: u32) -> (Size, Head) {
 
 pub fn Paged.group_of(edit self, system: u32) -> Group {
   (at, head) = @head(system)
-  size = @number_size()
-  byte_count = head.label_at - head.numbers_at
-  stored = @read(:records, at + head.numbers_at, byte_count + 3)
-  var numbers = List.filled_by(byte_count / size, i => records.number_at(stored, size, i))
-
   (first_number, member_count) = if head.is_circle {
-    (numbers[0], numbers[1])
+    size = @number_size()
+    stored = @read(:records, at + head.numbers_at, 2 * size + 3)
+    (records.number_at(stored, size, 0), records.number_at(stored, size, 1))
   } else {
     (system, u32(1))
   }
 
-  if head.is_circle { numbers.remove_range(0, 2) }
   if not 1 <= member_count <= head.reach <= @layout.counts.systems { fail Damaged {} }
   if Int(first_number) + member_count > @layout.counts.systems { fail Damaged {} }
-  Group { first_number, member_count, others_affected: head.reach - 1, suppliers: numbers }
+  Group { first_number, member_count, others_affected: head.reach - 1 }
+}
+
+pub fn Paged.suppliers_of(edit self, system: u32) -> List<u32> {
+  (at, head) = @head(system)
+  size = @number_size()
+  start = head.numbers_at + if head.is_circle { 2 * size } else { 0 }
+  byte_count = head.label_at - start
+  stored = @read(:records, at + start, byte_count + 3)
+  List.filled_by(byte_count / size, i => records.number_at(stored, size, i))
 }
 
 // A label whose blocks are still in the file.

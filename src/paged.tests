@@ -40,8 +40,9 @@ test "each name is found, and no other" {
 test "every member of a circle leads to the same group" {
   var saved = opened("a: b power\nb: a\napp: b")
   power = try saved.find("power")
-  expect saved.group_of(try saved.find(each("a", "b")))
-    == Group { first_number: 1, member_count: 2, others_affected: 2, suppliers: [power] }
+  member = try saved.find(each("a", "b"))
+  expect saved.group_of(member) == Group { first_number: 1, member_count: 2, others_affected: 2 }
+  expect saved.suppliers_of(member) == [power]
 }
 
 // Checksums stop accidents before they get this far, so this stands for a file made by another
@@ -57,6 +58,7 @@ test "a wrong byte under right checksums causes no panic or endless search" {
       number = (saved.find(name) catch _ { none })?.number else continue
       group_size = (saved.group_of(number).member_count) catch _ { 1 }
       expect 1 <= group_size <= 6
+      _ = saved.suppliers_of(number) catch _ { [] }
       _ = saved.reaches_all(number, [3]) catch _ { false }
       _ = saved.count_others_affected(number) catch _ { 0 }
       saved.print_others_affected(number) catch _ {}

@@ -27,8 +27,7 @@ pub spec fn Truth.has_true_group(self, system: Int) -> Bool {
   end = Int(group.first_number) + group.member_count
   group.first_number <= system < end <= @groups.size
     and (every member in Int(group.first_number)..end { @groups[member] == group })
-    and group.suppliers == next_to(@suppliers, group.first_number)
-    and (every supplier in group.suppliers { @is_first(supplier) })
+    and (every supplier in next_to(@suppliers, group.first_number) { @is_first(supplier) })
     and group.others_affected + 1 == @reach(system)
 }
 
@@ -53,6 +52,9 @@ pub spec fn Truth.is_sound(self, complaints: [System]) -> Bool {
 pub spec fn is_told(truth: Truth) -> Bool {
   are_names_told(truth)
     and (every Index.group_of(_, system) returned group { truth.groups.get(system) == group })
+    and (every Index.suppliers_of(_, system) returned suppliers {
+      not truth.is_first(system) or suppliers == next_to(truth.suppliers, system)
+    })
     and every Index.reaches_all(_, failed, systems) returned answer {
       not rises(systems) or answer == truth.reaches_each(failed, systems)
     }

@@ -44,7 +44,7 @@ pub fn groups_of(edit index: Index, systems: [System]) -> Set<u32> {
     }
 
     group = found.key_at(visited_count)
-    suppliers = index.group_of(group).suppliers
+    suppliers = index.suppliers_of(group)
     prove found.has(group)
     prove every truth: Truth {
       if truth.is_consistent() and is_told(truth) {

@@ -55,16 +55,17 @@ pub fn Index.new(take stored: Pages) -> Index {
 pub fn Index.name_of(edit self, system: u32) -> List<u8> { @with_name(system, name => name.list()) }
 
 pub fn Index.group_of(edit self, system: u32) -> any_version.Group {
-  @with_group(system, group => {
-    var suppliers = List<u32>()
-    group.each_supplier(supplier => suppliers.push(supplier))
-    any_version.Group {
-      first_number: group.first_number,
-      member_count: group.member_count,
-      others_affected: group.others_affected,
-      suppliers,
-    }
+  @with_group(system, group => any_version.Group {
+    first_number: group.first_number,
+    member_count: group.member_count,
+    others_affected: group.others_affected,
   })
+}
+
+pub fn Index.suppliers_of(edit self, system: u32) -> List<u32> {
+  var suppliers = List<u32>()
+  @with_group(system, group => group.each_supplier(supplier => suppliers.push(supplier)))
+  suppliers
 }
 
 pub fn Index.count_others_affected(edit self, failed: u32) -> u32 {

@@ -266,7 +266,7 @@ proof fn one_more_group(
   spec is_cause = explains(truth, complaints, visited)
 
   require truth.is_first(visited)
-  require are_added(was_seen, rest, seen, waiting, truth.groups[visited].suppliers, is_cause)
+  require are_added(was_seen, rest, seen, waiting, next_to(truth.suppliers, visited), is_cause)
   require numbers
     == if is_to_blame(truth, complaints, working, visited) {
       earlier + members_of(visited, truth.groups[visited].member_count)
@@ -350,8 +350,8 @@ spec fn example() -> Truth {
   Truth {
     names: [['a'], ['b']],
     groups: [
-      Group { first_number: 0, member_count: 1, others_affected: 1, suppliers: [] },
-      Group { first_number: 1, member_count: 1, others_affected: 0, suppliers: [0] },
+      Group { first_number: 0, member_count: 1, others_affected: 1 },
+      Group { first_number: 1, member_count: 1, others_affected: 0 },
     ],
     suppliers: Graph { offsets: [0, 0, 1], targets: [0] },
   }
