@@ -415,6 +415,33 @@ fn expect_refused_build(arguments: Str, input: [u8], expected: CommandResult) {
   expect scenarios.read_file_bytes("new") is none
 }
 
+test "text behind a carriage return in a comment is refused, even if there are no systems"
+    with scenarios {
+  (input, line_number) = each(
+    ("power:\nwiki:\ndisk: power\npayroll: disk # prod\rwiki: disk\r", 4),
+    ("disk: power #\r \rwiki: disk\r\nmail: disk\r\n", 1),
+    ("disk: power\n\n# one\r# two\nwiki disk\n", 3),
+    ("\n# office\rpayroll: database\rdatabase: disk\r", 2),
+  )
+
+  message = "a comment has text after a carriage return. Only a line feed ends a line"
+  with_office(() => {
+    for arguments in ["-", "--strict -"] {
+      expect_refused_build(arguments, input, refusal(1, "line {line_number}: {message}"))
+    }
+  })
+}
+
+test "carriage returns that hide nothing are accepted" with scenarios {
+  input = "power: # mains\r\n#\r\r\ndisk:\rpower # rack 4\r \t\r\n"
+    + "payroll: disk #prod\r\nwiki: disk\r# last\r"
+  scenarios.run(main, autostart: false, files: [("input", input)], () => {
+    expect run_command("build --strict input index")
+      == answer("4 systems in 4 groups, labeled with 4 ranges\n")
+    expect run_command("affected index power") == answer("disk\npayroll\nwiki\n")
+  })
+}
+
 test "whatever its comments and blank lines, an input needs a system, and one is enough" (
   comments: List<List<u8>?>,
 ) with scenarios {
