@@ -222,6 +222,20 @@ test "whatever the comments and blank lines, what's read is what's stated" (draw
   expect described(input.strip_suffix("\n") else input) == stated(drawn)
 }
 
+// An editor may show any of these as the end of a line.
+test "however its lines end, an input is read as an editor shows it, or else it's refused" (
+  drawn: List<Line>,
+) {
+  var input = List<u8>()
+  for line in drawn {
+    input.extend(line.spelled().filter(byte => byte != '\n').replace("\r", " "))
+    input.extend(sim.one_of(["\n", "\n", "\r\n", "\r"]))
+  }
+
+  found = described(input) catch BadLine(_) { return }
+  expect found == stated(drawn)
+}
+
 test "a strict reading names the systems that lack a line, and giving them one mends the input" (
   drawn: List<Line>,
 ) {
