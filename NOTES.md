@@ -8,12 +8,12 @@
 4. Suspected causes that affect the fewest other systems come first.
 5. A misspelled name in a question, a malformed line or a damaged index is refused. It never becomes
    "not affected". With `--strict`, a misspelled supplier in an input is refused too, by rule 12.
-6. A build that fails or is interrupted never leaves half an index, and never harms its input.
-   One that's refused leaves the index that was there exactly as it was, and makes none where there
-   was none.
+6. A build that fails or is interrupted never leaves half an index under the index's own name, and
+   never harms its input. One that's refused leaves the index that was there exactly as it was, and
+   makes none where there was none.
 7. An index that an earlier version wrote still opens, even one of no systems.
 8. Adding or removing comments and blank lines, anywhere in an input of any size, never changes an
-   answer or whether the input is accepted.
+   answer or whether the input is accepted. The one exception is a comment that rule 21 refuses.
 9. An index holds exactly the systems and reliances that its input states.
 10. A malformed line is refused under its own line number, which counts comments and blank lines too.
 11. An input that states no systems is refused.
@@ -33,6 +33,8 @@
     Each is counted once, however many of the failures reach it and however often it's named.
 19. All that `count --total` prints before its `down:` line is just what `count` prints without it.
 20. The `down:` line is printed only if every name was answered.
+21. No reliance is lost behind a carriage return in a comment. A line is malformed if, inside its
+    comment, a carriage return is followed by anything but blanks before the line ends.
 
 ## Other rules
 - A failure reaches the system that failed, and so explains a complaint about it. Counts and lists of
@@ -41,7 +43,9 @@
 - One failed supplier is enough: a system that relies on two servers is affected when either fails.
 - The program is designed for a million systems.
 - Only a line feed ends a line, and so a comment. A carriage return is a blank. So a file whose lines
-  end in lone carriage returns is one line, and if it begins with a comment, it has no systems.
+  end in lone carriage returns is one line. The blanks are space, tab, carriage return and form feed.
+- A line with several mistakes is refused for the first, so a bad name is reported before a carriage
+  return in the comment that follows it.
 - If an input has a malformed line, `--strict` reports only that.
 - The characters that a name can't have are Unicode's controls, formats, spaces and default-ignorable
   ones, and the blank braille pattern. Others that a font may leave blank are accepted.
@@ -56,6 +60,7 @@
   that passes this test is replaced.
 - `build` looks at that file when it starts, and again just before it writes. One that another program
   puts there during the write itself is still replaced.
+- An interrupted build may leave a hidden file beside the index, which the next build removes.
 - `build` reads a pipe or a terminal 256 KB at a time, so it may not refuse a bad line until that
   much has arrived, or the input ends.
 - Standard input is answered up to the first bad line or unknown name, and then the command stops.

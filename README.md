@@ -68,9 +68,12 @@ since the failure that reaches the most may leave a rest that's scattered.
 
 **The input** has a system, a colon, and the systems that it relies on, separated by spaces. A system
 may have several lines, or none of its own. A word that starts with `#` begins a comment, which runs
-to the end of its line, whatever it holds. A `#` inside a name is part of the name. Names are UTF-8
-and are compared byte for byte. They can't end in a colon, or have commas or blank, invisible or
-control characters. Build again when the input changes.
+to the end of its line. A `#` inside a name is part of the name. Names are UTF-8 and are compared
+byte for byte. They can't end in a colon, or have commas or blank, invisible or control characters.
+Build again when the input changes.
+
+**Lines end in LF or CR LF.** A lone carriage return is just a blank, though an editor may show a new
+line there. So a comment that has anything but blanks after one is refused, as it could hide a reliance.
 
 **A misspelled supplier** is just another system, so it gives a wrong "no". `build --strict` catches
 it, by accepting an input only if every system has a line of its own. That line may be anywhere, and
@@ -182,7 +185,8 @@ byte of two names, and a short name in the index is spelled and compared as the 
 - A build reads the same names and reliances as a plain build, with any byte at any place in a line.
   It finds the same groups as the graph library, and chooses the same tree as the plain build.
 - Comments and blank lines don't change what a build reads, on generated inputs and on a million
-  systems, and a malformed line among them is refused under its own number.
+  systems, and a malformed line among them is refused under its own number. Whether its lines end in
+  LF, CR LF or a lone CR, an input is read as an editor shows it, or else it's refused.
 - A strict build names the same systems and lines as a plain reading, or else writes the same index as
   a usual build, on up to a million systems, on one core or several ([test/strict.py](test/strict.py)).
 - Saved indexes of both formats, which earlier versions wrote, give the model's answers.

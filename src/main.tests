@@ -7,6 +7,7 @@ import sim
 import tasks
 import ./model { Organization, System }
 import ./plain
+import ./samples
 
 // The login service and the directory form a circle, and two chains lead from power to payroll.
 const office = """
@@ -395,9 +396,9 @@ test "a refused build leaves its input and the old index alone" with scenarios {
 
 const no_systems = refusal(1, "the input has no systems")
 
-// The first is what `false | reach build - index` reads. The second is all one comment.
+// The first is what `false | reach build - index` reads. The second has just a comment.
 test "an input with no systems doesn't replace a good index" with scenarios {
-  input = each("", "\n# office\rpayroll: database\rdatabase: disk\r")
+  input = each("", "\n# office payroll: database\r")
   with_office(() => {
     expect run_command("build - index", input: input) == no_systems
     expect run_command("check index disk payroll") == answer("yes\n")
@@ -448,9 +449,7 @@ test "whatever its comments and blank lines, an input needs a system, and one is
   var lines = List<List<u8>>()
   for comment in comments {
     var line = sim.one_of(["", " ", "\t\r"]).bytes.list()
-    if comment is some(bytes) {
-      line.append(concat(["#", bytes.filter(byte => byte != '\n')]))
-    }
+    if comment is some(bytes) { line.append(concat(["#", samples.comment_of(bytes)])) }
 
     lines.push(line)
   }

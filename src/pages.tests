@@ -111,7 +111,9 @@ test "no input may be replaced, however like a header it begins" (comment: List<
     zeros,
     comment.filter(byte => byte != '\n'),
   ])
-  _ = plain.parse(input)
+
+  // An input that's refused just for a carriage return in its comment mustn't be lost either.
+  _ = plain.parse(input.replace("\r", " "))
 
   Fs.files["input"] = input
   expect not is_replaceable("input")

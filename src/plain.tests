@@ -20,9 +20,22 @@ pub fn parse(input: [u8]) -> Parsed fails BadLine {
       id = ids.get(name) else panic("it was just added")
       if subject is some(dependent) { edges.push((dependent, id)) } else { subject = id }
     }
+
+    if hides_text(line) { fail BadLine { line_number, problem: :hidden_text } }
   }
 
   Parsed { names: ids.keys(), suppliers: Graph.from_edges(ids.size, edges) else panic("bad id") }
+}
+
+// Whether there's a word after the first of the line's carriage returns that's in a comment.
+fn hides_text(line: [u8]) -> Bool {
+  var is_in_comment = false
+  for stretch in line.split('\r') {
+    if is_in_comment and stretch.words().count() > 0 { return true }
+    if stretch.words().any(word => word.starts_with("#")) { is_in_comment = true }
+  }
+
+  false
 }
 
 fn problem_with(name: [u8]) -> Problem? {

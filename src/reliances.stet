@@ -25,6 +25,7 @@ pub table Problem | message: Str {
   stray_colon     | "only the first name on a line is followed by a colon, and just one"
   comma           | "names are separated by spaces, and can't have commas"
   unprintable     | "a name has to be UTF-8, with no blank, invisible or control characters"
+  hidden_text     | "a comment has text after a carriage return. Only a line feed ends a line"
   too_many        | "there are more than 2^30 systems or reliances"
 }
 
@@ -125,7 +126,7 @@ fn Scanned.find_names(edit self, text: [u8]) -> List<Mention> fails Problem {
   mentions.reserve(separators.size)
   for separator in separators {
     // A comment is skipped up to its line feed, which may be this very separator.
-    if text[next_start] == '#' { next_start += text[next_start..].find_or_end('\n') }
+    if text[next_start] == '#' { next_start += comment_size(text[next_start..]) }
     if separator < next_start { continue }
 
     start = replace(edit next_start, separator + 1)
@@ -149,6 +150,16 @@ fn Scanned.find_names(edit self, text: [u8]) -> List<Mention> fails Problem {
   }
 
   mentions
+}
+
+// An editor may show what follows a carriage return as a line of its own, so it mustn't be skipped.
+fn comment_size(text: [u8]) -> Size fails Problem {
+  comment = text[..text.find_or_end('\n')]
+  if not comment[comment.find_or_end('\r')..].all(byte => byte.is_space()) {
+    fail Problem.hidden_text
+  }
+
+  comment.size
 }
 
 fn line_numbers_of(mentions: [Mention], text: [u8]) -> List<Int> {

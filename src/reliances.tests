@@ -193,7 +193,7 @@ fn Line.spelled(self) -> List<u8> {
     marks = "a:#, \r".bytes
     body = if Sim.below(2) == 0 { bytes.list() } else { bytes.map(n => marks[n % marks.size]) }
     text.extend(if @statement is none { "#" } else { sim.one_of([" #", "\t#", "\r#"]) })
-    text.extend(body.filter(byte => byte != '\n'))
+    text.extend(samples.comment_of(body))
   }
 
   concat([text, any_blanks(), "\n"])
@@ -260,6 +260,9 @@ test "whatever surrounds a malformed line, it's refused under its own number" (
     ("a: b:", Problem.stray_colon),
     ("a: b,c", Problem.comma),
     ("a: b\u{1}", Problem.unprintable),
+    ("a: b #\rc: d", Problem.hidden_text),
+    ("# a\r\r\t#", Problem.hidden_text),
+    ("a b #\rc: d", Problem.no_colon),
   ])
   input = concat([
     before.flat_map(line => line.spelled()),
@@ -291,7 +294,7 @@ test "every short line is read as the plain build reads it, and so is the next" 
 
 // The scan passes over plain bytes a run at a time, and finds separators 64 at a time.
 test "every byte, anywhere in a line, is read as the plain build reads it" {
-  line = "ab: cd ef\n".bytes
+  line = each("ab: cd ef\n", "a: #b\r \n").bytes
   at = each(0..line.size)
   lead = each("", "é: #é\n", "{"x".repeat(55)}:\n")
   for byte in 0..256 {

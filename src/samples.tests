@@ -26,6 +26,13 @@ pub fn lists(graph: Graph) -> List<List<Int>> {
   List.filled_by(graph.node_count(), node => graph.successors(node).map(target => Int(target)))
 }
 
+// Returns those of the bytes that a comment may have: after a carriage return, just the blanks.
+pub fn comment_of(bytes: [u8]) -> List<u8> {
+  line = bytes.filter(byte => byte != '\n')
+  at = line.find_or_end('\r')
+  line[..at] + line[at..].filter(byte => byte.is_space())
+}
+
 // Reads the input from the test's disk, in pieces of a few KB.
 pub fn parsed(input: [u8], is_strict: Bool = false) -> Reliances {
   io.save("input", input)

@@ -152,7 +152,8 @@ def plain_triage(suppliers, counts, complaints, working):
 def try_comments():
     """Comments and blank lines leave the index the same, wherever a file or a pipe is cut in pieces."""
     def comment():
-        return b"#" + bytes(rng.choices(b"ab:#, \t\r\0\xff", k=rng.choice([0, 1, 2, 7, 70])))
+        text = bytes(rng.choices(b"ab:#, \t\0\xff", k=rng.choice([0, 1, 2, 7, 70])))
+        return b"#" + text + rng.choice([b"", b"", b"\r", b"\r \t\r"])
 
     def build_both_ways(lines):
         text = b"\n".join(lines)
@@ -184,9 +185,10 @@ def try_comments():
         assert (done.returncode, done.stderr) == (0, b""), done.stderr
         assert saved() == expected
         os.remove("index")
-    for done in build_both_ways([*lines, b"a: b #note", b"b", b""]):
-        assert done.returncode == 1
-        assert done.stderr.startswith(b"reach: line %d: " % (len(lines) + 2)), done.stderr
+    for slip in [b"b", b"#\r" + b" " * 1_000_000 + b"b: c"]:
+        for done in build_both_ways([*lines, b"a: b #note", slip, b""]):
+            assert done.returncode == 1
+            assert done.stderr.startswith(b"reach: line %d: " % (len(lines) + 2)), done.stderr
 
 
 def try_extremes():
