@@ -53,6 +53,18 @@ def try_repeats():
         assert reach(*arguments, lines=["top"] * 5000, limit=2 * seconds + 0.5)[0] == once
 
 
+def try_no_common_cause():
+    machines = [f"pc{i:06}" for i in range(1_000_000)]
+    reach("build", "-", "index", lines=(f"{machine}:" for machine in machines))
+    assert reach("triage", "index", lines=machines, limit=5)[0] == [f"0 {name}: {name}" for name in machines]
+
+    ids = sorted(named("", 500_000))
+    reach("build", "-", "index", lines=(f"app{i}: host{i}" for i in range(len(ids))))
+    for kinds, line in [(["app"], "0 app{0}: app{0}"), (["app", "host"], "1 host{0}: app{0} host{0}")]:
+        lines, _ = reach("triage", "index", lines=(kind + i for kind in kinds for i in ids), limit=5)
+        assert lines == list(map(line.format, ids))
+
+
 def draw_services(rng):
     """Services on pools of hosts. Each application also uses other services, which scatters their labels."""
     lines = []
@@ -127,5 +139,6 @@ def try_drawn_questions():
 try_shared_hosts()
 try_large_circle()
 try_repeats()
+try_no_common_cause()
 try_drawn_builds()
 try_drawn_questions()
