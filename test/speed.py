@@ -119,11 +119,14 @@ def draw_large_groups(rng):
     return lines + [f"deep: {' '.join(named('feed', 100))}"], members
 
 
+def time_to_triage_tree(systems):
+    reach("build", "-", "index", lines=(f"{system}: {systems[i // 2]}" for i, system in enumerate(systems)))
+    return reach("triage", "index", lines=systems)[1]
+
+
 def try_drawn_questions():
     """However large a name's group, and however often it's named, a batch takes about as long as on a tree."""
-    systems = named("system", 300_000)
-    reach("build", "-", "index", lines=(f"{system}: system{i // 2}" for i, system in enumerate(systems)))
-    limit = 5 * reach("triage", "index", lines=systems)[1]
+    limit = 5 * time_to_triage_tree(named("system", 300_000))
     for seed in range(8):
         rng = random.Random(seed)
         lines, members = draw_large_groups(rng)
@@ -136,9 +139,34 @@ def try_drawn_questions():
         reach("check", "index", lines=map(" ".join, zip(batch, batch[1:])), limit=limit)
 
 
+def draw_sites(rng, size):
+    """Small sites that fail apart. They may all supply one service, whose users the first incident then takes."""
+    systems, most = named("system", size), rng.choice([1, 2, 4])
+    if rng.random() < 0.5:
+        rng.shuffle(systems)
+    user_count = rng.choice([0, size // 4])
+    lines, start = [f"{user}: service" for user in systems[:user_count]], user_count
+    while site := systems[start:start + rng.randint(1, most)]:
+        lines += [f"{system}: {rng.choice(site[:i + 1])}" for i, system in enumerate(site)]
+        lines += [f"service: {site[0]}"] if user_count else []
+        start += len(site)
+    return lines, systems
+
+
+def try_drawn_incidents():
+    """However many incidents there are, and in whatever order, triage takes about as long as for one."""
+    for seed in range(5):
+        lines, systems = draw_sites(random.Random(seed), 600_000)
+        limit = 5 * time_to_triage_tree(systems)
+        print(f"organization {seed}:", *reach("build", "-", "index", lines=lines)[0])
+        incidents, _ = reach("triage", "index", lines=systems, limit=limit)
+        assert sum(line.count(" ") - 1 for line in incidents) == len(systems)
+
+
 try_shared_hosts()
 try_large_circle()
 try_repeats()
 try_no_common_cause()
 try_drawn_builds()
 try_drawn_questions()
+try_drawn_incidents()
