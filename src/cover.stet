@@ -3,6 +3,7 @@
 part proofs/covering
 
 import ./ranges { Range, rises }
+import ./remaining { Remaining, count_below, is_cut }
 
 // The position of a set, and the numbers that it took.
 pub data Pick { set: Size, taken: List<u32> }
@@ -17,32 +18,40 @@ pub fn greedy(sets: [List<Range>], edit left: List<u32>) -> List<Pick> {
   }
 
   // A set's count can only fall, so it's counted again only when its old count is the best.
+  var rest = Remaining(left), rest_count = Int(left.size)
   var bids =
-    Heap.of(List.filled_by(sets.size, set => Bid { set, count: count_in(sets[set], left) }), beats)
+    Heap.of(List.filled_by(sets.size, set => Bid { set, count: count_in(sets[set], rest) }), beats)
   var picks = List<Pick>()
-  while not left.is_empty() and bids.pop(beats) is some(bid) {
+  while rest_count > 0 and bids.pop(beats) is some(bid) {
     invariant every pick in picks { pick.set < sets.size }
     invariant is_heap(bids.items(), beats)
-    invariant if is_sound { rises(left) and are_greedy(sets, old left, picks, left) }
-    invariant if is_sound { are_high_enough(bids.items(), sets, left) }
+    invariant if is_sound { rest.is_sound() and rest_count == rest.numbers().size }
+    invariant if is_sound {
+      rises(rest.numbers()) and are_greedy(sets, left, picks, rest.numbers())
+    }
 
-    count = count_in(sets[bid.set], left)
+    invariant if is_sound { are_high_enough(bids.items(), sets, rest.numbers()) }
+
+    count = count_in(sets[bid.set], rest)
     if count == 0 { continue }
     if count < bid.count {
       bids.push(Bid { set: bid.set, count }, beats)
     } else {
-      spec (was_left, earlier) = (left, picks)
+      spec (was_left, earlier) = (rest.numbers(), picks)
       prove if is_sound { is_best(sets, was_left, bid.set) }
-      pick = Pick { set: bid.set, taken: take_out(sets[bid.set], edit left) }
+      pick = Pick { set: bid.set, taken: take_out(sets[bid.set], edit rest) }
       proof if is_sound {
-        one_more_pick(sets, old left, earlier, was_left, pick, left)
-        counts_fall(sets, was_left, bid.set, left)
+        one_more_pick(sets, left, earlier, was_left, pick, rest.numbers())
+        counts_fall(sets, was_left, bid.set, rest.numbers())
       }
 
+      rest_count -= pick.taken.size
       picks.push(pick)
     }
   }
 
+  left.clear()
+  rest.take_out(0, rest_count, edit left)
   picks
 }
 
@@ -79,42 +88,46 @@ pub fn narrowed(set: [Range], numbers: [u32]) -> List<Range> {
   kept
 }
 
-fn count_below(numbers: [u32], limit: u32) -> Int {
-  claim 0 <= result <= numbers.size
-  claim if rises(numbers) { is_cut(numbers, limit, result) }
-
-  numbers.partition_point(number => number < limit)
-}
-
-fn count_in(set: [Range], numbers: [u32]) -> Int {
-  claim if rises(numbers) and is_in_order(set) { result == held(set, numbers).size }
+fn count_in(set: [Range], left: Remaining) -> Int {
+  spec is_sound = left.is_sound() and is_in_order(set)
+  claim if is_sound { result == held(set, left.numbers()).size }
 
   var count = 0
   for i, range in set {
-    (start, end) = (count_below(numbers, range.start), count_below(numbers, range.end))
-    proof if rises(numbers) and is_in_order(set) { one_more_range(set, i, numbers, start, end) }
+    (start, end) = (left.count_below(range.start), left.count_below(range.end))
+    proof if is_sound { one_more_range(set, i, left.numbers(), start, end) }
     count += end - start
   }
 
   count
 }
 
-fn take_out(set: [Range], edit left: List<u32>) -> List<u32> {
-  claim if rises(old left) and is_in_order(set) {
-    result == held(set, old left) and left == (old left).filter(number => not holds(set, number))
+fn take_out(set: [Range], edit left: Remaining) -> List<u32> {
+  spec before = (old left).numbers()
+  spec is_sound = (old left).is_sound() and rises(before) and is_in_order(set)
+  claim if is_sound {
+    left.is_sound()
+      and result == held(set, before)
+      and result.size + left.numbers().size == before.size
+      and left.numbers() == before.filter(number => not holds(set, number))
   }
 
   var taken = List<u32>()
   for i, range in set {
     // The numbers that the ranges so far hold have moved, and both lists still rise.
-    invariant if rises(old left) and is_in_order(set) { is_split(old left, set[..i], taken, left) }
+    invariant if is_sound {
+      left.is_sound() and is_split(before, set[..i], taken, left.numbers())
+    }
 
-    (start, end) = (count_below(left, range.start), count_below(left, range.end))
-    taken.extend(left[start..end])
-    left.remove_range(start, end)
+    (start, end) = (left.count_below(range.start), left.count_below(range.end))
+    spec (was_taken, was_left) = (taken, left.numbers())
+    left.take_out(start, end, edit taken)
+    proof if is_sound {
+      one_more_split(before, set, i, was_taken, was_left, start, end)
+    }
   }
 
-  proof if rises(old left) and is_in_order(set) { split_ends(old left, set, taken, left) }
+  proof if is_sound { split_ends(before, set, taken, left.numbers()) }
   taken
 }
 

@@ -1,11 +1,6 @@
 // Why counts that are out of date, and searches of a sorted list, give the greedy picks.
 part of cover
 
-// Whether just the numbers before this position are below the limit.
-spec fn is_cut(numbers: [u32], limit: Int, at: Int) -> Bool {
-  0 <= at <= numbers.size and every i, number in numbers { (i < at) == (number < limit) }
-}
-
 proof fn cut_is_count(numbers: [u32], limit: Int, at: Int) {
   require is_cut(numbers, limit, at)
   claim numbers.count(number => number < limit) == at
@@ -31,6 +26,21 @@ spec fn is_split(numbers: [u32], set: [Range], taken: [u32], left: [u32]) -> Boo
     }
 }
 
+proof fn one_more_split(
+  numbers: [u32],
+  set: [Range],
+  i: Int,
+  taken: [u32],
+  left: [u32],
+  start: Int,
+  end: Int,
+) {
+  require is_in_order(set), 0 <= i < set.size, is_split(numbers, set[..i], taken, left)
+  require is_cut(left, set[i].start, start), is_cut(left, set[i].end, end)
+  claim start <= end
+  claim is_split(numbers, set[..i + 1], taken + left[start..end], left[..start] + left[end..])
+}
+
 pub proof fn filter_rises(numbers: [u32], keeps: fn(u32) -> Bool) {
   require rises(numbers)
   claim rises(numbers.filter(keeps))
@@ -44,6 +54,7 @@ proof fn same_members(a: [u32], b: [u32]) {
 proof fn split_ends(numbers: [u32], set: [Range], taken: [u32], left: [u32]) {
   require rises(numbers), is_split(numbers, set, taken, left)
   claim taken == held(set, numbers) and left == numbers.filter(number => not holds(set, number))
+  claim taken.size + left.size == numbers.size
 
   same_members(taken, held(set, numbers))
   same_members(left, numbers.filter(number => not holds(set, number)))
