@@ -293,6 +293,15 @@ test "the help tells of working systems and of triage" with scenarios {
   })
 }
 
+test "the help says that working systems may be on standard input" with scenarios {
+  command = each("causes", "triage")
+  scenarios.run(main, autostart: false, () => {
+    help = run_command("{command} --help")
+    expect help.exit_code == 0 and help.stderr == ""
+    expect help.stdout.contains("which clear all that they rely on (- for standard input)\n")
+  })
+}
+
 test "triage takes the failure that reaches the most complaints, and then the rest" with scenarios {
   with_office(() => {
     expect run_command("triage index wiki printer payroll wiki")
