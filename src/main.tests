@@ -302,6 +302,22 @@ test "the help says that working systems may be on standard input" with scenario
   })
 }
 
+// The only file that's written is the index, which can't be `-`.
+test "no command's help offers standard output as a file" with scenarios {
+  scenarios.run(main, autostart: false, () => {
+    overview = run_command("--help").stdout
+    listed = overview.lines().filter(line => line.contains(" INDEX"))
+    expect listed.size >= 6 and not overview.contains("output")
+    for line in listed {
+      command = line.trim().cut(' ').0
+      for arguments in ["{command} --help", "{command} -h", "help {command}"] {
+        help = run_command(arguments).stdout
+        expect help.starts_with("usage: reach {command} ") and not help.contains("output")
+      }
+    }
+  })
+}
+
 test "triage takes the failure that reaches the most complaints, and then the rest" with scenarios {
   with_office(() => {
     expect run_command("triage index wiki printer payroll wiki")
