@@ -211,9 +211,21 @@ fn report_strays(strays: [reliances.Stray]) -> u8 {
   1
 }
 
+// The library says that any `FileOrDash` may be standard output, but ours are only read.
+fn print_help(help: [LogLine]) -> u8 {
+  for line in help {
+    Console.print("{line}".replace("standard input or output", "standard input"))
+  }
+
+  0
+}
+
 fn main() -> u8 {
   // To pass over one of two `--working` files could blame a system that it clears.
-  command = cli.read<Command>("reach", reject_repeats: true) catch e { return cli.report(e) }
+  command = cli.read<Command>("reach", reject_repeats: true, prints_help: false) catch e {
+    return if e.reason is :help { print_help(e.help) } else { cli.report(e) }
+  }
+
   run(command) catch failure {
     return match failure {
       reliances.BadLine(bad) => report(1, "line {bad.line_number}: {bad.problem.message}")
