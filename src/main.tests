@@ -351,6 +351,33 @@ test "triage blames nothing that's cleared, and a complaint about it is unexplai
   })
 }
 
+test "triage sorts a batch with shared hosts, a circle, repeats and lone systems" with scenarios {
+  input = """
+    cluster: host0 host1
+    storage: host0 host1
+    db0: cluster
+    db1: cluster
+    app0: db0 storage
+    app1: db1 storage
+    ring0: ring1 box0
+    ring1: ring2 box1
+    ring2: ring0 box2
+    pc2:
+    pc10:
+    pc1:
+    """
+  scenarios.run(main, autostart: false, files: [("working", "ring2 ring0\nring2\n")], () => {
+    expect run_command("build - index", input: input)
+      == answer("17 systems in 15 groups, labeled with 19 ranges\n")
+    expect run_command("triage index", input: "pc2 ring2 ring1 app1 ring2\npc10 app0 ring2 pc1\n")
+      == answer(
+        "2 ring0: ring1 ring2\n2 storage: app0 app1\n0 pc1: pc1\n0 pc10: pc10\n0 pc2: pc2\n"
+      )
+    expect run_command("triage --working working index box1 ring1 db0 app1 host0 pc1 pc1")
+      == answer("6 host0: app1 db0 host0\n0 pc1: pc1\nunexplained: box1 ring1\n")
+  })
+}
+
 test "triage passes over no complaint" with scenarios {
   with_office(() => {
     expect run_command("triage index wiki tape") == refusal(1, "no system is named \"tape\"")
