@@ -16,6 +16,9 @@ import ./union { Union, are_apart, count_covered, total_size }
 const lookahead = 12
 const max_batch_size = 4096
 
+// With one search for this many ranges, a try at leaping adds little to unpacking them all.
+const ranges_per_search = 256
+
 // A location has the number of a piece, above a position in it.
 const position_bits = 40
 
@@ -207,45 +210,63 @@ inline fn Labels.add_labels(
     }
   }
 
-  var may_leap = end - first > 1
+  var range_count = 0
   for edge in first..end {
-    invariant if first <= edge <= end <= sources.size and @are_whole(sources[first..end], size) {
+    invariant if first <= edge <= sources.size {
       every number: u32 {
-        if union.has(number) {
-          (old union).has(number) or @any_holds(sources[first..end], size, number)
-        } else {
-          not (old union).has(number) and not @any_holds(sources[first..edge], size, number)
-        }
+        union.has(number)
+          == ((old union).has(number) or @any_holds(sources[first..edge], size, number))
       }
     }
 
     @prefetch(sources[min(edge + lookahead, sources.size - 1)])
     label = @label_at(sources[edge], size)
-    if may_leap and label.count > leaps.ranges_per_search {
-      if @try_leaps(edit union, sources[first..end], size) { return }
-      may_leap = false
+
+    // Leaping takes a search for each label, at the least.
+    range_count += label.count
+    if range_count > ranges_per_search * (end - first) {
+      return @add_long_labels(edit union, sources[first..end], edge - first, size)
     }
 
     add_label(edit union, label) catch _ { panic("`records.put` wrote this label") }
   }
 }
 
-// Returns whether it added all of the labels, and not just some of their ranges.
-fn Labels.try_leaps(self, edit union: Union, sources: [u64], size: Size) -> Bool {
-  claim if @are_whole(sources, size) {
+// Adds the rest of the labels. Those that were added already may still cover their ranges.
+simd fn Labels.add_long_labels(
+  self,
+  edit union: Union,
+  sources: [u64],
+  added_count: Size,
+  size: Size,
+) {
+  claim if added_count <= sources.size and @are_whole(sources, size) {
     every number: u32 {
       if union.has(number) {
         (old union).has(number) or @any_holds(sources, size, number)
       } else {
-        not (old union).has(number) and not (result and @any_holds(sources, size, number))
+        not (old union).has(number) and not @any_holds(sources[added_count..], size, number)
       }
     }
   }
 
   labels = sources.map(source => @label_at(source, size))
-  max_searches = labels.sum(label => Int(label.count)) / leaps.ranges_per_search
-  leaps.try_to_add(edit union, labels, max_searches) catch _ {
-    panic("`records.put` wrote these labels")
+  max_searches = labels.sum(label => Int(label.count)) / ranges_per_search
+  is_done = labels.size > 1
+    and (leaps.try_to_add(edit union, labels, max_searches) catch _ {
+      panic("`records.put` wrote these labels")
+    })
+
+  if is_done { return }
+
+  for i in added_count..labels.size {
+    invariant if added_count <= i <= sources.size and @are_whole(sources, size) {
+      leaps.adds_only(old union, union, labels) and every number: u32 {
+        union.has(number) or not @any_holds(sources[added_count..i], size, number)
+      }
+    }
+
+    add_label(edit union, labels[i]) catch _ { panic("`records.put` wrote this label") }
   }
 }
 

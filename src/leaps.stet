@@ -4,9 +4,6 @@ import ./ranges { Malformed, Range }
 import ./records { Label }
 import ./union { Union }
 
-// With one search for this many ranges, a try that fails adds little to unpacking them all.
-pub const ranges_per_search = 128
-
 // The range that a label has come to.
 data Cursor { label: Size, range: Range }
 
@@ -22,8 +19,6 @@ pub fn try_to_add(edit union: Union, labels: [Label], max_searches: Int) -> Bool
       every number: u32 { union.has(number) or not label.has(number) }
     }
   }
-
-  if max_searches < labels.size { return false }
 
   starts = List.filled_by(labels.size, label => Cursor { label, range: Range { start: 0, end: 0 } })
   var cursors = Heap.of(starts, starts_first), added_end = u32(0)

@@ -104,8 +104,8 @@ for size in [8191, 8192, 8193, 65_535, 65_536, 65_537]:
 try_organization(clustered(4096))
 try_organization(clustered(100_000))
 
-# A build leaps over covered ranges if that takes one search for 128 ranges, and gives up if it doesn't.
-for apps in [128, 129, 1000, 2000]:
+# A build leaps over covered ranges if that takes one search for 256 ranges, and gives up if it doesn't.
+for apps in [511, 512, 2000, 4000]:
     try_organization(shared_hosts(apps), range(14))
 
 # An outage is listed from a bitmap above 200, and on several cores from 1,000. Among this many
