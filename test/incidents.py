@@ -1,0 +1,32 @@
+#!/usr/bin/env python3
+# Draws large organizations that fail in many places at once, and times $PROGRAM's triage of them.
+import random
+
+from timing import named, reach, time_to_triage_tree
+
+
+def draw_sites(rng, size):
+    """Small sites that fail apart. They may all supply one service, whose users the first incident then takes."""
+    systems, most = named("system", size), rng.choice([1, 2, 4])
+    if rng.random() < 0.5:
+        rng.shuffle(systems)
+    user_count = rng.choice([0, size // 4])
+    lines, start = [f"{user}: service" for user in systems[:user_count]], user_count
+    while site := systems[start:start + rng.randint(1, most)]:
+        lines += [f"{system}: {rng.choice(site[:i + 1])}" for i, system in enumerate(site)]
+        lines += [f"service: {site[0]}"] if user_count else []
+        start += len(site)
+    return lines, systems
+
+
+def try_drawn_incidents():
+    """However many incidents there are, and in whatever order, triage takes about as long as for one."""
+    for seed in range(5):
+        lines, systems = draw_sites(random.Random(seed), 600_000)
+        limit = 5 * time_to_triage_tree(systems)
+        print(f"organization {seed}:", *reach("build", "-", "index", lines=lines)[0])
+        incidents, _ = reach("triage", "index", lines=systems, limit=limit)
+        assert sum(line.count(" ") - 1 for line in incidents) == len(systems)
+
+
+try_drawn_incidents()
