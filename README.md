@@ -113,13 +113,34 @@ On four cores:
 | The same, with 100,000 working systems | 0.3 s | 92 MB |
 | One `check` | 1 ms | 2 MB |
 
-Large jobs use every core, unless `STET_CORES` sets a limit. An index from the first version of
-`reach` still opens, but is slower to ask until it's built again. `triage` takes about 2 s for
-100,000 complaints, and up to half a minute if all the million systems complain.
+A build, a wide `affected` and a long input to `check` or `count` use every core, unless `STET_CORES`
+sets a limit. An index from the first version of `reach` still opens, but is slower to ask until it's
+built again. In that organization, `triage` takes about 2 s for 100,000 complaints, and about 10 s if
+all the million systems complain.
 
-The more tangled the reliances, the more ranges there are: 200,000 systems that each rely on up to
-four earlier ones at random need about 160 each. At worst the index grows with the square of the
-number of systems.
+These other shapes of a million systems are quick too. Naming a system again costs little more than
+reading its name.
+
+| Shape | Job | Time |
+|-|-|-|
+| Two services on the same 100,000 hosts, with 900,000 systems behind them | One build | 0.3 s |
+| A circle of 500,000, each with a host | `triage` of the whole circle | 0.5 s |
+| No reliances at all | `triage` of every system | 1.3 s |
+
+**Tangled reliances are still slow,** since they make many ranges: 200,000 systems that each rely on
+up to four earlier ones at random need about 160 each. At worst the index grows with the square of the
+number of systems. A build writes all of those ranges, and `triage` reads those of every failure that
+could explain a complaint.
+
+| A million systems | Index | One build | `triage` of 5,000 | `triage` of 100,000 |
+|-|-|-|-|-|
+| Each relies on one to four earlier ones at random | 850 MB | 5 s, 1 GB | 7 s, 1 GB | 23 s, 2 GB |
+| A grid of 1,000 by 1,000 | 830 MB | 9 s, 1 GB | 18 s, 3 GB | 38 s, 5 GB |
+
+**A build can be slow for a small index too,** if services share many hosts and their dependents
+alternate, with no wide range that covers them. Say that two storage pools rely on the same 100,000
+hosts, and 450,000 applications take turns between the pools. If the applications all rely on two other
+services too, which have more upstream than the pools do, the build takes 80 s for an index of 27 MB.
 
 ## What's proved, and what's tested
 
@@ -155,7 +176,7 @@ refusal or panic, is only tested. The claims stand beside the code, and the long
 - For an index from the first version of `reach`, only the search of a well-formed label is proved.
 
 **Proved of `causes`, `triage` and `count --total`,** provided that the index tells the truth about
-names, groups, counts and labels. That a saved index does so is only tested.
+names, groups, suppliers, counts and labels. That a saved index does so is only tested.
 - `causes` finds just the systems that explain every complaint and aren't cleared, each once and with
   its count. The smallest counts come first, and ties are in the byte order of their names.
 - `triage` finds just the incidents that its rule gives, in that order, ties included. Each complaint
@@ -180,6 +201,9 @@ byte of two names, and a short name in the index is spelled and compared as the 
   ([test/edges.py](test/edges.py)), and on samples from a million systems.
 - `triage` prints a plain search's answer on a million systems, with up to 100,000 of them working
   ([test/large.py](test/large.py)).
+- Speed: the quick shapes above keep to time limits ([test/speed.py](test/speed.py)). Drawn ones take at
+  most a few times as long as a plain tree ([test/growth.py](test/growth.py),
+  [test/incidents.py](test/incidents.py)).
 - `count --total` prints what `count` does and then a plain search's figure, on up to a million
   systems. Whichever page is damaged, it prints the same other lines, and the right figure or none.
 - A build reads the same names and reliances as a plain build, with any byte at any place in a line.
