@@ -30,7 +30,9 @@ of it that it needs.
     2 database: payroll wiki
     0 printer: printer
 
-A number before a name is how many other systems its failure affects. Given no names, `count`,
+A failure reaches the system that failed, and so explains a complaint about it. One failed supplier is
+enough to affect a system. A number before a name is how many other systems its failure affects, even
+when a circle leads back to it. `affected` lists names in byte order, as `causes` does in a tie. Given no names, `count`,
 `causes` and `triage` read them from standard input, and `check` reads a pair from each line. `build`
 takes `-` for standard input. Put `--` before a name that starts with a dash.
 
@@ -97,6 +99,7 @@ for a bad index. It's 101 if the output couldn't be written, as on a full disk.
 
 ## Speed
 
+The program is designed for a million systems.
 [bench/day.py](bench/day.py) times a large service desk's day, on a made-up organization of a million
 systems and three million reliances. Its index has 21 ranges for the average system, and is 82 MB.
 On four cores:
@@ -223,4 +226,5 @@ byte of two names, and a short name in the index is spelled and compared as the 
   an index is damaged, an answer is right or it's refused.
 
 **Checked at run time:** each page of the index against its checksum when it's read, which catches
-accidents but not forgery, and any index or sum that the compiler couldn't prove safe.
+accidents but not forgery, and any index or sum that the compiler couldn't prove safe. An index that's
+changed, with its checksums mended, may give wrong answers.
