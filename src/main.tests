@@ -67,12 +67,66 @@ test "a long input is answered up to its first mistake" with scenarios {
     expect run_command("check index", input: "\u{feff}{pairs}") == answer(verdicts)
     expect run_command("check index", input: "{pairs}tape\n{pairs}")
       == CommandResult { ..refusal(1, "line 1001: expected two names"), stdout: verdicts }
+    expect run_command(
+      "check index",
+      input: "{"power mail\nmail power\n".repeat(150)}mail\npower mail\n",
+    )
+      == CommandResult {
+        ..refusal(1, "line 301: expected two names"),
+        stdout: "yes\nno\n".repeat(150),
+      }
+
     expect run_command("check index", input: "{pairs}disk tape\ndisk\n{pairs}")
       == CommandResult { ..refusal(1, "no system is named \"tape\""), stdout: verdicts }
     expect run_command("count index", input: "{pairs}\ntape {pairs}") == CommandResult {
       ..refusal(1, "no system is named \"tape\""),
       stdout: "3 disk\n0 wiki\n0 wiki\n3 disk\n".repeat(500),
     }
+  })
+}
+
+test "an input may have a byte-order mark, repeats and no last line feed" with scenarios {
+  input = "\u{feff}payroll: database\nwiki: database database\nmail: login\ndatabase: disk power\n"
+    + "login: directory\ndirectory: login power\nprinter: printer\npayroll: login"
+  scenarios.run(main, autostart: false, files: [("input", input)], () => {
+    expect run_command("build input index")
+      == answer("9 systems in 8 groups, labeled with 10 ranges\n")
+    expect run_command("check index printer printer") == answer("yes\n")
+    expect run_command("causes index", input: "mail payroll\nmail\n")
+      == answer("3 directory\n3 login\n6 power\n")
+  })
+}
+
+test "a short input is answered up to its first unknown name" with scenarios {
+  input = "disk wiki\nwiki\tdisk\r\nprinter printer\ndisk tape\ndisk wiki\n"
+  with_office(() => {
+    expect run_command("check index", input: input)
+      == CommandResult { ..refusal(1, "no system is named \"tape\""), stdout: "yes\nno\nyes\n" }
+  })
+}
+
+test "a total of a long input has its first name and its last" with scenarios {
+  with_office(() => {
+    expect run_command(
+      "count --total index",
+      input: "printer\n{"disk login\n".repeat(250)}directory",
+    ) == answer("0 printer\n{"3 disk\n3 login\n".repeat(250)}3 directory\ndown: 8\n")
+  })
+}
+
+// The first pair is answered from the file, the next few as the index is loaded, and the rest
+// after.
+test "a bad line's number counts the lines that were answered in every way" with scenarios {
+  with_office(() => {
+    checker = start_command("check index")
+    for pairs in ["disk wiki\n", "disk wiki\n".repeat(200), "disk wiki\ndisk\n"] {
+      checker.type_text(pairs)
+      _ = tasks.sleep(1s)
+    }
+
+    expect checker.wait_for_exit(1s) == 1
+    expect checker.stdout() == "yes\n".repeat(202)
+    expect checker.stderr() == "reach: line 203: expected two names\n"
   })
 }
 
@@ -391,8 +445,10 @@ test "triage passes over no complaint" with scenarios {
 test "a missing, foreign or damaged index is refused" with scenarios {
   with_office(() => {
     expect run_command("check none a b") == refusal(2, "\"none\": no such file or folder")
-    expect run_command("check office a b")
-      == refusal(3, "that file isn't an index. Make one with `reach build`")
+    for arguments in ["check office a b", "affected office disk"] {
+      expect run_command(arguments)
+        == refusal(3, "that file isn't an index. Make one with `reach build`")
+    }
 
     var bytes = scenarios.read_file_bytes("index") else panic("it was built")
     bytes[bytes.size - 5] ^= 1
@@ -435,8 +491,11 @@ test "headings, lone marks and comments that end a line are accepted" with scena
 
 test "a refused build leaves its input and the old index alone" with scenarios {
   with_office(() => {
-    expect run_command("build office ./office")
-      == refusal(2, "that would overwrite a file that isn't an index")
+    for target in ["office", "./office"] {
+      expect run_command("build office {target}")
+        == refusal(2, "that would overwrite a file that isn't an index")
+    }
+
     expect run_command("build index office").exit_code == 2
     expect run_command("build index index").exit_code == 1
     expect run_command("build - index", input: "a: b\nb: c, d")
