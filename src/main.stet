@@ -10,7 +10,7 @@ import ./index { Index }
 import ./lines { Pieces }
 import ./outage
 import ./pages
-import ./questions { Mistake, system_named, print_count }
+import ./questions { Mistake, Tally, system_named, print_count }
 import ./ranges
 import ./reliances
 import ./triage
@@ -97,25 +97,23 @@ fn check(path: Path, failed_name: Str?, other_name: Str?) {
   if failed_name is some(failed) and other_name is some(other) {
     questions.check(edit saved, failed, other)
   } else {
-    _ = questions.answer_stdin(edit saved, :check)
+    questions.check_stdin(edit saved)
   }
 }
 
 fn count(path: Path, failed_names: [Text], has_total: Bool) {
   // A total is worked out only if it's asked for, and only if no name has gone unanswered.
   claim if outage.count_down called {
-    has_total and questions.count never failed and questions.answer_stdin never failed
+    has_total and questions.count never failed and questions.count_stdin never failed
   }
 
-  var saved = index.open(path), failed = Set<u32>()
-  for name in failed_names { failed.add(questions.count(edit saved, name)) }
-  if failed_names.is_empty() {
-    failed = questions.answer_stdin(edit saved, :count, has_total)
-  }
+  var saved = index.open(path), tally = Tally { is_kept: has_total }
+  for name in failed_names { questions.count(edit saved, name, edit tally) }
+  if failed_names.is_empty() { questions.count_stdin(edit saved, edit tally) }
 
   // Labels are read last, so that damage to one can't cut short the lines that don't need it.
   if has_total {
-    Console.print("down: {outage.count_down(edit saved, failed)}")
+    Console.print("down: {outage.count_down(edit saved, tally.systems)}")
   }
 }
 

@@ -10,6 +10,10 @@ import ./loaded { Loaded, Question, Word }
 // Answering a byte of questions from the file costs as much as loading this many of the index.
 const question_byte_cost = 1024
 
+// However small the index is, loading it starts the other cores. It takes more than this many bytes
+// of questions to repay that.
+const startup_cost = 1024
+
 const piece_size = 1 << 16
 
 // A question that can't be answered as it was asked.
@@ -25,67 +29,106 @@ pub fn check(edit saved: Index, failed_name: [u8], other_name: [u8]) {
   Console.print(if saved.reaches_all(failed, [other]) { "yes" } else { "no" })
 }
 
-// Returns the system's number.
-pub fn count(edit saved: Index, name: [u8]) -> u32 {
+pub fn count(edit saved: Index, name: [u8], edit tally: Tally) {
   failed = system_named(edit saved, name).number
   print_count(saved.count_others_affected(failed), name)
-  failed
+  tally.add([failed])
 }
 
 pub fn print_count(others: u32, name: [u8]) { Console.print("{others} {name.utf8_lossy()}") }
 
-// What has been answered so far. The systems that were counted are kept only for a total.
-data Progress { has_total: Bool, line_count: Int = 0, counted: Set<u32> = Set() }
+// The systems that have been counted. They're kept only for a total, since that takes time.
+pub data Tally { is_kept: Bool = false, systems: Set<u32> = Set() }
 
-// Returns the systems that were counted, if they're wanted for a total.
-pub fn answer_stdin(edit saved: Index, question: Question, has_total: Bool = false) -> Set<u32> {
-  var input = Pieces.as_they_arrive(io.stdin(), piece_size)
-  var progress = Progress { has_total }, byte_count = 0, may_load = true
-  while input.next() is some(text) {
-    byte_count += text.size
-    if may_load
-        and saved is :second(paged)
-        and byte_count > 1024 + paged.pages.body_size / question_byte_cost {
-      // Damage mustn't stop the questions that don't need its page.
-      may_load = false
-      cores.use_huge_pages()
-      whole: Loaded? = Loaded(paged, question) catch _ { none }
-      if whole is some(ready) {
-        print_answers(edit progress, answer_piece(ready, question, text))
-        (finished, _) = cores.fold_stream(
-          input,
-          Pieces.next,
-          :in_order,
-          progress,
-          piece => answer_piece(ready, question, piece),
-          print_answers,
-        )
-        return finished.counted
-      }
-    }
-
-    asked = split(question, text)
-    for words in asked.words.chunks(if question is :check { 2 } else { 1 }) {
-      name = text[words[0].start..words[0].end]
-      match question {
-        :check => check(edit saved, name, text[words[1].start..words[1].end])
-        :count => {
-          failed = count(edit saved, name)
-          if has_total { progress.counted.add(failed) }
-        }
-      }
-    }
-
-    progress.line_count += asked.line_count
-    if asked.has_bad_line { fail Mistake.not_a_pair(progress.line_count + 1) }
-  }
-
-  progress.counted
+fn Tally.add(edit self, systems: [u32]) {
+  if @is_kept { @systems.extend(systems) }
 }
 
-// The words of a piece, and how many lines they take. They stop before a line that should be a pair
-// and isn't.
-data Asked { words: List<Word>, line_count: Int, has_bad_line: Bool }
+pub fn check_stdin(edit saved: Index) {
+  var progress = Progress {}
+  answer_stdin(edit saved, :check, edit progress)
+}
+
+pub fn count_stdin(edit saved: Index, edit tally: Tally) {
+  var progress = Progress { tally: replace(edit tally, Tally {}) }
+  answer_stdin(edit saved, :count, edit progress)
+  tally = take progress.tally
+}
+
+// What has been answered so far.
+data Progress { line_count: Int = 0, tally: Tally = Tally {} }
+
+// Counts the lines of a piece that has been answered, and refuses the bad line that ended it.
+fn Progress.end_piece(edit self, extent: Extent) {
+  @line_count += extent.line_count
+  if extent.has_bad_line { fail Mistake.not_a_pair(@line_count + 1) }
+}
+
+fn answer_stdin(edit saved: Index, question: Question, edit progress: Progress) {
+  var input = Pieces.as_they_arrive(io.stdin(), piece_size), loader = Loader {}
+  while input.next() is some(text) {
+    if loader.load_when_due(saved, question, text.size) is some(ready) {
+      return answer_on_all_cores(ready, question, text, input, edit progress)
+    }
+
+    answer_from_file(edit saved, question, text, edit progress)
+  }
+}
+
+// Decides when to load the index, by how many bytes of questions have arrived.
+data Loader { byte_count: Int = 0, has_tried: Bool = false }
+
+// It tries just once. If that fails, the questions go on being answered from the file, since damage
+// mustn't stop those that don't need its page. An index in the first format is never loaded.
+fn Loader.load_when_due(edit self, saved: Index, question: Question, arrived: Size) -> Loaded? {
+  @byte_count += arrived
+  :second(paged) = saved else return none
+  load_cost = startup_cost + paged.pages.body_size / question_byte_cost
+  if @has_tried or @byte_count <= load_cost { return none }
+
+  @has_tried = true
+  cores.use_huge_pages()
+  Loaded(paged, question) catch _ { none }
+}
+
+fn answer_from_file(edit saved: Index, question: Question, text: [u8], edit progress: Progress) {
+  Asked { words, extent } = split(question, text)
+  match question {
+    :check => for pair in words.chunks(2) {
+      check(edit saved, text[pair[0].start..pair[0].end], text[pair[1].start..pair[1].end])
+    }
+    :count => for word in words {
+      count(edit saved, text[word.start..word.end], edit progress.tally)
+    }
+  }
+
+  progress.end_piece(extent)
+}
+
+// Answers the piece that has been read, and then all the rest of the input.
+fn answer_on_all_cores(
+  ready: Loaded,
+  question: Question,
+  first_piece: [u8],
+  take rest: Pieces,
+  edit progress: Progress,
+) {
+  print_answers(edit progress, answer_piece(ready, question, first_piece))
+  (progress, _) = cores.fold_stream(
+    rest,
+    Pieces.next,
+    :in_order,
+    replace(edit progress, Progress {}),
+    piece => answer_piece(ready, question, piece),
+    print_answers,
+  )
+}
+
+// The words of a piece. They stop before a bad line, which is one that should be a pair and isn't.
+data Asked { words: List<Word>, extent: Extent }
+
+// How many lines those words take, and whether a bad one follows.
+data Extent { line_count: Int, has_bad_line: Bool }
 
 fn split(question: Question, text: [u8]) -> Asked {
   separators = lines.separators(text)
@@ -97,26 +140,20 @@ fn split(question: Question, text: [u8]) -> Asked {
     if text[end] != '\n' { continue }
     if question is :check and words.size != 2 * line_count + 2 {
       words.truncate(2 * line_count)
-      return Asked { words, line_count, has_bad_line: true }
+      return Asked { words, extent: Extent { line_count, has_bad_line: true } }
     }
 
     line_count += 1
   }
 
-  Asked { words, line_count, has_bad_line: false }
+  Asked { words, extent: Extent { line_count, has_bad_line: false } }
 }
 
 // The answers to a piece, up to its first unknown name or bad line.
-data Answers {
-  text: List<u8>,
-  numbers: List<u32>,
-  line_count: Int,
-  unknown_name: Text?,
-  has_bad_line: Bool,
-}
+data Answers { text: List<u8>, numbers: List<u32>, unknown_name: Text?, extent: Extent }
 
 fn answer_piece(ready: Loaded, question: Question, text: [u8]) -> Answers {
-  Asked { words, line_count, has_bad_line } = split(question, text)
+  Asked { words, extent } = split(question, text)
   numbers = ready.find_all(text, words)
   var out = List<u8>()
   match question {
@@ -140,7 +177,7 @@ fn answer_piece(ready: Loaded, question: Question, text: [u8]) -> Answers {
   }
 
   unknown_name = words.get(numbers.size).map(word => text[word.start..word.end].utf8_lossy())
-  Answers { text: out, numbers, line_count, unknown_name, has_bad_line }
+  Answers { text: out, numbers, unknown_name, extent }
 }
 
 fn print_answers(edit progress: Progress, take answers: Answers) {
@@ -148,8 +185,7 @@ fn print_answers(edit progress: Progress, take answers: Answers) {
   Stdout.write(answers.text)
   _ = Stdout.flush()
 
-  if progress.has_total { progress.counted.extend(answers.numbers) }
-  progress.line_count += answers.line_count
+  progress.tally.add(answers.numbers)
   if answers.unknown_name is some(name) { fail Mistake.unknown_system(name) }
-  if answers.has_bad_line { fail Mistake.not_a_pair(progress.line_count + 1) }
+  progress.end_piece(answers.extent)
 }
