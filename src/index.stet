@@ -5,6 +5,10 @@ import ./paged { Paged }
 import ./pages
 import ./ranges { Range }
 
+// `listing` needs no sort, but passes through a bitmap of all the systems, however few are down. So
+// up to this many names are read one at a time, and sorted.
+const most_to_sort = 200
+
 pub type Index = first(legacy.Index) | second(Paged)
 
 // The depth says roughly how much is upstream, if the index knows.
@@ -88,16 +92,17 @@ pub fn Index.reached(edit self, failed: u32) -> List<Range> {
 
 // Prints the names of the other systems that a failure reaches, in byte order.
 pub fn Index.print_others_affected(edit self, failed: u32) {
-  sorted_names = match edit self {
-    :first(index) => index.others_affected(failed)
-    :second(index) => {
-      if index.count_others_affected(failed) > 200 {
-        return listing.print_others_affected(edit index, failed)
-      }
+  if edit self is :second(index) and index.count_others_affected(failed) > most_to_sort {
+    return listing.print_others_affected(edit index, failed)
+  }
 
-      index.others_affected(failed)
+  var names = List<List<u8>>()
+  for range in @reached(failed) {
+    for system in range.start..range.end {
+      if system != failed { names.push(@name_of(system)) }
     }
   }
 
-  for name in sorted_names { Console.print(name.utf8_lossy()) }
+  names.sort()
+  for name in names { Console.print(name.utf8_lossy()) }
 }

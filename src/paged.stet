@@ -294,18 +294,6 @@ pub fn Paged.reached(edit self, failed: u32) -> List<Range> {
   found
 }
 
-// Returns the names in byte order. For more than a few, `listing` is faster.
-pub fn Paged.others_affected(edit self, failed: u32) -> List<List<u8>> {
-  var found = List<List<u8>>()
-  for range in @reached(failed) {
-    for system in range.start..range.end {
-      if system != failed { found.push(@name_of(system)) }
-    }
-  }
-
-  found.sorted()
-}
-
 // Whether all that has been read so far is the body's.
 pub spec fn Paged.is_of(self, body: [u8]) -> Bool {
   @views.size == Part.all.size and every part in Part.all {

@@ -82,17 +82,6 @@ pub fn Index.reached(edit self, failed: u32) -> List<Range> {
   found
 }
 
-pub fn Index.others_affected(edit self, failed: u32) -> List<List<u8>> {
-  var found = List<List<u8>>()
-  for range in @reached(failed) {
-    for system in range.start..range.end {
-      if system != failed { found.push(@name_of(system)) }
-    }
-  }
-
-  found.sorted()
-}
-
 // Returns the number of the system with exactly this name.
 pub fn Index.find(edit self, name: [u8]) -> u32? {
   slots = slot_count(@system_count)

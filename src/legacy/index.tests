@@ -53,8 +53,8 @@ test "a wrong byte under right checksums causes no panic or endless search" {
     number = (index.find(name) catch _ { none }) else continue
     expect index.with_name(number, stored => stored == name.bytes)
     _ = index.reaches_all(number, [3]) catch _ { false }
-    _ = index.others_affected(number) catch _ { [] }
     var reopened = any_version.open("index")
+    reopened.print_others_affected(number) catch _ {}
     systems = [number, 3].map(n => any_version.System { number: n })
     _ = causes.suspects(edit reopened, systems, []) catch _ { [] }
     _ = causes.suspects(edit reopened, systems[1..], systems[..1]) catch _ { [] }
