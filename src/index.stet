@@ -39,7 +39,7 @@ pub fn Index.system_count(self) -> Size {
 pub fn Index.find(edit self, name: [u8]) -> System? {
   match edit self {
     :first(index) => System { number: try index.find(name) }
-    :second(index) => index.look_up(name)
+    :second(index) => index.find(name)
   }
 }
 

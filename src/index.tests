@@ -248,7 +248,7 @@ test "a misspelling with the very same hash is still unknown" {
 
   pages.save("index", building.build(samples.parsed("{name}:")).body)
   var paged = Paged(pages.open("index"))
-  expect paged.find(name) == 0 and paged.find(misspelled) is none
+  expect paged.find(name)?.number == 0 and paged.find(misspelled) is none
 
   words = [Word { start: 0, end: 32 }, Word { start: 32, end: 64 }]
   expect Loaded(paged, :count).find_all(concat([name, misspelled]), words) == [0]

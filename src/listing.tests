@@ -20,7 +20,7 @@ test "an outage is listed in byte order, on one core or several" {
   for (failed, step) in [("all0", 1), ("half0", 2), ("third0", 3), ("few0", 700)] {
     down = List.filled_by(spelled.size.ceil_div(step), i => "{spelled[i * step]}\n")
     for share_from in [0, 10_000] {
-      print_others_affected(edit saved, try saved.find(failed), share_from)
+      print_others_affected(edit saved, try saved.find(failed)?.number, share_from)
       expected.add(down.sorted().join(""))
     }
   }

@@ -22,7 +22,7 @@ test "a loaded index answers as its file does" {
 
   for_counts = Loaded(saved, :count)
   numbers = for_counts.find_all(text, words)
-  expect numbers.size == 400 and numbers == spelled.filter_map(name => saved.find(name))
+  expect numbers.size == 400 and numbers == spelled.filter_map(name => saved.find(name)?.number)
   expect numbers == spelled.filter_map(name => for_counts.find(name))
   expect for_counts.count_others_affected(numbers)
     == numbers.map(n => saved.count_others_affected(n))
@@ -57,7 +57,7 @@ test "a built index meets the conditions of the proofs" {
   body = building.build(samples.parsed(input)).body
   pages.save("index", body)
   var saved = Paged(pages.open("index"))
-  if saved.find("s0") is some(number) { expect saved.reaches_all(number, [number]) }
+  if saved.find("s0")?.number is some(number) { expect saved.reaches_all(number, [number]) }
   meet_conditions(
     body.flatten(),
     saved,

@@ -95,9 +95,7 @@ fn Paged.value(edit self, part: Part, column: Column, system: u32) -> Size {
   column.value(system, @read(part, column.position(system), 8))
 }
 
-pub fn Paged.find(edit self, name: [u8]) -> u32? { @look_up(name)?.number }
-
-pub fn Paged.look_up(edit self, name: [u8]) -> System? {
+pub fn Paged.find(edit self, name: [u8]) -> System? {
   table = @layout.table
   for slot in table.candidates(names.hash(name), at => @read(:buckets, at, 8).load_le64(0)) {
     if @spell(table.key_in(slot)) == name {

@@ -31,7 +31,7 @@ test "each name is found, and no other" {
   count = each(0, 1, 2, 3, 4, 5, 1024, 1025)
   var saved = opened(List.filled_by(count, i => "host{i}:").join("\n"))
   for i in 0..count {
-    expect saved.name_of(try saved.find("host{i}")) == "host{i}".bytes
+    expect saved.name_of(try saved.find("host{i}")?.number) == "host{i}".bytes
   }
 
   for name in ["", "host", "Host0", "host0 ", "host{count}"] { expect saved.find(name) is none }
@@ -39,8 +39,8 @@ test "each name is found, and no other" {
 
 test "every member of a circle leads to the same group" {
   var saved = opened("a: b power\nb: a\napp: b")
-  power = try saved.find("power")
-  member = try saved.find(each("a", "b"))
+  power = try saved.find("power")?.number
+  member = try saved.find(each("a", "b"))?.number
   expect saved.group_of(member) == Group { first_number: 1, member_count: 2, others_affected: 2 }
   expect saved.suppliers_of(member) == [power]
 }
