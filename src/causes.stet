@@ -8,11 +8,12 @@ import ./ranges { rises }
 import ./truths { Truth, are_names_told, is_told }
 import ./upstream
 
-pub data Suspect { others_affected: u32, name: List<u8> }
+// A system whose failure may be to blame.
+pub data Cause { number: u32, others_affected: u32, name: List<u8> }
 
 // Returns every system whose failure reaches all of the complaints and none of the working systems,
 // the narrowest first.
-pub fn suspects(edit index: Index, complaints: [System], working: [System]) -> List<Suspect> {
+pub fn suspects(edit index: Index, complaints: [System], working: [System]) -> List<Cause> {
   require not complaints.is_empty()
   claim if succeeds { is_narrowest_first(result) }
 
@@ -30,7 +31,7 @@ pub fn suspects(edit index: Index, complaints: [System], working: [System]) -> L
   others = other_numbers(complaints, shallowest.number)
 
   start = index.group_of(shallowest.number).first_number
-  var seen = Set.of([start]), found = List<Suspect>()
+  var seen = Set.of([start]), found = List<Cause>()
   spec var numbers = List<u32>()
 
   // Each group to visit comes with whether it's known to be upstream of a cause. That makes it a
@@ -131,7 +132,7 @@ fn add_suppliers(
   }
 }
 
-fn add_members(edit index: Index, edit found: List<Suspect>, first_number: u32, group: Group) {
+fn add_members(edit index: Index, edit found: List<Cause>, first_number: u32, group: Group) {
   claim if succeeds {
     (old found).is_prefix_of(found) and found.size == old found.size + group.member_count
   }
@@ -143,25 +144,32 @@ fn add_members(edit index: Index, edit found: List<Suspect>, first_number: u32, 
   }
 
   for member in first_number..first_number + group.member_count {
-    found.push(Suspect { others_affected: group.others_affected, name: index.name_of(member) })
+    name = index.name_of(member)
+    found.push(Cause { number: member, others_affected: group.others_affected, name })
+  }
+}
+
+// Puts causes in the order that `causes` lists them, which also settles the ties of `triage`.
+pub fn ranked(take causes: List<Cause>) -> List<Cause> {
+  claim is_narrowest_first(result)
+  claim is_permutation(result, old causes)
+
+  causes.sort_by(cause => (cause.others_affected, cause.name[..]))
+  causes
+}
+
+pub spec fn is_narrowest_first(causes: [Cause]) -> Bool {
+  every j in 0..causes.size {
+    every i in 0..j {
+      wins_tie(causes[i], causes[j].others_affected, causes[j].name)
+    }
   }
 }
 
 // Those that affect equally many are in the byte order of their names.
-pub spec fn is_narrowest_first(suspects: [Suspect]) -> Bool {
-  every i in 1..suspects.size {
-    suspects[i - 1].others_affected < suspects[i].others_affected
-      or (suspects[i - 1].others_affected == suspects[i].others_affected
-        and suspects[i - 1].name <= suspects[i].name)
-  }
-}
-
-fn ranked(take suspects: List<Suspect>) -> List<Suspect> {
-  claim is_narrowest_first(result)
-  claim is_permutation(result, old suspects)
-
-  suspects.sort_by(suspect => (suspect.others_affected, suspect.name[..]))
-  suspects
+pub spec fn wins_tie(cause: Cause, others_affected: u32, name: [u8]) -> Bool {
+  cause.others_affected < others_affected
+    or (cause.others_affected == others_affected and cause.name <= name)
 }
 
 spec fn explains(truth: Truth, complaints: [System], failed: Int) -> Bool {
@@ -177,8 +185,9 @@ pub spec fn is_to_blame(
   explains(truth, complaints, failed) and not truth.reaches_any(failed, working)
 }
 
-pub spec fn is_suspect(truth: Truth, suspect: Suspect, system: Int) -> Bool {
+pub spec fn is_suspect(truth: Truth, suspect: Cause, system: Int) -> Bool {
   0 <= system < min(truth.names.size, truth.groups.size)
+    and suspect.number == system
     and suspect.name == truth.names[system]
     and suspect.others_affected == truth.groups[system].others_affected
 }
@@ -187,7 +196,7 @@ pub spec fn has_causes(
   truth: Truth,
   complaints: [System],
   working: [System],
-  listed: [Suspect],
+  listed: [Cause],
 ) -> Bool {
   (every suspect in listed {
     any system in 0..truth.groups.size {

@@ -1,14 +1,12 @@
 // Sorts a mixed batch of complaints into incidents, each with one cause.
 part proofs/triaging
 
-import ./causes { Suspect, has_causes, is_narrowest_first, is_suspect, is_to_blame }
+import ./causes { Cause, has_causes, is_narrowest_first, is_suspect, is_to_blame, ranked, wins_tie }
 import ./cover { without }
 import ./index { Index, System }
 import ./ranges { Range, rises }
 import ./truths { Truth, are_labels_told, are_names_told, is_told }
 import ./upstream
-
-pub data Cause { number: u32, others_affected: u32, name: List<u8> }
 
 // Complaints go by their numbers, in rising order.
 pub data Incident { cause: Cause, complaints: List<u32> }
@@ -70,7 +68,7 @@ pub proof fn agrees_with_causes(
   truth: Truth,
   complaints: [System],
   working: [System],
-  listed: [Suspect],
+  listed: [Cause],
   numbers: [u32],
   sorted: Triage,
 ) {
@@ -104,7 +102,7 @@ fn distinct_numbers(systems: [System]) -> List<u32> {
 // Returns a cause for each group that isn't cleared and whose failure reaches a complaint, in the
 // order that settles ties.
 fn possible_causes(edit index: Index, complaints: [System], working: [System]) -> List<Cause> {
-  claim if succeeds { are_ranked(result) }
+  claim if succeeds { is_narrowest_first(result) }
   claim every truth: Truth {
     if succeeds and truth.is_consistent() and is_told(truth) {
       are_possible(truth, complaints, working, result)
@@ -129,7 +127,7 @@ fn possible_causes(edit index: Index, complaints: [System], working: [System]) -
   }
 
   spec unranked = causes
-  causes.sort_by(cause => (cause.others_affected, cause.name[..]))
+  causes = ranked(causes)
   prove every truth: Truth {
     if truth.is_consistent() and is_told(truth) { are_possible(truth, complaints, working, causes) }
   } by {
@@ -198,11 +196,6 @@ spec fn is_no_better(truth: Truth, other: Int, left: [u32], incident: Incident) 
   count < incident.complaints.size
     or (count == incident.complaints.size
       and wins_tie(incident.cause, truth.groups[other].others_affected, truth.names[other]))
-}
-
-spec fn wins_tie(cause: Cause, others_affected: u32, name: [u8]) -> Bool {
-  cause.others_affected < others_affected
-    or (cause.others_affected == others_affected and cause.name <= name)
 }
 
 spec fn is_next(truth: Truth, left: [u32], working: [System], incident: Incident) -> Bool {

@@ -53,14 +53,15 @@ spec fn members_of(first_number: u32, count: u32) -> [u32] {
   range_list(0, count).map(i => u32(min(max(first_number + i, 0), u32.max_value())))
 }
 
-spec fn has_members(truth: Truth, found: [Suspect], first_number: u32, group: Group) -> Bool {
+spec fn has_members(truth: Truth, found: [Cause], first_number: u32, group: Group) -> Bool {
   every i, suspect in found {
-    truth.names.get(first_number + i) == suspect.name
+    suspect.number == first_number + i
+      and truth.names.get(first_number + i) == suspect.name
       and suspect.others_affected == group.others_affected
   }
 }
 
-spec fn describes(truth: Truth, numbers: [u32], found: [Suspect]) -> Bool {
+spec fn describes(truth: Truth, numbers: [u32], found: [Cause]) -> Bool {
   numbers.size == found.size
     and every i in 0..found.size { is_suspect(truth, found[i], numbers[i]) }
 }
@@ -289,8 +290,8 @@ proof fn one_more_group(
 proof fn members_are_described(
   truth: Truth,
   earlier: [u32],
-  were_found: [Suspect],
-  found: [Suspect],
+  were_found: [Cause],
+  found: [Cause],
   first: u32,
 ) {
   require truth.is_first(first), truth.has_true_group(first), truth.groups.size <= u32.max_value()
@@ -312,8 +313,8 @@ proof fn search_ends(
   origin: u32,
   seen: Set<u32>,
   numbers: [u32],
-  found: [Suspect],
-  in_order: [Suspect],
+  found: [Cause],
+  in_order: [Cause],
 ) {
   require truth.is_sound(complaints),
     is_searching(truth, complaints, working, origin, seen, [], numbers)

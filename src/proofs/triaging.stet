@@ -3,14 +3,6 @@ part of triage
 
 import ../chains
 
-spec fn are_ranked(causes: [Cause]) -> Bool {
-  every j in 0..causes.size {
-    every i in 0..j {
-      wins_tie(causes[i], causes[j].others_affected, causes[j].name)
-    }
-  }
-}
-
 // Whether the cause is in the system's group, and its name doesn't come after the system's.
 spec fn stands_for(truth: Truth, cause: Cause, system: Int) -> Bool {
   0 <= system < min(truth.names.size, truth.groups.size)
@@ -95,7 +87,7 @@ spec fn can_choose(
   left: [u32],
 ) -> Bool {
   truth.names.size == truth.groups.size
-    and are_ranked(causes)
+    and is_narrowest_first(causes)
     and are_reached(truth, causes, left, sets)
     and (every cause in causes { may_be_blamed(truth, working, cause) })
     and every system in 0..truth.groups.size {
@@ -116,7 +108,7 @@ proof fn can_choose_among_rest(
 ) {
   require truth.names.size == truth.groups.size,
     are_numbers_of(numbers, complaints),
-    are_ranked(causes)
+    is_narrowest_first(causes)
   require are_possible(truth, complaints, working, causes),
     are_reached(truth, causes, numbers, sets)
   require every number in left { numbers.has(number) }
@@ -173,7 +165,7 @@ proof fn picks_are_incidents(
 ) {
   require truth.names.size == truth.groups.size,
     are_numbers_of(numbers, complaints),
-    are_ranked(causes)
+    is_narrowest_first(causes)
   require are_possible(truth, complaints, working, causes),
     are_reached(truth, causes, numbers, sets)
   require cover.are_greedy(sets, numbers, picks, sorted.unexplained)
