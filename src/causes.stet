@@ -28,7 +28,9 @@ pub fn suspects(edit index: Index, complaints: [System], working: [System]) -> L
 
   // A cause is upstream of every complaint, so it's enough to search upstream of the shallowest.
   shallowest = complaints.min_by(complaint => complaint.depth) else panic("there's a complaint")
-  others = other_numbers(complaints, shallowest.number)
+  var others = distinct_numbers(complaints)
+  others.retain(number => number != shallowest.number)
+  prove are_others(others, complaints, shallowest.number)
 
   start = index.group_of(shallowest.number).first_number
   var seen = Set.of([start]), found = List<Cause>()
@@ -108,15 +110,14 @@ pub fn suspects(edit index: Index, complaints: [System], working: [System]) -> L
   in_order
 }
 
-// Returns the complaints' numbers but one, in rising order and each once.
-fn other_numbers(complaints: [System], left_out: u32) -> List<u32> {
-  claim are_others(result, complaints, left_out)
+// Returns the systems' numbers, in rising order and each once.
+pub fn distinct_numbers(systems: [System]) -> List<u32> {
+  claim are_numbers_of(result, systems)
 
-  var others = complaints.map(complaint => complaint.number)
-  others.retain(number => number != left_out)
-  others.sort()
-  others.dedup()
-  others
+  var numbers = systems.map(system => system.number)
+  numbers.sort()
+  numbers.dedup()
+  numbers
 }
 
 fn add_suppliers(
@@ -170,6 +171,14 @@ pub spec fn is_narrowest_first(causes: [Cause]) -> Bool {
 pub spec fn wins_tie(cause: Cause, others_affected: u32, name: [u8]) -> Bool {
   cause.others_affected < others_affected
     or (cause.others_affected == others_affected and cause.name <= name)
+}
+
+pub spec fn are_numbers_of(numbers: [u32], systems: [System]) -> Bool {
+  rises(numbers)
+    and (every number in numbers {
+      any system in systems { system.number == number }
+    })
+    and every system in systems { numbers.has(system.number) }
 }
 
 spec fn explains(truth: Truth, complaints: [System], failed: Int) -> Bool {

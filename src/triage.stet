@@ -1,7 +1,10 @@
 // Sorts a mixed batch of complaints into incidents, each with one cause.
 part proofs/triaging
 
-import ./causes { Cause, has_causes, is_narrowest_first, is_suspect, is_to_blame, ranked, wins_tie }
+import ./causes {
+  Cause, are_numbers_of, distinct_numbers, has_causes, is_narrowest_first, is_suspect, is_to_blame,
+  ranked, wins_tie,
+}
 import ./cover { without }
 import ./index { Index, System }
 import ./ranges { Range, rises }
@@ -90,15 +93,6 @@ pub proof fn agrees_with_causes(
   }
 }
 
-fn distinct_numbers(systems: [System]) -> List<u32> {
-  claim are_numbers_of(result, systems)
-
-  var numbers = systems.map(system => system.number)
-  numbers.sort()
-  numbers.dedup()
-  numbers
-}
-
 // Returns a cause for each group that isn't cleared and whose failure reaches a complaint, in the
 // order that settles ties.
 fn possible_causes(edit index: Index, complaints: [System], working: [System]) -> List<Cause> {
@@ -166,14 +160,6 @@ fn first_by_name(edit index: Index, first_number: u32) -> Cause {
 
 spec fn is_believed(truth: Truth) -> Bool {
   truth.is_consistent() and is_told(truth) and are_labels_told(truth)
-}
-
-spec fn are_numbers_of(numbers: [u32], systems: [System]) -> Bool {
-  rises(numbers)
-    and (every number in numbers {
-      any system in systems { system.number == number }
-    })
-    and every system in systems { numbers.has(system.number) }
 }
 
 // Whether the cause has its system's own name and count, and isn't cleared.
