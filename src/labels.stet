@@ -152,16 +152,14 @@ simd fn Labels.label_all(self, groups: Groups, batch: [u32], edit union: Union) 
 
     subtree = @subtrees[group]
     union.add(subtree)
-    @add_labels(edit union, sources, dependents.offsets[i], dependents.offsets[i + 1], size)
+    (first, end) = (dependents.offsets[i], dependents.offsets[i + 1])
+    @add_labels(edit union, sources, first, end, size) catch _ {
+      panic("`records.put` wrote these labels")
+    }
+
     proof if @is_ready(plan, batch) {
       prove next_to(dependents, i) == next_to(groups.dependents, group)
-      union_is_label(
-        self,
-        plan,
-        group,
-        sources[dependents.offsets[i]..dependents.offsets[i + 1]],
-        union,
-      )
+      union_is_label(self, plan, group, sources[first..end], union)
     }
 
     bound_count = union.drain()
@@ -194,7 +192,9 @@ simd fn Labels.label_all(self, groups: Groups, batch: [u32], edit union: Union) 
   labeled
 }
 
-// Adds the labels that are at `sources[first..end]`.
+// Adds the labels that are at `sources[first..end]`, by unpacking each in turn. If there are
+// several, it tries leaping over them all instead, just once, as soon as it has seen enough ranges
+// to pay for a search in each. To count the ranges beforehand would slow a usual build.
 inline fn Labels.add_labels(
   self,
   edit union: Union,
@@ -202,79 +202,62 @@ inline fn Labels.add_labels(
   first: Size,
   end: Size,
   size: Size,
-) {
+) fails ranges.Malformed {
   claim if first <= end <= sources.size and @are_whole(sources[first..end], size) {
-    every number: u32 {
+    succeeds and every number: u32 {
       union.has(number)
         == ((old union).has(number) or @any_holds(sources[first..end], size, number))
     }
   }
 
-  var range_count = 0
+  var range_count = 0, may_leap = end - first > 1
   for edge in first..end {
-    invariant if first <= edge <= sources.size {
+    invariant if first <= edge <= end <= sources.size and @are_whole(sources[first..end], size) {
       every number: u32 {
-        union.has(number)
-          == ((old union).has(number) or @any_holds(sources[first..edge], size, number))
+        if union.has(number) {
+          (old union).has(number) or @any_holds(sources[first..end], size, number)
+        } else {
+          not (old union).has(number) and not @any_holds(sources[first..edge], size, number)
+        }
       }
     }
 
     @prefetch(sources[min(edge + lookahead, sources.size - 1)])
     label = @label_at(sources[edge], size)
-
-    // Leaping takes a search for each label, at the least.
     range_count += label.count
-    if range_count > ranges_per_search * (end - first) {
-      return @add_long_labels(edit union, sources[first..end], edge - first, size)
+    if range_count > ranges_per_search * (end - first) and may_leap {
+      if @try_leaping(edit union, sources[first..end], size) { return }
+      may_leap = false
     }
 
-    add_label(edit union, label) catch _ { panic("`records.put` wrote this label") }
+    add_label(edit union, label)
   }
 }
 
-// Adds the rest of the labels. Those that were added already may still cover their ranges.
-simd fn Labels.add_long_labels(
-  self,
-  edit union: Union,
-  sources: [u64],
-  added_count: Size,
-  size: Size,
-) {
-  claim if added_count <= sources.size and @are_whole(sources, size) {
-    every number: u32 {
+// Adds the labels by leaping over the ranges that others cover, with one search allowed for every
+// `ranges_per_search` ranges. If that isn't enough, it returns false, and may have added only some.
+simd fn Labels.try_leaping(self, edit union: Union, sources: [u64], size: Size) -> Bool
+    fails ranges.Malformed {
+  claim if @are_whole(sources, size) {
+    succeeds and every number: u32 {
       if union.has(number) {
         (old union).has(number) or @any_holds(sources, size, number)
       } else {
-        not (old union).has(number) and not @any_holds(sources[added_count..], size, number)
+        not (old union).has(number) and not (result and @any_holds(sources, size, number))
       }
     }
   }
 
   labels = sources.map(source => @label_at(source, size))
-  max_searches = labels.sum(label => Int(label.count)) / ranges_per_search
-  is_done = labels.size > 1
-    and (leaps.try_to_add(edit union, labels, max_searches) catch _ {
-      panic("`records.put` wrote these labels")
-    })
-
-  if is_done { return }
-
-  for i in added_count..labels.size {
-    invariant if added_count <= i <= sources.size and @are_whole(sources, size) {
-      leaps.adds_only(old union, union, labels) and every number: u32 {
-        union.has(number) or not @any_holds(sources[added_count..i], size, number)
-      }
-    }
-
-    add_label(edit union, labels[i]) catch _ { panic("`records.put` wrote this label") }
-  }
+  leaps.try_to_add(edit union, labels, labels.sum(label => Int(label.count)) / ranges_per_search)
 }
 
-inline fn Labels.label_at(self, location: u64, size: Size) -> Label {
-  claim result.is_in(@record_at(location), size)
+inline fn Labels.label_at(self, location: u64, size: Size) -> Label fails ranges.Malformed {
+  claim if records.is_whole(@record_at(location), size) { succeeds }
+  claim if succeeds { result.is_in(@record_at(location), size) }
 
   (piece, position) = split(location)
-  Label(@pieces[piece][position..], size) catch _ { panic("`records.put` wrote this label") }
+  Label(@pieces[piece][position..], size)
 }
 
 inline fn add_label(edit union: Union, label: Label) fails ranges.Malformed {
