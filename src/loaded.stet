@@ -30,17 +30,21 @@ spec fn Stretch.shown(self) -> [u8] { @window.shown(@start, @end) }
 
 pub type Loaded {
   layout: Layout,
+  buckets: Stretch,
+  cells: Stretch,
+  long_names: Stretch,
+  column: Stretch,  // For checks, where each system's record is. For counts, each system's reach.
 
-  // The buckets, the cells, the long names and one column. For checks the records follow, in spans
-  // that several cores can read. They overlap, so a record lies wholly in the span where it starts.
-  stretches: List<Stretch>,
+  // For checks, the records, in spans that several cores can read. They overlap, so a record lies
+  // wholly in the span where it starts.
+  spans: List<Stretch>,
   span_bits: Int,
 }
 
 pub fn Loaded.new(saved: Paged, question: Question, least_span_bits: Int = 22) -> Loaded {
   format = saved.layout
-  column: Part = if question is :check { :positions } else { :reaches }
-  var wanted = [Part.buckets, Part.cells, Part.long_names, column].map(part => Stretch {
+  column_part: Part = if question is :check { :positions } else { :reaches }
+  var wanted = [Part.buckets, Part.cells, Part.long_names, column_part].map(part => Stretch {
     start: format.start(part),
     end: format.start(part) + format.size(part),
   })
@@ -59,20 +63,33 @@ pub fn Loaded.new(saved: Paged, question: Question, least_span_bits: Int = 22) -
     }
   }
 
-  stretches = cores.map(wanted, stretch => {
+  // The parts and the spans are read together, so that no core is left waiting.
+  var stretches = cores.map(wanted, stretch => {
     var window = Window()
     window.move_to(saved.pages, stretch.start, stretch.end)
     Stretch { start: stretch.start, end: stretch.end, window }
   })
 
-  Loaded { layout: format, stretches, span_bits }
+  buckets = stretches.remove(0)
+  all_cells = stretches.remove(0)
+  long_names = stretches.remove(0)
+  column = stretches.remove(0)
+  Loaded {
+    layout: format,
+    buckets,
+    cells: all_cells,
+    long_names,
+    column,
+    spans: stretches,
+    span_bits,
+  }
 }
 
 // Returns the numbers of the systems that the words name, up to the first that names none.
 pub simd fn Loaded.find_all(self, text: [u8], words: [Word]) -> List<u32> {
   table = @layout.table
-  buckets = @stretches[0].bytes()
-  all_cells = @stretches[1].bytes()
+  buckets = @buckets.bytes()
+  all_cells = @cells.bytes()
 
   // Each word's entry is first its hash, and then the slot that's likely to be its own.
   var pending = [u64(0); 4 * lookahead], numbers = List.filled(words.size, u32(0))
@@ -132,11 +149,11 @@ inline fn likely_slot(table: Table, buckets: [u8], hash: u64) -> u64 {
 // The whole search, for a name that the quick one missed.
 fn Loaded.find(self, name: [u8]) -> u32? {
   table = @layout.table
-  for slot in table.candidates(names.hash(name), at => @stretches[0].bytes().load_le64(at)) {
-    cell = cells.holding(@stretches[1].bytes(), table.key_in(slot))
+  for slot in table.candidates(names.hash(name), at => @buckets.bytes().load_le64(at)) {
+    cell = cells.holding(@cells.bytes(), table.key_in(slot))
     is_match = if cells.is_long(cell) {
       (start, end) = cells.long_bounds(cell)
-      (@stretches[2].bytes().slice(start, end) else fail Damaged {}) == name
+      (@long_names.bytes().slice(start, end) else fail Damaged {}) == name
     } else {
       cells.is_spelled(cell, table.key_in(slot), name, name.size)
     }
@@ -150,10 +167,10 @@ fn Loaded.find(self, name: [u8]) -> u32? {
 inline fn Loaded.values(self, column: Column, systems: [u32]) -> List<Size> {
   claim if succeeds {
     result.size == systems.size
-      and every i, system in systems { result[i] == column.value_in(@stretches[3].shown(), system) }
+      and every i, system in systems { result[i] == column.value_in(@column.shown(), system) }
   }
 
-  bytes = @stretches[3].bytes()
+  bytes = @column.bytes()
   List.filled_by(systems.size, i => {
     bytes.prefetch(column.position(systems[min(i + 2 * lookahead, systems.size - 1)]))
     if systems[i] >= @layout.counts.systems { fail Damaged {} }
@@ -188,7 +205,7 @@ pub simd fn Loaded.check_all(self, pairs: [u32]) -> List<Bool> {
 
   count = pairs.size / 2
   positions = @values(@layout.positions, List.filled_by(count, i => pairs[2 * i]))
-  spans = @stretches[4..].map(stretch => stretch.bytes())
+  spans = @spans.map(span => span.bytes())
   number_size = records.number_size(@layout.counts.systems)
 
   var labels = List<Label>(), blocks = List<Block>(), verdicts = List<Bool>()
@@ -275,33 +292,32 @@ inline fn Loaded.record_at(self, spans: [[u8]], position: Size) -> [u8] fails Da
 }
 
 spec fn Loaded.are_spans(self, spans: [[u8]]) -> Bool {
-  spans.size + 4 == @stretches.size and every n, span in spans { span == @stretches[n + 4].shown() }
+  spans.size == @spans.size and every n, span in spans { span == @spans[n].shown() }
 }
 
 // The rest of the span in which a position among the records lies.
 spec fn Loaded.span_from(self, position: Size) -> [u8] {
   if not 0 <= @span_bits < 63 { return [] }
-  stretch = @stretches.get((position >> @span_bits) + 4) else return []
+  stretch = @spans.get(position >> @span_bits) else return []
   span = stretch.shown()
   span[min(position & ((1 << @span_bits) - 1), span.size)..]
 }
 
 // Whether it was loaded from this body, for counts or for checks.
 spec fn Loaded.has_counts_of(self, body: [u8]) -> Bool {
-  @stretches.size > 3 and @stretches[3].shown() == @layout.part_of(body, :reaches)
+  @column.shown() == @layout.part_of(body, :reaches)
 }
 
 spec fn Loaded.has_labels_of(self, body: [u8]) -> Bool {
-  @stretches.size > 3
-    and @stretches[3].shown() == @layout.part_of(body, :positions)
+  @column.shown() == @layout.part_of(body, :positions)
     and 0 <= @span_bits < 63
-    and every n in 0..@stretches.size - 4 {
-      appears_at(@layout.part_of(body, :records), @stretches[n + 4].shown(), n << @span_bits)
+    and every n in 0..@spans.size {
+      appears_at(@layout.part_of(body, :records), @spans[n].shown(), n << @span_bits)
     }
 }
 
 proof fn span_begins_record(loaded: Loaded, body: [u8], position: Size, system: u32) {
   require loaded.has_labels_of(body)
-  require position == loaded.layout.positions.value_in(loaded.stretches[3].shown(), system)
+  require position == loaded.layout.positions.value_in(loaded.column.shown(), system)
   claim loaded.span_from(position).is_prefix_of(loaded.layout.record_in(body, system))
 }

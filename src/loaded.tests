@@ -28,7 +28,7 @@ test "a loaded index answers as its file does" {
     == numbers.map(n => saved.count_others_affected(n))
 
   for_checks = Loaded(saved, :check, least_span_bits: 1)
-  expect for_checks.stretches.size > 5
+  expect for_checks.spans.size > 1
   pairs = List.filled_by(
     3000,
     i => List<u32>.filled_by(
