@@ -6,6 +6,7 @@ import unicode
 import ./graphs { Edge, Graph }
 import ./lines { Pieces }
 import ./names { Mention, Names, Shard, shard_count }
+import ./occurrences { Occurrence }
 import ./own_lines
 
 // The most systems, and the most reliances, that an input can have.
@@ -83,11 +84,14 @@ pub fn parse(take input: Pieces, is_strict: Bool = false) -> Reliances {
 data Scanned {
   line_count: Int = 0,  // Up to the first bad line.
   problem: Problem? = none,
-  marks: List<u8> = [],  // Twice each name's shard, plus 1 if the name starts a line.
+  marks: List<Mark> = [],
   ids: List<u32> = [],  // Each name's id within its shard.
   line_numbers: List<Int> = [],  // Each name's, within the piece, if the reading is strict.
   shard_sizes: [Size; shard_count] = [0; shard_count],  // Above any of those ids.
 }
+
+// Which shard has a name, and whether the name starts a line.
+data Mark { shard: u8, starts_line: Bool }
 
 fn scan(text: [u8], is_strict: Bool) -> Scanned {
   var scanned = Scanned {}
@@ -95,7 +99,7 @@ fn scan(text: [u8], is_strict: Bool) -> Scanned {
   if is_strict { scanned.line_numbers = line_numbers_of(mentions, text) }
 
   var ends = [Size(0); shard_count], total: Size = 0
-  for mark in scanned.marks { ends[mark / 2] += 1 }
+  for mark in scanned.marks { ends[mark.shard] += 1 }
   for edit end in ends { total += replace(edit end, total) }
   starts = ends
 
@@ -140,7 +144,7 @@ fn Scanned.find_names(edit self, text: [u8]) -> List<Mention> fails Problem {
 
       hash = names.hash(text[start..end])
       mentions.push(Mention { hash, start, end, ordinal: mentions.size })
-      @marks.push(u8(2 * names.shard_of(hash) + Int(starts_line)))
+      @marks.push(Mark { shard: u8(names.shard_of(hash)), starts_line })
       starts_line = false
     }
 
@@ -180,7 +184,7 @@ type Joined {
   system_count: Size = 0,
   reliance_count: Int = 0,
   ids: List<List<u32>> = List.filled(shard_count, List<u32>()),  // By shard, and id within it.
-  pieces: List<List<u32>> = [],  // Twice each name's id, plus 1 if the name starts a line.
+  pieces: List<List<Occurrence>> = [],
   line_numbers: List<Int> = [],  // Of each name in those pieces, if the reading is strict.
 }
 
@@ -190,22 +194,23 @@ fn Joined.add(edit self, take scanned: Scanned) fails BadLine {
   if scanned.problem is some(problem) { fail BadLine { line_number: @line_count + 1, problem } }
   for shard, size in scanned.shard_sizes { @ids[shard].grow_to(size, unseen) }
 
-  var words = take scanned.ids, system_count = @system_count, subject_count = 0
+  var piece = List.filled(scanned.ids.size, Occurrence(0, false))
+  var system_count = @system_count, subject_count = 0
   for i, mark in scanned.marks {
-    later = min(i + lookahead, words.size - 1)
-    @ids[scanned.marks[later] / 2].prefetch(words[later])
+    later = min(i + lookahead, piece.size - 1)
+    @ids[scanned.marks[later].shard].prefetch(scanned.ids[later])
 
-    edit id = @ids[mark / 2][words[i]]
+    edit id = @ids[mark.shard][scanned.ids[i]]
     id = min(id, u32(system_count))
     system_count += Int(id == system_count)
     if system_count > max_count { break }
-    words[i] = 2 * id + mark % 2
-    subject_count += mark % 2
+    piece[i] = Occurrence(id, mark.starts_line)
+    subject_count += Int(mark.starts_line)
   }
 
   @system_count = system_count
-  @reliance_count += words.size - subject_count
-  @pieces.push(words)
+  @reliance_count += piece.size - subject_count
+  @pieces.push(piece)
   if max(@system_count, @reliance_count) > max_count {
     fail BadLine { line_number: @line_count, problem: :too_many }
   }
@@ -216,8 +221,8 @@ fn Joined.require_own_lines(self, spellings: Names) {
     searched == @pieces.flatten() and missing.is_empty()
   }
 
-  words = @pieces.flatten()
-  missing = own_lines.find_missing(words, @system_count)
+  input = @pieces.flatten()
+  missing = own_lines.find_missing(input, @system_count)
   if missing.is_empty() { return }
 
   var by_id = List.filled(@system_count, names.Stored(0))
@@ -225,17 +230,18 @@ fn Joined.require_own_lines(self, spellings: Names) {
   fail Strays {
     systems: missing.map(at => Stray {
       line_number: @line_numbers[at],
-      name: spellings.name(by_id[words[at] / 2]).utf8() else panic("the scan accepts only UTF-8"),
+      name: spellings.name(by_id[input[at].system()]).utf8()
+        else panic("the scan accepts only UTF-8"),
     }),
   }
 }
 
-fn edges_in(words: [u32]) -> List<Edge> {
-  var edges = List.filled(words.size, Edge { source: 0, target: 0 }), count = 0, subject_at = 0
-  for i, word in words {
-    subject_at = max(subject_at, i * (word % 2))
-    edges[count] = Edge { source: words[subject_at] / 2, target: word / 2 }
-    count += 1 - word % 2
+fn edges_in(piece: [Occurrence]) -> List<Edge> {
+  var edges = List.filled(piece.size, Edge { source: 0, target: 0 }), count = 0, subject_at = 0
+  for i, occurrence in piece {
+    subject_at = max(subject_at, i * Int(occurrence.starts_line()))
+    edges[count] = Edge { source: piece[subject_at].system(), target: occurrence.system() }
+    count += Int(not occurrence.starts_line())
   }
 
   edges.truncate(count)
