@@ -15,28 +15,19 @@ import ./triage
 
 with Fs, Disk, FileInfo, FileControl = FakeDisk.new(), Stdout = FakeStdout.new()
 
-// An organization with names, and for each failure what the model says is down.
-data Case { names: List<Text>, reliances: List<(Int, Int)>, down: List<List<Bool>> }
+// An organization's names and input, and for each failure what the model says is down.
+data Case { names: List<Text>, input: Text, down: List<List<Bool>> }
 
 fn Case.new(organization: Organization, take names: List<Text>) -> Case {
-  down = List.filled_by(organization.size, failed => organization.down_with(failed))
-  Case { names, reliances: organization.reliances, down }
-}
-
-fn Case.input(self) -> Text {
-  lines = @reliances.map(((a, b)) => "{@names[a]}: {@names[b]}\n")
-  (lines + @names.map(name => "{name}:\n")).join("")
+  input = samples.input_of(organization, names)
+  Case { names, input, down: organization.outages() }
 }
 
 fn Case.ids(self) -> List<Int> { List.filled_by(@names.size, id => id) }
 
-fn Case.others_affected(self, failed: Int) -> List<Int> {
-  @ids().filter(other => other != failed and @down[failed][other])
-}
+fn Case.others_affected(self, failed: Int) -> List<Int> { model.others_affected(@down, failed) }
 
-fn Case.listing(self, failed: Int) -> List<u8> {
-  @others_affected(failed).map(id => @names[id]).sorted().flat_map(name => concat([name, "\n"]))
-}
+fn Case.listing(self, failed: Int) -> List<u8> { model.listing(@down, @names, failed).into_bytes() }
 
 fn printed_by(print: fn()) -> List<u8> {
   (line_count, write_count) = (Console.print.calls.size, Stdout.write.calls.size)
@@ -70,7 +61,7 @@ fn Case.expect_answers_from(self, path: Path, failure_count: Size) {
         found =
           causes.suspects(edit saved, batch.map(id => systems[id]), working.map(id => systems[id]))
         expect found.map(suspect => (Int(suspect.others_affected), suspect.name.utf8_lossy()))
-          == @causes(batch, working)
+          == model.causes(@down, @names, batch, working)
       }
     }
   }
@@ -119,13 +110,6 @@ fn Case.expect_triage(
   }
 }
 
-fn Case.causes(self, complaints: [Int], working: [Int]) -> List<(Int, Text)> {
-  explaining = @ids()
-    .filter(failed => complaints.all(complaint => @down[failed][complaint]))
-    .filter(failed => not working.any(system => @down[failed][system]))
-  explaining.map(failed => (Int(@others_affected(failed).size), @names[failed])).sorted()
-}
-
 // Takes the paths that the command takes only for a long input or a wide outage.
 fn Case.expect_fast_answers(self, edit paged: Paged, numbers: [u32], failure_count: Size) {
   var text = "", words = List<Word>()
@@ -150,8 +134,8 @@ fn Case.expect_fast_answers(self, edit paged: Paged, numbers: [u32], failure_cou
 }
 
 fn Case.expect_answers(self, failure_count: Size) {
-  pages.save("first", [writer.encode(@input())], :first)
-  pages.save("second", building.build(samples.parsed(@input())).body)
+  pages.save("first", [writer.encode(@input)], :first)
+  pages.save("second", building.build(samples.parsed(@input)).body)
   @expect_answers_from("first", failure_count)
   @expect_answers_from("second", failure_count)
 }
@@ -197,7 +181,7 @@ test "and where numbers need a second byte" { crossed(each(255, 256, 257)).expec
 test "and where an outage is just wide enough to be listed from a bitmap" {
   size = each(201, 202)
   star = Organization { size, reliances: List.filled_by(size, id => (id, 0)) }
-  Case(star, List.filled_by(size, id => "s{id}")).expect_answers(1)
+  Case(star, List.filled_by(size, samples.name)).expect_answers(1)
 }
 
 // Earlier versions wrote these, of `crossed(222)`. Never write them again: they stand for the files
@@ -214,7 +198,7 @@ test "the tests' writer of the first format writes what the first version did" {
   io.save("index", first_golden)
   stored = pages.open("index")
   var window = pages.Window()
-  expect window.read(stored, 0, stored.body_size, 0) == writer.encode(crossed(222).input())
+  expect window.read(stored, 0, stored.body_size, 0) == writer.encode(crossed(222).input)
 }
 
 // A bucket that's full overflows into the next, and a shard's last into its first.

@@ -7,7 +7,7 @@ import sim
 import tasks
 import ./model { Organization, System }
 import ./plain
-import ./samples
+import ./samples { name }
 
 // The login service and the directory form a circle, and two chains lead from power to payroll.
 const office = """
@@ -733,19 +733,13 @@ test "two commands at once act as if one ran after the other" with scenarios {
   })
 }
 
-fn name(id: Int) -> Text { "s{id}" }
-
-fn Organization.input(self) -> Text {
-  lines = @reliances.map(((a, b)) => "{name(a)}: {name(b)}")
-  (lines + List.filled_by(@size, id => "{name(id)}:")).join("\n")
-}
-
 // Builds the organization's index, and compares each answer with the model's.
 fn expect_model_answers(organization: Organization, batches: [List<Int>]) {
   systems = List.filled_by(organization.size, id => id)
-  down = systems.map(failed => organization.down_with(failed))
+  names = systems.map(name)
+  down = organization.outages()
   scenarios.run(main, autostart: false, () => {
-    input = organization.input()
+    input = samples.input_of(organization, names)
     expect run_command("build - index", input: input) == answer(plain.summary(input))
 
     var pairs = "", verdicts = ""
@@ -760,21 +754,17 @@ fn expect_model_answers(organization: Organization, batches: [List<Int>]) {
 
     var counts = ""
     for failed in systems {
-      others = systems.filter(other => other != failed and down[failed][other])
-      counts.add("{others.size} {name(failed)}\n")
+      counts.add("{model.others_affected(down, failed).size} {name(failed)}\n")
       if failed < model.few {
-        listed = others.map(other => "{name(other)}\n").sorted().join("")
-        expect run_command("affected index {name(failed)}") == answer(listed)
+        expect run_command("affected index {name(failed)}")
+          == answer(model.listing(down, names, failed))
       }
     }
 
-    expect run_command("count index", input: systems.map(name).join("\n")) == answer(counts)
+    expect run_command("count index", input: names.join("\n")) == answer(counts)
 
     for batch in batches {
-      listed = systems
-        .filter(failed => batch.all(complaint => down[failed][complaint]))
-        .map(failed => (down[failed].count(is_down => is_down) - 1, name(failed)))
-        .sorted()
+      listed = model.causes(down, names, batch, [])
         .map(((others, suspect)) => "{others} {suspect}\n")
         .join("")
       expect run_command("causes index {batch.map(name).join(" ")}")
@@ -813,10 +803,10 @@ test "a tangled organization matches the model" with scenarios {
 // Compares what `triage` prints with the model's answer. Each batch has complaints and working
 // systems.
 fn expect_model_triage(organization: Organization, batches: [(List<Int>, List<Int>)]) {
-  down = List.filled_by(organization.size, failed => organization.down_with(failed))
+  down = organization.outages()
   names = List.filled_by(organization.size, name)
   scenarios.run(main, autostart: false, () => {
-    expect run_command("build - index", input: organization.input()).exit_code == 0
+    expect run_command("build - index", input: samples.input_of(organization, names)).exit_code == 0
     for (complaints, working) in batches {
       expected = model.triage(down, names, complaints, working)
       var lines = expected.incidents.map(((others, cause, listed)) => {

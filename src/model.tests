@@ -41,15 +41,42 @@ pub fn Organization.down_with(self, failed: Int) -> List<Bool> {
   is_down
 }
 
-// How many systems are down when all of these have failed. `down` has `down_with` of each system.
+// Returns `down_with` of each system. The functions below take this as `down`.
+pub fn Organization.outages(self) -> List<List<Bool>> {
+  List.filled_by(@size, failed => @down_with(failed))
+}
+
+pub fn others_affected(down: [List<Bool>], failed: Int) -> List<Int> {
+  List.filled_by(down.size, id => id).filter(other => other != failed and down[failed][other])
+}
+
+// Returns what `affected` prints.
+pub fn listing(down: [List<Bool>], names: [Text], failed: Int) -> Text {
+  others_affected(down, failed).map(id => names[id]).sorted().map(name => "{name}\n").join("")
+}
+
+// How many systems are down when all of these have failed.
 pub fn total(down: [List<Bool>], failures: [Int]) -> Int {
   List.filled_by(down.size, id => id).count(id => failures.any(failed => down[failed][id]))
+}
+
+// Returns each cause, after the count of others that it affects.
+pub fn causes(
+  down: [List<Bool>],
+  names: [Text],
+  complaints: [Int],
+  working: [Int],
+) -> List<(Int, Text)> {
+  explaining = List
+    .filled_by(names.size, id => id)
+    .filter(failed => complaints.all(complaint => down[failed][complaint]))
+    .filter(failed => not working.any(system => down[failed][system]))
+  explaining.map(failed => (Int(others_affected(down, failed).size), names[failed])).sorted()
 }
 
 // Each incident has the count of others that its cause affects, the cause and its complaints.
 pub data Triage { incidents: List<(Int, Text, List<Text>)>, unexplained: List<Text> }
 
-// `down` has `down_with` of each system.
 pub fn triage(down: [List<Bool>], names: [Text], complaints: [Int], working: [Int]) -> Triage {
   systems = List.filled_by(names.size, id => id)
   counts = down.map(is_down => is_down.count(it_is => it_is) - 1)

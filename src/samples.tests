@@ -5,6 +5,14 @@ import ./lines { Pieces }
 import ./model { Organization }
 import ./reliances { Reliances }
 
+pub fn name(id: Int) -> Text { "s{id}" }
+
+// Returns the organization as an input, in which every system has a line of its own.
+pub fn input_of(organization: Organization, names: [Text]) -> Text {
+  lines = organization.reliances.map(((a, b)) => "{names[a]}: {names[b]}\n")
+  (lines + names.map(system => "{system}:\n")).join("")
+}
+
 pub fn suppliers(organization: Organization) -> Graph {
   batches = organization.reliances.chunks(1000).list()
   graphs.from_batches(organization.size, batches.size, batch => {
