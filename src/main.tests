@@ -20,9 +20,14 @@ const office = """
   printer:
   """
 
-// Runs a test's commands on a machine that has the office's file, and its index.
+// Runs a test's commands on a machine that has just these files.
+fn with_files(files: [(Str, [u8])], scene: fn()) {
+  scenarios.run(main, autostart: false, files: files, scene)
+}
+
+// The same, on one that has the office's file and its index.
 fn with_office(scene: fn()) {
-  scenarios.run(main, autostart: false, files: [("office", office)], () => {
+  with_files([("office", office)], () => {
     expect run_command("build office index")
       == answer("9 systems in 8 groups, labeled with 10 ranges\n")
     scene()
@@ -33,6 +38,17 @@ fn answer(stdout: Str) -> CommandResult { CommandResult { stdout } }
 
 fn refusal(exit_code: u8, message: Str) -> CommandResult {
   CommandResult { exit_code, stderr: "reach: {message}\n" }
+}
+
+const damaged = refusal(3, "the index is damaged. Build it again")
+
+// Runs the scene once for each page of the file "index", with a bit flipped in just that page.
+fn with_each_page_damaged(scene: fn()) {
+  whole = scenarios.read_file_bytes("index") else panic("it was built")
+  for at in 100..whole.size by 1024 {
+    write_file("index", concat([whole[..at], [whole[at] ^ 1], whole[at + 1..]]))
+    scene()
+  }
 }
 
 test "check follows chains, in one direction" with scenarios {
@@ -88,7 +104,7 @@ test "a long input is answered up to its first mistake" with scenarios {
 test "an input may have a byte-order mark, repeats and no last line feed" with scenarios {
   input = "\u{feff}payroll: database\nwiki: database database\nmail: login\ndatabase: disk power\n"
     + "login: directory\ndirectory: login power\nprinter: printer\npayroll: login"
-  scenarios.run(main, autostart: false, files: [("input", input)], () => {
+  with_files([("input", input)], () => {
     expect run_command("build input index")
       == answer("9 systems in 8 groups, labeled with 10 ranges\n")
     expect run_command("check index printer printer") == answer("yes\n")
@@ -135,7 +151,7 @@ const empty_index: [u8] = embed "golden/empty.index"
 
 test "an index of no systems knows no name, however long the input" with scenarios {
   command = each("check", "count", "count --total")
-  scenarios.run(main, autostart: false, files: [("index", empty_index)], () => {
+  with_files([("index", empty_index)], () => {
     for line_count in [1, 1000] {
       expect run_command("{command} index", input: "disk wiki\n".repeat(line_count))
         == refusal(1, "no system is named \"disk\"")
@@ -148,15 +164,13 @@ test "an index of no systems knows no name, however long the input" with scenari
 
 test "damage stops a long input only if one of its questions reads that page" with scenarios {
   with_office(() => {
-    whole = scenarios.read_file_bytes("index") else panic("it was built")
     var exit_codes = Set<Int>()
-    for at in 100..whole.size by 1024 {
-      write_file("index", concat([whole[..at], [whole[at] ^ 1], whole[at + 1..]]))
+    with_each_page_damaged(() => {
       once = run_command("check index disk disk")
       exit_codes.add(once.exit_code)
       expect run_command("check index", input: "disk disk\n".repeat(500))
         == CommandResult { ..once, stdout: once.stdout.repeat(500) }
-    }
+    })
 
     expect exit_codes == Set.of([0, 3])
   })
@@ -341,7 +355,7 @@ test "no working system is passed over" with scenarios {
 
 test "the help tells of working systems and of triage" with scenarios {
   arguments = each("--help", "causes --help", "triage --help")
-  scenarios.run(main, autostart: false, () => {
+  with_files([], () => {
     expect run_command(arguments).stdout.contains("--working")
     expect run_command("--help").stdout.contains("triage INDEX [COMPLAINTS...]")
   })
@@ -349,7 +363,7 @@ test "the help tells of working systems and of triage" with scenarios {
 
 test "the help says that working systems may be on standard input" with scenarios {
   command = each("causes", "triage")
-  scenarios.run(main, autostart: false, () => {
+  with_files([], () => {
     help = run_command("{command} --help")
     expect help.exit_code == 0 and help.stderr == ""
     expect help.stdout.contains("which clear all that they rely on (- for standard input)\n")
@@ -358,7 +372,7 @@ test "the help says that working systems may be on standard input" with scenario
 
 // The only file that's written is the index, which can't be `-`.
 test "no command's help offers standard output as a file" with scenarios {
-  scenarios.run(main, autostart: false, () => {
+  with_files([], () => {
     overview = run_command("--help").stdout
     listed = overview.lines().filter(line => line.contains(" INDEX"))
     expect listed.size >= 6 and not overview.contains("output")
@@ -420,7 +434,7 @@ test "triage sorts a batch with shared hosts, a circle, repeats and lone systems
     pc10:
     pc1:
     """
-  scenarios.run(main, autostart: false, files: [("working", "ring2 ring0\nring2\n")], () => {
+  with_files([("working", "ring2 ring0\nring2\n")], () => {
     expect run_command("build - index", input: input)
       == answer("17 systems in 15 groups, labeled with 19 ranges\n")
     expect run_command("triage index", input: "pc2 ring2 ring1 app1 ring2\npc10 app0 ring2 pc1\n")
@@ -453,14 +467,13 @@ test "a missing, foreign or damaged index is refused" with scenarios {
     var bytes = scenarios.read_file_bytes("index") else panic("it was built")
     bytes[bytes.size - 5] ^= 1
     write_file("index", bytes)
-    expect run_command("check index disk wiki")
-      == refusal(3, "the index is damaged. Build it again")
+    expect run_command("check index disk wiki") == damaged
   })
 }
 
 test "a one-word comment leaves the next line alone" with scenarios {
   input = "payroll: database\n#storage\ndatabase: disk\n"
-  scenarios.run(main, autostart: false, files: [("input", input)], () => {
+  with_files([("input", input)], () => {
     expect run_command("build input index")
       == answer("3 systems in 3 groups, labeled with 3 ranges\n")
     expect run_command("check index disk payroll") == answer("yes\n")
@@ -482,7 +495,7 @@ test "headings, lone marks and comments that end a line are accepted" with scena
       c#: disk #
     disk: power #last
     """
-  scenarios.run(main, autostart: false, () => {
+  with_files([], () => {
     expect run_command("build - index", input: input)
       == answer("4 systems in 4 groups, labeled with 4 ranges\n")
     expect run_command("affected index power") == answer("c#\ndisk\npayroll\n")
@@ -547,7 +560,7 @@ test "text behind a carriage return in a comment is refused, even if there are n
 test "carriage returns that hide nothing are accepted" with scenarios {
   input = "power: # mains\r\n#\r\r\ndisk:\rpower # rack 4\r \t\r\n"
     + "payroll: disk #prod\r\nwiki: disk\r# last\r"
-  scenarios.run(main, autostart: false, files: [("input", input)], () => {
+  with_files([("input", input)], () => {
     expect run_command("build --strict input index")
       == answer("4 systems in 4 groups, labeled with 4 ranges\n")
     expect run_command("affected index power") == answer("disk\npayroll\nwiki\n")
@@ -582,7 +595,7 @@ test "whatever its comments and blank lines, an input needs a system, and one is
 
 test "a strict build of a complete input gives the same output and the same index" with scenarios {
   input = "payroll: database\ndatabase: disk\ndisk:\n"
-  scenarios.run(main, autostart: false, files: [("input", input)], () => {
+  with_files([("input", input)], () => {
     for arguments in ["--strict input strict", "input lenient"] {
       expect run_command("build {arguments}")
         == answer("3 systems in 3 groups, labeled with 3 ranges\n")
@@ -635,14 +648,12 @@ test "a strict build reports a malformed line alone" with scenarios {
 
 test "the help tells of a strict build" with scenarios {
   arguments = each("--help", "build --help")
-  scenarios.run(main, autostart: false, () => {
-    expect run_command(arguments).stdout.contains("--strict")
-  })
+  with_files([], () => { expect run_command(arguments).stdout.contains("--strict") })
 }
 
 test "an input that begins as an index does isn't overwritten" with scenarios {
   input = each("REACHIX:", "REACHIX2: db", "REACHIX2-monitoring: db\n")
-  scenarios.run(main, autostart: false, files: [("input", input)], () => {
+  with_files([("input", input)], () => {
     expect run_command("build input input")
       == refusal(2, "that would overwrite a file that isn't an index")
     expect read_file("input") == input
@@ -652,7 +663,7 @@ test "an input that begins as an index does isn't overwritten" with scenarios {
 test "a zero byte in a comment doesn't make an index of an input" with scenarios {
   input = each("REACHIX: db #\u{0}\nwiki: db\n", "REACHIX2: #\u{0}\nwiki: db\n")
   source = each("input", "office")
-  scenarios.run(main, autostart: false, files: [("input", input), ("office", office)], () => {
+  with_files([("input", input), ("office", office)], () => {
     expect run_command("build {source} input")
       == refusal(2, "that would overwrite a file that isn't an index")
     expect read_file("input") == input
@@ -661,7 +672,7 @@ test "a zero byte in a comment doesn't make an index of an input" with scenarios
 
 test "an archive of a folder named REACHIX isn't overwritten" with scenarios {
   archive = "REACHIX/".pad_end(512, '\u{0}')
-  scenarios.run(main, autostart: false, files: [("a.tar", archive), ("office", office)], () => {
+  with_files([("a.tar", archive), ("office", office)], () => {
     expect run_command("build office a.tar")
       == refusal(2, "that would overwrite a file that isn't an index")
     expect read_file("a.tar") == archive
@@ -670,7 +681,7 @@ test "an archive of a folder named REACHIX isn't overwritten" with scenarios {
 
 // As in `export | tee office | reach build - office`.
 test "an input that's being saved at the index's path isn't overwritten" with scenarios {
-  scenarios.run(main, autostart: false, files: [("office", "")], () => {
+  with_files([("office", "")], () => {
     builder = start_command("build - office")
     _ = tasks.sleep(1s)
     write_file("office", office)
@@ -738,7 +749,7 @@ fn expect_model_answers(organization: Organization, batches: [List<Int>]) {
   systems = List.filled_by(organization.size, id => id)
   names = systems.map(name)
   down = organization.outages()
-  scenarios.run(main, autostart: false, () => {
+  with_files([], () => {
     input = samples.input_of(organization, names)
     expect run_command("build - index", input: input) == answer(plain.summary(input))
 
@@ -805,7 +816,7 @@ test "a tangled organization matches the model" with scenarios {
 fn expect_model_triage(organization: Organization, batches: [(List<Int>, List<Int>)]) {
   down = organization.outages()
   names = List.filled_by(organization.size, name)
-  scenarios.run(main, autostart: false, () => {
+  with_files([], () => {
     expect run_command("build - index", input: samples.input_of(organization, names)).exit_code == 0
     for (complaints, working) in batches {
       expected = model.triage(down, names, complaints, working)
@@ -878,23 +889,18 @@ test "whichever page is damaged, an answer is right or it's refused" with scenar
     ("triage --working - index s200 s201 s90 s150 s3", "s299 s7"),
   )
 
-  scenarios.run(main, autostart: false, () => {
+  with_files([], () => {
     expect run_command("build - index", input: input).exit_code == 0
-    whole = scenarios.read_file_bytes("index") else panic("it was built")
     right = run_command(command, input: asked)
     var refusal_count = 0
-    for at in 100..whole.size by 1024 {
-      write_file("index", concat([whole[..at], [whole[at] ^ 1], whole[at + 1..]]))
+    with_each_page_damaged(() => {
       found = run_command(command, input: asked)
-      if found == right { continue }
-      expect found == CommandResult {
-        ..refusal(3, "the index is damaged. Build it again"),
-        stdout: found.stdout,
-      }
+      if found == right { return }
+      expect found == CommandResult { ..damaged, stdout: found.stdout }
 
       expect right.stdout.starts_with(found.stdout)
       refusal_count += 1
-    }
+    })
 
     expect right.exit_code == 0 and refusal_count > 1
   })
@@ -912,25 +918,20 @@ test "whichever page is damaged, a total changes no other line, and is right or 
     ("s200 s3 s75 tape", "", ""),
   )
 
-  scenarios.run(main, autostart: false, () => {
+  with_files([], () => {
     expect run_command("build - index", input: input).exit_code == 0
-    whole = scenarios.read_file_bytes("index") else panic("it was built")
     var late_refusal_count = 0
-    for at in 100..whole.size by 1024 {
-      write_file("index", concat([whole[..at], [whole[at] ^ 1], whole[at + 1..]]))
+    with_each_page_damaged(() => {
       without = run_command("count index {arguments}", input: asked)
       found = run_command("count --total index {arguments}", input: asked)
       if without.exit_code != 0 {
         expect found == without
       } else if found != answer(without.stdout + ending) {
-        expect found == CommandResult {
-          ..refusal(3, "the index is damaged. Build it again"),
-          stdout: without.stdout,
-        }
+        expect found == CommandResult { ..damaged, stdout: without.stdout }
 
         late_refusal_count += 1
       }
-    }
+    })
 
     expect (late_refusal_count > 0) == not ending.is_empty()
   })
