@@ -1,10 +1,10 @@
 // These tests run the real main on a simulated machine.
+import sim
+import tasks
 import server/scenarios {
   CommandResult, check_all_or_nothing, check_concurrent, read_file, run_command, start_command,
   write_file,
 }
-import sim
-import tasks
 import ./model { Organization, System }
 import ./plain
 import ./samples { name }
@@ -21,7 +21,7 @@ const office = """
   """
 
 // Runs a test's commands on a machine that has just these files.
-fn with_files(files: [(Str, [u8])], scene: fn()) {
+pub fn with_files(files: [(Str, [u8])], scene: fn()) {
   scenarios.run(main, autostart: false, files: files, scene)
 }
 
@@ -267,12 +267,8 @@ test "each count comes as its name arrives, and the total when the input ends" w
   })
 }
 
-test "the help tells of the total, and only count takes it" with scenarios {
+test "only count takes --total" with scenarios {
   with_office(() => {
-    for arguments in ["--help", "count --help"] {
-      expect run_command(arguments).stdout.contains("--total")
-    }
-
     for arguments in [
       "build office index",
       "check index disk wiki",
@@ -350,39 +346,6 @@ test "no working system is passed over" with scenarios {
       == refusal(2, "--working was given twice (see --help)")
     expect run_command("{command} --working mail index")
       == refusal(1, "there are no complaints to explain")
-  })
-}
-
-test "the help tells of working systems and of triage" with scenarios {
-  arguments = each("--help", "causes --help", "triage --help")
-  with_files([], () => {
-    expect run_command(arguments).stdout.contains("--working")
-    expect run_command("--help").stdout.contains("triage INDEX [COMPLAINTS...]")
-  })
-}
-
-test "the help says that working systems may be on standard input" with scenarios {
-  command = each("causes", "triage")
-  with_files([], () => {
-    help = run_command("{command} --help")
-    expect help.exit_code == 0 and help.stderr == ""
-    expect help.stdout.contains("which clear all that they rely on (- for standard input)\n")
-  })
-}
-
-// The only file that's written is the index, which can't be `-`.
-test "no command's help offers standard output as a file" with scenarios {
-  with_files([], () => {
-    overview = run_command("--help").stdout
-    listed = overview.lines().filter(line => line.contains(" INDEX"))
-    expect listed.size >= 6 and not overview.contains("output")
-    for line in listed {
-      command = line.trim().cut(' ').0
-      for arguments in ["{command} --help", "{command} -h", "help {command}"] {
-        help = run_command(arguments).stdout
-        expect help.starts_with("usage: reach {command} ") and not help.contains("output")
-      }
-    }
   })
 }
 
@@ -644,11 +607,6 @@ test "a strict build reports a malformed line alone" with scenarios {
   with_office(() => {
     expect_refused_build("--strict -", "payroll: databse\ndatabase disk\n", expected)
   })
-}
-
-test "the help tells of a strict build" with scenarios {
-  arguments = each("--help", "build --help")
-  with_files([], () => { expect run_command(arguments).stdout.contains("--strict") })
 }
 
 test "an input that begins as an index does isn't overwritten" with scenarios {
