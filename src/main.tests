@@ -1,6 +1,5 @@
 // These tests run the real main on a simulated machine.
-import tasks
-import server/scenarios { CommandResult, check_concurrent, run_command, start_command, write_file }
+import server/scenarios { CommandResult, check_concurrent, run_command, write_file }
 import ./model { Organization, System }
 import ./plain
 import ./samples { name }
@@ -36,98 +35,15 @@ pub fn refusal(exit_code: u8, message: Str) -> CommandResult {
   CommandResult { exit_code, stderr: "reach: {message}\n" }
 }
 
-const damaged = refusal(3, "the index is damaged. Build it again")
+pub const damaged = refusal(3, "the index is damaged. Build it again")
 
 // Runs the scene once for each page of the file "index", with a bit flipped in just that page.
-fn with_each_page_damaged(scene: fn()) {
+pub fn with_each_page_damaged(scene: fn()) {
   whole = scenarios.read_file_bytes("index") else panic("it was built")
   for at in 100..whole.size by 1024 {
     write_file("index", concat([whole[..at], [whole[at] ^ 1], whole[at + 1..]]))
     scene()
   }
-}
-
-test "check follows chains, in one direction" with scenarios {
-  with_office(() => {
-    expect run_command("check index disk payroll") == answer("yes\n")
-    expect run_command("check index payroll disk") == answer("no\n")
-    expect run_command("check index disk mail") == answer("no\n")
-    expect run_command("check index printer printer") == answer("yes\n")
-    expect run_command("check index", input: "login directory\r\n wiki\tmail\ndirectory login")
-      == answer("yes\nno\nyes\n")
-    expect run_command("check index") == answer("")
-  })
-}
-
-test "check refuses a question that it can't answer" with scenarios {
-  with_office(() => {
-    expect run_command("check index Disk wiki") == refusal(1, "no system is named \"Disk\"")
-    expect run_command("check index disk wik") == refusal(1, "no system is named \"wik\"")
-    expect run_command("check index disk")
-      == refusal(2, "check takes two names, or none to read pairs")
-    for line in ["", "disk", "disk wiki mail"] {
-      expect run_command("check index", input: "disk wiki\n{line}\ndisk wiki\n")
-        == CommandResult { ..refusal(1, "line 2: expected two names"), stdout: "yes\n" }
-    }
-  })
-}
-
-test "a long input is answered up to its first mistake" with scenarios {
-  with_office(() => {
-    pairs = "disk wiki\n wiki\tdisk\r\n".repeat(500)
-    verdicts = "yes\nno\n".repeat(500)
-    expect run_command("check index", input: "\u{feff}{pairs}") == answer(verdicts)
-    expect run_command("check index", input: "{pairs}tape\n{pairs}")
-      == CommandResult { ..refusal(1, "line 1001: expected two names"), stdout: verdicts }
-    expect run_command(
-      "check index",
-      input: "{"power mail\nmail power\n".repeat(150)}mail\npower mail\n",
-    )
-      == CommandResult {
-        ..refusal(1, "line 301: expected two names"),
-        stdout: "yes\nno\n".repeat(150),
-      }
-
-    expect run_command("check index", input: "{pairs}disk tape\ndisk\n{pairs}")
-      == CommandResult { ..refusal(1, "no system is named \"tape\""), stdout: verdicts }
-    expect run_command("count index", input: "{pairs}\ntape {pairs}") == CommandResult {
-      ..refusal(1, "no system is named \"tape\""),
-      stdout: "3 disk\n0 wiki\n0 wiki\n3 disk\n".repeat(500),
-    }
-  })
-}
-
-test "a short input is answered up to its first unknown name" with scenarios {
-  input = "disk wiki\nwiki\tdisk\r\nprinter printer\ndisk tape\ndisk wiki\n"
-  with_office(() => {
-    expect run_command("check index", input: input)
-      == CommandResult { ..refusal(1, "no system is named \"tape\""), stdout: "yes\nno\nyes\n" }
-  })
-}
-
-test "a total of a long input has its first name and its last" with scenarios {
-  with_office(() => {
-    expect run_command(
-      "count --total index",
-      input: "printer\n{"disk login\n".repeat(250)}directory",
-    ) == answer("0 printer\n{"3 disk\n3 login\n".repeat(250)}3 directory\ndown: 8\n")
-  })
-}
-
-// The first pair is answered from the file, the next few as the index is loaded, and the rest
-// after.
-test "a bad line's number counts the lines that were answered in every way" with scenarios {
-  with_office(() => {
-    checker = start_command("check index")
-    for pairs in ["disk wiki\n", "disk wiki\n".repeat(200), "disk wiki\ndisk\n"] {
-      checker.type_text(pairs)
-      _ = tasks.sleep(1s)
-    }
-
-    expect checker.wait_for_exit(1s) == 1
-    expect checker.stdout() == "yes\n".repeat(202)
-    expect checker.stderr() == "reach: line 203: expected two names\n"
-  })
 }
 
 // An earlier version wrote this, and today's can't.
@@ -143,125 +59,6 @@ test "an index of no systems knows no name, however long the input" with scenari
 
     expect run_command("count --total index") == answer("down: 0\n")
     expect run_command("build - index", input: "printer:").exit_code == 0
-  })
-}
-
-test "damage stops a long input only if one of its questions reads that page" with scenarios {
-  with_office(() => {
-    var exit_codes = Set<Int>()
-    with_each_page_damaged(() => {
-      once = run_command("check index disk disk")
-      exit_codes.add(once.exit_code)
-      expect run_command("check index", input: "disk disk\n".repeat(500))
-        == CommandResult { ..once, stdout: once.stdout.repeat(500) }
-    })
-
-    expect exit_codes == Set.of([0, 3])
-  })
-}
-
-test "a system is counted and listed once, however many chains lead to it" with scenarios {
-  with_office(() => {
-    expect run_command("count index power printer") == answer("6 power\n0 printer\n")
-    expect run_command("count index", input: "disk wiki\n\ndisk")
-      == answer("3 disk\n0 wiki\n3 disk\n")
-    expect run_command("affected index power")
-      == answer("database\ndirectory\nlogin\nmail\npayroll\nwiki\n")
-    expect run_command("affected index printer") == answer("")
-  })
-}
-
-test "a circle doesn't count the system that failed" with scenarios {
-  with_office(() => {
-    expect run_command("count index login directory") == answer("3 login\n3 directory\n")
-    expect run_command("affected index login") == answer("directory\nmail\npayroll\n")
-  })
-}
-
-test "an unknown system isn't said to affect nothing" with scenarios {
-  command = each("count", "affected")
-  with_office(() => {
-    expect run_command("{command} index tape") == refusal(1, "no system is named \"tape\"")
-  })
-}
-
-test "a total takes in the failed systems, and those that they affect" with scenarios {
-  with_office(() => {
-    expect run_command("count --total index disk printer") == answer("3 disk\n0 printer\ndown: 5\n")
-    expect run_command("count --total index database") == answer("2 database\ndown: 3\n")
-    expect run_command("count --total index", input: "login\n\nwiki printer\n")
-      == answer("3 login\n0 wiki\n0 printer\ndown: 6\n")
-    expect run_command("count --total index") == answer("down: 0\n")
-    expect run_command("count --total index", input: " \n\n") == answer("down: 0\n")
-    expect run_command("count index disk printer") == answer("3 disk\n0 printer\n")
-  })
-}
-
-test "a total has each system once, however many failures reach it" with scenarios {
-  (names, total) = each(
-    ("disk disk", 4),
-    ("disk login", 7),
-    ("login directory", 4),
-    ("wiki database power", 7),
-    ("printer power disk mail", 9),
-  )
-
-  with_office(() => {
-    expected = answer("{run_command("count index {names}").stdout}down: {total}\n")
-    expect run_command("count --total index {names}") == expected
-    expect run_command("count --total index", input: names) == expected
-  })
-}
-
-test "there's no total unless every name was answered" with scenarios {
-  with_office(() => {
-    expect run_command("count --total index disk prnter mail")
-      == CommandResult { ..refusal(1, "no system is named \"prnter\""), stdout: "3 disk\n" }
-    for repeats in [1, 1000] {
-      expect run_command("count --total index", input: "{"mail\n".repeat(repeats)}dsk\nwiki\n")
-        == CommandResult {
-          ..refusal(1, "no system is named \"dsk\""),
-          stdout: "0 mail\n".repeat(repeats),
-        }
-    }
-  })
-}
-
-// The first name is answered from the file, the second as the index is loaded, and the third after.
-test "each count comes as its name arrives, and the total when the input ends" with scenarios {
-  (last_name, ending, exit_code) = each(("mail", "0 mail\ndown: 6\n", 0), ("tape", "", 1))
-  with_office(() => {
-    counter = start_command("count --total index")
-    var printed = ""
-    for (names, counts) in [
-      ("printer\n", "0 printer\n"),
-      ("{" ".repeat(2000)}disk\n", "3 disk\n"),
-      ("wiki\n", "0 wiki\n"),
-    ] {
-      counter.type_text(names)
-      printed.add(counts)
-      _ = tasks.sleep(1s)
-      expect counter.stdout() == printed
-    }
-
-    counter.type_text(last_name)
-    counter.close_input()
-    expect counter.wait_for_exit(1s) == exit_code
-    expect counter.stdout() == printed + ending
-  })
-}
-
-test "only count takes --total" with scenarios {
-  with_office(() => {
-    for arguments in [
-      "build office index",
-      "check index disk wiki",
-      "affected index disk",
-      "causes index wiki",
-      "triage index wiki",
-    ] {
-      expect run_command("{arguments} --total") == refusal(2, "unknown option --total (see --help)")
-    }
   })
 }
 
@@ -620,36 +417,5 @@ test "whichever page is damaged, an answer is right or it's refused" with scenar
     })
 
     expect right.exit_code == 0 and refusal_count > 1
-  })
-}
-
-test "whichever page is damaged, a total changes no other line, and is right or refused"
-    with scenarios {
-  set_max_claim_steps(20_000_000)
-  set_time_limit(120s)
-  input = List.filled_by(300, id => "{name(id)}: {name(id / 2)}\n").join("")
-  (arguments, asked, ending) = each(
-    ("s200 s3 s75", "", "down: 130\n"),
-    ("", "s200 s3\ns75\n", "down: 130\n"),
-    ("", "s200 s3\ns75\n".repeat(200), "down: 130\n"),
-    ("s200 s3 s75 tape", "", ""),
-  )
-
-  with_files([], () => {
-    expect run_command("build - index", input: input).exit_code == 0
-    var late_refusal_count = 0
-    with_each_page_damaged(() => {
-      without = run_command("count index {arguments}", input: asked)
-      found = run_command("count --total index {arguments}", input: asked)
-      if without.exit_code != 0 {
-        expect found == without
-      } else if found != answer(without.stdout + ending) {
-        expect found == CommandResult { ..damaged, stdout: without.stdout }
-
-        late_refusal_count += 1
-      }
-    })
-
-    expect (late_refusal_count > 0) == not ending.is_empty()
   })
 }
