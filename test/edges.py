@@ -1,18 +1,13 @@
 #!/usr/bin/env python3
 # Tries $PROGRAM on organizations that lie on either side of the sizes where it changes its method.
 # Every system's count, and a sample of the other answers, are compared with a plain closure.
-import os
 import random
-import subprocess
+from functools import partial
 
+import program
+
+reach = partial(program.reach, cores=4)
 rng = random.Random(1)
-
-
-def reach(*arguments, lines=(), cores="4"):
-    done = subprocess.run([os.environ["PROGRAM"], *arguments], input="".join(f"{line}\n" for line in lines),
-                          env=os.environ | {"STET_CORES": cores}, capture_output=True, text=True, timeout=120)
-    assert done.returncode == 0, (arguments, done.stderr)
-    return done.stdout.splitlines()
 
 
 def closure(suppliers):
@@ -44,7 +39,7 @@ def try_organization(suppliers, failures=()):
     lines = [f"{names[s]}: {' '.join(names[supplier] for supplier in suppliers[s])}" for s in systems]
     rng.shuffle(lines)
     print(*reach("build", "-", "index", lines=lines))
-    reach("build", "-", "alone", lines=lines, cores="1")
+    reach("build", "-", "alone", lines=lines, cores=1)
     assert open("index", "rb").read() == open("alone", "rb").read()
 
     def counted(system):

@@ -3,7 +3,8 @@
 import os
 import random
 
-from timing import named, reach, time_to_triage_tree
+from program import timed
+from timing import named, time_to_triage_tree
 
 
 def draw_services(rng):
@@ -37,10 +38,10 @@ def draw_services(rng):
 def try_drawn_builds():
     """A build's time is in proportion to what it reads and writes, as that of a plain tree is."""
     tree = [f"system{i}: system{i // 2}" for i in range(500_000)]
-    _, seconds = reach("build", "-", "index", lines=tree)
+    _, seconds = timed("build", "-", "index", lines=tree)
     per_byte = seconds / (os.path.getsize("input") + os.path.getsize("index"))
     for seed in range(12):
-        _, seconds = reach("build", "-", "index", lines=draw_services(random.Random(seed)))
+        _, seconds = timed("build", "-", "index", lines=draw_services(random.Random(seed)))
         times = seconds / per_byte / (os.path.getsize("input") + os.path.getsize("index"))
         assert times < 8, f"organization {seed} took {times:.0f} times as long as a tree, for its size"
 
@@ -66,13 +67,13 @@ def try_drawn_questions():
     for seed in range(8):
         rng = random.Random(seed)
         lines, members = draw_large_groups(rng)
-        print(f"organization {seed}:", *reach("build", "-", "index", lines=lines)[0])
+        print(f"organization {seed}:", *timed("build", "-", "index", lines=lines)[0])
         batch = rng.choices(rng.sample(members, min(len(members), rng.choice([3, 100_000]))), k=100_000)
         for command in ["causes", "triage"]:
-            reach(command, "index", lines=batch, limit=limit)
-            reach(command, "--working", "-", "index", "feed0", lines=batch, limit=limit)
-        reach("count", "--total", "index", lines=batch, limit=limit)
-        reach("check", "index", lines=map(" ".join, zip(batch, batch[1:])), limit=limit)
+            timed(command, "index", lines=batch, limit=limit)
+            timed(command, "--working", "-", "index", "feed0", lines=batch, limit=limit)
+        timed("count", "--total", "index", lines=batch, limit=limit)
+        timed("check", "index", lines=map(" ".join, zip(batch, batch[1:])), limit=limit)
 
 
 try_drawn_builds()

@@ -2,7 +2,8 @@
 # Draws large organizations that fail in many places at once, and times $PROGRAM's triage of them.
 import random
 
-from timing import named, reach, time_to_triage_tree
+from program import timed
+from timing import named, time_to_triage_tree
 
 
 def draw_sites(rng, size):
@@ -24,8 +25,8 @@ def try_drawn_incidents():
     for seed in range(5):
         lines, systems = draw_sites(random.Random(seed), 600_000)
         limit = 5 * time_to_triage_tree(systems)
-        print(f"organization {seed}:", *reach("build", "-", "index", lines=lines)[0])
-        incidents, _ = reach("triage", "index", lines=systems, limit=limit)
+        print(f"organization {seed}:", *timed("build", "-", "index", lines=lines)[0])
+        incidents, _ = timed("triage", "index", lines=systems, limit=limit)
         assert sum(line.count(" ") - 1 for line in incidents) == len(systems)
 
 

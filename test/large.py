@@ -3,20 +3,12 @@
 import heapq
 import os
 import random
-import subprocess
-import time
+
+from program import reach, run
 
 SIZE = 1_000_000
+TOTAL_LIMIT, TRIAGE_LIMIT = 5, 10  # The processor's seconds for a usual batch, of about 5,000 names at most.
 rng = random.Random(1)
-
-
-def reach(*arguments, lines=()):
-    text = "".join(f"{line}\n" for line in lines)
-    start = time.monotonic()
-    done = subprocess.run([os.environ["PROGRAM"], *arguments], input=text, text=True,
-                          stdout=subprocess.PIPE, check=True, timeout=120)
-    print(f"{time.monotonic() - start:6.3f} s  {' '.join(arguments)}")
-    return done.stdout.splitlines()
 
 
 def build(title, suppliers):
@@ -91,15 +83,16 @@ def try_organization():
     # The widest failures have the longest labels, and those of hosts barely overlap.
     widest = sorted(systems, key=lambda system: -counts[system])
     hosts = [system for system in systems if system.startswith("host-")]
-    for failures in [systems[:5000], widest[:5000], widest[1000:6000], hosts[:5000], systems]:
-        assert total(failures) == len(search(dependents, *failures))
+    for failures in [systems[:5000], widest[:5000], widest[1000:6000], hosts[:5000]]:
+        assert total(failures, limit=TOTAL_LIMIT) == len(search(dependents, *failures))
+    assert total(systems) == len(search(dependents, *systems))
 
     # Some batches are arbitrary, and one is a real outage with a few unrelated complaints.
     outage = search(dependents, "storage-2220")
     healthy = [system for system in systems[-110_000:] if system not in outage][:100_000]
     for complaints, working in [(systems[:5000], []), (systems[:5000], healthy[:10]), (systems[:5000], healthy),
                                 (sorted(outage) + systems[:20], healthy)]:
-        lines = triage(complaints, working)
+        lines = triage(complaints, working, limit=TRIAGE_LIMIT)
         assert lines == plain_triage(suppliers, counts, complaints, working)
     assert lines[0].startswith(f"{counts['storage-2220']} storage-2220: ")
 
@@ -109,21 +102,16 @@ def try_organization():
             == [f"{n} {name}" for n, name in sorted((counts[s], s) for s in left)] != [])
 
 
-def total(failures):
-    start = time.monotonic()
-    *lines, last = reach("count", "--total", "index", lines=failures)
-    assert len(failures) > 5000 or time.monotonic() - start < 5
+def total(failures, limit=None):
+    *lines, last = reach("count", "--total", "index", lines=failures, limit=limit)
     assert lines == reach("count", "index", lines=failures) and last.startswith("down: ")
     return int(last[len("down: "):])
 
 
-def triage(complaints, working=()):
+def triage(complaints, working=(), limit=None):
     with open("working", "w") as file:
         file.write("\n".join(working))
-    start = time.monotonic()
-    lines = reach("triage", "--working", "working", "index", lines=complaints)
-    assert len(complaints) > 5000 or time.monotonic() - start < 10
-    return lines
+    return reach("triage", "--working", "working", "index", lines=complaints, limit=limit)
 
 
 def plain_triage(suppliers, counts, complaints, working):
@@ -160,8 +148,7 @@ def try_comments():
         with open("commented", "wb") as file:
             file.write(text)
         for source, piped in [("commented", b""), ("-", text)]:
-            yield subprocess.run([os.environ["PROGRAM"], "build", source, "index"], input=piped,
-                                 capture_output=True, timeout=120)
+            yield run("build", source, "index", stdin=piped)
 
     def saved():
         with open("index", "rb") as file:
@@ -182,13 +169,13 @@ def try_comments():
         lines[at:at] = filler  # Each is longer than a piece.
 
     for done in build_both_ways(lines):
-        assert (done.returncode, done.stderr) == (0, b""), done.stderr
+        assert (done.exit_code, done.errors) == (0, ""), done.errors
         assert saved() == expected
         os.remove("index")
     for slip in [b"b", b"#\r" + b" " * 1_000_000 + b"b: c"]:
         for done in build_both_ways([*lines, b"a: b #note", slip, b""]):
-            assert done.returncode == 1
-            assert done.stderr.startswith(b"reach: line %d: " % (len(lines) + 2)), done.stderr
+            assert done.exit_code == 1
+            assert done.errors.startswith(f"reach: line {len(lines) + 2}: "), done.errors
 
 
 def try_extremes():
@@ -198,15 +185,16 @@ def try_extremes():
     build("chain", chain)
     assert reach("causes", "index", names[-1]) == [f"{i} {name}" for i, name in enumerate(names[::-1])]
     assert reach("causes", "index", lines=names) == [f"{SIZE - 1} s0"]
-    assert triage(names[199::200]) == [f"{SIZE - 200} s199: {' '.join(sorted(names[199::200]))}"]
+    assert (triage(names[199::200], limit=TRIAGE_LIMIT)
+            == [f"{SIZE - 200} s199: {' '.join(sorted(names[199::200]))}"])
     assert triage(names, ["s0"]) == [f"{SIZE - 2} s1: {' '.join(sorted(names[1:]))}", "unexplained: s0"]
-    assert triage(["s7"], names[-1:]) == ["unexplained: s7"]
+    assert triage(["s7"], names[-1:], limit=TRIAGE_LIMIT) == ["unexplained: s7"]
     assert total(names[:6:-1]) == SIZE - 7
 
     build("circle", chain | {"s0": [names[-1]]})
     assert reach("causes", "index", "s5", "s9") == [f"{SIZE - 1} {name}" for name in sorted(names)]
-    assert triage(["s5", "s9"]) == [f"{SIZE - 1} s0: s5 s9"]
-    assert total(names[::200]) == SIZE
+    assert triage(["s5", "s9"], limit=TRIAGE_LIMIT) == [f"{SIZE - 1} s0: s5 s9"]
+    assert total(names[::200], limit=TOTAL_LIMIT) == SIZE
 
     build("one-line", {"top": names})
     assert reach("count", "index", "top", "s7") == ["0 top", "1 s7"]
@@ -224,7 +212,7 @@ def try_scattered_circle():
     for i in range(count):
         suppliers |= {f"host-{i}": ["deep"], f"app-{i}": [f"host-{i}", members[0]]}
     build("scattered", suppliers)
-    assert total(members) == len(members) + count
+    assert total(members, limit=TOTAL_LIMIT) == len(members) + count
 
 
 try_organization()

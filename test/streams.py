@@ -1,19 +1,20 @@
 #!/usr/bin/env python3
 # Tries $PROGRAM on inputs that are long enough to be answered on several cores, through real pipes
 # and files.
-import os
 import signal
 import subprocess
+from pathlib import Path
 from subprocess import PIPE
 
-PROGRAM = os.environ["PROGRAM"]
+from program import PROGRAM, reach, run
+
 SIZE = 50_000
 signal.alarm(60)
 
 with open("tree", "w") as file:
     file.writelines(f"system-{i}: system-{i // 2}\n" for i in range(SIZE))
-for index, cores in [("index", "4"), ("alone", "1")]:
-    subprocess.run([PROGRAM, "build", "tree", index], env=os.environ | {"STET_CORES": cores}, check=True)
+for index, cores in [("index", 4), ("alone", 1)]:
+    reach("build", "tree", index, cores=cores)
 assert open("index", "rb").read() == open("alone", "rb").read()
 
 # A caller that waits for each answer gets it, and a mistake ends the command while its input is open.
@@ -36,6 +37,6 @@ with subprocess.Popen([PROGRAM, "count", "--total", "index"], stdin=PIPE, stdout
 # A file is answered in order, up to its first mistake.
 with open("pairs", "w") as file:
     file.writelines(f"system-2 system-{i}\n" for i in range(2 * SIZE))
-done = subprocess.run([PROGRAM, "check", "index"], stdin=open("pairs"), capture_output=True, text=True)
-assert done.stdout.split() == ["yes" if bin(i).startswith("0b10") else "no" for i in range(SIZE)]
-assert (done.returncode, done.stderr) == (1, f'reach: no system is named "system-{SIZE}"\n')
+done = run("check", "index", stdin=Path("pairs"))
+assert done.output.split() == ["yes" if bin(i).startswith("0b10") else "no" for i in range(SIZE)]
+assert (done.exit_code, done.errors) == (1, f'reach: no system is named "system-{SIZE}"\n')

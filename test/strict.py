@@ -2,27 +2,27 @@
 # Tries `$PROGRAM build --strict` on a million systems, whose lines and mentions are far apart.
 import os
 import random
-import subprocess
 from pathlib import Path
+
+from program import run
 
 SIZE = 1_000_000
 rng = random.Random(1)
 
 
-def build(*arguments, piped="", cores="4"):
+def build(*arguments, piped="", cores=4):
     """Returns the exit code, the output, the lines of standard error, and what the index now is."""
-    done = subprocess.run([os.environ["PROGRAM"], "build", *arguments, "index"], input=piped,
-                          env=os.environ | {"STET_CORES": cores}, capture_output=True, text=True, timeout=120)
+    done = run("build", *arguments, "index", stdin=piped, cores=cores)
     index = Path("index").read_bytes() if Path("index").exists() else None
-    return done.returncode, done.stdout, done.stderr.splitlines(), index
+    return done.exit_code, done.output, done.errors.splitlines(), index
 
 
 def strict_builds(lines):
     text = "\n".join(lines)
     Path("input").write_text(text)
-    yield build("--strict", "input", cores="1")
-    yield build("--strict", "input", cores="4")
-    yield build("--strict", "-", piped=text, cores="3")
+    yield build("--strict", "input", cores=1)
+    yield build("--strict", "input", cores=4)
+    yield build("--strict", "-", piped=text, cores=3)
 
 
 def refusals(lines):
