@@ -204,9 +204,8 @@ byte of two names, and a short name in the index is spelled and compared as the 
   ([test/edges.py](test/edges.py)), and on samples from a million systems.
 - `triage` prints a plain search's answer on a million systems, with up to 100,000 of them working
   ([test/large.py](test/large.py)).
-- Speed: the quick shapes above keep to time limits ([test/speed.py](test/speed.py)). Drawn ones take at
-  most a few times as long as a plain tree ([test/growth.py](test/growth.py),
-  [test/incidents.py](test/incidents.py)).
+- Speed: the quick shapes above keep to time limits, and drawn ones take at most a few times as
+  long as a plain tree (`test/time_*.py`).
 - `count --total` prints what `count` does and then a plain search's figure, on up to a million
   systems. Whichever page is damaged, it prints the same other lines, and the right figure or none.
 - A build reads the same names and reliances as a plain build, with any byte at any place in a line.

@@ -1,10 +1,22 @@
 #!/usr/bin/env python3
-# Draws large organizations, and holds $PROGRAM's time on each to a few times what it takes on a plain tree.
+# Times `$PROGRAM build` where services share many hosts: in fixed shapes of a million systems, and then in drawn
+# ones, against a plain tree.
 import os
 import random
 
 from program import timed
-from timing import named, time_to_triage_tree
+from timing import named
+
+
+def try_shared_hosts():
+    hosts = named("host", 100_000)
+    for databases, agents in [(450_000, 0), (400_000, 100_000)]:
+        lines = [f"{service}: {host}" for host in hosts for service in ["cluster", "storage"]]
+        lines += [f"db{i}: cluster\napp{i}: db{i} storage" for i in range(databases)]
+        lines += [f"agent{i}: host{i}" for i in range(agents)]
+        timed("build", "-", "index", lines=lines, limit=5)
+        others = 2 + 2 * databases + (agents > 0)
+        assert timed("count", "index", lines=hosts)[0] == [f"{others} {host}" for host in hosts]
 
 
 def draw_services(rng):
@@ -46,35 +58,5 @@ def try_drawn_builds():
         assert times < 8, f"organization {seed} took {times:.0f} times as long as a tree, for its size"
 
 
-def draw_large_groups(rng):
-    """Circles of any size, or lone systems, with many suppliers or many dependents. Returns their members too."""
-    lines, members = [], []
-    for group in named("group", rng.choice([1, 2])):
-        circle, shape = named(f"{group}-member", rng.choice([1, 100, 50_000])), rng.choice(["ring", "tangle"])
-        lines += [f"{member}: {circle[i - 1] if shape == 'ring' else ' '.join(rng.choices(circle, k=4))}"
-                  for i, member in enumerate(circle)]
-        if rng.random() < 0.7:
-            lines += [f"{rng.choice(circle)}: {host}" for host in named(f"{group}-host", 100_000)]
-        else:
-            lines += [f"{app}: {app}-db {rng.choice(circle)}\n{app}-db: deep" for app in named(f"{group}-app", 50_000)]
-        members += circle
-    return lines + [f"deep: {' '.join(named('feed', 100))}"], members
-
-
-def try_drawn_questions():
-    """However large a name's group, and however often it's named, a batch takes about as long as on a tree."""
-    limit = 5 * time_to_triage_tree(named("system", 300_000))
-    for seed in range(8):
-        rng = random.Random(seed)
-        lines, members = draw_large_groups(rng)
-        print(f"organization {seed}:", *timed("build", "-", "index", lines=lines)[0])
-        batch = rng.choices(rng.sample(members, min(len(members), rng.choice([3, 100_000]))), k=100_000)
-        for command in ["causes", "triage"]:
-            timed(command, "index", lines=batch, limit=limit)
-            timed(command, "--working", "-", "index", "feed0", lines=batch, limit=limit)
-        timed("count", "--total", "index", lines=batch, limit=limit)
-        timed("check", "index", lines=map(" ".join, zip(batch, batch[1:])), limit=limit)
-
-
+try_shared_hosts()
 try_drawn_builds()
-try_drawn_questions()

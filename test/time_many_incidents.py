@@ -1,9 +1,22 @@
 #!/usr/bin/env python3
-# Draws large organizations that fail in many places at once, and times $PROGRAM's triage of them.
+# Times `$PROGRAM triage` when a great many things fail at once: in fixed shapes of a million systems, and then in
+# drawn ones, against a plain tree.
 import random
 
 from program import timed
 from timing import named, time_to_triage_tree
+
+
+def try_no_common_cause():
+    machines = [f"pc{i:06}" for i in range(1_000_000)]
+    timed("build", "-", "index", lines=(f"{machine}:" for machine in machines))
+    assert timed("triage", "index", lines=machines, limit=5)[0] == [f"0 {name}: {name}" for name in machines]
+
+    ids = sorted(named("", 500_000))
+    timed("build", "-", "index", lines=(f"app{i}: host{i}" for i in range(len(ids))))
+    for kinds, line in [(["app"], "0 app{0}: app{0}"), (["app", "host"], "1 host{0}: app{0} host{0}")]:
+        lines, _ = timed("triage", "index", lines=(kind + i for kind in kinds for i in ids), limit=5)
+        assert lines == list(map(line.format, ids))
 
 
 def draw_sites(rng, size):
@@ -30,4 +43,5 @@ def try_drawn_incidents():
         assert sum(line.count(" ") - 1 for line in incidents) == len(systems)
 
 
+try_no_common_cause()
 try_drawn_incidents()
