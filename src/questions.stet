@@ -32,7 +32,7 @@ pub fn check(edit saved: Index, failed_name: [u8], other_name: [u8]) {
 pub fn count(edit saved: Index, name: [u8], edit tally: Tally) {
   failed = system_named(edit saved, name).number
   print_count(saved.count_others_affected(failed), name)
-  tally.add([failed])
+  tally.add(failed)
 }
 
 pub fn print_count(others: u32, name: [u8]) { Console.print("{others} {name.utf8_lossy()}") }
@@ -40,8 +40,12 @@ pub fn print_count(others: u32, name: [u8]) { Console.print("{others} {name.utf8
 // The systems that have been counted. They're kept only for a total, since that takes time.
 pub data Tally { is_kept: Bool = false, systems: Set<u32> = Set() }
 
-fn Tally.add(edit self, systems: [u32]) {
-  if @is_kept { @systems.extend(systems) }
+fn Tally.add(edit self, number: u32) {
+  if @is_kept { @systems.add(number) }
+}
+
+fn Tally.extend(edit self, numbers: [u32]) {
+  if @is_kept { @systems.extend(numbers) }
 }
 
 pub fn check_stdin(edit saved: Index) {
@@ -185,7 +189,7 @@ fn print_answers(edit progress: Progress, take answers: Answers) {
   Stdout.write(answers.text)
   _ = Stdout.flush()
 
-  progress.tally.add(answers.numbers)
+  progress.tally.extend(answers.numbers)
   if answers.unknown_name is some(name) { fail Mistake.unknown_system(name) }
   progress.end_piece(answers.extent)
 }
