@@ -195,7 +195,8 @@ simd fn Labels.label_all(self, groups: Groups, batch: [u32], edit union: Union) 
 // Adds the labels that are at `sources[first..end]`, by unpacking each in turn. If there are
 // several, it tries leaping over them all instead, just once, as soon as it has seen enough ranges
 // to pay for a search in each. To count the ranges beforehand would slow a usual build.
-inline fn Labels.add_labels(
+// Inlined in `label_all`, it takes a tenth longer to unpack long labels.
+simd fn Labels.add_labels(
   self,
   edit union: Union,
   sources: [u64],

@@ -2,7 +2,6 @@
 // numbers. A few are sorted. Many are painted on a bitmap, whose runs are then read off.
 part proofs/merging
 
-import hint
 import masks
 import sorted/numbers
 import ./ranges { Block, Malformed, Range, covers, rises }
@@ -195,9 +194,6 @@ simd fn Union.paint_block(edit self, block: Block, bytes: [u8]) fails Malformed 
       @has(number) == ((old self).has(number) or block.has(bytes, number))
     }
   }
-
-  // Inlined in its one caller, this loop is a tenth slower.
-  hint.no_inline()
 
   @prepare_to_paint(block.count)
   spec (earlier, long_keys) = (@bitmap, @long_keys)
